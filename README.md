@@ -1,0 +1,3 @@
+# Leaflet Walking Routes
+
+A command that plans leaflet rounds for a few helpers. SPEC.md describes it.
