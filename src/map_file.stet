@@ -1,0 +1,168 @@
+// Reads a map file. README.md describes the format.
+
+import shlex
+import ./streets { Arm, Block, Coordinate, Count, End, Junction, Mailboxes, Metres, StreetMap }
+
+pub data Mistake { line: Int?, message: Text }
+
+// What's wrong with the line that's being read.
+data BadLine { message: Text }
+
+// Lines are read in this order, whatever their order in the file, as each kind builds on the last.
+table Kind | form: Str {
+  junction | "junction NAME EAST NORTH"
+  street   | "street NAME JUNCTION JUNCTION METRES left N [no-ads N] right N [no-ads N] [busy]"
+  crossing | "crossing JUNCTION toward JUNCTION"
+}
+
+data Line { number: Int, kind: Kind, words: List<Text> }
+
+type Reader { map: StreetMap = StreetMap {}, junction_numbers: Map<Text, Size> = Map() }
+
+pub fn parse(text: Str) -> StreetMap {
+  var reader = Reader {}
+  for line in lines_of(text).sorted_by(line => Int(line.kind)) {
+    reader.add(line) catch bad { fail Mistake { line: line.number, message: bad.message } }
+  }
+
+  reader.map
+}
+
+fn lines_of(text: Str) -> List<Line> {
+  var lines = List<Line>()
+  for index, content in text.trim_prefix("\u{feff}").lines() {
+    number = index + 1
+    line = split_line(number, content) catch bad {
+      fail Mistake { line: number, message: bad.message }
+    }
+
+    if line is some(found) { lines.push(found) }
+  }
+
+  lines
+}
+
+// Returns none for a blank line or a comment.
+fn split_line(number: Int, content: Str) -> Line? {
+  words = shlex.split(content, skip_comments: true)
+    else fail bad("a quote isn't closed. Put a name that has an apostrophe in double quotes")
+  if words.any(word => word.is_blank() or word.chars.any(c => c.is_unsafe_to_print())) {
+    fail bad("a name can't be blank or hold control characters")
+  }
+
+  first = try words.first()
+  kinds = Kind.all.map(kind => kind.name).join(", ")
+  kind = Kind.from_name(first) else fail bad("\"{first}\" isn't one of: {kinds}")
+  Line { number, kind, words: copy words[1..] }
+}
+
+fn bad(message: Str) -> BadLine { BadLine { message } }
+
+fn Kind.misread(self) -> BadLine { bad("expected: {@form}") }
+
+fn Reader.add(edit self, line: Line) {
+  match line.kind {
+    :junction => @add_junction(line.words)
+    :street => @add_street(line.words)
+    :crossing => @add_crossing(line.words)
+  }
+}
+
+fn Reader.junction(self, name: Str) -> Size {
+  @junction_numbers.get(name) else fail bad("no junction is named \"{name}\"")
+}
+
+fn Reader.add_junction(edit self, words: [Text]) {
+  [name, east, north] = words else fail Kind.junction.misread()
+  if @junction_numbers.has(name) { fail bad("there's already a junction named \"{name}\"") }
+  @junction_numbers[name] = @map.junctions.size
+  @map.junctions.push(Junction { name, east: coordinate(east), north: coordinate(north) })
+}
+
+fn Reader.add_street(edit self, words: [Text]) {
+  [street, first, last, length, ..] = words else fail Kind.street.misread()
+  var rest = Words { unread: words[4..] }
+  left = rest.mailboxes("left")
+  right = rest.mailboxes("right")
+  is_busy = rest.skip("busy")
+  if not rest.unread.is_empty() { fail Kind.street.misread() }
+  @add_block(Block {
+    street,
+    first: @junction(first),
+    last: @junction(last),
+    metres: metres(length),
+    left,
+    right,
+    is_busy,
+  })
+}
+
+// The sidewalks at a junction are joined by the order of its arms, so each needs its own direction.
+fn Reader.add_block(edit self, take block: Block) {
+  number = @map.blocks.size
+  @map.blocks.push(block)
+  for end in End.all {
+    arm = Arm { block: number, end }
+    heading = @map.heading(arm)
+    if heading.east == 0 and heading.north == 0 {
+      fail bad("both ends are in the same place. Add a junction at each bend")
+    }
+
+    at = @map.blocks[number].junction(end)
+    if @map.junctions[at].arms.any(other => @map.heading(other).is_same_way(heading)) {
+      fail bad(
+        "another street leaves \"{@map.junctions[at].name}\" in the same direction. "
+          + "If one of them is curved, add a junction at its bend"
+      )
+    }
+
+    @map.junctions[at].arms.push(arm)
+  }
+}
+
+fn Reader.add_crossing(edit self, words: [Text]) {
+  [here, "toward", there] = words else fail Kind.crossing.misread()
+  far_end = @junction(there)
+  arm = @map.junctions[@junction(here)].arms.first_where(
+    arm => @map.blocks[arm.block].junction(arm.end.other()) == far_end
+  ) else fail bad("no street joins \"{here}\" to \"{there}\"")
+  @map.blocks[arm.block].crossings.push_unique(arm.end)
+}
+
+// The rest of a street's line.
+type Words { unread: [Text] }
+
+// Returns whether this word is next, and if so moves past it.
+fn Words.skip(edit self, word: Str) -> Bool {
+  if @unread.is_empty() or @unread[0] != word { return false }
+  @unread = @unread[1..]
+  true
+}
+
+fn Words.count(edit self) -> Count {
+  word = @unread.first() else fail Kind.street.misread()
+  @unread = @unread[1..]
+  if word.to_int() is some(number) and Count.of(number) is some(valid) { return valid }
+  fail bad("\"{word}\" isn't a number of mailboxes, from 0 to 1,000,000,000")
+}
+
+fn Words.mailboxes(edit self, hand: Str) -> Mailboxes {
+  if not @skip(hand) { fail Kind.street.misread() }
+  total = @count()
+  refusing = if @skip("no-ads") { @count() } else { 0 }
+  if refusing > total {
+    fail bad("the {hand} side has only {total} mailboxes, so {refusing} can't refuse advertising")
+  }
+
+  Mailboxes { total, refusing }
+}
+
+fn coordinate(word: Str) -> Coordinate {
+  if word.to_int() is some(number) and Coordinate.of(number) is some(valid) { return valid }
+  fail bad("\"{word}\" isn't a position in whole metres, from -10,000,000 to 10,000,000")
+}
+
+fn metres(word: Str) -> Metres {
+  if word.to_int() is some(number) and Metres.of(number) is some(valid) { return valid }
+  fail bad("\"{word}\" isn't a length in whole metres, from 1 to 1,000,000")
+}

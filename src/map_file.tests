@@ -1,0 +1,64 @@
+import ./streets { Side }
+
+const small_map = """
+  junction a 0 0
+  junction b 100 0
+  junction c 200 0
+  street Elm a b 100 left 5 right 6
+  """
+
+// The message for a line that's added to a small map, as its fifth.
+fn complaint(line: Str) -> Text {
+  _ = parse("{small_map}\n{line}") catch mistake {
+    return if mistake.line == 5 { mistake.message } else { "at another line" }
+  }
+
+  "accepted"
+}
+
+test "a street's numbers are read, and refusals aren't counted" {
+  map = parse(
+    "{small_map}\nstreet \"St John's Road\" c b 120 left 9 no-ads 2 right 4 no-ads 4 busy"
+  )
+  block = map.blocks[1]
+  expect block.street == "St John's Road" and block.metres == 120 and block.is_busy
+  expect block.first == 2 and block.last == 1 and not map.blocks[0].is_busy
+  expect map.leaflets(Side { block: 1, hand: :left }) == 7
+  expect map.leaflets(Side { block: 1, hand: :right }) == 0
+  expect map.leaflets(Side { block: 0, hand: :right }) == 6
+}
+
+test "a crossing is at the end that's named first" {
+  expect parse("{small_map}\ncrossing a toward b").blocks[0].crossings == [End.first]
+  expect parse("{small_map}\ncrossing b toward a").blocks[0].crossings == [End.last]
+}
+
+test "comments, a byte-order mark, CR LF and the order of the kinds of line don't matter" {
+  text = "\u{feff}# A map\r\n\r\ncrossing a toward b # a zebra\r\n{small_map}"
+  expect parse(text) == parse("{small_map}\ncrossing a toward b")
+}
+
+test complaint {
+  "road Elm"                                 => "\"road\" isn't one of: junction, street, crossing"
+  "junction d 1"                             => "expected: junction NAME EAST NORTH"
+  "junction a 1 1"                           => "there's already a junction named \"a\""
+  "junction d 1.5 1"                         => "\"1.5\" isn't a position in whole metres, from -10,000,000 to 10,000,000"
+  "junction \"\" 1 1"                        => "a name can't be blank or hold control characters"
+  "junction d\u{1b} 1 1"                     => "a name can't be blank or hold control characters"
+  "junction O'Neil 1 1"                      => "a quote isn't closed. Put a name that has an apostrophe in double quotes"
+  "street Oak b z 100 left 1 right 1"        => "no junction is named \"z\""
+  "street Oak b c 0 left 1 right 1"          => "\"0\" isn't a length in whole metres, from 1 to 1,000,000"
+  "street Oak b c 9 left -1 right 1"         => "\"-1\" isn't a number of mailboxes, from 0 to 1,000,000,000"
+  "street Oak b c 9 left 2 no-ads 3 right 1" => "the left side has only 2 mailboxes, so 3 can't refuse advertising"
+  "street Oak b b 9 left 1 right 1"          => "both ends are in the same place. Add a junction at each bend"
+  "street Oak a c 9 left 1 right 1"          => "another street leaves \"a\" in the same direction. If one of them is curved, add a junction at its bend"
+  "crossing a toward c"                      => "no street joins \"a\" to \"c\""
+  "crossing a b"                             => "expected: crossing JUNCTION toward JUNCTION"
+}
+
+test "a street line with a word missing or misspelled is refused" {
+  ending = each("", "left", "left 1", "left 1 right", "right 1 left 1", "left 1 right 1 bussy")
+  expect complaint("street Oak b c 9 {ending}") == "expected: {Kind.street.form}"
+}
+
+test "no text makes the reader panic" (text: Text) { _ = complaint(text) }

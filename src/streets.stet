@@ -1,0 +1,65 @@
+// The street network, as the organizer describes it.
+
+import ./compass { Heading }
+
+// These ranges are far beyond any neighborhood's. They keep sums and products from overflowing.
+pub type Coordinate = Int where -10_000_000 <= it <= 10_000_000
+pub type Metres = Int where 1 <= it <= 1_000_000
+pub type Count = Int where 0 <= it <= 1_000_000_000
+
+pub data StreetMap { junctions: List<Junction> = [], blocks: List<Block> = [] }
+
+pub data Junction { name: Text, east: Coordinate, north: Coordinate, arms: List<Arm> = [] }
+
+// The part of a street between two junctions. Left and right are as seen from first to last.
+pub data Block {
+  street: Text,
+  first: Size,
+  last: Size,
+  metres: Metres,
+  left: Mailboxes,
+  right: Mailboxes,
+  is_busy: Bool,
+  crossings: List<End> = [],  // The ends that have a listed crossing.
+}
+
+pub data Mailboxes { total: Count, refusing: Count } where refusing <= total
+
+pub type End = first | last
+pub type Hand = left | right
+
+// One end of a block, where it meets a junction.
+pub data Arm { block: Size, end: End }
+
+pub data Side { block: Size, hand: Hand }
+
+pub fn End.other(self) -> End { if self is :first { :last } else { :first } }
+
+pub fn Hand.other(self) -> Hand { if self is :left { :right } else { :left } }
+
+pub fn Block.junction(self, end: End) -> Size { if end is :first { @first } else { @last } }
+
+pub fn Block.mailboxes(self, hand: Hand) -> Mailboxes {
+  if hand is :left { @left } else { @right }
+}
+
+pub fn Mailboxes.leaflets(self) -> Count {
+  // Each mailbox either gets a leaflet or refuses advertising.
+  claim result + @refusing == @total
+
+  @total - @refusing
+}
+
+pub fn StreetMap.leaflets(self, side: Side) -> Count {
+  @blocks[side.block].mailboxes(side.hand).leaflets()
+}
+
+pub fn Junction.heading_to(self, other: Junction) -> Heading {
+  Heading { east: other.east - @east, north: other.north - @north }
+}
+
+// The direction in which an arm leaves its junction.
+pub fn StreetMap.heading(self, arm: Arm) -> Heading {
+  block = @blocks[arm.block]
+  @junctions[block.junction(arm.end)].heading_to(@junctions[block.junction(arm.end.other())])
+}
