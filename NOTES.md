@@ -1,5 +1,8 @@
 # Notes
 
+## Open questions
+- **Does a busy road that stops on the map really end there?** It may only have reached the map's edge, and walking around its end would then cross it. So it's taken to go straight on, unless another street within 45 degrees continues it. Where it truly ends at a T, the far sidewalk isn't used to get past it.
+
 ## Rules that must always hold
 1. Each chosen street side gets its leaflets exactly once, however often it's walked, and no other side gets any.
 2. Each helper's route is one unbroken walk that leaves from the start and comes back to it.

@@ -63,3 +63,29 @@ pub fn StreetMap.heading(self, arm: Arm) -> Heading {
   block = @blocks[arm.block]
   @junctions[block.junction(arm.end)].heading_to(@junctions[block.junction(arm.end.other())])
 }
+
+// A road that leaves a junction. It has no arm if it's a road that stops there, carried on.
+pub data Spoke { heading: Heading, arm: Arm? }
+
+// The roads that leave a junction, counterclockwise. Each gap between two of them is a corner.
+pub fn StreetMap.spokes(self, junction: Size) -> List<Spoke> {
+  var spokes = @junctions[junction].arms.map(arm => Spoke { heading: @heading(arm), arm })
+  if @unmapped_road(junction) is some(heading) { spokes.push(Spoke { heading, arm: none }) }
+  spokes.sort_with((a, b) => a.heading.comes_before(b.heading))
+  spokes
+}
+
+// A road that stops may only have reached the edge of the map, and walking around its end would
+// then be crossing it. So a dead end is taken to go straight on, and so is a lone busy road, unless
+// a street within 45 degrees already continues it.
+fn StreetMap.unmapped_road(self, junction: Size) -> Heading? {
+  arms = @junctions[junction].arms
+  stopping = if arms.size == 1 { arms } else { arms.filter(arm => @blocks[arm.block].is_busy) }
+  [arm] = stopping else return none
+  onward = @heading(arm).reversed()
+  is_continued = arms.any(other => {
+    onward.leftward(@heading(other)).abs() < onward.ahead(@heading(other))
+  })
+
+  if is_continued { none } else { onward }
+}

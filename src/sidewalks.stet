@@ -1,0 +1,134 @@
+// Where a person can walk: the sides of the streets, joined at corners and by crossings.
+
+import graph
+import ./compass { Heading }
+import ./streets { Arm, End, Hand, Side, StreetMap }
+
+const quiet_crossing_metres = 10
+const busy_crossing_metres = 20
+
+// One end of one side of a block, so a block has four.
+pub data Curb { block: Size, end: End, hand: Hand }
+
+// To walk or deliver is to go along a side to its other end. To cross is to go over the block.
+pub type Action = walk | deliver | cross
+
+pub data Move { from: Curb, action: Action }
+
+pub fn Curb.side(self) -> Side { Side { block: @block, hand: @hand } }
+
+pub fn Curb.arm(self) -> Arm { Arm { block: @block, end: @end } }
+
+// The hand that the houses are on, for someone who walks along the block from here.
+pub fn Curb.houses(self) -> Hand {
+  if @end is :first { @hand } else { @hand.other() }
+}
+
+fn Curb.number(self) -> Size { 4 * @block + 2 * Int(@end) + Int(@hand) }
+
+pub fn Move.to(self) -> Curb {
+  match @action {
+    :walk | :deliver => Curb { ..@from, end: @from.end.other() }
+    :cross => Curb { ..@from, hand: @from.hand.other() }
+  }
+}
+
+pub fn Move.metres(self, map: StreetMap) -> Int {
+  block = map.blocks[@from.block]
+  match @action {
+    :walk | :deliver => block.metres
+    :cross => if block.is_busy { busy_crossing_metres } else { quiet_crossing_metres }
+  }
+}
+
+pub fn Move.heading(self, map: StreetMap) -> Heading {
+  along = map.heading(@from.arm())
+  if @action is not :cross { return along }
+  if @from.houses() is :left { along.turned_right() } else { along.turned_left() }
+}
+
+// Whether a move is plain walking, and crosses a busy road only at a listed crossing.
+spec fn is_safe_walking(map: StreetMap, move: Move) -> Bool {
+  block = map.blocks.get(move.from.block) else return false
+  match move.action {
+    :walk => true
+    :deliver => false
+    :cross => not block.is_busy or block.crossings.has(move.from.end)
+  }
+}
+
+// The network's nodes are corners, and its edges are numbered as `moves` is.
+pub type Sidewalks {
+  pub readonly map: StreetMap,
+  pub readonly corner_count: Size,
+  corner_by_curb: List<Size>,
+  moves: List<Move>,
+  costs: List<u32>,
+  network: graph.Network,
+}
+  claim every move in @moves { is_safe_walking(@map, move) }
+
+pub fn Sidewalks.new(take map: StreetMap) -> Sidewalks {
+  (corner_count, corner_by_curb) = number_corners(map)
+  moves = possible_moves(map)
+  edges: List<(Int, Int)> = moves.map(move => {
+    (Int(corner_by_curb[move.from.number()]), Int(corner_by_curb[move.to().number()]))
+  })
+
+  network = graph.Network.from_edges(corner_count, edges) else panic("every curb is at a corner")
+  costs = moves.map(move => u32(move.metres(map)))
+  Sidewalks { map, corner_count, corner_by_curb, moves, costs, network }
+}
+
+// Returns how many corners there are, and the corner that each curb is at.
+fn number_corners(map: StreetMap) -> (Size, List<Size>) {
+  var count: Size = 0, corner_by_curb = List.filled(4 * map.blocks.size, Size(0))
+  for junction in 0..map.junctions.size {
+    spokes = map.spokes(junction)
+    for index, spoke in spokes {
+      arm = spoke.arm else continue
+
+      // Looking out along a spoke, its own corner is on the left, and the last one's on the right.
+      for hand in Hand.all {
+        curb = Curb { block: arm.block, end: arm.end, hand }
+        corner = if curb.houses() is :left { index } else { (index - 1).floor_mod(spokes.size) }
+        corner_by_curb[curb.number()] = count + corner
+      }
+    }
+
+    count += spokes.size
+  }
+
+  (count, corner_by_curb)
+}
+
+fn possible_moves(map: StreetMap) -> List<Move> {
+  claim every move in result { is_safe_walking(map, move) }
+
+  var moves = List<Move>()
+  for number, block in map.blocks {
+    for end in End.all {
+      for hand in Hand.all {
+        from = Curb { block: number, end, hand }
+        moves.push(Move { from, action: :walk })
+        if not block.is_busy or block.crossings.has(end) {
+          moves.push(Move { from, action: :cross })
+        }
+      }
+    }
+  }
+
+  moves
+}
+
+pub fn Sidewalks.corner(self, curb: Curb) -> Size { @corner_by_curb[curb.number()] }
+
+// The shortest walk between two corners, or none if there's no safe one.
+pub fn Sidewalks.shortest_walk(self, from: Size, to: Size) -> List<Move>? {
+  claim if result is some(moves) {
+    every move in moves { is_safe_walking(@map, move) }
+  }
+
+  path = try @network.shortest_path(from, to, @costs)
+  path.edges.map(edge => @moves[edge])
+}

@@ -1,0 +1,58 @@
+import ./map_file
+
+// Block 0 is High Street, from the west to the middle.
+const west_arm = """
+  junction middle 0 0
+  junction west -100 0
+  junction east 100 0
+  junction north 0 100
+  junction south 0 -100
+  street High west middle 100 left 1 right 1 busy
+  """
+
+const side_streets = """
+  street Elm middle north 100 left 1 right 1
+  street Elm middle south 100 left 1 right 1
+  """
+
+const east_arm = "street High middle east 100 left 1 right 1 busy"
+
+// The length of the shortest walk from High Street's north side to its south side, in the middle.
+fn metres_to_get_across(lines: [Str]) -> Int? {
+  walks = Sidewalks(map_file.parse("{west_arm}\n{lines.join("\n")}"))
+  north = walks.corner(Curb { block: 0, end: :last, hand: :left })
+  south = walks.corner(Curb { block: 0, end: :last, hand: :right })
+  moves = try walks.shortest_walk(north, south)
+  moves.sum(move => move.metres(walks.map))
+}
+
+test "a busy road is crossed only where a crossing is listed" {
+  expect metres_to_get_across([side_streets, east_arm]) is none
+  expect metres_to_get_across([side_streets, east_arm, "crossing middle toward west"]) == 20
+  expect metres_to_get_across([side_streets, east_arm, "crossing middle toward east"]) == 40
+  expect metres_to_get_across([side_streets, east_arm, "crossing west toward middle"]) == 220
+}
+
+test "nobody walks around the end of a busy road that leaves the map" {
+  expect metres_to_get_across([]) is none
+  expect metres_to_get_across([side_streets]) is none
+  expect metres_to_get_across([side_streets, "crossing middle toward west"]) == 20
+}
+
+test "a road can be crossed where it stops being busy" {
+  expect metres_to_get_across(["street High middle east 100 left 1 right 1"]) == 10
+}
+
+test "the sides of two streets meet at the corner between them" {
+  walks = Sidewalks(map_file.parse("{west_arm}\n{side_streets}\n{east_arm}"))
+  north_of_high = walks.corner(Curb { block: 0, end: :last, hand: :left })
+  expect north_of_high == walks.corner(Curb { block: 1, end: :first, hand: :left })
+  expect north_of_high != walks.corner(Curb { block: 1, end: :first, hand: :right })
+  expect walks.corner_count == 4 + 4 * 2
+}
+
+test "a crossing heads for the other side" {
+  map = map_file.parse(west_arm)
+  from = Curb { block: 0, end: each(End.all), hand: :left }
+  expect Move { from, action: :cross }.heading(map).nearest_point() == :south
+}
