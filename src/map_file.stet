@@ -1,7 +1,10 @@
 // Reads a map file. README.md describes the format.
 
 import shlex
-import ./streets { Arm, Block, Coordinate, Count, End, Junction, Mailboxes, Metres, StreetMap }
+import ./compass { Point }
+import ./streets {
+  Arm, Block, Coordinate, Count, End, Junction, Mailboxes, Metres, Place, StreetMap,
+}
 
 pub data Mistake { line: Int?, message: Text }
 
@@ -13,6 +16,8 @@ table Kind | form: Str {
   junction | "junction NAME EAST NORTH"
   street   | "street NAME JUNCTION JUNCTION METRES left N [no-ads N] right N [no-ads N] [busy]"
   crossing | "crossing JUNCTION toward JUNCTION"
+  start    | "start NAME JUNCTION CORNER"
+  refill   | "refill NAME JUNCTION CORNER"
 }
 
 data Line { number: Int, kind: Kind, words: List<Text> }
@@ -20,9 +25,14 @@ data Line { number: Int, kind: Kind, words: List<Text> }
 type Reader { map: StreetMap = StreetMap {}, junction_numbers: Map<Text, Size> = Map() }
 
 pub fn parse(text: Str) -> StreetMap {
+  lines = lines_of(text).sorted_by(line => Int(line.kind))
   var reader = Reader {}
-  for line in lines_of(text).sorted_by(line => Int(line.kind)) {
+  for line in lines {
     reader.add(line) catch bad { fail Mistake { line: line.number, message: bad.message } }
+  }
+
+  if not lines.any(line => line.kind is :start) {
+    fail Mistake { line: none, message: "there's no start. Add a line: {Kind.start.form}" }
   }
 
   reader.map
@@ -65,6 +75,8 @@ fn Reader.add(edit self, line: Line) {
     :junction => @add_junction(line.words)
     :street => @add_street(line.words)
     :crossing => @add_crossing(line.words)
+    :start if not @map.places.is_empty() => fail bad("there's already a start")
+    :start | :refill => @add_place(line)
   }
 }
 
@@ -127,6 +139,24 @@ fn Reader.add_crossing(edit self, words: [Text]) {
     arm => @map.blocks[arm.block].junction(arm.end.other()) == far_end
   ) else fail bad("no street joins \"{here}\" to \"{there}\"")
   @map.blocks[arm.block].crossings.push_unique(arm.end)
+}
+
+fn Reader.add_place(edit self, line: Line) {
+  [name, at, direction] = line.words else fail line.kind.misread()
+  junction = @junction(at)
+  corner = Point.from_word(direction)
+    else fail bad("\"{direction}\" isn't a compass point, such as north or south-west")
+  spokes = @map.spokes(junction)
+  if spokes.is_empty() { fail bad("no street meets \"{at}\"") }
+  if spokes.any(spoke => spoke.heading.is_same_way(corner.heading())) {
+    fail bad("{direction} of \"{at}\" is in line with a road. Name a corner to one side of it")
+  }
+
+  if @map.places.any(place => place.name == name) {
+    fail bad("there's already a place named \"{name}\"")
+  }
+
+  @map.places.push(Place { name, junction, corner })
 }
 
 // The rest of a street's line.

@@ -5,12 +5,13 @@ const small_map = """
   junction b 100 0
   junction c 200 0
   street Elm a b 100 left 5 right 6
+  start Home a north
   """
 
-// The message for a line that's added to a small map, as its fifth.
+// The message for a line that's added to a small map, as its sixth.
 fn complaint(line: Str) -> Text {
   _ = parse("{small_map}\n{line}") catch mistake {
-    return if mistake.line == 5 { mistake.message } else { "at another line" }
+    return if mistake.line == 6 { mistake.message } else { "at another line" }
   }
 
   "accepted"
@@ -38,8 +39,15 @@ test "comments, a byte-order mark, CR LF and the order of the kinds of line don'
   expect parse(text) == parse("{small_map}\ncrossing a toward b")
 }
 
+test "the start is the first place, and a map needs one" {
+  map = parse("refill Shop b south\n{small_map}")
+  expect map.places.map(place => place.name) == ["Home", "Shop"]
+  expect map.places[1].junction == 1 and map.places[1].corner == :south
+  expect parse(small_map.replace("start", "refill")) fails Mistake { line: none, .. }
+}
+
 test complaint {
-  "road Elm"                                 => "\"road\" isn't one of: junction, street, crossing"
+  "road Elm"                                 => "\"road\" isn't one of: junction, street, crossing, start, refill"
   "junction d 1"                             => "expected: junction NAME EAST NORTH"
   "junction a 1 1"                           => "there's already a junction named \"a\""
   "junction d 1.5 1"                         => "\"1.5\" isn't a position in whole metres, from -10,000,000 to 10,000,000"
@@ -54,6 +62,12 @@ test complaint {
   "street Oak a c 9 left 1 right 1"          => "another street leaves \"a\" in the same direction. If one of them is curved, add a junction at its bend"
   "crossing a toward c"                      => "no street joins \"a\" to \"c\""
   "crossing a b"                             => "expected: crossing JUNCTION toward JUNCTION"
+  "start Shop b north"                       => "there's already a start"
+  "refill Home b north"                      => "there's already a place named \"Home\""
+  "refill Shop b"                            => "expected: refill NAME JUNCTION CORNER"
+  "refill Shop b up"                         => "\"up\" isn't a compass point, such as north or south-west"
+  "refill Shop b west"                       => "west of \"b\" is in line with a road. Name a corner to one side of it"
+  "refill Shop c north"                      => "no street meets \"c\""
 }
 
 test "a street line with a word missing or misspelled is refused" {

@@ -2,7 +2,7 @@
 
 import graph
 import ./compass { Heading }
-import ./streets { Arm, End, Hand, Side, StreetMap }
+import ./streets { Arm, End, Hand, Place, Side, StreetMap }
 
 const quiet_crossing_metres = 10
 const busy_crossing_metres = 20
@@ -61,6 +61,7 @@ spec fn is_safe_walking(map: StreetMap, move: Move) -> Bool {
 pub type Sidewalks {
   pub readonly map: StreetMap,
   pub readonly corner_count: Size,
+  first_corner: List<Size>,  // By junction. A junction's corners are numbered in a row.
   corner_by_curb: List<Size>,
   moves: List<Move>,
   costs: List<u32>,
@@ -69,7 +70,13 @@ pub type Sidewalks {
   claim every move in @moves { is_safe_walking(@map, move) }
 
 pub fn Sidewalks.new(take map: StreetMap) -> Sidewalks {
-  (corner_count, corner_by_curb) = number_corners(map)
+  var corner_count: Size = 0, first_corner = List<Size>()
+  for junction in 0..map.junctions.size {
+    first_corner.push(corner_count)
+    corner_count += map.spokes(junction).size
+  }
+
+  corner_by_curb = corners_of_curbs(map, first_corner)
   moves = possible_moves(map)
   edges: List<(Int, Int)> = moves.map(move => {
     (Int(corner_by_curb[move.from.number()]), Int(corner_by_curb[move.to().number()]))
@@ -77,12 +84,11 @@ pub fn Sidewalks.new(take map: StreetMap) -> Sidewalks {
 
   network = graph.Network.from_edges(corner_count, edges) else panic("every curb is at a corner")
   costs = moves.map(move => u32(move.metres(map)))
-  Sidewalks { map, corner_count, corner_by_curb, moves, costs, network }
+  Sidewalks { map, corner_count, first_corner, corner_by_curb, moves, costs, network }
 }
 
-// Returns how many corners there are, and the corner that each curb is at.
-fn number_corners(map: StreetMap) -> (Size, List<Size>) {
-  var count: Size = 0, corner_by_curb = List.filled(4 * map.blocks.size, Size(0))
+fn corners_of_curbs(map: StreetMap, first_corner: [Size]) -> List<Size> {
+  var corner_by_curb = List.filled(4 * map.blocks.size, Size(0))
   for junction in 0..map.junctions.size {
     spokes = map.spokes(junction)
     for index, spoke in spokes {
@@ -92,14 +98,12 @@ fn number_corners(map: StreetMap) -> (Size, List<Size>) {
       for hand in Hand.all {
         curb = Curb { block: arm.block, end: arm.end, hand }
         corner = if curb.houses() is :left { index } else { (index - 1).floor_mod(spokes.size) }
-        corner_by_curb[curb.number()] = count + corner
+        corner_by_curb[curb.number()] = first_corner[junction] + corner
       }
     }
-
-    count += spokes.size
   }
 
-  (count, corner_by_curb)
+  corner_by_curb
 }
 
 fn possible_moves(map: StreetMap) -> List<Move> {
@@ -122,6 +126,13 @@ fn possible_moves(map: StreetMap) -> List<Move> {
 }
 
 pub fn Sidewalks.corner(self, curb: Curb) -> Size { @corner_by_curb[curb.number()] }
+
+// The corner that a place is at, which is the one after the last spoke that comes before it.
+pub fn Sidewalks.corner_of(self, place: Place) -> Size {
+  spokes = @map.spokes(place.junction)
+  passed = spokes.count(spoke => spoke.heading.comes_before(place.corner.heading()))
+  @first_corner[place.junction] + (passed - 1).floor_mod(spokes.size)
+}
 
 // The shortest walk between two corners, or none if there's no safe one.
 pub fn Sidewalks.shortest_walk(self, from: Size, to: Size) -> List<Move>? {

@@ -1,3 +1,4 @@
+import ./compass { Point }
 import ./map_file
 
 // Block 0 is High Street, from the west to the middle.
@@ -8,6 +9,7 @@ const west_arm = """
   junction north 0 100
   junction south 0 -100
   street High west middle 100 left 1 right 1 busy
+  start Home west north
   """
 
 const side_streets = """
@@ -55,4 +57,16 @@ test "a crossing heads for the other side" {
   map = map_file.parse(west_arm)
   from = Curb { block: 0, end: each(End.all), hand: :left }
   expect Move { from, action: :cross }.heading(map).nearest_point() == :south
+}
+
+test "a place is at the corner that its compass point names" {
+  (corner, block, end, hand) = each(
+    (Point.north_west, 0, End.last, Hand.left),
+    (Point.south_west, 0, End.last, Hand.right),
+    (Point.north_east, 3, End.first, Hand.left),
+    (Point.south_east, 3, End.first, Hand.right),
+  )
+  walks = Sidewalks(map_file.parse("{west_arm}\n{side_streets}\n{east_arm}"))
+  place = Place { name: "Shop", junction: 0, corner }
+  expect walks.corner_of(place) == walks.corner(Curb { block, end, hand })
 }

@@ -1,13 +1,23 @@
 // The street network, as the organizer describes it.
 
-import ./compass { Heading }
+import ./compass { Heading, Point }
 
 // These ranges are far beyond any neighborhood's. They keep sums and products from overflowing.
 pub type Coordinate = Int where -10_000_000 <= it <= 10_000_000
 pub type Metres = Int where 1 <= it <= 1_000_000
 pub type Count = Int where 0 <= it <= 1_000_000_000
 
-pub data StreetMap { junctions: List<Junction> = [], blocks: List<Block> = [] }
+// The number of the start among a map's places.
+pub const start = 0
+
+pub data StreetMap {
+  junctions: List<Junction> = [],
+  blocks: List<Block> = [],
+  places: List<Place> = [],
+}
+
+// Where a bag can be filled: the start, or a place to park a refill box.
+pub data Place { name: Text, junction: Size, corner: Point }
 
 pub data Junction { name: Text, east: Coordinate, north: Coordinate, arms: List<Arm> = [] }
 
@@ -33,11 +43,17 @@ pub data Arm { block: Size, end: End }
 
 pub data Side { block: Size, hand: Hand }
 
-pub fn End.other(self) -> End { if self is :first { :last } else { :first } }
+pub fn End.other(self) -> End {
+  if self is :first { :last } else { :first }
+}
 
-pub fn Hand.other(self) -> Hand { if self is :left { :right } else { :left } }
+pub fn Hand.other(self) -> Hand {
+  if self is :left { :right } else { :left }
+}
 
-pub fn Block.junction(self, end: End) -> Size { if end is :first { @first } else { @last } }
+pub fn Block.junction(self, end: End) -> Size {
+  if end is :first { @first } else { @last }
+}
 
 pub fn Block.mailboxes(self, hand: Hand) -> Mailboxes {
   if hand is :left { @left } else { @right }
