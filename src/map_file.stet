@@ -14,7 +14,7 @@ data BadLine { message: Text }
 // Lines are read in this order, whatever their order in the file, as each kind builds on the last.
 table Kind | form: Str {
   junction | "junction NAME EAST NORTH"
-  street   | "street NAME JUNCTION JUNCTION METRES left N [no-ads N] right N [no-ads N] [busy]"
+  street   | "street NAME JUNCTION JUNCTION METRES left N [no-ads N] right N [no-ads N] [busy] [bridge]"
   crossing | "crossing JUNCTION toward JUNCTION"
   start    | "start NAME JUNCTION CORNER"
   refill   | "refill NAME JUNCTION CORNER"
@@ -22,7 +22,11 @@ table Kind | form: Str {
 
 data Line { number: Int, kind: Kind, words: List<Text> }
 
-type Reader { map: StreetMap = StreetMap {}, junction_numbers: Map<Text, Size> = Map() }
+type Reader {
+  map: StreetMap = StreetMap {},
+  junction_numbers: Map<Text, Size> = Map(),
+  busy_blocks: List<Size> = [],
+}
 
 pub fn parse(text: Str) -> StreetMap {
   lines = lines_of(text).sorted_by(line => Int(line.kind))
@@ -97,6 +101,7 @@ fn Reader.add_street(edit self, words: [Text]) {
   left = rest.mailboxes("left")
   right = rest.mailboxes("right")
   is_busy = rest.skip("busy")
+  is_bridge = rest.skip("bridge")
   if not rest.unread.is_empty() { fail Kind.street.misread() }
   @add_block(Block {
     street,
@@ -106,7 +111,29 @@ fn Reader.add_street(edit self, words: [Text]) {
     left,
     right,
     is_busy,
+    is_bridge,
   })
+
+  @check_for_collision(@map.blocks.size - 1)
+}
+
+// If a street ran over a busy road with no junction, helpers would be sent across the traffic.
+fn Reader.check_for_collision(edit self, number: Size) {
+  block = @map.blocks[number]
+  hit = if block.is_busy {
+    @map.blocks[..number].find_where(other => @map.collide(block, other))
+  } else {
+    @busy_blocks.filter(other => @map.collide(block, @map.blocks[other])).first()
+  }
+
+  if hit is some(other) {
+    fail bad(
+      "{block.street} runs into {@map.blocks[other].street}, and one of them is busy. "
+        + "Give them a junction, or end this line with \"bridge\" if it passes over or under"
+    )
+  }
+
+  if block.is_busy { @busy_blocks.push(number) }
 }
 
 // The sidewalks at a junction are joined by the order of its arms, so each needs its own direction.

@@ -76,3 +76,25 @@ test "a street line with a word missing or misspelled is refused" {
 }
 
 test "no text makes the reader panic" (text: Text) { _ = complaint(text) }
+
+// Whether a street between two positions is refused beside a busy road from (0, 50) to (100, 50).
+fn collides(from: Str, to: Str, ending: Str) -> Bool {
+  busy_road = "junction w 0 50\njunction e 100 50\nstreet High w e 100 left 1 right 1 busy"
+  lane = "junction p {from}\njunction q {to}\nstreet Lane p q 60 left 1 right 1 {ending}"
+  _ = parse(each("{small_map}\n{busy_road}\n{lane}", "{small_map}\n{lane}\n{busy_road}")) catch e {
+    expect e.message.contains("runs into")
+    return true
+  }
+
+  false
+}
+
+test "a street can't run into a busy road without a junction, unless it's a bridge" {
+  expect collides("50 20", "50 80", "")
+  expect collides("50 20", "50 50", "")
+  expect collides("100 50", "150 50", "")
+  expect not collides("50 20", "50 80", "bridge")
+  expect not collides("50 20", "50 49", "")
+  expect not collides("101 20", "101 80", "")
+  expect not collides("101 50", "150 50", "")
+}
