@@ -10,3 +10,7 @@
 4. Nobody runs out: no stretch between refills needs more leaflets than a bag holds.
 5. No leaflet is counted for a mailbox that refuses advertising.
 6. The plan never needs more leaflets or more helpers than there are.
+
+## Other rules
+- A mailbox 500 m from the start counts for half as much as one beside it, when sides are chosen.
+- A crossing counts as 10 m of walking, or 20 m on a busy road.

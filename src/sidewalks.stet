@@ -143,3 +143,26 @@ pub fn Sidewalks.shortest_walk(self, from: Size, to: Size) -> List<Move>? {
   path = try @network.shortest_path(from, to, @costs)
   path.edges.map(edge => @moves[edge])
 }
+
+// Calls `reach` with each corner and its distance from the nearest of `origins`, nearest first. The
+// search goes on through a corner only if `reach` returns true.
+pub fn Sidewalks.explore(self, origins: [Size], reach: fn(Size, Int) -> Bool) {
+  var search = graph.Search.new(@network.graph.node_count)
+
+  // allow(slow-guard): the guard loops over the origins, and there are only one or two.
+  search.start(origins.map(corner => graph.Step { to: corner, cost: 0 }))
+  while search.next() is some((corner, metres)) {
+    if reach(corner, metres) { search.relax_out_edges(@network, @costs, _ => 0) }
+  }
+}
+
+// The distance to each corner, or none where there's no safe walk.
+pub fn Sidewalks.metres_from(self, origin: Size) -> List<Int?> {
+  var distances = List<Int?>.filled(@corner_count, none)
+  @explore([origin], (corner, metres) => {
+    distances[corner] = metres
+    true
+  })
+
+  distances
+}

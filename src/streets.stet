@@ -67,6 +67,10 @@ pub fn Mailboxes.leaflets(self) -> Count {
   @total - @refusing
 }
 
+pub fn StreetMap.sides(self) -> List<Side> {
+  List.filled_by(2 * @blocks.size, index => Side { block: index / 2, hand: Hand.all[index % 2] })
+}
+
 pub fn StreetMap.leaflets(self, side: Side) -> Count {
   @blocks[side.block].mailboxes(side.hand).leaflets()
 }

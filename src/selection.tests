@@ -1,0 +1,58 @@
+import ./map_file
+
+// A straight quiet road that runs east from the start. Each block is (metres, left side's
+// mailboxes).
+fn road(blocks: [(Int, Str)], extra_lines: Str = "") -> Sidewalks {
+  var text = "junction j0 0 0\nstart Home j0 north\n{extra_lines}\n", east = 0
+  for index, (metres, left) in blocks {
+    east += metres
+    text.add("junction j{index + 1} {east} 0\n")
+    text.add("street Long j{index} j{index + 1} {metres} left {left} right 0\n")
+  }
+
+  Sidewalks(map_file.parse(text))
+}
+
+fn select(walks: Sidewalks, leaflets: Int) -> Selection {
+  choose(walks, Campaign { leaflets, helpers: 1, bag: 50, worth: 100 })
+}
+
+fn chosen_blocks(walks: Sidewalks, leaflets: Int) -> List<Int> {
+  select(walks, leaflets).chosen.map(side => Int(side.block)).sorted()
+}
+
+test "the nearest sides are chosen, until the leaflets run out" {
+  walks = road([(100, "10"), (100, "10"), (100, "10")])
+  expect chosen_blocks(walks, 9) == []
+  expect chosen_blocks(walks, 20) == [0, 1]
+  expect chosen_blocks(walks, 29) == [0, 1]
+  expect chosen_blocks(walks, 1000) == [0, 1, 2]
+}
+
+test "a crowded side is better than a thin one that's a little nearer" {
+  expect chosen_blocks(road([(100, "3"), (100, "40")]), 40) == [1]
+}
+
+test "mailboxes that refuse advertising don't make a side worth covering, or too big" {
+  walks = road([(100, "40 no-ads 40"), (100, "60 no-ads 10")])
+  expect select(walks, 50) == Selection { chosen: [Side { block: 1, hand: :left }], left_out: [] }
+}
+
+test "a long walk is made for an estate, but not for a few houses" {
+  expect chosen_blocks(road([(100, "10"), (2000, "0"), (50, "5")]), 1000) == [0]
+  estate = [(100, "10"), (2000, "0"), (50, "30"), (50, "30"), (50, "30")]
+  expect chosen_blocks(road(estate), 1000) == [0, 2, 3, 4]
+}
+
+test "a side that can't be chosen is listed with the reason" {
+  island = "junction p 0 50\njunction q 90 50\nstreet Island p q 90 left 8 right 0"
+  walks = road([(100, "51"), (201, "2"), (200, "20")], island)
+  expect select(walks, 1000) == Selection {
+    chosen: [Side { block: 3, hand: :left }],
+    left_out: [
+      LeftOut { side: Side { block: 0, hand: :left }, obstacle: :unreachable },
+      LeftOut { side: Side { block: 1, hand: :left }, obstacle: :more_than_a_bag },
+      LeftOut { side: Side { block: 2, hand: :left }, obstacle: :too_sparse },
+    ],
+  }
+}
