@@ -1,7 +1,7 @@
 // Picks the street sides to cover, by growing an area outward from the start.
 
 import ./campaign { Campaign }
-import ./sidewalks { Curb, Sidewalks }
+import ./sidewalks { Sidewalks, curb_of }
 import ./streets { Count, Side }
 
 // A mailbox this far from the start is worth half as much as one next door.
@@ -34,8 +34,8 @@ pub fn choose(walks: Sidewalks, campaign: Campaign) -> Selection {
     leaflets = walks.map.leaflets(side)
     if leaflets == 0 { continue }
     metres = walks.map.blocks[side.block].metres
-    first = walks.corner(Curb { block: side.block, end: :first, hand: side.hand })
-    last = walks.corner(Curb { block: side.block, end: :last, hand: side.hand })
+    first = walks.corner(curb_of(side, :first))
+    last = walks.corner(curb_of(side, :last))
     (some(to_first), some(to_last)) = (from_start[first], from_start[last]) else {
       left_out.push(LeftOut { side, obstacle: :unreachable })
       continue

@@ -15,6 +15,8 @@ pub type Action = walk | deliver | cross
 
 pub data Move { from: Curb, action: Action }
 
+pub fn curb_of(side: Side, end: End) -> Curb { Curb { block: side.block, end, hand: side.hand } }
+
 pub fn Curb.side(self) -> Side { Side { block: @block, hand: @hand } }
 
 pub fn Curb.arm(self) -> Arm { Arm { block: @block, end: @end } }
