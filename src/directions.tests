@@ -1,0 +1,81 @@
+import ./map_file
+import ./sidewalks { Action }
+import ./streets { End, Hand }
+
+// Elm Street runs north, past Ash Road and over High Street, and then bends to a dead end.
+const elm_street = """
+  junction foot 0 0
+  junction ash 0 100
+  junction high 0 200
+  junction "the bend" 0 300
+  junction head 70 370
+  junction ash-end -100 100
+  junction high-west -100 200
+  junction high-east 100 200
+  street "Elm Street" foot ash 100 left 10 no-ads 1 right 3
+  street "Elm Street" high ash 110 left 4 right 20 no-ads 2
+  street "Elm Street" high "the bend" 100 left 1 right 1
+  street "Elm Street" "the bend" head 100 left 1 right 1
+  street "Ash Road" ash ash-end 100 left 1 right 1
+  street "High Street" high high-west 100 left 1 right 1 busy
+  street "High Street" high high-east 100 left 1 right 1 busy
+  crossing high toward high-west
+  start Home foot west
+  refill Shop high north-east
+  """
+
+fn step(action: Action, block: Size, end: End, hand: Hand) -> Move {
+  Move { from: Curb { block, end, hand }, action }
+}
+
+fn spoken(moves: [Move]) -> List<Text> {
+  for_moves(map_file.parse(elm_street), moves).map(each_one => "{each_one.kind}: {each_one.words}")
+}
+
+test "a delivery carries on over a quiet street, but stops at a busy one" {
+  expect spoken([
+    step(:deliver, 0, :first, :left),
+    step(:cross, 4, :first, :left),
+    step(:deliver, 1, :last, :right),
+    step(:cross, 5, :first, :left),
+    step(:deliver, 2, :first, :left),
+  ])
+    == [
+      "deliver: From here, go north along Elm Street, west side, for 210 m to High Street, "
+        + "crossing Ash Road. 27 leaflets, on your left. Skip 3 no-ads mailboxes.",
+      "busy_crossing: Keep straight on and cross High Street at the safe crossing, "
+        + "to the north-west corner.",
+      "deliver: Keep straight on and go north along Elm Street, west side, for 100 m to the bend. "
+        + "1 leaflet, on your left.",
+    ]
+}
+
+test "walking and delivering are never in the same direction" {
+  expect spoken([step(:walk, 0, :first, :right), step(:deliver, 1, :last, :left)]) == [
+    "walk: From here, go north along Elm Street, east side, for 100 m to Ash Road.",
+    "deliver: Keep straight on and go north along Elm Street, east side, for 110 m to High Street. "
+      + "4 leaflets, on your right.",
+  ]
+}
+
+test "a bend, a dead end and doubling back" {
+  expect spoken([
+    step(:walk, 2, :first, :left),
+    step(:walk, 3, :first, :left),
+    step(:cross, 3, :last, :left),
+    step(:walk, 3, :last, :right),
+    step(:walk, 3, :first, :right),
+  ])[1..]
+    == [
+      "walk: Bear right and go north-east along Elm Street, north-west side, for 100 m to its end.",
+      "walk: Turn right and cross Elm Street to its south-east side.",
+      "walk: Turn right and go south-west along Elm Street, south-east side, for 100 m to the bend.",
+      "walk: Turn around and go north-east along Elm Street, south-east side, for 100 m to its end.",
+    ]
+}
+
+test "a place is described by its streets" {
+  map = map_file.parse(elm_street)
+  expect place_words(map, map.places[0]) == "Home (Elm Street, west of foot)"
+  expect place_words(map, map.places[1]) == "Shop (north-east corner of Elm Street and High Street)"
+}
