@@ -8,6 +8,10 @@ import ./streets {
 
 pub data Mistake { line: Int?, message: Text }
 
+pub fn Mistake.words(self) -> Text {
+  if @line is some(number) { "line {number} of the map: {@message}" } else { @message }
+}
+
 // What's wrong with the line that's being read.
 data BadLine { message: Text }
 

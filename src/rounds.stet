@@ -2,13 +2,9 @@
 // The walks in between are left out, since each is just the shortest.
 
 import ./distances { Distances, Spot }
+import ./effort
 import ./sidewalks { Curb, Sidewalks, curb_of }
 import ./streets { Side }
-
-// Effort is time, counted as the metres that could be walked in it.
-pub const metres_per_minute = 80
-pub const effort_per_leaflet = 20
-pub const effort_per_bag = 160
 
 // The delivery of one chosen side, in one direction. `job` is the side's number among the chosen.
 pub data Visit { job: Size, from: Curb, entry: Spot, exit: Spot, metres: Int, leaflets: Int }
@@ -61,7 +57,7 @@ pub fn Visit.reversed(self) -> Visit {
   Visit { ..self, from: Curb { ..@from, end: @from.end.other() }, entry: @exit, exit: @entry }
 }
 
-pub fn Visit.effort(self) -> Int { @metres + effort_per_leaflet * @leaflets }
+pub fn Visit.effort(self) -> Int { @metres + effort.per_leaflet * @leaflets }
 
 pub fn Trip.leaflets(self) -> Int { @visits.sum(visit => visit.leaflets) }
 
