@@ -3,6 +3,7 @@ import io
 import system
 import ./campaign { Amount, Campaign }
 import ./map_file
+import ./overview
 import ./planner
 import ./sheets
 import ./sidewalks { Sidewalks }
@@ -41,10 +42,15 @@ fn main() -> u8 {
   }
 
   plan = planner.make_plan(walks, campaign)
-  if plan.routes.is_empty() { return complain(1, "no street side can be covered") }
-  pages = List.filled_by(plan.routes.size, index => {
-    sheets.sheet(walks.map, plan.routes[index], index + 1, plan.routes.size)
-  })
+  if plan.routes.is_empty() {
+    for section in overview.left_out(walks.map, plan.selection.left_out) { io.print_error(section) }
+    return complain(1, "no street side can be covered with these --leaflets, --bag and --worth")
+  }
+
+  var pages: List<Text> = [overview.page(walks.map, campaign, plan)]
+  for index, route in plan.routes {
+    pages.push(sheets.sheet(walks.map, route, index + 1, plan.routes.size))
+  }
 
   io.write_stdout(pages.join(page_break)) catch e { return complain(3, "the output was lost: {e}") }
 

@@ -18,21 +18,23 @@ fn with_tool(scene: fn()) {
 
 test "a sheet says where to deliver, where to walk and when to refill" with scenarios {
   with_tool(() => {
-    expect run_command("close --leaflets 10") == CommandResult {
-      stdout: """
-        HELPER 1 OF 1
-        10 leaflets, 0.3 km, about 10 min
+    run = run_command("close --leaflets 10")
+    expect run.exit_code == 0 and run.stderr == ""
+    pages = run.stdout.split_text(page_break).list()
+    expect pages.size == 2 and pages[0].starts_with("LEAFLET PLAN\n")
+    expect pages[1] == """
+      HELPER 1 OF 1
+      10 leaflets, 0.3 km, about 10 min
 
-        BAG 1 OF 1: Take 10 leaflets at Surgery (Elm Close, west of gate).
-           1. [ ] DELIVER  From here, go north along Elm Close, west side, for 120 m to
-                           its end. 10 leaflets, on your left. Skip 2 no-ads mailboxes.
-           2.     walk     Turn around and go south along Elm Close, west side, for 120
-                           m to its end.
+      BAG 1 OF 1: Take 10 leaflets at Surgery (Elm Close, west of gate).
+         1. [ ] DELIVER  From here, go north along Elm Close, west side, for 120 m to
+                         its end. 10 leaflets, on your left. Skip 2 no-ads mailboxes.
+         2.     walk     Turn around and go south along Elm Close, west side, for 120
+                         m to its end.
 
-        DONE: You're back at Surgery (Elm Close, west of gate).
+      DONE: You're back at Surgery (Elm Close, west of gate).
 
-        """,
-    }
+      """
 
     expect run_command("close --leaflets 19 --bag 10").stdout.contains("BAG 2 OF 2")
     expect run_command("- --leaflets 19", input: close) == run_command("close --leaflets 19")
@@ -51,8 +53,12 @@ test "a mistake prints no sheets, and has an exit code" with scenarios {
       == CommandResult { exit_code: 2, stderr: "leaflets: none: no such file or folder\n" }
     expect run_command("latin --leaflets 9")
       == CommandResult { exit_code: 1, stderr: "leaflets: the map isn't UTF-8 text\n" }
-    expect run_command("close --leaflets 8")
-      == CommandResult { exit_code: 1, stderr: "leaflets: no street side can be covered\n" }
+    expect run_command("close --leaflets 8") == CommandResult {
+      exit_code: 1,
+      stderr: "leaflets: no street side can be covered with these --leaflets, --bag and --worth\n",
+    }
+
+    expect run_command("close --leaflets 99 --bag 8").stderr.contains("more than a bag")
     bad = run_command("bad --leaflets 9")
     expect bad.exit_code == 1 and bad.stdout == ""
     expect bad.stderr.starts_with("leaflets: line 2 of the map: expected: street NAME")
