@@ -5,7 +5,7 @@ import ./sidewalks { Sidewalks }
 // A corner's number in a table of distances.
 pub type Spot = Size
 
-pub type Distances { spot_by_corner: List<Spot?>, spot_count: Size, metres: List<Int> }
+pub type Distances { spot_by_corner: List<Spot?>, pub readonly spot_count: Size, metres: List<Int> }
 
 // All of the corners have to be reachable from one another. Repeats are ignored.
 pub fn Distances.new(walks: Sidewalks, corners: [Size]) -> Distances {

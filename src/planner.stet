@@ -2,7 +2,8 @@
 
 import ./campaign { Campaign }
 import ./plan { Leg, Plan, Route }
-import ./rounds { Round, Visit, Workload }
+import ./refills
+import ./rounds { Visit, Workload }
 import ./rules
 import ./selection
 import ./sidewalks { Move, Sidewalks }
@@ -13,10 +14,9 @@ pub fn make_plan(walks: Sidewalks, campaign: Campaign) -> Plan {
 
   picked = selection.choose(walks, campaign)
   work = Workload(walks, picked.chosen, campaign.bag)
-  drafts =
-    share_out(walks.map, work.visits, campaign.helpers).map(share => work.nearest_first(share))
-  routes =
-    drafts.filter(round => not round.trips.is_empty()).map(round => route(walks, work, round))
+  shares = share_out(walks.map, work.visits, campaign.helpers)
+  drafts = shares.map(share => work.nearest_first(share))
+  routes = drafts.filter(round => not round.is_empty()).map(round => route(walks, work, round))
   plan = Plan { selection: picked, routes }
   if rules.broken_rule(walks, campaign, plan) is some(rule) {
     panic("the plan breaks a rule: {rule}")
@@ -48,11 +48,11 @@ fn bearing(map: StreetMap, visit: Visit) -> F64 {
   F64(first.north + last.north).atan2(F64(first.east + last.east))
 }
 
-// Fills in the walks between a round's deliveries.
-fn route(walks: Sidewalks, work: Workload, round: Round) -> Route {
+// Fills in the refills, and the walks between a round's deliveries.
+fn route(walks: Sidewalks, work: Workload, round: [Visit]) -> Route {
   var legs = List<Leg>()
-  for index, trip in round.trips {
-    var leg = Leg { from: trip.depot.place, to: work.depot_after(round, index).place, moves: [] }
+  for trip in refills.cut_into_trips(work, round) {
+    var leg = Leg { from: trip.from.place, to: trip.to.place, moves: [] }
     var corner = walks.corner_of(walks.map.places[leg.from])
     for visit in trip.visits {
       delivery = Move { from: visit.from, action: :deliver }

@@ -1,5 +1,5 @@
-// The outline of a plan: which sides each helper delivers, in what order, and where they refill.
-// The walks in between are left out, since each is just the shortest.
+// The outline of a plan. A round is the list of visits that one helper makes, in order. The walks
+// in between are left out, since each is just the shortest, and so are the refills.
 
 import ./distances { Distances, Spot }
 import ./effort
@@ -12,14 +12,16 @@ pub data Visit { job: Size, from: Curb, entry: Spot, exit: Spot, metres: Int, le
 // A place to fill a bag that can be reached from the start.
 pub data Depot { place: Size, spot: Spot }
 
-// One bagful. It begins at its depot, and ends at the next trip's, or else at the start.
-pub data Trip { depot: Depot, visits: List<Visit> = [] }
+// The work to be done.
+pub data Workload {
+  visits: List<Visit>,  // By job.
+  start: Depot,
+  nearby_depots: List<List<Depot>>,  // By spot.
+  distances: Distances,
+  bag: Int,
+}
 
-// One helper's trips. The first begins at the start.
-pub data Round { trips: List<Trip> = [] }
-
-// The work to be done. `visits` has one for each job, and `depots` begins with the start.
-pub data Workload { visits: List<Visit>, depots: List<Depot>, distances: Distances, bag: Int }
+const nearby_depot_count = 3
 
 pub fn Workload.new(walks: Sidewalks, chosen: [Side], bag: Int) -> Workload {
   map = walks.map
@@ -48,10 +50,14 @@ pub fn Workload.new(walks: Sidewalks, chosen: [Side], bag: Int) -> Workload {
     }
   })
 
-  Workload { visits, depots, distances, bag }
-}
+  nearby_depots = List.filled_by(distances.spot_count, spot => {
+    copy depots
+      .sorted_by(depot => distances.between(spot, depot.spot))
+      .first_items(nearby_depot_count)
+  })
 
-pub fn Workload.start(self) -> Depot { @depots[0] }
+  Workload { visits, start: depots[0], nearby_depots, distances, bag }
+}
 
 pub fn Visit.reversed(self) -> Visit {
   Visit { ..self, from: Curb { ..@from, end: @from.end.other() }, entry: @exit, exit: @entry }
@@ -59,40 +65,33 @@ pub fn Visit.reversed(self) -> Visit {
 
 pub fn Visit.effort(self) -> Int { @metres + effort.per_leaflet * @leaflets }
 
-pub fn Trip.leaflets(self) -> Int { @visits.sum(visit => visit.leaflets) }
-
-// Where the trip with this number ends.
-pub fn Workload.depot_after(self, round: Round, trip: Int) -> Depot {
-  round.trips.get(trip + 1)?.depot else @start()
-}
-
-// The depot that's least out of the way between two spots.
+// The depot that's least out of the way between two spots, of those that are near either.
 pub fn Workload.depot_between(self, from: Spot, to: Spot) -> Depot {
-  @depots.min_by(depot => @distances.between(from, depot.spot) + @distances.between(to, depot.spot))
-    else panic("the start is a depot")
+  var best = @start
+  for spot in [from, to] {
+    for depot in @nearby_depots[spot] {
+      if @metres_via(from, depot, to) < @metres_via(from, best, to) { best = depot }
+    }
+  }
+
+  best
 }
 
-// Always goes on to the nearest side that's left, and refills when that one won't fit.
-pub fn Workload.nearest_first(self, take visits: List<Visit>) -> Round {
-  var round = Round {}, spot = @start().spot, room = 0
+pub fn Workload.metres_via(self, from: Spot, depot: Depot, to: Spot) -> Int {
+  @distances.between(depot.spot, from) + @distances.between(depot.spot, to)
+}
+
+// Orders the visits by always going on to the nearest that's left.
+pub fn Workload.nearest_first(self, take visits: List<Visit>) -> List<Visit> {
+  var round = List<Visit>(), spot = @start.spot
   loop {
     nearest = visits.find_min_by(visit => {
       min(@distances.between(spot, visit.entry), @distances.between(spot, visit.exit))
     }) else return round
 
-    var visit = visits.remove(nearest)
-    if @distances.between(spot, visit.exit) < @distances.between(spot, visit.entry) {
-      visit = visit.reversed()
-    }
-
-    if visit.leaflets > room {
-      depot = if round.trips.is_empty() { @start() } else { @depot_between(spot, visit.entry) }
-      round.trips.push(Trip { depot })
-      room = @bag
-    }
-
-    round.trips[round.trips.size - 1].visits.push(visit)
-    room -= visit.leaflets
-    spot = visit.exit
+    visit = visits.remove(nearest)
+    is_backward = @distances.between(spot, visit.exit) < @distances.between(spot, visit.entry)
+    round.push(if is_backward { visit.reversed() } else { visit })
+    spot = round[round.size - 1].exit
   }
 }
