@@ -16,3 +16,4 @@
 - A crossing counts as 10 m of walking, or 20 m on a busy road.
 - Times allow for walking at 4.8 km/h, 15 seconds for each leaflet and 2 minutes to fill a bag.
 - A bag is filled with just what its stretch needs, and it may be filled early on passing a box. The start can always be used for a refill.
+- The work is divided by time, so helpers may get different numbers of leaflets. A helper who isn't needed gets no sheet.

@@ -1,5 +1,6 @@
 // Makes a plan: chooses the sides, shares them out, and joins them into loops.
 
+import ./annealing
 import ./campaign { Campaign }
 import ./plan { Leg, Plan, Route }
 import ./refills
@@ -15,7 +16,7 @@ pub fn make_plan(walks: Sidewalks, campaign: Campaign) -> Plan {
   picked = selection.choose(walks, campaign)
   work = Workload(walks, picked.chosen, campaign.bag)
   shares = share_out(walks.map, work.visits, campaign.helpers)
-  drafts = shares.map(share => work.nearest_first(share))
+  drafts = annealing.improve(work, shares.map(share => work.nearest_first(share)))
   routes = drafts.filter(round => not round.is_empty()).map(round => route(walks, work, round))
   plan = Plan { selection: picked, routes }
   if rules.broken_rule(walks, campaign, plan) is some(rule) {

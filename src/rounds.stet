@@ -81,14 +81,16 @@ pub fn Workload.metres_via(self, from: Spot, depot: Depot, to: Spot) -> Int {
   @distances.between(depot.spot, from) + @distances.between(depot.spot, to)
 }
 
+// The walk to whichever end of a visit's side is nearer.
+pub fn Workload.metres_to(self, from: Spot, visit: Visit) -> Int {
+  min(@distances.between(from, visit.entry), @distances.between(from, visit.exit))
+}
+
 // Orders the visits by always going on to the nearest that's left.
 pub fn Workload.nearest_first(self, take visits: List<Visit>) -> List<Visit> {
   var round = List<Visit>(), spot = @start.spot
   loop {
-    nearest = visits.find_min_by(visit => {
-      min(@distances.between(spot, visit.entry), @distances.between(spot, visit.exit))
-    }) else return round
-
+    nearest = visits.find_min_by(visit => @metres_to(spot, visit)) else return round
     visit = visits.remove(nearest)
     is_backward = @distances.between(spot, visit.exit) < @distances.between(spot, visit.entry)
     round.push(if is_backward { visit.reversed() } else { visit })
