@@ -1,4 +1,6 @@
 import server/scenarios { CommandResult, run_command }
+import ./towns
+import ./walker { Walker }
 
 const close = """
   junction gate 0 0
@@ -66,4 +68,42 @@ test "a mistake prints no sheets, and has an exit code" with scenarios {
       expect run_command("close {options}").exit_code == 2
     }
   })
+}
+
+type TownSize = Int where 2 <= it <= 4
+type Helpers = Int where 1 <= it <= 4
+type Bag = Int where 15 <= it <= 120
+type Leaflets = Int where 50 <= it <= 400
+
+fn follow_the_sheets(town: Str, leaflets: Int, helpers: Int, bag: Int) {
+  run = run_command("- --leaflets {leaflets} --helpers {helpers} --bag {bag}", input: town)
+  if run.stderr.contains("no street side can be covered") { return }
+  expect run.exit_code == 0
+  pages = run.stdout.split_text(page_break).list()
+  expect 1 <= pages.size - 1 <= helpers
+
+  var walker = Walker(town)
+  for sheet in pages[1..] { walker.follow(sheet, bag) }
+
+  used = walker.taken.values().sum()
+  expect used <= leaflets
+  expect pages[0].contains("It uses {used} of {leaflets} leaflets, on {walker.sides_delivered()} ")
+  for place, count in walker.taken { expect pages[0].contains(" {count} at {place} ") }
+}
+
+test "helpers who do just what their sheets say keep every rule" (
+  seed: Int,
+  size: TownSize,
+  leaflets: Leaflets,
+  helpers: Helpers,
+  bag: Bag,
+) with scenarios {
+  set_time_limit(120s)
+  with_tool(() => follow_the_sheets(towns.random_town(seed, size), leaflets, helpers, bag))
+}
+
+test "the sheets can be followed on larger towns too" with scenarios {
+  set_time_limit(120s)
+  town = towns.random_town(each(0..6), 7)
+  with_tool(() => follow_the_sheets(town, 900, 3, 100))
 }
