@@ -31,8 +31,8 @@ test "a sheet says where to deliver, where to walk and when to refill" with scen
       BAG 1 OF 1: Take 10 leaflets at Surgery (Elm Close, west of gate).
          1. [ ] DELIVER  From here, go north along Elm Close, west side, for 120 m to
                          its end. 10 leaflets, on your left. Skip 2 no-ads mailboxes.
-         2.     walk     Turn around and go south along Elm Close, west side, for 120
-                         m to its end.
+         2.     walk     Turn around and go south along Elm Close, west side, for
+                         120 m to its end.
 
       DONE: You're back at Surgery (Elm Close, west of gate).
 

@@ -7,6 +7,7 @@ import ./plan { Route }
 import ./streets { StreetMap }
 
 const page_width = 80
+const no_break_space = "\u{a0}"
 
 table label(kind: directions.Kind) -> Str {
   :deliver       => "[ ] DELIVER"
@@ -34,10 +35,12 @@ pub fn sheet(map: StreetMap, route: Route, helper: Int, helpers: Int) -> Text {
 }
 
 // Wraps `words` to the page, to the right of a margin that's only written on the first line.
+// A distance stays on the same line as its "m".
 pub fn paragraph(margin: Str, words: Str) -> Text {
   width = F64(page_width - margin.size)
-  rows = wrapping.at_spaces(words, width, word => F64(unicode.display_width(word)))
-  "{margin}{rows.join("\n" + " ".repeat(margin.size))}\n"
+  tied = words.replace(" m ", "{no_break_space}m ")
+  rows = wrapping.at_spaces(tied, width, word => F64(unicode.display_width(word)))
+  "{margin}{rows.join("\n" + " ".repeat(margin.size))}\n".replace(no_break_space, " ")
 }
 
 pub fn kilometres(metres: Int) -> Text {

@@ -14,3 +14,8 @@ test "a long paragraph is wrapped beside its margin" {
   expect paragraph("1. ", "ábcdefghi ".repeat(8))
     == "1. {"ábcdefghi ".repeat(7).trim()}\n   ábcdefghi\n"
 }
+
+test "a distance isn't parted from its unit" {
+  filler = "x".repeat(73)
+  expect paragraph("1. ", "{filler} 120 m to Elm Street") == "1. {filler}\n   120 m to Elm Street\n"
+}
