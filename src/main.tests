@@ -55,6 +55,11 @@ test "a mistake prints no sheets, and has an exit code" with scenarios {
       == CommandResult { exit_code: 2, stderr: "leaflets: none: no such file or folder\n" }
     expect run_command("latin --leaflets 9")
       == CommandResult { exit_code: 1, stderr: "leaflets: the map isn't UTF-8 text\n" }
+    expect run_command("- --leaflets 9", input: "") == CommandResult {
+      exit_code: 1,
+      stderr: "leaflets: there's no start. Add a line: start NAME JUNCTION CORNER\n",
+    }
+
     expect run_command("close --leaflets 8") == CommandResult {
       exit_code: 1,
       stderr: "leaflets: no street side can be covered with these --leaflets, --bag and --worth\n",
