@@ -1,0 +1,38 @@
+#!/bin/sh
+# Plans a campaign far larger than a neighborhood's, on a town of 19,800 blocks, and adds up the
+# printed sheets.
+set -e
+
+# Every tenth avenue is busy, and has a crossing at every fourth street.
+awk 'BEGIN {
+  size = 100
+  for (x = 0; x < size; x++) for (y = 0; y < size; y++) {
+    here = x "-" y; east = (x + 1) "-" y; north = x "-" (y + 1)
+    boxes = "left " (5 + (7 * x + 3 * y) % 16) " no-ads " (x + y) % 3 " right " (x * y) % 21
+    is_busy = x % 10 == 5
+    print "junction", here, 120 * x, 100 * y
+    if (x + 1 < size) print "street Street-" y, here, east, 120, boxes
+    if (y + 1 < size) print "street Avenue-" x, here, north, 100, boxes, (is_busy ? "busy" : "")
+    if (y + 1 < size && is_busy && y % 4 == 0) print "crossing", here, "toward", north
+    if (x % 4 == 0 && y % 4 == 0) print "refill Box-" here, here, "south-west"
+  }
+  print "start Surgery 50-50 north-east"
+}' > town.txt
+
+"$PROGRAM" town.txt --leaflets 30000 --helpers 40 --bag 200 > plan.txt
+
+grep -q "It uses 30,000 of 30,000 leaflets" plan.txt
+[ "$(grep -c '^HELPER [0-9]* OF 40$' plan.txt)" = 40 ]
+[ "$(grep -c "^DONE: You're back at Surgery" plan.txt)" = 40 ]
+
+# No bag is overfilled, and each is exactly used up by the deliveries that follow it.
+tr -s ' \n' '\n' < plan.txt | awk '
+  before == "Take" {
+    if (in_bag != 0 || $0 > 200) is_wrong = 1
+    in_bag = $0
+    taken += $0
+  }
+  $0 ~ /^leaflets?,$/ && earlier ~ /\.$/ { in_bag -= before }
+  { earlier = before; before = $0 }
+  END { exit is_wrong || in_bag != 0 || taken != 30000 }
+'
