@@ -1,7 +1,9 @@
 # Notes
 
 ## Open questions
-- **Does a busy road that stops on the map really end there?** It may only have reached the map's edge, and walking around its end would then cross it. So it's taken to go straight on, unless another street within 45 degrees continues it. Where it truly ends at a T, the far sidewalk isn't used to get past it.
+- **Does a busy road that stops on the map really end there?** It may only have reached the map's edge, and walking around its end would then cross it. So it's taken to go straight on, unless another street within 45 degrees continues it. Where it truly ends at a T, the far sidewalk isn't used to get past it. But where two busy roads meet in an L or a T, the map is believed, so a road that goes on from there needs a short block drawn for it.
+- **Is there a limit to a helper's Saturday?** The spec gives none, so there's none. The plan uses as many of the leaflets as are worth delivering, and prints each helper's estimated time.
+- **How many refill boxes are there?** It's taken that every listed place can have one. The plan says which to stock, and with how many leaflets.
 
 ## Rules that must always hold
 1. Each chosen street side gets its leaflets exactly once, however often it's walked, and no other side gets any.
@@ -13,6 +15,7 @@
 
 ## Other rules
 - A mailbox 500 m from the start counts for half as much as one beside it, when sides are chosen.
+- The two sides of a block are chosen separately, and a side is covered whole or not at all. So a few leaflets may be left over, and a side that needs more than a bag is left out and reported.
 - A crossing counts as 10 m of walking, or 20 m on a busy road.
 - Times allow for walking at 4.8 km/h, 15 seconds for each leaflet and 2 minutes to fill a bag.
 - A bag is filled with just what its stretch needs, and it may be filled early on passing a box. The start can always be used for a refill.

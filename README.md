@@ -1,3 +1,84 @@
 # Leaflet Walking Routes
 
-A command that plans leaflet rounds for a few helpers. SPEC.md describes it.
+A command that plans leaflet rounds. Given a street map, it picks the nearby street sides that are worth covering, divides them among the helpers, and joins them into loops with refills on the way. It prints a page for the organizer and a turn-by-turn sheet for each helper, with a form feed between them.
+
+## Running it
+
+    stet release -o out/leaflets
+    out/leaflets examples/millbrook.txt --leaflets 3000 --helpers 4
+
+| Option | Default | Meaning |
+|-|-|-|
+| `--leaflets N` | | How many leaflets there are. |
+| `--helpers N` | 1 | How many people deliver them. |
+| `--bag N` | 250 | How many leaflets a bag holds. |
+| `--worth METRES` | 100 | How far it's worth walking for one leaflet. Lower it to leave out thin streets. |
+
+The organizer's page says how long each helper will take, how many leaflets to put in each box, which streets are covered, and which couldn't be and why. The same map and options always give the same sheets. The exit code is 1 if the map has a mistake or nothing can be covered, 2 for bad options or an unreadable file, and 3 if the output was lost.
+
+The example takes about a second, and 30,000 leaflets in a town of 20,000 blocks take about 20. Memory grows with the square of the sides chosen: 30,000 leaflets need 120 MB, and 400,000 need 10 GB.
+
+## The map
+
+A map is a text file, or `-` for standard input. Its lines can be in any order. A name with a space or an apostrophe goes in double quotes.
+
+    # Each junction has a name, and its position in whole metres east and north of any point.
+    junction west 0 0
+    junction middle 150 0
+    junction east 300 0
+    junction head 150 120
+
+    # A street has a line for each block: its two junctions, its length in metres, and its mailboxes.
+    # Left and right are as seen from the first junction. Here 3 of the 18 refuse advertising.
+    street "High Street" west middle 150 left 20 right 18 no-ads 3 busy
+    street "High Street" middle east 150 left 22 right 16 busy
+    street "Elm Close" middle head 120 left 12 no-ads 2 right 9
+
+    # There's a safe crossing at middle, over the block that leads toward east.
+    crossing middle toward east
+
+    # The start and the places for refill boxes each have a name, a junction and a corner of it.
+    start Surgery middle north-west
+    refill Bakery middle south
+
+With `--leaflets 60 --bag 40`, that map's sheet begins:
+
+    HELPER 1 OF 1
+    58 leaflets, 1.0 km, about 35 min
+
+    BAG 1 OF 2: Take 20 leaflets at Surgery (north-west corner of High Street and
+                Elm Close).
+       1. [ ] DELIVER  From here, go west along High Street, north side, for 150 m
+                       to its end. 20 leaflets, on your right.
+       2.     walk     Turn around and go east along High Street, north side, for
+                       150 m to Elm Close.
+
+    BAG 2 OF 2: Take 38 leaflets at Surgery (north-west corner of High Street and
+                Elm Close).
+       3.     walk     From here, cross Elm Close to the north-east corner.
+       4. [ ] DELIVER  Keep straight on and go east along High Street, north side,
+                       for 150 m to its end. 22 leaflets, on your left.
+       5.     walk     Turn around and go west along High Street, north side, for
+                       150 m to Elm Close.
+       6. (!) CROSS    Turn left and cross High Street at the safe crossing, to the
+                       south-east corner.
+
+- A block is taken to be straight, so add a junction at a sharp bend, and at a crossing or a box in the middle of a block.
+- A quiet street can be crossed at either end of any block, and a `busy` one only at a `crossing`.
+- A street that passes over or under a busy road needs `bridge` at the end of its line. Without that or a junction, the map is refused.
+- If two busy roads meet at the edge of your map, draw a short block for each one that carries on. Otherwise they're taken to end there, and a route may pass where they'd have gone on.
+
+## What's proved, checked and tested
+
+The numbers are those of the rules in NOTES.md.
+
+**Proved**
+- A side's count of leaflets is its mailboxes less those that refuse advertising (5). Reading those numbers from the map, and printing them, is only tested.
+- No side is chosen twice, each chosen side fits in a bag, and together they need no more leaflets than there are (1, 4, 6). That the good sides are chosen is only tested.
+- A walk that's found between deliveries crosses a busy road only at a listed crossing (3). Working out which sidewalks meet at a corner is only tested.
+
+**Checked on every run.** Before anything is printed, src/rules.stet checks the finished plan, and the program stops if it fails: each chosen side is delivered once and no other is (1), each route is an unbroken loop from the start (2), busy roads are crossed only at listed crossings (3), each stretch fits in a bag (4), and there are enough leaflets and helpers (6).
+
+**Only tested**
+- The wording of the sheets. A simulated helper, who knows only the map's text, follows the printed sheets around random grid towns and checks all six rules.
+- That routes are short and evenly shared. They're found by a search that doesn't promise the very best. Short rounds and the choice of refills are compared with trying every possibility.
