@@ -1,10 +1,5 @@
 # Notes
 
-## Open questions
-- **Does a busy road that stops on the map really end there?** It may only have reached the map's edge, and walking around its end would then cross it. So it's taken to go straight on, unless another street within 45 degrees continues it. Where it truly ends at a T, the far sidewalk isn't used to get past it. But where two busy roads meet in an L or a T, the map is believed, so a road that goes on from there needs a short block drawn for it.
-- **Is there a limit to a helper's Saturday?** The spec gives none, so there's none. The plan uses as many of the leaflets as are worth delivering, and prints each helper's estimated time.
-- **How many refill boxes are there?** It's taken that every listed place can have one. The plan says which to stock, and with how many leaflets.
-
 ## Rules that must always hold
 1. Each chosen street side gets its leaflets exactly once, however often it's walked, and no other side gets any.
 2. Each helper's route is one unbroken walk that leaves from the start and comes back to it.
@@ -20,3 +15,6 @@
 - Times allow for walking at 4.8 km/h, 15 seconds for each leaflet and 2 minutes to fill a bag.
 - A bag is filled with just what its stretch needs, and it may be filled early on passing a box. The start can always be used for a refill.
 - The work is divided by time, so helpers may get different numbers of leaflets. A helper who isn't needed gets no sheet.
+- A lone busy road that stops on the map is taken to go straight on, unless another street within 45 degrees continues it, so nobody is sent around its end. Where two busy roads meet in an L or a T, the map is believed.
+- There's no limit on a helper's hours.
+- Every listed place can have a refill box.
