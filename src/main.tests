@@ -75,6 +75,211 @@ test "a mistake prints no sheets, and has an exit code" with scenarios {
   })
 }
 
+fn expect_plan(map: Str, options: Str, stdout: Str) {
+  with_tool(() => {
+    expect run_command("- {options}", input: map) == CommandResult { exit_code: 0, stdout }
+  })
+}
+
+const even_close = """
+  junction gate 0 0
+  junction head 0 100
+  street "Elm Close" gate head 100 left 10 right 10
+  start Surgery gate west
+  """
+
+test "a side that's exactly --worth times its leaflets long is covered" with scenarios {
+  expect_plan(
+    even_close,
+    "--leaflets 20 --worth 10",
+    """
+      LEAFLET PLAN
+      It uses 20 of 20 leaflets, on 2 street sides, with 1 of 1 helper. Of 0.3 km on
+      foot, 0.2 km is spent delivering.
+
+      Helper  Leaflets  Bags  Distance    Time
+           1        20     1    0.3 km  10 min
+
+      LEAFLETS TO PUT OUT
+          20 at Surgery (Elm Close, west of gate)
+
+      STREETS COVERED
+      Street     Sides  Leaflets
+      Elm Close      2        20
+      \u{c}
+      HELPER 1 OF 1
+      20 leaflets, 0.3 km, about 10 min
+
+      BAG 1 OF 1: Take 20 leaflets at Surgery (Elm Close, west of gate).
+         1. [ ] DELIVER  From here, go north along Elm Close, west side, for 100 m to
+                         its end. 10 leaflets, on your left.
+         2.     walk     Turn right and cross Elm Close to its east side.
+         3. [ ] DELIVER  Turn right and go south along Elm Close, east side, for 100 m
+                         to its end. 10 leaflets, on your left.
+         4.     walk     Turn right and cross Elm Close to its west side.
+
+      DONE: You're back at Surgery (Elm Close, west of gate).
+
+      """,
+  )
+}
+
+test "a side that's any longer is left out" with scenarios {
+  with_tool(() => {
+    run = run_command("- --leaflets 20 --worth 9", input: even_close)
+    expect run.exit_code == 1 and run.stdout == ""
+    expect run.stderr.starts_with("LEFT OUT: The mailboxes are too far apart.")
+  })
+}
+
+const square = """
+  junction a 0 0
+  junction b 100 0
+  junction c 100 100
+  junction d 0 100
+  street "Ash Road" a b 100 left 20 right 2
+  street "Beech Road" b c 100 left 20 right 2
+  street "Cedar Road" c d 100 left 20 right 2
+  street "Dale Road" d a 100 left 20 right 2
+  start Surgery a north-east
+  """
+
+test "a low --worth leaves out the thin sides, and keeps the good ones" with scenarios {
+  expect_plan(
+    square,
+    "--leaflets 100 --worth 8",
+    """
+      LEAFLET PLAN
+      It uses 80 of 100 leaflets, on 4 street sides, with 1 of 1 helper. Of 0.4 km on
+      foot, 0.4 km is spent delivering.
+
+      Helper  Leaflets  Bags  Distance    Time
+           1        80     1    0.4 km  30 min
+
+      LEAFLETS TO PUT OUT
+          80 at Surgery (north-east corner of Ash Road and Dale Road)
+
+      STREETS COVERED
+      Street      Sides  Leaflets
+      Ash Road        1        20
+      Beech Road      1        20
+      Cedar Road      1        20
+      Dale Road       1        20
+
+      LEFT OUT: The mailboxes are too far apart. Raise --worth to consider them.
+      Street      Sides  Leaflets
+      Ash Road        1         2
+      Beech Road      1         2
+      Cedar Road      1         2
+      Dale Road       1         2
+      \u{c}
+      HELPER 1 OF 1
+      80 leaflets, 0.4 km, about 30 min
+
+      BAG 1 OF 1: Take 80 leaflets at Surgery (north-east corner of Ash Road and Dale
+                  Road).
+         1. [ ] DELIVER  From here, go east along Ash Road, north side, for 100 m to
+                         Beech Road. 20 leaflets, on your left.
+         2. [ ] DELIVER  Turn left and go north along Beech Road, west side, for 100 m
+                         to Cedar Road. 20 leaflets, on your left.
+         3. [ ] DELIVER  Turn left and go west along Cedar Road, south side, for 100 m
+                         to Dale Road. 20 leaflets, on your left.
+         4. [ ] DELIVER  Turn left and go south along Dale Road, east side, for 100 m
+                         to Ash Road. 20 leaflets, on your left.
+
+      DONE: You're back at Surgery (north-east corner of Ash Road and Dale Road).
+
+      """,
+  )
+}
+
+const over_the_road = """
+  junction a 0 0
+  junction b 100 0
+  street "High Street" a b 100 left 0 right 10 busy
+  crossing a toward b
+  start Surgery a north
+  """
+
+test "a side that's just over a safe crossing is covered" with scenarios {
+  expect_plan(
+    over_the_road,
+    "--leaflets 10 --worth 10",
+    """
+      LEAFLET PLAN
+      It uses 10 of 10 leaflets, on 1 street side, with 1 of 1 helper. Of 0.3 km on
+      foot, 0.1 km is spent delivering.
+
+      Helper  Leaflets  Bags  Distance    Time
+           1        10     1    0.3 km  10 min
+
+      LEAFLETS TO PUT OUT
+          10 at Surgery (High Street, north of a)
+
+      STREETS COVERED
+      Street       Sides  Leaflets
+      High Street      1        10
+      \u{c}
+      HELPER 1 OF 1
+      10 leaflets, 0.3 km, about 10 min
+
+      BAG 1 OF 1: Take 10 leaflets at Surgery (High Street, north of a).
+         1. (!) CROSS    From here, cross High Street at the safe crossing, to its
+                         south side.
+         2. [ ] DELIVER  Turn left and go east along High Street, south side, for
+                         100 m to its end. 10 leaflets, on your right.
+         3.     walk     Turn around and go west along High Street, south side, for
+                         100 m to its end.
+         4. (!) CROSS    Turn right and cross High Street at the safe crossing, to its
+                         north side.
+
+      DONE: You're back at Surgery (High Street, north of a).
+
+      """,
+  )
+}
+
+const one_taker = """
+  junction gate 0 0
+  junction head 0 100
+  street "Elm Close" gate head 100 left 3 no-ads 2 right 0
+  start Surgery gate west
+  """
+
+test "a side by the start is covered, though the helper has to walk back along it" with scenarios {
+  expect_plan(
+    one_taker,
+    "--leaflets 10",
+    """
+      LEAFLET PLAN
+      It uses 1 of 10 leaflets, on 1 street side, with 1 of 1 helper. Of 0.2 km on
+      foot, 0.1 km is spent delivering.
+
+      Helper  Leaflets  Bags  Distance   Time
+           1         1     1    0.2 km  5 min
+
+      LEAFLETS TO PUT OUT
+           1 at Surgery (Elm Close, west of gate)
+
+      STREETS COVERED
+      Street     Sides  Leaflets
+      Elm Close      1         1
+      \u{c}
+      HELPER 1 OF 1
+      1 leaflet, 0.2 km, about 5 min
+
+      BAG 1 OF 1: Take 1 leaflet at Surgery (Elm Close, west of gate).
+         1. [ ] DELIVER  From here, go north along Elm Close, west side, for 100 m to
+                         its end. 1 leaflet, on your left. Skip 2 no-ads mailboxes.
+         2.     walk     Turn around and go south along Elm Close, west side, for
+                         100 m to its end.
+
+      DONE: You're back at Surgery (Elm Close, west of gate).
+
+      """,
+  )
+}
+
 type TownSize = Int where 2 <= it <= 4
 type Helpers = Int where 1 <= it <= 4
 type Bag = Int where 15 <= it <= 120

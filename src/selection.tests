@@ -56,3 +56,11 @@ test "a side that can't be chosen is listed with the reason" {
     ],
   }
 }
+
+const millbrook: [u8] = embed "../examples/millbrook.txt"
+
+test "nearly all of the dentist's leaflets go out with a low --worth" {
+  walks = Sidewalks(map_file.parse(millbrook.utf8_lossy()))
+  campaign = Campaign { leaflets: 3000, helpers: 4, bag: 250, worth: each(8, 10) }
+  expect choose(walks, campaign).chosen.sum(side => Int(walks.map.leaflets(side))) >= 2950
+}
