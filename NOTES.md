@@ -7,6 +7,9 @@
 4. Nobody runs out: no stretch between refills needs more leaflets than a bag holds.
 5. No leaflet is counted for a mailbox that refuses advertising.
 6. The plan never needs more leaflets or more helpers than there are.
+7. An eligible side that adjoins the plan is never left uncovered if the leaflets left over are enough for it, even where the helper has to walk back along it.
+
+A side is *eligible* if it takes at least one leaflet, can be reached safely, fits in a bag, and is no longer than `--worth` times its leaflets. It *adjoins the plan* if one of its ends can be reached from the start, or from an end of a covered side, without walking along any block: it's at the same corner, or over allowed crossings at that junction.
 
 ## Other rules
 - A mailbox 500 m from the start counts for half as much as one beside it, when sides are chosen.

@@ -1,4 +1,7 @@
 import ./map_file
+import ./sidewalks { Curb }
+import ./streets { End }
+import ./towns
 
 // A straight quiet road that runs east from the start. Each block is (metres, left side's
 // mailboxes).
@@ -63,4 +66,69 @@ test "nearly all of the dentist's leaflets go out with a low --worth" {
   walks = Sidewalks(map_file.parse(millbrook.utf8_lossy()))
   campaign = Campaign { leaflets: 3000, helpers: 4, bag: 250, worth: each(8, 10) }
   expect choose(walks, campaign).chosen.sum(side => Int(walks.map.leaflets(side))) >= 2950
+}
+
+// The rest works out NOTES.md's terms from the map, without the searches that `choose` uses.
+
+fn ends(walks: Sidewalks, side: Side) -> List<Size> {
+  End.all.map(end => walks.corner(curb_of(side, end)))
+}
+
+// The corners that can be reached from the start, or from an end of one of the sides.
+fn corners_reached(walks: Sidewalks, sides: [Side], may_walk_blocks: Bool) -> Set<Size> {
+  var reached = Set.of(sides.flat_map(side => ends(walks, side)))
+  reached.add(walks.corner_of(walks.map.places[streets.start]))
+  loop {
+    size_before = reached.size
+    for side in walks.map.sides() {
+      block = walks.map.blocks[side.block]
+      for end in End.all {
+        curb = curb_of(side, end)
+        if not reached.has(walks.corner(curb)) { continue }
+        if may_walk_blocks { reached.extend(ends(walks, side)) }
+        if not block.is_busy or block.crossings.has(end) {
+          reached.add(walks.corner(Curb { ..curb, hand: side.hand.other() }))
+        }
+      }
+    }
+
+    if reached.size == size_before { return reached }
+  }
+}
+
+// The eligible sides that aren't chosen, though the leaflets left over are enough for each.
+fn passed_over(walks: Sidewalks, campaign: Campaign, chosen: [Side]) -> List<Side> {
+  reachable = corners_reached(walks, [], may_walk_blocks: true)
+  left_over = campaign.leaflets - chosen.sum(side => Int(walks.map.leaflets(side)))
+  walks.map.sides().filter(side => {
+    leaflets = walks.map.leaflets(side)
+    not chosen.has(side)
+      and 1 <= leaflets <= min(campaign.bag, left_over)
+      and ends(walks, side).any(corner => reachable.has(corner))
+      and walks.map.blocks[side.block].metres <= campaign.worth * leaflets
+  })
+}
+
+type TownSize = Int where 2 <= it <= 6
+type Leaflets = Int where 1 <= it <= 1000
+type Bag = Int where 15 <= it <= 30
+
+// In these towns, the eligible sides go from a few at the lowest to nearly all at the highest.
+const worths = [5, 6, 7, 8, 10, 15, 30, 100]
+
+test "nobody is left holding enough leaflets for an eligible side that adjoins the plan" (
+  seed: Int,
+  size: TownSize,
+  leaflets: Leaflets,
+  bag: Bag,
+) {
+  walks = Sidewalks(map_file.parse(towns.random_town(seed, size)))
+  for worth in worths {
+    campaign = Campaign { leaflets, helpers: 1, bag, worth }
+    chosen = choose(walks, campaign).chosen
+    adjoining = corners_reached(walks, chosen, may_walk_blocks: false)
+    for side in passed_over(walks, campaign, chosen) {
+      expect not ends(walks, side).any(corner => adjoining.has(corner))
+    }
+  }
 }
