@@ -57,7 +57,7 @@ pub fn choose(walks: Sidewalks, campaign: Campaign) -> Selection {
     }
   }
 
-  Selection { chosen: grow_area(walks, campaign, candidates), left_out }
+  Selection { chosen: grow_area(walks, campaign, candidates).chosen, left_out }
 }
 
 spec fn is_eligible(walks: Sidewalks, campaign: Campaign, candidate: Candidate) -> Bool {
@@ -72,63 +72,118 @@ spec fn has_no_repeats(sides: [Side]) -> Bool {
   }
 }
 
-// Keeps adding the best bargain that there are leaflets for. The last few may cost more walking
-// than they're worth, and are dropped. They can't be judged one at a time, as the first side of a
-// distant estate is a bad bargain that leads to good ones.
-fn grow_area(walks: Sidewalks, campaign: Campaign, take candidates: List<Candidate>) -> List<Side> {
+// Keeps adding the best bargain that there are leaflets for, until no side is worth its walk.
+fn grow_area(walks: Sidewalks, campaign: Campaign, candidates: [Candidate]) -> Area {
   proved require every candidate in candidates { is_eligible(walks, campaign, candidate) }
-  claim has_no_repeats(result)
-  claim every side in result { 0 < walks.map.leaflets(side) <= campaign.bag }
-  claim result.sum(side => walks.map.leaflets(side)) <= campaign.leaflets
+  claim result.is_sound(walks, campaign)
 
-  var area = Area(walks), chosen = List<Side>(), on_trial = List<Side>()
-  var leaflets_left: Int = campaign.leaflets, trial_gain = 0
-  candidates.retain(candidate => candidate.leaflets <= leaflets_left)
-  while candidates.find_min_by(candidate => area.price(candidate)) is some(index) {
-    invariant has_no_repeats(chosen + on_trial)
-    invariant every side in chosen + on_trial { 0 < walks.map.leaflets(side) <= campaign.bag }
-    invariant leaflets_left >= 0
-      and leaflets_left
-        == campaign.leaflets
-          - chosen.sum(side => walks.map.leaflets(side))
-          - on_trial.sum(side => walks.map.leaflets(side))
-    invariant every candidate in candidates {
-      is_eligible(walks, campaign, candidate)
-        and candidate.leaflets <= leaflets_left
-        and not (chosen + on_trial).has(candidate.side)
-    }
+  var area = Area(walks, campaign, candidates)
+  while area.best_bargain() is some(best) {
+    invariant area.is_sound(walks, campaign)
 
-    best = candidates[index]
-    leaflets_left -= best.leaflets
-    candidates.retain(other => other.side != best.side and other.leaflets <= leaflets_left)
-    on_trial.push(best.side)
-    trial_gain += best.leaflets * campaign.worth - area.extra_metres(best)
-    area.cover(walks, [best.corners.0, best.corners.1])
-    if trial_gain >= 0 {
-      chosen.extend(on_trial)
-      on_trial.clear()
-      trial_gain = 0
+    if area.gain(walks, campaign, best) >= 0 {
+      area.add(walks, best)
+    } else if area.after_trial(walks, campaign) is some(larger) {
+      area = larger
+    } else {
+      if area.best_worth_its_walk(walks, campaign) is none { break }
+
+      // A trial that fails is slow, so there isn't another until all of these have been added.
+      while area.best_worth_its_walk(walks, campaign) is some(next) {
+        invariant area.is_sound(walks, campaign)
+
+        area.add(walks, next)
+      }
     }
   }
 
-  chosen
+  area
 }
 
-// The walk from each corner to the nearest one that's covered already.
-type Area { gaps: List<Int> }
+type Area {
+  chosen: List<Side>,
+  leaflets_left: Int,
+  candidates: List<Candidate>,  // Those that aren't chosen, and that there are leaflets left for.
+  gaps: List<Int>,              // The walk from each corner to the nearest one that's covered.
+  is_touched: List<Bool>,       // Whether each cluster has a corner that's covered.
+}
 
-fn Area.new(walks: Sidewalks) -> Area {
-  var area = Area { gaps: List.filled(walks.corner_count, Int.max_value()) }
+spec fn Area.is_sound(self, walks: Sidewalks, campaign: Campaign) -> Bool {
+  has_no_repeats(@chosen)
+    and (every side in @chosen {
+      side.block < walks.map.blocks.size and 0 < walks.map.leaflets(side) <= campaign.bag
+    })
+    and @leaflets_left >= 0
+    and @leaflets_left == campaign.leaflets - @chosen.sum(side => walks.map.leaflets(side))
+    and every candidate in @candidates {
+      is_eligible(walks, campaign, candidate)
+        and candidate.leaflets <= @leaflets_left
+        and not @chosen.has(candidate.side)
+    }
+}
+
+fn Area.new(walks: Sidewalks, campaign: Campaign, candidates: [Candidate]) -> Area {
+  var area = Area {
+    chosen: [],
+    leaflets_left: campaign.leaflets,
+    candidates: candidates.filter(candidate => candidate.leaflets <= campaign.leaflets),
+    gaps: List.filled(walks.corner_count, Int.max_value()),
+    is_touched: List.filled(walks.corner_count, false),
+  }
+
   area.cover(walks, [walks.corner_of(walks.map.places[streets.start])])
   area
 }
 
+fn Area.add(edit self, walks: Sidewalks, candidate: Candidate) {
+  @chosen.push(candidate.side)
+  @leaflets_left -= candidate.leaflets
+  @candidates.retain(other => other.side != candidate.side and other.leaflets <= @leaflets_left)
+  @cover(walks, [candidate.corners.0, candidate.corners.1])
+}
+
 fn Area.cover(edit self, walks: Sidewalks, corners: [Size]) {
+  for corner in corners { @is_touched[walks.cluster(corner)] = true }
+
   walks.explore(corners, (corner, metres) => {
     if metres >= @gaps[corner] { return false }
     @gaps[corner] = metres
     true
   })
+}
+
+// The first side of a distant estate isn't worth its walk, but leads to others that make up for it.
+// So this adds the best bargains until they're worth their walk together, if they ever are.
+fn Area.after_trial(self, walks: Sidewalks, campaign: Campaign) -> Area? {
+  proved require @is_sound(walks, campaign)
+  claim if result is some(larger) { larger.is_sound(walks, campaign) }
+
+  var trial = self, gain = 0
+  while trial.best_bargain() is some(best) {
+    invariant trial.is_sound(walks, campaign)
+
+    gain += trial.gain(walks, campaign, best)
+    trial.add(walks, best)
+    if gain >= 0 { return trial }
+  }
+
+  none
+}
+
+fn Area.best_bargain(self) -> Candidate? { @candidates.min_by(candidate => @price(candidate)) }
+
+fn Area.best_worth_its_walk(self, walks: Sidewalks, campaign: Campaign) -> Candidate? {
+  worthwhile = @candidates.filter(candidate => @gain(walks, campaign, candidate) >= 0)
+  worthwhile.min_by(candidate => @price(candidate))
+}
+
+// The metres that a side's leaflets are worth, less its walk. For a side that adjoins the area only
+// its own length counts, even if the helper has to walk back, so its gain is never negative.
+fn Area.gain(self, walks: Sidewalks, campaign: Campaign, candidate: Candidate) -> Int {
+  is_adjoining = @is_touched[walks.cluster(candidate.corners.0)]
+    or @is_touched[walks.cluster(candidate.corners.1)]
+  metres = if is_adjoining { candidate.metres } else { @extra_metres(candidate) }
+  candidate.leaflets * campaign.worth - metres
 }
 
 // The walk out to a side, along it and back. It's least for a side that closes a loop.

@@ -16,12 +16,12 @@ fn road(blocks: [(Int, Str)], extra_lines: Str = "") -> Sidewalks {
   Sidewalks(map_file.parse(text))
 }
 
-fn select(walks: Sidewalks, leaflets: Int) -> Selection {
-  choose(walks, Campaign { leaflets, helpers: 1, bag: 50, worth: 100 })
+fn select(walks: Sidewalks, leaflets: Int, worth: Int = 100) -> Selection {
+  choose(walks, Campaign { leaflets, helpers: 1, bag: 50, worth })
 }
 
-fn chosen_blocks(walks: Sidewalks, leaflets: Int) -> List<Int> {
-  select(walks, leaflets).chosen.map(side => Int(side.block)).sorted()
+fn chosen_blocks(walks: Sidewalks, leaflets: Int, worth: Int = 100) -> List<Int> {
+  select(walks, leaflets, worth).chosen.map(side => Int(side.block)).sorted()
 }
 
 test "the nearest sides are chosen, until the leaflets run out" {
@@ -45,6 +45,24 @@ test "a long walk is made for an estate, but not for a few houses" {
   expect chosen_blocks(road([(100, "10"), (2000, "0"), (50, "5")]), 1000) == [0]
   estate = [(100, "10"), (2000, "0"), (50, "30"), (50, "30"), (50, "30")]
   expect chosen_blocks(road(estate), 1000) == [0, 2, 3, 4]
+}
+
+test "a side beyond an empty block has to be worth the walk out, along it and back" {
+  walks = road([(100, "0"), (50, "10")])
+  expect chosen_blocks(walks, 1000, worth: 30) == [1]
+  expect chosen_blocks(walks, 1000, worth: 29) == []
+}
+
+test "good sides make up for a short walk to them, even with a low worth" {
+  walks = road([(20, "0"), (100, "15"), (100, "15"), (100, "15")])
+  expect chosen_blocks(walks, 1000, worth: 10) == [1, 2, 3]
+}
+
+test "if the best bargain isn't worth its walk, its leaflets go to the best adjoining side" {
+  west = "junction west -300 0\nstreet West j0 west 300 left 36 right 30"
+  walks = road([(150, "0"), (50, "39")], west)
+  expect select(walks, 39, worth: 11).chosen == [Side { block: 2, hand: :left }]
+  expect select(walks, 39, worth: 10).chosen == [Side { block: 0, hand: :left }]
 }
 
 test "a side that can't be chosen is listed with the reason" {

@@ -65,6 +65,7 @@ pub type Sidewalks {
   pub readonly corner_count: Size,
   first_corner: List<Size>,  // By junction. A junction's corners are numbered in a row.
   corner_by_curb: List<Size>,
+  cluster_by_corner: List<Size>,
   moves: List<Move>,
   costs: List<u32>,
   network: graph.Network,
@@ -86,7 +87,22 @@ pub fn Sidewalks.new(take map: StreetMap) -> Sidewalks {
 
   network = graph.Network.from_edges(corner_count, edges) else panic("every curb is at a corner")
   costs = moves.map(move => u32(move.metres(map)))
-  Sidewalks { map, corner_count, first_corner, corner_by_curb, moves, costs, network }
+  var clusters = graph.UnionFind()
+  for edge, (from, to) in edges {
+    if moves[edge].action is :cross { _ = clusters.union(from, to) }
+  }
+
+  cluster_by_corner = clusters.labels(corner_count)
+  Sidewalks {
+    map,
+    corner_count,
+    first_corner,
+    corner_by_curb,
+    cluster_by_corner,
+    moves,
+    costs,
+    network,
+  }
 }
 
 fn corners_of_curbs(map: StreetMap, first_corner: [Size]) -> List<Size> {
@@ -128,6 +144,10 @@ fn possible_moves(map: StreetMap) -> List<Move> {
 }
 
 pub fn Sidewalks.corner(self, curb: Curb) -> Size { @corner_by_curb[curb.number()] }
+
+// Corners are in one cluster if crossings alone lead from one to the other. Its number is less than
+// `corner_count`.
+pub fn Sidewalks.cluster(self, corner: Size) -> Size { @cluster_by_corner[corner] }
 
 // The corner that a place is at, which is the one after the last spoke that comes before it.
 pub fn Sidewalks.corner_of(self, place: Place) -> Size {
