@@ -280,6 +280,125 @@ test "a side by the start is covered, though the helper has to walk back along i
   )
 }
 
+const far_yard = """
+  junction gate 0 0
+  junction head 0 100
+  street "Elm Close" gate head 100 left 10 right 10
+  start Surgery gate west
+  junction gap 0 2100
+  junction yard 50 2100
+  street "Farm Lane" head gap 2000 left 1 right 0
+  street "The Yard" gap yard 50 left 5 right 0
+  """
+
+test "a side that isn't worth the walk is listed, after the other reasons" with scenarios {
+  expect_plan(
+    far_yard,
+    "--leaflets 25",
+    """
+      LEAFLET PLAN
+      It uses 20 of 25 leaflets, on 2 street sides, with 1 of 1 helper. Of 0.3 km on
+      foot, 0.2 km is spent delivering.
+
+      Helper  Leaflets  Bags  Distance    Time
+           1        20     1    0.3 km  10 min
+
+      LEAFLETS TO PUT OUT
+          20 at Surgery (Elm Close, west of gate)
+
+      STREETS COVERED
+      Street     Sides  Leaflets
+      Elm Close      2        20
+
+      LEFT OUT: The mailboxes are too far apart. Raise --worth to consider them.
+      Street     Sides  Leaflets
+      Farm Lane      1         1
+
+      LEFT OUT: The walk to reach them is too long. Raise --worth to consider them.
+      Street    Sides  Leaflets
+      The Yard      1         5
+      \u{c}
+      HELPER 1 OF 1
+      20 leaflets, 0.3 km, about 10 min
+
+      BAG 1 OF 1: Take 20 leaflets at Surgery (Elm Close, west of gate).
+         1. [ ] DELIVER  From here, go north along Elm Close, west side, for 100 m to
+                         Farm Lane. 10 leaflets, on your left.
+         2.     walk     Turn right and cross Elm Close to its east side.
+         3. [ ] DELIVER  Turn right and go south along Elm Close, east side, for 100 m
+                         to its end. 10 leaflets, on your left.
+         4.     walk     Turn right and cross Elm Close to its west side.
+
+      DONE: You're back at Surgery (Elm Close, west of gate).
+
+      """,
+  )
+}
+
+test "a distant side isn't listed if it needs more leaflets than are left over" with scenarios {
+  expect_plan(
+    far_yard,
+    "--leaflets 24",
+    """
+      LEAFLET PLAN
+      It uses 20 of 24 leaflets, on 2 street sides, with 1 of 1 helper. Of 0.3 km on
+      foot, 0.2 km is spent delivering.
+
+      Helper  Leaflets  Bags  Distance    Time
+           1        20     1    0.3 km  10 min
+
+      LEAFLETS TO PUT OUT
+          20 at Surgery (Elm Close, west of gate)
+
+      STREETS COVERED
+      Street     Sides  Leaflets
+      Elm Close      2        20
+
+      LEFT OUT: The mailboxes are too far apart. Raise --worth to consider them.
+      Street     Sides  Leaflets
+      Farm Lane      1         1
+      \u{c}
+      HELPER 1 OF 1
+      20 leaflets, 0.3 km, about 10 min
+
+      BAG 1 OF 1: Take 20 leaflets at Surgery (Elm Close, west of gate).
+         1. [ ] DELIVER  From here, go north along Elm Close, west side, for 100 m to
+                         Farm Lane. 10 leaflets, on your left.
+         2.     walk     Turn right and cross Elm Close to its east side.
+         3. [ ] DELIVER  Turn right and go south along Elm Close, east side, for 100 m
+                         to its end. 10 leaflets, on your left.
+         4.     walk     Turn right and cross Elm Close to its west side.
+
+      DONE: You're back at Surgery (Elm Close, west of gate).
+
+      """,
+  )
+}
+
+const lone_yard = """
+  junction gate 0 0
+  junction head 0 100
+  street "Elm Close" gate head 100 left 0 right 0
+  start Surgery gate west
+  junction gap 0 2100
+  junction yard 50 2100
+  street "Farm Lane" head gap 2000 left 0 right 0
+  street "The Yard" gap yard 50 left 5 right 0
+  """
+
+test "a distant side is listed on standard error when nothing can be covered" with scenarios {
+  with_tool(() => {
+    run = run_command("- --leaflets 25", input: lone_yard)
+    expect run.exit_code == 1 and run.stdout == ""
+    expect run.stderr.starts_with("""
+      LEFT OUT: The walk to reach them is too long. Raise --worth to consider them.
+      Street    Sides  Leaflets
+      The Yard      1         5
+
+      """)
+  })
+}
+
 type TownSize = Int where 2 <= it <= 4
 type Helpers = Int where 1 <= it <= 4
 type Bag = Int where 15 <= it <= 120
