@@ -8,6 +8,7 @@
 5. No leaflet is counted for a mailbox that refuses advertising.
 6. The plan never needs more leaflets or more helpers than there are.
 7. An eligible side that adjoins the plan is never left uncovered if the leaflets left over are enough for it, even where the helper has to walk back along it.
+8. Every side that takes leaflets is covered, or is listed once with its reason, or needs more leaflets than are left over.
 
 A side is *eligible* if it takes at least one leaflet, can be reached safely, fits in a bag, and is no longer than `--worth` times its leaflets. It *adjoins the plan* if one of its ends can be reached from the start, or from an end of a covered side, without walking along any block: it's at the same corner, or over allowed crossings at that junction.
 

@@ -150,3 +150,34 @@ test "nobody is left holding enough leaflets for an eligible side that adjoins t
     }
   }
 }
+
+test "each side is covered, or listed once with a true reason, or needs more than is left" (
+  seed: Int,
+  size: TownSize,
+  leaflets: Leaflets,
+  bag: Bag,
+) {
+  walks = Sidewalks(map_file.parse(towns.random_town(seed, size)))
+  reachable = corners_reached(walks, [], may_walk_blocks: true)
+  for worth in worths {
+    campaign = Campaign { leaflets, helpers: 1, bag, worth }
+    picked = choose(walks, campaign)
+    left_over = leaflets - picked.chosen.sum(side => Int(walks.map.leaflets(side)))
+    for side in walks.map.sides() {
+      needed = walks.map.leaflets(side)
+      mentions = picked.chosen.count(other => other == side)
+        + picked.left_out.count(entry => entry.side == side)
+      expect mentions <= min(needed, 1)
+      if 1 <= needed <= left_over { expect mentions == 1 }
+    }
+
+    for entry in picked.left_out {
+      needed = walks.map.leaflets(entry.side)
+      expect match entry.obstacle {
+        :unreachable => not ends(walks, entry.side).any(corner => reachable.has(corner))
+        :more_than_a_bag => needed > bag
+        :too_sparse => walks.map.blocks[entry.side.block].metres > worth * needed
+      }
+    }
+  }
+}
