@@ -14,7 +14,9 @@ A command that plans leaflet rounds. Given a street map, it picks the nearby str
 | `--bag N` | 250 | How many leaflets a bag holds. |
 | `--worth METRES` | 100 | How far it's worth walking for one leaflet. Lower it to leave out thin streets. See below. |
 
-The organizer's page says how long each helper will take, how many leaflets to put in each box, which streets are covered, and which couldn't be and why. The same map and options always give the same sheets. The exit code is 1 if the map has a mistake or nothing can be covered, 2 for bad options or an unreadable file, and 3 if the output was lost.
+The organizer's page says how long each helper will take, how many leaflets to put in each box, which streets are covered, and which couldn't be and why: there's no safe walk, a side needs more than a bag, its mailboxes are too far apart, or the walk to reach it is too long. An eligible side (see below) that needs more leaflets than are left over isn't listed. If nothing can be covered, the reasons go to standard error.
+
+The same map and options always give the same sheets. The exit code is 1 if the map has a mistake or nothing can be covered, 2 for bad options or an unreadable file, and 3 if the output was lost.
 
 The example takes about a second, and 30,000 leaflets in a town of 20,000 blocks take about 20. Memory grows with the square of the sides chosen: 30,000 leaflets need 120 MB, and 400,000 need 10 GB.
 

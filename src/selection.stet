@@ -7,7 +7,7 @@ import ./streets { Count, Side }
 // A mailbox this far from the start is worth half as much as one next door.
 const half_value_metres = 500
 
-pub type Obstacle = unreachable | more_than_a_bag | too_sparse
+pub type Obstacle = unreachable | more_than_a_bag | too_sparse | too_far
 
 // A side that has mailboxes which take leaflets, but that can't be chosen.
 pub data LeftOut { side: Side, obstacle: Obstacle }
@@ -57,7 +57,9 @@ pub fn choose(walks: Sidewalks, campaign: Campaign) -> Selection {
     }
   }
 
-  Selection { chosen: grow_area(walks, campaign, candidates).chosen, left_out }
+  area = grow_area(walks, campaign, candidates)
+  passed_over = area.candidates.map(other => LeftOut { side: other.side, obstacle: :too_far })
+  Selection { chosen: area.chosen, left_out: left_out + passed_over }
 }
 
 spec fn is_eligible(walks: Sidewalks, campaign: Campaign, candidate: Candidate) -> Bool {

@@ -171,12 +171,14 @@ test "each side is covered, or listed once with a true reason, or needs more tha
       if 1 <= needed <= left_over { expect mentions == 1 }
     }
 
+    eligible_rest = passed_over(walks, campaign, picked.chosen)
     for entry in picked.left_out {
       needed = walks.map.leaflets(entry.side)
       expect match entry.obstacle {
         :unreachable => not ends(walks, entry.side).any(corner => reachable.has(corner))
         :more_than_a_bag => needed > bag
         :too_sparse => walks.map.blocks[entry.side.block].metres > worth * needed
+        :too_far => eligible_rest.has(entry.side)
       }
     }
   }
