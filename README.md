@@ -85,7 +85,10 @@ The numbers are those of the rules in NOTES.md.
 
 **Proved**
 - A side's count of leaflets is its mailboxes less those that refuse advertising (5). Reading those numbers from the map, and printing them, is only tested.
-- No side is chosen twice, each chosen side fits in a bag, and together they need no more leaflets than there are (1, 4, 6). That the good sides are chosen is only tested.
+- No side is chosen twice, each chosen side fits in a bag, and together they need no more leaflets than there are (1, 4, 6). That near and crowded sides come first, and which distant ones are worth the walk, is only tested.
+- An eligible side that adjoins the plan is chosen, unless it needs more leaflets than are left over (7). Working out which sides can be reached safely, and which corners are joined by crossings, is only tested.
+- Every side that takes leaflets is chosen, or is given a reason, or needs more leaflets than are left over (8). That it has just one reason, and none if it's chosen, is only tested, and so is printing them.
+- A side that's said to need more than a bag does, one whose mailboxes are said to be too far apart is longer than `--worth` times its leaflets, and one whose walk is said to be too long doesn't adjoin the plan.
 - A walk that's found between deliveries crosses a busy road only at a listed crossing (3). Working out which sidewalks meet at a corner is only tested.
 
 **Checked on every run.** Before anything is printed, src/rules.stet checks the finished plan, and the program stops if it fails: each chosen side is delivered once and no other is (1), each route is an unbroken loop from the start (2), busy roads are crossed only at listed crossings (3), each stretch fits in a bag (4), and there are enough leaflets and helpers (6).

@@ -2,14 +2,14 @@
 
 import ./campaign { Campaign }
 import ./sidewalks { Sidewalks, curb_of }
-import ./streets { Count, Side }
+import ./streets { Count, End, Side }
 
 // A mailbox this far from the start is worth half as much as one next door.
 const half_value_metres = 500
 
 pub type Obstacle = unreachable | more_than_a_bag | too_sparse | too_far
 
-// A side that has mailboxes which take leaflets, but that can't be chosen.
+// A side that has mailboxes which take leaflets, and why it isn't chosen.
 pub data LeftOut { side: Side, obstacle: Obstacle }
 
 pub data Selection { chosen: List<Side>, left_out: List<LeftOut> }
@@ -28,9 +28,41 @@ pub fn choose(walks: Sidewalks, campaign: Campaign) -> Selection {
   claim every side in result.chosen { 0 < walks.map.leaflets(side) <= campaign.bag }
   claim result.chosen.sum(side => walks.map.leaflets(side)) <= campaign.leaflets
 
-  from_start = walks.metres_from(walks.corner_of(walks.map.places[streets.start]))
+  // No side goes missing while there are leaflets for it.
+  spec left_over = campaign.leaflets - result.chosen.sum(side => walks.map.leaflets(side))
+  claim every side in walks.map.sides() {
+    if 0 < walks.map.leaflets(side) <= left_over {
+      result.chosen.has(side) or any entry in result.left_out { entry.side == side }
+    }
+  }
+
+  // Nobody is left holding enough leaflets for an eligible side that adjoins the plan.
+  claim every side in walks.map.sides() {
+    if 0 < walks.map.leaflets(side) <= min(campaign.bag, left_over)
+        and walks.map.blocks[side.block].metres <= walks.map.leaflets(side) * campaign.worth
+        and not result.left_out.has(LeftOut { side, obstacle: :unreachable })
+        and adjoins(walks, result.chosen, side) {
+      result.chosen.has(side)
+    }
+  }
+
+  // No side is listed with a false reason.
+  claim every entry in result.left_out { is_true_reason(walks, campaign, result.chosen, entry) }
+
+  from_start = walks.metres_from(walks.start_corner())
   var candidates = List<Candidate>(), left_out = List<LeftOut>()
-  for side in walks.map.sides() {
+  sides = walks.map.sides()
+  for at, side in sides {
+    invariant every entry in left_out {
+      entry.obstacle != :too_far and is_true_reason(walks, campaign, [], entry)
+    }
+
+    invariant every done in sides[..at] {
+      walks.map.leaflets(done) == 0
+        or (any entry in left_out { entry.side == done })
+        or (any candidate in candidates { candidate.side == done })
+    }
+
     leaflets = walks.map.leaflets(side)
     if leaflets == 0 { continue }
     metres = walks.map.blocks[side.block].metres
@@ -62,10 +94,46 @@ pub fn choose(walks: Sidewalks, campaign: Campaign) -> Selection {
   Selection { chosen: area.chosen, left_out: left_out + passed_over }
 }
 
-spec fn is_eligible(walks: Sidewalks, campaign: Campaign, candidate: Candidate) -> Bool {
+spec fn is_valid(walks: Sidewalks, campaign: Campaign, candidate: Candidate) -> Bool {
   candidate.side.block < walks.map.blocks.size
     and candidate.leaflets == walks.map.leaflets(candidate.side)
     and 0 < candidate.leaflets <= campaign.bag
+    and candidate.metres <= candidate.leaflets * campaign.worth
+    and candidate.corners.0 == walks.corner(curb_of(candidate.side, :first))
+    and candidate.corners.1 == walks.corner(curb_of(candidate.side, :last))
+}
+
+// That there's no safe walk is only tested.
+spec fn is_true_reason(
+  walks: Sidewalks,
+  campaign: Campaign,
+  chosen: [Side],
+  entry: LeftOut,
+) -> Bool {
+  side = entry.side
+  block = walks.map.blocks.get(side.block) else return false
+  match entry.obstacle {
+    :unreachable => true
+    :more_than_a_bag => walks.map.leaflets(side) > campaign.bag
+    :too_sparse => block.metres > walks.map.leaflets(side) * campaign.worth
+    :too_far => not adjoins(walks, chosen, side)
+  }
+}
+
+spec fn adjoins(walks: Sidewalks, chosen: [Side], side: Side) -> Bool {
+  touches(walks, chosen, cluster_at(walks, side, :first))
+    or touches(walks, chosen, cluster_at(walks, side, :last))
+}
+
+spec fn cluster_at(walks: Sidewalks, side: Side, end: End) -> Int {
+  walks.cluster(walks.corner(curb_of(side, end)))
+}
+
+// Whether the start, or an end of a chosen side, is in a cluster.
+spec fn touches(walks: Sidewalks, chosen: [Side], cluster: Int) -> Bool {
+  cluster == walks.cluster(walks.start_corner()) or any side in chosen {
+    cluster == cluster_at(walks, side, :first) or cluster == cluster_at(walks, side, :last)
+  }
 }
 
 spec fn has_no_repeats(sides: [Side]) -> Bool {
@@ -76,12 +144,15 @@ spec fn has_no_repeats(sides: [Side]) -> Bool {
 
 // Keeps adding the best bargain that there are leaflets for, until no side is worth its walk.
 fn grow_area(walks: Sidewalks, campaign: Campaign, candidates: [Candidate]) -> Area {
-  proved require every candidate in candidates { is_eligible(walks, campaign, candidate) }
+  proved require every candidate in candidates { is_valid(walks, campaign, candidate) }
   claim result.is_sound(walks, campaign)
+  claim every candidate in candidates { result.accounts_for(candidate) }
+  claim every candidate in result.candidates { not adjoins(walks, result.chosen, candidate.side) }
 
   var area = Area(walks, campaign, candidates)
   while area.best_bargain() is some(best) {
     invariant area.is_sound(walks, campaign)
+    invariant every candidate in candidates { area.accounts_for(candidate) }
 
     if area.gain(walks, campaign, best) >= 0 {
       area.add(walks, best)
@@ -93,6 +164,7 @@ fn grow_area(walks: Sidewalks, campaign: Campaign, candidates: [Candidate]) -> A
       // A trial that fails is slow, so there isn't another until all of these have been added.
       while area.best_worth_its_walk(walks, campaign) is some(next) {
         invariant area.is_sound(walks, campaign)
+        invariant every candidate in candidates { area.accounts_for(candidate) }
 
         area.add(walks, next)
       }
@@ -107,7 +179,7 @@ type Area {
   leaflets_left: Int,
   candidates: List<Candidate>,  // Those that aren't chosen, and that there are leaflets left for.
   gaps: List<Int>,              // The walk from each corner to the nearest one that's covered.
-  is_touched: List<Bool>,       // Whether each cluster has a corner that's covered.
+  touched: Set<Size>,           // The clusters that have a corner that's covered.
 }
 
 spec fn Area.is_sound(self, walks: Sidewalks, campaign: Campaign) -> Bool {
@@ -117,27 +189,49 @@ spec fn Area.is_sound(self, walks: Sidewalks, campaign: Campaign) -> Bool {
     })
     and @leaflets_left >= 0
     and @leaflets_left == campaign.leaflets - @chosen.sum(side => walks.map.leaflets(side))
+    and (every cluster: Size { @touched.has(cluster) == touches(walks, @chosen, cluster) })
     and every candidate in @candidates {
-      is_eligible(walks, campaign, candidate)
+      is_valid(walks, campaign, candidate)
         and candidate.leaflets <= @leaflets_left
         and not @chosen.has(candidate.side)
     }
 }
 
+spec fn Area.accounts_for(self, candidate: Candidate) -> Bool {
+  @chosen.has(candidate.side) or @candidates.has(candidate) or candidate.leaflets > @leaflets_left
+}
+
+spec fn Area.grew_from(self, earlier: Area) -> Bool {
+  every candidate: Candidate {
+    if earlier.accounts_for(candidate) { @accounts_for(candidate) }
+  }
+}
+
 fn Area.new(walks: Sidewalks, campaign: Campaign, candidates: [Candidate]) -> Area {
+  proved require every candidate in candidates { is_valid(walks, campaign, candidate) }
+  claim result.is_sound(walks, campaign)
+  claim every candidate in candidates { result.accounts_for(candidate) }
+
   var area = Area {
     chosen: [],
     leaflets_left: campaign.leaflets,
     candidates: candidates.filter(candidate => candidate.leaflets <= campaign.leaflets),
     gaps: List.filled(walks.corner_count, Int.max_value()),
-    is_touched: List.filled(walks.corner_count, false),
+    touched: Set(),
   }
 
-  area.cover(walks, [walks.corner_of(walks.map.places[streets.start])])
+  area.cover(walks, [walks.start_corner()])
   area
 }
 
 fn Area.add(edit self, walks: Sidewalks, candidate: Candidate) {
+  proved require @candidates.has(candidate)
+  claim every campaign: Campaign {
+    if (old self).is_sound(walks, campaign) { @is_sound(walks, campaign) }
+  }
+
+  claim @grew_from(old self)
+
   @chosen.push(candidate.side)
   @leaflets_left -= candidate.leaflets
   @candidates.retain(other => other.side != candidate.side and other.leaflets <= @leaflets_left)
@@ -145,7 +239,12 @@ fn Area.add(edit self, walks: Sidewalks, candidate: Candidate) {
 }
 
 fn Area.cover(edit self, walks: Sidewalks, corners: [Size]) {
-  for corner in corners { @is_touched[walks.cluster(corner)] = true }
+  claim every cluster: Size {
+    @touched.has(cluster)
+      == ((old @touched).has(cluster) or any corner in corners { walks.cluster(corner) == cluster })
+  }
+
+  for corner in corners { @touched.add(walks.cluster(corner)) }
 
   walks.explore(corners, (corner, metres) => {
     if metres >= @gaps[corner] { return false }
@@ -158,11 +257,11 @@ fn Area.cover(edit self, walks: Sidewalks, corners: [Size]) {
 // So this adds the best bargains until they're worth their walk together, if they ever are.
 fn Area.after_trial(self, walks: Sidewalks, campaign: Campaign) -> Area? {
   proved require @is_sound(walks, campaign)
-  claim if result is some(larger) { larger.is_sound(walks, campaign) }
+  claim if result is some(larger) { larger.is_sound(walks, campaign) and larger.grew_from(self) }
 
   var trial = self, gain = 0
   while trial.best_bargain() is some(best) {
-    invariant trial.is_sound(walks, campaign)
+    invariant trial.is_sound(walks, campaign) and trial.grew_from(self)
 
     gain += trial.gain(walks, campaign, best)
     trial.add(walks, best)
@@ -182,8 +281,8 @@ fn Area.best_worth_its_walk(self, walks: Sidewalks, campaign: Campaign) -> Candi
 // The metres that a side's leaflets are worth, less its walk. For a side that adjoins the area only
 // its own length counts, even if the helper has to walk back, so its gain is never negative.
 fn Area.gain(self, walks: Sidewalks, campaign: Campaign, candidate: Candidate) -> Int {
-  is_adjoining = @is_touched[walks.cluster(candidate.corners.0)]
-    or @is_touched[walks.cluster(candidate.corners.1)]
+  is_adjoining = @touched.has(walks.cluster(candidate.corners.0))
+    or @touched.has(walks.cluster(candidate.corners.1))
   metres = if is_adjoining { candidate.metres } else { @extra_metres(candidate) }
   candidate.leaflets * campaign.worth - metres
 }

@@ -156,6 +156,8 @@ pub fn Sidewalks.corner_of(self, place: Place) -> Size {
   @first_corner[place.junction] + (passed - 1).floor_mod(spokes.size)
 }
 
+pub fn Sidewalks.start_corner(self) -> Size { @corner_of(@map.places[streets.start]) }
+
 // The shortest walk between two corners, or none if there's no safe one.
 pub fn Sidewalks.shortest_walk(self, from: Size, to: Size) -> List<Move>? {
   claim if result is some(moves) {
