@@ -416,7 +416,7 @@ fn follow_the_sheets(town: Str, leaflets: Int, helpers: Int, bag: Int) {
 
   used = walker.taken.values().sum()
   expect used <= leaflets
-  expect pages[0].contains("It uses {used} of {leaflets} leaflets, on {walker.sides_delivered()} ")
+  expect pages[0].contains("It uses {used} of {leaflets} leaflets, on {walker.delivered.size} ")
   for place, count in walker.taken { expect pages[0].contains(" {count} at {place} ") }
 }
 

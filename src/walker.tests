@@ -1,223 +1,185 @@
-// A helper who follows printed sheets around one of the grid towns of towns.tests. It knows only
-// the map's text and the sheets' words, and uses none of the program's code.
+// A helper who follows printed sheets around a town, whatever the angles of its streets. It knows
+// only the survey and the sheets' words, and fails a test if the words are false or could be taken
+// to lead somewhere else.
 
-type Pair = (Int, Int)  // East and north.
-
-// A block, as seen from one of its ends.
-data Road { name: Text, metres: Int, is_busy: Bool, has_crossing: Bool = false }
-
-data Houses { takers: Int, refusers: Int }
-
-// A junction, and one of its four quarters, such as (1, 1) for the north-east.
-data Position { junction: Pair, quarter: Pair }
+import ./survey { Angle, Corner, Road, Sidewalk, Survey, angle_named, degree, number, word_at }
 
 pub type Walker {
-  roads: Map<(Pair, Pair), Road> = Map(),     // By junction and direction.
-  houses: Map<(Pair, Pair), Houses> = Map(),  // By the sum of a block's ends, and the side.
-  places: Map<Text, Position> = Map(),
-  at: Position = Position { junction: (0, 0), quarter: (1, 1) },
-  facing: Pair = (0, 0),
+  pub readonly town: Survey,
+  pub readonly at: Corner,
+  facings: List<Angle> = [],  // At a bend, a crossing may have been over either half of the road.
   in_bag: Int = 0,
-  delivered: Set<(Pair, Pair)> = Set(),
+  pub readonly delivered: List<Road> = [],
   pub readonly taken: Map<Text, Int> = Map(),  // By place.
 }
 
-fn plus(a: Pair, b: Pair) -> Pair { (a.0 + b.0, a.1 + b.1) }
-fn opposite(way: Pair) -> Pair { (-way.0, -way.1) }
-fn left_of(way: Pair) -> Pair { (-way.1, way.0) }
-
-fn number(word: Str) -> Int {
-  word.replace(",", "").to_int() else panic("not a number: {word}")
+pub fn Walker.new(map: Str) -> Walker {
+  town = Survey(map)
+  Walker { town, at: town.start() }
 }
-
-fn junction_named(name: Str) -> Pair {
-  (east, north) = name.cut('.')
-  (number(east), number(north else ""))
-}
-
-fn way_named(word: Str) -> Pair {
-  (word.count("east") - word.count("west"), word.count("north") - word.count("south"))
-}
-
-// The word that's `offset` words on from the first `marker`.
-fn word_at(line: Str, marker: Str, offset: Int) -> Text {
-  words = line.words().list()
-  words[(words.find(marker) else panic("no {marker} in: {line}")) + offset]
-}
-
-pub fn Walker.new(town: Str) -> Walker {
-  var walker = Walker {}
-  for line in town.lines() {
-    match line.words().list()[..] {
-      ["street", name, from, to, metres, ..] => {
-        (first, last) = (junction_named(from), junction_named(to))
-        way = plus(last, opposite(first))
-        road = Road { name, metres: number(metres), is_busy: line.contains("busy") }
-        walker.roads[(first, way)] = road
-        walker.roads[(last, opposite(way))] = road
-        for (hand, side) in [("left", left_of(way)), ("right", opposite(left_of(way)))] {
-          refusers = number(word_at(line, hand, 3))
-          takers = number(word_at(line, hand, 1)) - refusers
-          walker.houses[(plus(first, last), side)] = Houses { takers, refusers }
-        }
-      }
-      ["crossing", from, _, to] => {
-        key = (junction_named(from), plus(junction_named(to), opposite(junction_named(from))))
-        walker.roads[key] = Road { ..walker.road(key.0, key.1), has_crossing: true }
-      }
-      ["start" | "refill", name, junction, corner] => {
-        walker.places[name] = Position {
-          junction: junction_named(junction),
-          quarter: way_named(corner),
-        }
-      }
-      else => {}
-    }
-  }
-
-  walker
-}
-
-pub fn Walker.sides_delivered(self) -> Int { @delivered.size }
 
 pub fn Walker.follow(edit self, sheet: Str, bag: Int) {
-  @at = @place("Place0")
-
   // A line that's wrapped is indented further than a line that begins with its number.
   var lines = List<Text>()
   for row in sheet.lines()[2..] {
     if row.starts_with("      ") {
       lines[lines.size - 1].add(" {row.trim()}")
-    } else {
+    } else if not row.is_empty() {
       lines.push(row)
     }
   }
 
-  for line in lines {
-    if line.starts_with("BAG") {
-      name = word_at(line, "at", 1)
-      @arrive(name)
-      @in_bag = number(word_at(line, "Take", 1))
-      expect 0 < @in_bag <= bag
-      @taken.get_or_insert(name, 0) += @in_bag
-    } else if line.contains(" go ") {
-      @go(line)
-    } else if line.contains(" cross ") {
-      @cross(line)
-    }
+  for line in lines[..lines.size - 1] {
+    if line.starts_with("BAG") { @fill_bag(line, bag) } else { @obey(line) }
   }
 
+  expect lines[lines.size - 1].starts_with("DONE: You're back at Place0 ")
   @arrive("Place0")
 }
 
-fn Walker.road(self, junction: Pair, way: Pair) -> Road {
-  @roads.get((junction, way)) else panic("no road goes {way} from {junction}")
+pub fn Walker.obey(edit self, line: Str) {
+  if line.contains(" go ") { @go(line) } else { @cross(line) }
 }
 
-fn Walker.place(self, name: Str) -> Position { @places.get(name) else panic("no place {name}") }
-
-fn Walker.arrive(edit self, name: Str) {
-  expect @in_bag == 0 and @at.junction == @place(name).junction
-  @step_round_to(@place(name).quarter)
-  @facing = (0, 0)
+fn Walker.fill_bag(edit self, line: Str, bag: Int) {
+  place = word_at(line, "at", 1)
+  @arrive(place)
+  @in_bag = number(word_at(line, "Take", 1))
+  expect 0 < @in_bag <= bag
+  @taken.get_or_insert(place, 0) += @in_bag
 }
 
-// Whether there's a road in the way, or the line of a lone busy road, which may go on off the map.
-fn Walker.is_blocked(self, way: Pair) -> Bool {
-  ways = [(1, 0), (0, 1), (-1, 0), (0, -1)]
-  busy_ways = ways.filter(other => @roads.get((@at.junction, other))?.is_busy else false)
-  @roads.has((@at.junction, way)) or busy_ways == [opposite(way)]
+fn Walker.arrive(edit self, place: Str) {
+  expect @in_bag == 0 and @at == @town.place(place)
+  @facings = []
 }
 
-// Goes to another quarter of this junction, one way round or the other, without crossing anything.
-fn Walker.step_round_to(edit self, goal: Pair) {
-  can_get_there = [true, false].any(is_leftward => {
-    var quarter = @at.quarter
-    while quarter != goal {
-      next = if is_leftward { left_of(quarter) } else { opposite(left_of(quarter)) }
-      if @is_blocked(((quarter.0 + next.0) / 2, (quarter.1 + next.1) / 2)) { return false }
-      quarter = next
-    }
+// Whether no other compass point is clearly nearer to an angle.
+fn is_about(angle: Angle, point: Str) -> Bool {
+  survey.turn(angle_named(point), angle).abs() < 23 * degree
+}
 
-    true
+// The words for each kind of turn, and the degrees to the left that it can be.
+const turns: List<(Text, Int, Int)> = [
+  ("Keep straight on", -19, 19),
+  ("Bear left", 18, 64),
+  ("Bear right", -64, -18),
+  ("Turn left", 63, 162),
+  ("Turn right", -162, -63),
+  ("Turn around", 161, 180),
+  ("Turn around", -180, -161),
+]
+
+fn is_turn(line: Str, from: Angle, to: Angle) -> Bool {
+  turns.any(((words, least, most)) => {
+    line.contains(words) and least * degree <= survey.turn(from, to) <= most * degree
   })
-
-  expect can_get_there
-  @at.quarter = goal
 }
 
-fn Walker.turn(edit self, line: Str, way: Pair) {
-  words = if @facing == (0, 0) {
-    "From here"
-  } else if way == @facing {
-    "Keep straight on"
-  } else if way == left_of(@facing) {
-    "Turn left"
-  } else if way == opposite(@facing) {
-    "Turn around"
-  } else {
-    "Turn right"
-  }
+fn Walker.is_turn_to(self, line: Str, angle: Angle) -> Bool {
+  if @facings.is_empty() { return line.contains("From here,") }
+  @facings.any(facing => is_turn(line, facing, angle))
+}
 
-  expect line.contains(words)
-  @facing = way
+// The names in a phrase such as "Ash, Elm and Oak".
+fn names_in(phrase: Str) -> List<Text> {
+  phrase.replace(",", "").words().filter(word => word != "and").map(word => copy word)
 }
 
 fn Walker.go(edit self, line: Str) {
-  way = way_named(word_at(line, "go", 1))
-  side = way_named(word_at(line, "side,", -1))
-  @turn(line, way)
-  var metres_left = number(word_at(line, "for", 1)), passed = Houses { takers: 0, refusers: 0 }
+  [first] = @town.sidewalks_at(@at)
+      .filter(sidewalk => {
+        word_at(line, "along", 1) == "{sidewalk.road.name},"
+          and is_about(sidewalk.road.angle, word_at(line, "go", 1))
+          and is_about(sidewalk.side(), word_at(line, "side,", -1))
+      })[..]
+    else panic("there isn't just one such sidewalk at {@at}: {line}")
+  expect @is_turn_to(line, first.road.angle)
+
+  ending = "{line.cut_text(" m to ").1 else panic("it doesn't say where to: {line}")} "
+  (landmark, crossings) = ending.cut_text(". ").0.cut_text(", crossing ")
+  var sidewalk = first, metres_left = number(word_at(line, "for", 1))
+  var passed = List<Road>(), crossed = List<Text>()
   loop {
-    @step_round_to(plus(way, side))
-    road = @road(@at.junction, way)
-    expect word_at(line, "along", 1) == "{road.name},"
-    next = plus(@at.junction, way)
-    if line.contains("DELIVER") {
-      key = (plus(@at.junction, next), side)
-      expect not @delivered.has(key)
-      @delivered.add(key)
-      houses = @houses.get(key) else panic("a block has two sides")
-      passed.takers += houses.takers
-      passed.refusers += houses.refusers
+    passed.push(if sidewalk.is_left { sidewalk.road } else { @town.road_back(sidewalk.road) })
+    @at = @town.far_end(sidewalk)
+    metres_left -= sidewalk.road.metres
+    if metres_left <= 0 { break }
+    var next = @next_sidewalk(sidewalk)
+    if not is_straight_on(sidewalk.road, next.road) {
+      expect not next.road.is_busy
+      crossed.push(next.road.name)
+      @at = @town.near_end(next.opposite())
+      next = @next_sidewalk(sidewalk)
+      expect is_straight_on(sidewalk.road, next.road)
     }
 
-    @at = Position { junction: next, quarter: plus(opposite(way), side) }
-    metres_left -= road.metres
-    if metres_left <= 0 { break }
-    if @roads.get((next, side)) is some(side_street) {
-      expect not side_street.is_busy and line.contains("crossing")
-      @at.quarter = plus(way, side)
-    }
+    sidewalk = next
   }
 
   expect metres_left == 0
-  if not line.contains("DELIVER") { return }
-  expect number(word_at(line, "your", -3)) == passed.takers
-  expect word_at(line, "your", 1) == if side == left_of(way) { "left." } else { "right." }
-  expect passed.refusers == if line.contains("Skip") { number(word_at(line, "Skip", 1)) } else { 0 }
-  @in_bag -= passed.takers
+  expect names_in(crossings else "") == crossed
+  expect names_in(landmark).sorted() == @landmark(first.road.name)
+  @facings = [sidewalk.road.angle]
+  if line.contains("DELIVER") { @deliver(line, passed, first.is_left) }
+}
+
+// The sidewalk that leads on from this corner, with the houses on the same hand as before.
+fn Walker.next_sidewalk(self, last: Sidewalk) -> Sidewalk {
+  @town.sidewalks_at(@at).first_where(next => next.is_left == last.is_left)
+    else panic("the sidewalk stops at {@at}")
+}
+
+fn is_straight_on(last: Road, next: Road) -> Bool {
+  next.name == last.name and is_turn("Keep straight on", last.angle, next.angle)
+}
+
+// The words for this junction, to someone who has come along a street.
+fn Walker.landmark(self, street: Str) -> List<Text> {
+  roads = @town.roads_at(@at.junction)
+  if roads.size == 1 { return ["end", "its"] }
+  others = Set.of(roads.map(road => road.name).filter(name => name != street))
+  if others.is_empty() { [@at.junction] } else { others.keys().sorted() }
+}
+
+fn Walker.deliver(edit self, line: Str, sides: [Road], is_left: Bool) {
+  for side in sides {
+    expect side.takers > 0 and not @delivered.has(side)
+    @delivered.push(side)
+  }
+
+  takers = sides.sum(side => side.takers)
+  skipped = if line.contains("Skip") { number(word_at(line, "Skip", 1)) } else { 0 }
+  expect number(word_at(line, "your", -3)) == takers
+  expect word_at(line, "your", 1) == if is_left { "left." } else { "right." }
+  expect skipped == sides.sum(side => side.refusers)
+  @in_bag -= takers
   expect @in_bag >= 0
 }
 
 fn Walker.cross(edit self, line: Str) {
-  name = word_at(line, "cross", 1)
-  goal = way_named(word_at(line, if line.ends_with("corner.") { "corner." } else { "side." }, -1))
-  (over, along) = if name.starts_with("Row") {
-    ((0, goal.1), (1, 0))
+  goals = @town.sidewalks_at(@at)
+    .map(near => near.opposite())
+    .filter(goal => { @is_described(line, goal) and goal.road.is_safe_to_cross() })
+
+  goal = goals.first() else panic("there's no such crossing at {@at}: {line}")
+  @at = @town.near_end(goal)
+  expect goals.all(other => @town.near_end(other) == @at)
+  expect goals.any(other => line.contains("(!)") == other.road.is_busy)
+  @facings = goals.map(other => other.side())
+}
+
+// Whether a line could mean crossing a road to this sidewalk.
+fn Walker.is_described(self, line: Str, goal: Sidewalk) -> Bool {
+  is_there = if line.ends_with(" corner.") {
+    @town.corner_toward(@at.junction, angle_named(word_at(line, "corner.", -1)))
+      == @town.near_end(goal)
   } else {
-    ((goal.0, 0), (0, 1))
+    is_about(goal.side(), word_at(line, "side.", -1))
   }
 
-  arm = [along, opposite(along)].first_where(way => {
-    (goal == over or goal == plus(over, way))
-      and @roads.get((@at.junction, way)) is some(road)
-      and road.name == name
-      and (road.has_crossing or not road.is_busy)
-  }) else panic("there's nowhere safe to do this: {line}")
-
-  expect line.contains("(!)") == @road(@at.junction, arm).is_busy
-  @turn(line, over)
-  @step_round_to(plus(arm, opposite(over)))
-  @at.quarter = plus(arm, over)
+  is_there
+    and word_at(line, "cross", 1) == goal.road.name
+    and (goal.road.has_crossing or not line.contains("at the safe crossing"))
+    and @is_turn_to(line, goal.side())
 }
