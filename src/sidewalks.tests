@@ -1,5 +1,7 @@
 import ./compass { Point }
 import ./map_file
+import ./survey { Corner, Sidewalk, Survey }
+import ./towns
 
 // Block 0 is High Street, from the west to the middle.
 const west_arm = """
@@ -69,4 +71,48 @@ test "a place is at the corner that its compass point names" {
   walks = Sidewalks(map_file.parse("{west_arm}\n{side_streets}\n{east_arm}"))
   place = Place { name: "Shop", junction: 0, corner }
   expect walks.corner_of(place) == walks.corner(Curb { block, end, hand })
+}
+
+type TownSize = Int where 2 <= it <= 5
+
+// Each curb and place of a town, with the number of its corner and the corner that it's really at.
+fn corners_of(text: Str) -> List<(Size, Corner)> {
+  walks = Sidewalks(map_file.parse(text))
+  town = Survey(text)
+  var corners = walks.map.places.map(place => (walks.corner_of(place), town.place(place.name)))
+  for side in walks.map.sides() {
+    block = walks.map.blocks[side.block]
+    road = town.roads_at(walks.map.junctions[block.first].name)
+        .first_where(road => road.to == walks.map.junctions[block.last].name)
+      else panic("the survey has every block")
+    sidewalk = Sidewalk { road, is_left: side.hand is :left }
+    corners.push((walks.corner(curb_of(side, :first)), town.near_end(sidewalk)))
+    corners.push((walks.corner(curb_of(side, :last)), town.far_end(sidewalk)))
+  }
+
+  corners
+}
+
+test "at any angle, sidewalks and places share a corner just if no road is between them" (
+  seed: Int,
+  size: TownSize,
+) {
+  pairs = Set.of(corners_of(towns.crooked_town(seed, size))).keys()
+  expect Set.of(pairs.map(pair => pair.0)).size == pairs.size
+  expect Set.of(pairs.map(pair => pair.1)).size == pairs.size
+}
+
+test "the crooked towns have bends, dead ends, narrow forks and junctions of many streets" {
+  var arm_counts = Set<Int>(), has_narrow_fork = false
+  for seed in 0..20 {
+    map = map_file.parse(towns.crooked_town(seed, 4))
+    for junction in map.junctions {
+      arm_counts.add(junction.arms.size)
+      ways = junction.arms.map(arm => map.heading(arm))
+      has_narrow_fork =
+        has_narrow_fork or ways.any(a => ways.any(b => a != b and a.turn_to(b) is :straight))
+    }
+  }
+
+  expect has_narrow_fork and [1, 2, 3, 4, 5, 6, 7].all(count => arm_counts.has(count))
 }

@@ -1,6 +1,8 @@
-// Made-up towns for the tests, on a grid of junctions named like 2.3, which is 2 east and 3 north.
+// Made-up towns for the tests. A junction has a name like 2.3, which is 2 east and 3 north on a
+// grid.
 
 import random
+import ./compass { Point }
 import ./map_file
 import ./sidewalks { Sidewalks }
 
@@ -23,12 +25,7 @@ pub fn random_town(seed: Int, size: Int) -> Text {
     if not junctions.is_empty() and rng.chance(0.15) { continue }
     (first, last) = if rng.chance(0.5) { (road.first, road.last) } else { (road.last, road.first) }
     junctions.append([first, last])
-    sides = "left {random_mailboxes(edit rng)} right {random_mailboxes(edit rng)}"
-    busy = if rng.chance(0.25) { "busy" } else { "" }
-    text.add(
-      "street {road.name} {first} {last} {block_metres + 10 * rng.below(5)} {sides} {busy}\n"
-    )
-    if rng.chance(0.3) { text.add("crossing {first} toward {last}\n") }
+    text.add(random_block(Road { name: road.name, first, last }, edit rng))
   }
 
   for number in 0..=rng.below(4) {
@@ -38,6 +35,86 @@ pub fn random_town(seed: Int, size: Int) -> Text {
   }
 
   text
+}
+
+type Dot = (Int, Int)  // East and north.
+
+// Junctions that are scattered on a fine grid, and joined at any angle. So there are bends, narrow
+// forks, diagonals, bridges and junctions of many streets. With so few names, a street often leaves
+// a junction two or three times.
+pub fn crooked_town(seed: Int, size: Int) -> Text {
+  var rng = random.new(seed), dots = List<Dot>(), text = ""
+  while dots.size < 3 * size {
+    dots.push_unique((rng.below(2 * size + 1), rng.below(2 * size + 1)))
+  }
+
+  for dot in dots {
+    text.add("junction {name_of(dot)} {40 * dot.0} {40 * dot.1}\n")
+  }
+
+  var blocks = List<(Dot, Dot)>()
+  for _ in 0..=rng.below(16 * size) {
+    [first, last] = rng.sample(dots, 2)[..] else panic("there are enough junctions")
+    if ways_out(blocks, first).any(way => is_same_way(way, way_between(first, last)))
+        or ways_out(blocks, last).any(way => is_same_way(way, way_between(last, first))) {
+      continue
+    }
+
+    is_bridge = blocks.any(other => may_meet((first, last), other))
+    if is_bridge and rng.chance(0.8) { continue }
+    blocks.push((first, last))
+    road = Road {
+      name: ["Ash", "Elm", "Oak"][rng.below(3)],
+      first: name_of(first),
+      last: name_of(last),
+    }
+
+    text.add(random_block(road, edit rng, is_bridge))
+  }
+
+  // A place can't be in line with a road.
+  var sites = List<Text>()
+  for dot in dots {
+    ways = ways_out(blocks, dot)
+    for point in Point.all {
+      if not ways.is_empty() and ways.all(way => leftward(way, (point.x, point.y)) != 0) {
+        sites.push("{name_of(dot)} {point.word}")
+      }
+    }
+  }
+
+  for number, site in rng.sample(sites, 1 + rng.below(4)) {
+    text.add("{if number == 0 { "start" } else { "refill" }} Place{number} {site}\n")
+  }
+
+  text
+}
+
+fn name_of(dot: Dot) -> Text { "{dot.0}.{dot.1}" }
+fn way_between(from: Dot, to: Dot) -> Dot { (to.0 - from.0, to.1 - from.1) }
+fn leftward(way: Dot, other: Dot) -> Int { way.0 * other.1 - way.1 * other.0 }
+fn is_same_way(a: Dot, b: Dot) -> Bool { leftward(a, b) == 0 and a.0 * b.0 + a.1 * b.1 > 0 }
+
+fn ways_out(blocks: [(Dot, Dot)], dot: Dot) -> List<Dot> {
+  blocks
+    .filter(((first, last)) => first == dot or last == dot)
+    .map(((first, last)) => way_between(dot, if first == dot { last } else { first }))
+}
+
+// Whether two blocks that share no junction each have an end on either side of the other's line.
+fn may_meet(a: (Dot, Dot), b: (Dot, Dot)) -> Bool {
+  not [a.0, a.1].any(dot => dot == b.0 or dot == b.1) and [(a, b), (b, a)].all(((line, ends)) => {
+    way = way_between(line.0, line.1)
+    leftward(way, way_between(line.0, ends.0)) * leftward(way, way_between(line.0, ends.1)) <= 0
+  })
+}
+
+fn random_block(road: Road, edit rng: random.Rng, is_bridge: Bool = false) -> Text {
+  sides = "left {random_mailboxes(edit rng)} right {random_mailboxes(edit rng)}"
+  kind = "{if rng.chance(0.25) { "busy" } else { "" }} {if is_bridge { "bridge" } else { "" }}"
+  metres = block_metres + 10 * rng.below(5)
+  street = "street {road.name} {road.first} {road.last} {metres} {sides} {kind}\n"
+  if rng.chance(0.3) { "{street}crossing {road.first} toward {road.last}\n" } else { street }
 }
 
 fn random_mailboxes(edit rng: random.Rng) -> Text {
