@@ -36,6 +36,12 @@ pub fn Heading.is_same_way(self, other: Heading) -> Bool {
   @leftward(other) == 0 and @ahead(other) > 0
 }
 
+// Whether the shorter turn from this heading to `end` goes past `other`, or stops at it.
+pub fn Heading.passes(self, other: Heading, end: Heading) -> Bool {
+  sense = @leftward(end).sign()
+  sense * @leftward(other) > 0 and sense * other.leftward(end) >= 0
+}
+
 // Orders headings counterclockwise, beginning with east.
 pub fn Heading.comes_before(self, other: Heading) -> Bool {
   if @is_in_first_half() == other.is_in_first_half() {

@@ -90,15 +90,23 @@ fn delivering(map: StreetMap, run: [Move]) -> Text {
 fn crossing(map: StreetMap, move: Move) -> Text {
   block = map.blocks[move.from.block]
   how = if block.crossings.has(move.from.end) { " at the safe crossing," } else { "" }
+  junction = block.junction(move.from.end)
+  along = map.heading(move.from.arm())
   across = move.heading(map)
-  if map.junctions[block.junction(move.from.end)].arms.size <= 2 {
+  if map.junctions[junction].arms.size <= 2 {
     return "cross {block.street}{how} to its {point_word(across)} side."
   }
 
-  // The street may leave this junction twice, and the corner says which of the two to cross.
-  along = map.heading(move.from.arm())
-  corner = Heading { east: along.east + across.east, north: along.north + across.north }
-  "cross {block.street}{how} to the {point_word(corner)} corner."
+  // The street may leave this junction twice, and the corner says which of the two to cross. But a
+  // sharp corner can't be named so, as its compass point is beyond the next road.
+  corner =
+    Heading { east: along.east + across.east, north: along.north + across.north }.nearest_point()
+  if not map.spokes(junction).any(spoke => along.passes(spoke.heading, corner.heading())) {
+    return "cross {block.street}{how} to the {corner.word} corner."
+  }
+
+  "cross {block.street}{how} just {point_word(along)} of the junction, "
+    + "to its {point_word(across)} side."
 }
 
 // What a helper sees at this end of a block.

@@ -1,6 +1,9 @@
+import random
 import ./map_file
-import ./sidewalks { Action }
+import ./sidewalks { Action, Sidewalks, curb_of }
 import ./streets { End, Hand }
+import ./towns
+import ./walker { Walker }
 
 // Elm Street runs north, past Ash Road and over High Street, and then bends to a dead end.
 const elm_street = """
@@ -28,8 +31,8 @@ fn step(action: Action, block: Size, end: End, hand: Hand) -> Move {
   Move { from: Curb { block, end, hand }, action }
 }
 
-fn spoken(moves: [Move]) -> List<Text> {
-  for_moves(map_file.parse(elm_street), moves).map(each_one => "{each_one.kind}: {each_one.words}")
+fn spoken(moves: [Move], map: Str = elm_street) -> List<Text> {
+  for_moves(map_file.parse(map), moves).map(each_one => "{each_one.kind}: {each_one.words}")
 }
 
 test "a delivery carries on over a quiet street, but stops at a busy one" {
@@ -83,4 +86,60 @@ test "a place is described by its streets" {
 test "the same bend is to the left on the way back" {
   expect spoken([step(:walk, 3, :last, :right), step(:walk, 2, :last, :right)])[1]
     == "walk: Bear left and go south along Elm Street, east side, for 100 m to High Street."
+}
+
+// Mill Lane leaves High Street at a narrow angle, so north-east of the fork is over High Street.
+const narrow_fork = """
+  junction fork 0 0
+  junction mill 100 0
+  junction high-east 100 30
+  junction high-west -100 -30
+  street "Mill Lane" fork mill 100 left 1 right 1
+  street "High Street" fork high-east 100 left 1 right 1 busy
+  street "High Street" fork high-west 100 left 1 right 1 busy
+  start Home fork south
+  """
+
+test "nobody is sent to a corner that's beyond the next road" {
+  expect spoken([step(:cross, 0, :first, :right), step(:cross, 0, :first, :left)], narrow_fork) == [
+    "walk: From here, cross Mill Lane just east of the junction, to its north side.",
+    "walk: Turn around and cross Mill Lane to the south-east corner.",
+  ]
+}
+
+// An aimless walk from the start and back, which takes turns that no short route would.
+fn stroll(walks: Sidewalks, seed: Int) -> List<Move> {
+  var rng = random.new(seed), moves = List<Move>(), corner = walks.start_corner()
+  curbs = walks.map.sides().flat_map(side => End.all.map(end => curb_of(side, end)))
+  for _ in 0..150 {
+    from = rng.choice(curbs.filter(curb => walks.corner(curb) == corner))
+      else panic("every corner has a sidewalk")
+    block = walks.map.blocks[from.block]
+    may_cross = not block.is_busy or block.crossings.has(from.end)
+    move = Move { from, action: if may_cross and rng.chance(0.5) { :cross } else { :walk } }
+    moves.push(move)
+    corner = walks.corner(move.to())
+  }
+
+  moves + (walks.shortest_walk(corner, walks.start_corner()) else panic("there's a way back"))
+}
+
+fn follow_a_stroll(town: Str, seed: Int) {
+  walks = Sidewalks(map_file.parse(town))
+  var walker = Walker(town)
+  for direction in for_moves(walks.map, stroll(walks, seed)) {
+    walker.obey("{if direction.kind is :busy_crossing { "(!)" } else { "" }} {direction.words}")
+  }
+
+  expect walker.at == walker.town.start()
+}
+
+type TownSize = Int where 2 <= it <= 5
+
+test "at any angle, the directions are true and can be taken only one way" (
+  seed: Int,
+  size: TownSize,
+) {
+  follow_a_stroll(towns.crooked_town(seed, size), seed)
+  follow_a_stroll(towns.random_town(seed, size), seed)
 }

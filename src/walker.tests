@@ -180,6 +180,7 @@ fn Walker.is_described(self, line: Str, goal: Sidewalk) -> Bool {
 
   is_there
     and word_at(line, "cross", 1) == goal.road.name
+    and (not line.contains(" just ") or is_about(goal.road.angle, word_at(line, "just", 1)))
     and (goal.road.has_crossing or not line.contains("at the safe crossing"))
     and @is_turn_to(line, goal.side())
 }
