@@ -47,7 +47,8 @@ pub fn for_moves(map: StreetMap, moves: [Move]) -> List<Direction> {
 }
 
 // How many moves the next direction covers. It goes on along a street for as long as nothing
-// changes, even over quiet side streets, but a busy crossing always gets a direction of its own.
+// changes, even over quiet side streets. A busy crossing always gets a direction of its own, and so
+// does one over a branch of the same street, which a helper might otherwise follow.
 fn run_size(map: StreetMap, moves: [Move]) -> Int {
   if moves[0].action is :cross { return 1 }
   var size = 1
@@ -55,6 +56,7 @@ fn run_size(map: StreetMap, moves: [Move]) -> Int {
     is_side_street = moves.get(size) is some(move)
       and move.action is :cross
       and not map.blocks[move.from.block].is_busy
+      and street(map, move) != street(map, moves[0])
     next = if is_side_street { size + 1 } else { size }
     if next == moves.size or not carries_on(map, moves[size - 1], moves[next]) { return size }
     size = next + 1

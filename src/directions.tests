@@ -107,6 +107,29 @@ test "nobody is sent to a corner that's beyond the next road" {
   ]
 }
 
+test "where a street forks, the directions say which branch to take" {
+  map = """
+    junction foot 0 0
+    junction fork 0 100
+    junction left -20 200
+    junction right 20 200
+    street Elm foot fork 100 left 1 right 1
+    street Elm fork left 100 left 1 right 1
+    street Elm fork right 100 left 1 right 1
+    start Home foot west
+    """
+  moves = [
+    step(:walk, 0, :first, :left),
+    step(:cross, 1, :first, :left),
+    step(:walk, 2, :first, :left),
+  ]
+  expect spoken(moves, map) == [
+    "walk: From here, go north along Elm, west side, for 100 m to fork.",
+    "walk: Turn right and cross Elm just north of the junction, to its east side.",
+    "walk: Turn left and go north along Elm, west side, for 100 m to its end.",
+  ]
+}
+
 // An aimless walk from the start and back, which takes turns that no short route would.
 fn stroll(walks: Sidewalks, seed: Int) -> List<Move> {
   var rng = random.new(seed), moves = List<Move>(), corner = walks.start_corner()
@@ -142,4 +165,8 @@ test "at any angle, the directions are true and can be taken only one way" (
 ) {
   follow_a_stroll(towns.crooked_town(seed, size), seed)
   follow_a_stroll(towns.random_town(seed, size), seed)
+}
+
+test "a stroll that once took the wrong branch of a fork" {
+  follow_a_stroll(towns.crooked_town(81604378747, 5), 81604378747)
 }
