@@ -92,23 +92,33 @@ fn delivering(map: StreetMap, run: [Move]) -> Text {
 fn crossing(map: StreetMap, move: Move) -> Text {
   block = map.blocks[move.from.block]
   how = if block.crossings.has(move.from.end) { " at the safe crossing," } else { "" }
+  "cross {block.street}{how} {crossing_place(map, move)}."
+}
+
+// The street may leave this junction more than once, so this has to say which arm to cross.
+fn crossing_place(map: StreetMap, move: Move) -> Text {
+  block = map.blocks[move.from.block]
   junction = block.junction(move.from.end)
+  arms = map.junctions[junction].arms
   along = map.heading(move.from.arm())
   across = move.heading(map)
-  if map.junctions[junction].arms.size <= 2 {
-    return "cross {block.street}{how} to its {point_word(across)} side."
+  if arms.size <= 2 {
+    // Either arm will do, unless the street is busy on only one of them.
+    is_partly_busy = arms.any(arm => {
+      map.blocks[arm.block].street == block.street
+        and map.blocks[arm.block].is_busy != block.is_busy
+    })
+
+    if not is_partly_busy { return "to its {point_word(across)} side" }
+  } else {
+    // A sharp corner can't be named by a compass point, which would be beyond the next road.
+    diagonal = Heading { east: along.east + across.east, north: along.north + across.north }
+    corner = diagonal.nearest_point()
+    is_sharp = map.spokes(junction).any(spoke => along.passes(spoke.heading, corner.heading()))
+    if not is_sharp { return "to the {corner.word} corner" }
   }
 
-  // The street may leave this junction twice, and the corner says which of the two to cross. But a
-  // sharp corner can't be named so, as its compass point is beyond the next road.
-  corner =
-    Heading { east: along.east + across.east, north: along.north + across.north }.nearest_point()
-  if not map.spokes(junction).any(spoke => along.passes(spoke.heading, corner.heading())) {
-    return "cross {block.street}{how} to the {corner.word} corner."
-  }
-
-  "cross {block.street}{how} just {point_word(along)} of the junction, "
-    + "to its {point_word(across)} side."
+  "just {point_word(along)} of the junction, to its {point_word(across)} side"
 }
 
 // What a helper sees at this end of a block.

@@ -130,6 +130,19 @@ test "where a street forks, the directions say which branch to take" {
   ]
 }
 
+test "where a street stops being busy, the directions say which part to cross" {
+  map = """
+    junction west -100 0
+    junction middle 0 0
+    junction east 100 0
+    street High west middle 100 left 1 right 1 busy
+    street High middle east 100 left 1 right 1
+    start Home middle south
+    """
+  expect spoken([step(:cross, 1, :first, :right)], map)
+    == ["walk: From here, cross High just east of the junction, to its north side."]
+}
+
 // An aimless walk from the start and back, which takes turns that no short route would.
 fn stroll(walks: Sidewalks, seed: Int) -> List<Move> {
   var rng = random.new(seed), moves = List<Move>(), corner = walks.start_corner()

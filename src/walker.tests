@@ -157,15 +157,17 @@ fn Walker.deliver(edit self, line: Str, sides: [Road], is_left: Bool) {
   expect @in_bag >= 0
 }
 
+// The helper can't be relied on to know which road is busy, so every reading has to be safe.
 fn Walker.cross(edit self, line: Str) {
-  goals = @town.sidewalks_at(@at)
-    .map(near => near.opposite())
-    .filter(goal => { @is_described(line, goal) and goal.road.is_safe_to_cross() })
+  goals =
+    @town.sidewalks_at(@at).map(near => near.opposite()).filter(goal => @is_described(line, goal))
+  first = goals.first() else panic("there's no such crossing at {@at}: {line}")
+  @at = @town.near_end(first)
+  for goal in goals {
+    expect goal.road.is_safe_to_cross() and line.contains("(!)") == goal.road.is_busy
+    expect @town.near_end(goal) == @at
+  }
 
-  goal = goals.first() else panic("there's no such crossing at {@at}: {line}")
-  @at = @town.near_end(goal)
-  expect goals.all(other => @town.near_end(other) == @at)
-  expect goals.any(other => line.contains("(!)") == other.road.is_busy)
   @facings = goals.map(other => other.side())
 }
 
