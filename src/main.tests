@@ -1,4 +1,5 @@
 import server/scenarios { CommandResult, run_command }
+import ./audit
 import ./towns
 import ./walker { Walker }
 
@@ -402,22 +403,50 @@ test "a distant side is listed on standard error when nothing can be covered" wi
 type TownSize = Int where 2 <= it <= 4
 type Helpers = Int where 1 <= it <= 4
 type Bag = Int where 15 <= it <= 120
-type Leaflets = Int where 50 <= it <= 400
+type Leaflets = Int where 1 <= it <= 400
 
-fn follow_the_sheets(town: Str, leaflets: Int, helpers: Int, bag: Int) {
-  run = run_command("- --leaflets {leaflets} --helpers {helpers} --bag {bag}", input: town)
-  if run.stderr.contains("no street side can be covered") { return }
-  expect run.exit_code == 0
-  pages = run.stdout.split_text(page_break).list()
-  expect 1 <= pages.size - 1 <= helpers
+// In these towns, the eligible sides go from none at the lowest to nearly all at the highest.
+const worths = [100, 30, 15, 10, 8, 7, 6, 5, 4]
+type WorthIndex = Int where 0 <= it < worths.size
+
+const nothing_covered =
+  "leaflets: no street side can be covered with these --leaflets, --bag and --worth\n"
+
+fn follow_the_sheets(town: Str, options: audit.Options) {
+  audit.Options { leaflets, helpers, bag, worth } = options
+  run = run_command(
+    "- --leaflets {leaflets} --helpers {helpers} --bag {bag} --worth {worth}",
+    input: town,
+  )
 
   var walker = Walker(town)
-  for sheet in pages[1..] { walker.follow(sheet, bag) }
+  if run.stderr.strip_suffix(nothing_covered) is some(reasons) {
+    expect run.exit_code == 1 and run.stdout == ""
+    audit.expect_tables(reasons, walker.town, options, [])
+    return
+  }
 
-  used = walker.taken.values().sum()
-  expect used <= leaflets
-  expect pages[0].contains("It uses {used} of {leaflets} leaflets, on {walker.delivered.size} ")
-  for place, count in walker.taken { expect pages[0].contains(" {count} at {place} ") }
+  expect run.exit_code == 0 and run.stderr == ""
+  pages = run.stdout.split_text(page_break).list()
+  (summary, tables) = pages[0].cut_text("STREETS COVERED")
+  totals = audit.squeezed(summary)
+  expect 1 <= pages.size - 1 <= helpers
+
+  var used = 0
+  for index, sheet in pages[1..] {
+    walker.follow(sheet, bag)
+    share = walker.taken.values().sum() - used
+    expect sheet.starts_with("HELPER {index + 1} OF {pages.size - 1}\n{share} leaflet")
+    expect totals.contains(" {index + 1} {share} {sheet.count("\nBAG ")} ")
+    used += share
+  }
+
+  expect totals.contains(
+    "It uses {used} of {leaflets.with_noun("leaflet")}, on {walker.delivered.size} street side"
+  )
+  expect totals.count(" at Place") == walker.taken.size
+  for place, count in walker.taken { expect totals.contains(" {count} at {place} ") }
+  audit.expect_tables("STREETS COVERED{tables else ""}", walker.town, options, walker.delivered)
 }
 
 test "helpers who do just what their sheets say keep every rule" (
@@ -426,13 +455,22 @@ test "helpers who do just what their sheets say keep every rule" (
   leaflets: Leaflets,
   helpers: Helpers,
   bag: Bag,
+  worth: WorthIndex,
 ) with scenarios {
   set_time_limit(120s)
-  with_tool(() => follow_the_sheets(towns.random_town(seed, size), leaflets, helpers, bag))
+  options = audit.Options { leaflets, helpers, bag, worth: worths[worth] }
+  with_tool(() => {
+    follow_the_sheets(towns.random_town(seed, size), options)
+    follow_the_sheets(towns.crooked_town(seed, size), options)
+  })
 }
 
 test "the sheets can be followed on larger towns too" with scenarios {
   set_time_limit(120s)
-  town = towns.random_town(each(0..6), 7)
-  with_tool(() => follow_the_sheets(town, 900, 3, 100))
+  seed = each(0..6)
+  with_tool(() => {
+    options = audit.Options { leaflets: 900, helpers: 3, bag: 100, worth: 100 }
+    follow_the_sheets(towns.random_town(seed, 7), options)
+    follow_the_sheets(towns.crooked_town(seed, 7), audit.Options { ..options, bag: 20, worth: 9 })
+  })
 }

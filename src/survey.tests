@@ -87,6 +87,8 @@ pub fn Survey.new(town: Str) -> Survey {
   survey
 }
 
+pub fn Survey.sides(self) -> List<Road> { @roads.values().flat_map(roads => roads) }
+
 pub fn Survey.roads_at(self, junction: Str) -> List<Road> { @roads[junction] }
 
 pub fn Survey.road_back(self, road: Road) -> Road {

@@ -1,0 +1,79 @@
+// Checks what the organizer is told against what the helpers really delivered. Like the survey, it
+// uses none of the program's code.
+
+import ./survey { Corner, Road, Sidewalk, Survey }
+
+pub data Options { leaflets: Int, helpers: Int, bag: Int, worth: Int }
+
+// In the order that they're printed. A side is listed under the first that's true of it.
+table Reason | heading: Str {
+  no_safe_walk | "There's no safe walk from the start. Is a crossing missing from the map?"
+  over_a_bag   | "One side needs more than a bag. Split it with a junction, or raise --bag."
+  too_thin     | "The mailboxes are too far apart. Raise --worth to consider them."
+  too_far      | "The walk to reach them is too long. Raise --worth to consider them."
+}
+
+// Expects `printed` to be exactly the tables of what's covered and left out, apart from spacing.
+pub fn expect_tables(printed: Str, town: Survey, options: Options, delivered: [Road]) {
+  reachable = corners_reached(town, [town.start()], may_walk_blocks: true)
+  covered = delivered.flat_map(side => ends(town, side)) + [town.start()]
+  adjoining = corners_reached(town, covered, may_walk_blocks: false)
+  left_over = options.leaflets - delivered.sum(side => side.takers)
+  expect left_over >= 0
+
+  var left_out = List<(Reason, Road)>()
+  for side in town.sides().filter(side => side.takers > 0) {
+    reason = why_ineligible(options, side, ends(town, side).any(corner => reachable.has(corner)))
+    if reason is some(found) {
+      expect not delivered.has(side)
+      left_out.push((found, side))
+    } else if not delivered.has(side) and side.takers <= left_over {
+      expect not ends(town, side).any(corner => adjoining.has(corner))
+      left_out.push((:too_far, side))
+    }
+  }
+
+  var expected = if delivered.is_empty() { "" } else { "STREETS COVERED {table_of(delivered)}" }
+  for reason in Reason.all {
+    sides = left_out.filter(entry => entry.0 == reason).map(entry => entry.1)
+    if not sides.is_empty() { expected.add(" LEFT OUT: {reason.heading} {table_of(sides)}") }
+  }
+
+  expect squeezed(printed) == squeezed(expected)
+}
+
+pub fn squeezed(text: Str) -> Text { text.words().list().join(" ") }
+
+fn why_ineligible(options: Options, side: Road, is_reachable: Bool) -> Reason? {
+  if not is_reachable { return :no_safe_walk }
+  if side.takers > options.bag { return :over_a_bag }
+  if side.metres > options.worth * side.takers { :too_thin } else { none }
+}
+
+fn table_of(sides: [Road]) -> Text {
+  rows = Set.of(sides.map(side => side.name)).keys().sorted().map(street => {
+    takers = sides.filter(side => side.name == street).map(side => side.takers)
+    "{street} {takers.size} {takers.sum().with_commas()}"
+  })
+
+  "Street Sides Leaflets {rows.join(" ")}"
+}
+
+fn ends(town: Survey, side: Road) -> List<Corner> {
+  sidewalk = Sidewalk { road: side, is_left: true }
+  [town.near_end(sidewalk), town.far_end(sidewalk)]
+}
+
+fn corners_reached(town: Survey, origins: [Corner], may_walk_blocks: Bool) -> Set<Corner> {
+  var reached = Set<Corner>(), waiting = copy origins
+  while waiting.pop() is some(corner) {
+    if reached.has(corner) { continue }
+    reached.add(corner)
+    for sidewalk in town.sidewalks_at(corner) {
+      if may_walk_blocks { waiting.push(town.far_end(sidewalk)) }
+      if sidewalk.road.is_safe_to_cross() { waiting.push(town.near_end(sidewalk.opposite())) }
+    }
+  }
+
+  reached
+}
