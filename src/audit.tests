@@ -6,7 +6,7 @@ import ./survey { Corner, Road, Sidewalk, Survey }
 pub data Options { leaflets: Int, helpers: Int, bag: Int, worth: Int }
 
 // In the order that they're printed. A side is listed under the first that's true of it.
-table Reason | heading: Str {
+table Reason   | heading: Str {
   no_safe_walk | "There's no safe walk from the start. Is a crossing missing from the map?"
   over_a_bag   | "One side needs more than a bag. Split it with a junction, or raise --bag."
   too_thin     | "The mailboxes are too far apart. Raise --worth to consider them."
@@ -36,7 +36,9 @@ pub fn expect_tables(printed: Str, town: Survey, options: Options, delivered: [R
   var expected = if delivered.is_empty() { "" } else { "STREETS COVERED {table_of(delivered)}" }
   for reason in Reason.all {
     sides = left_out.filter(entry => entry.0 == reason).map(entry => entry.1)
-    if not sides.is_empty() { expected.add(" LEFT OUT: {reason.heading} {table_of(sides)}") }
+    if not sides.is_empty() {
+      expected.add(" LEFT OUT: {reason.heading} {table_of(sides)}")
+    }
   }
 
   expect squeezed(printed) == squeezed(expected)

@@ -36,6 +36,13 @@ pub fn choose(walks: Sidewalks, campaign: Campaign) -> Selection {
     }
   }
 
+  // No side is listed twice, or both chosen and listed, or listed if it takes no leaflets.
+  claim every side: Side {
+    result.chosen.count_of(side) + result.left_out.count(entry => entry.side == side) <= 1
+  }
+
+  claim every entry in result.left_out { walks.map.leaflets(entry.side) > 0 }
+
   // Nobody is left holding enough leaflets for an eligible side that adjoins the plan.
   claim every side in walks.map.sides() {
     if 0 < walks.map.leaflets(side) <= min(campaign.bag, left_over)
@@ -55,6 +62,11 @@ pub fn choose(walks: Sidewalks, campaign: Campaign) -> Selection {
   for at, side in sides {
     invariant every entry in left_out {
       entry.obstacle != :too_far and is_true_reason(walks, campaign, [], entry)
+    }
+
+    invariant every other: Side {
+      left_out.count(entry => entry.side == other) + times_among(candidates, other)
+        <= sides[..at].count_of(other)
     }
 
     invariant every done in sides[..at] {
@@ -91,6 +103,10 @@ pub fn choose(walks: Sidewalks, campaign: Campaign) -> Selection {
 
   area = grow_area(walks, campaign, candidates)
   passed_over = area.candidates.map(other => LeftOut { side: other.side, obstacle: :too_far })
+  prove every side: Side {
+    passed_over.count(entry => entry.side == side) == times_among(area.candidates, side)
+  }
+
   Selection { chosen: area.chosen, left_out: left_out + passed_over }
 }
 
@@ -142,17 +158,23 @@ spec fn has_no_repeats(sides: [Side]) -> Bool {
   }
 }
 
+spec fn times_among(candidates: [Candidate], side: Side) -> Int {
+  candidates.count(candidate => candidate.side == side)
+}
+
 // Keeps adding the best bargain that there are leaflets for, until no side is worth its walk.
 fn grow_area(walks: Sidewalks, campaign: Campaign, candidates: [Candidate]) -> Area {
   proved require every candidate in candidates { is_valid(walks, campaign, candidate) }
   claim result.is_sound(walks, campaign)
   claim every candidate in candidates { result.accounts_for(candidate) }
+  claim every side: Side { result.mentions(side) <= times_among(candidates, side) }
   claim every candidate in result.candidates { not adjoins(walks, result.chosen, candidate.side) }
 
   var area = Area(walks, campaign, candidates)
   while area.best_bargain() is some(best) {
     invariant area.is_sound(walks, campaign)
     invariant every candidate in candidates { area.accounts_for(candidate) }
+    invariant every side: Side { area.mentions(side) <= times_among(candidates, side) }
 
     if area.gain(walks, campaign, best) >= 0 {
       area.add(walks, best)
@@ -165,6 +187,7 @@ fn grow_area(walks: Sidewalks, campaign: Campaign, candidates: [Candidate]) -> A
       while area.best_worth_its_walk(walks, campaign) is some(next) {
         invariant area.is_sound(walks, campaign)
         invariant every candidate in candidates { area.accounts_for(candidate) }
+        invariant every side: Side { area.mentions(side) <= times_among(candidates, side) }
 
         area.add(walks, next)
       }
@@ -201,8 +224,12 @@ spec fn Area.accounts_for(self, candidate: Candidate) -> Bool {
   @chosen.has(candidate.side) or @candidates.has(candidate) or candidate.leaflets > @leaflets_left
 }
 
+spec fn Area.mentions(self, side: Side) -> Int {
+  @chosen.count_of(side) + times_among(@candidates, side)
+}
+
 spec fn Area.grew_from(self, earlier: Area) -> Bool {
-  every candidate: Candidate {
+  (every side: Side { @mentions(side) <= earlier.mentions(side) }) and every candidate: Candidate {
     if earlier.accounts_for(candidate) { @accounts_for(candidate) }
   }
 }
@@ -211,6 +238,7 @@ fn Area.new(walks: Sidewalks, campaign: Campaign, candidates: [Candidate]) -> Ar
   proved require every candidate in candidates { is_valid(walks, campaign, candidate) }
   claim result.is_sound(walks, campaign)
   claim every candidate in candidates { result.accounts_for(candidate) }
+  claim every side: Side { result.mentions(side) <= times_among(candidates, side) }
 
   var area = Area {
     chosen: [],

@@ -68,7 +68,18 @@ pub fn Mailboxes.leaflets(self) -> Count {
 }
 
 pub fn StreetMap.sides(self) -> List<Side> {
-  List.filled_by(2 * @blocks.size, index => Side { block: index / 2, hand: Hand.all[index % 2] })
+  // Both sides of every block are here, each once.
+  claim every side: Side { result.count_of(side) == Int(side.block < @blocks.size) }
+
+  var sides = List<Side>()
+  for block in 0..@blocks.size {
+    invariant every side: Side { sides.count_of(side) == Int(side.block < block) }
+
+    sides.push(Side { block, hand: :left })
+    sides.push(Side { block, hand: :right })
+  }
+
+  sides
 }
 
 pub fn StreetMap.leaflets(self, side: Side) -> Count {
