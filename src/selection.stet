@@ -47,7 +47,7 @@ pub fn choose(walks: Sidewalks, campaign: Campaign) -> Selection {
   claim every side in walks.map.sides() {
     if 0 < walks.map.leaflets(side) <= min(campaign.bag, left_over)
         and walks.map.blocks[side.block].metres <= walks.map.leaflets(side) * campaign.worth
-        and not result.left_out.has(LeftOut { side, obstacle: :unreachable })
+        and can_be_reached(walks, side)
         and adjoins(walks, result.chosen, side) {
       result.chosen.has(side)
     }
@@ -56,6 +56,7 @@ pub fn choose(walks: Sidewalks, campaign: Campaign) -> Selection {
   // No side is listed with a false reason.
   claim every entry in result.left_out { is_true_reason(walks, campaign, result.chosen, entry) }
 
+  reached = walks.corners_reached(walks.start_corner())
   from_start = walks.metres_from(walks.start_corner())
   var candidates = List<Candidate>(), left_out = List<LeftOut>()
   sides = walks.map.sides()
@@ -80,16 +81,15 @@ pub fn choose(walks: Sidewalks, campaign: Campaign) -> Selection {
     metres = walks.map.blocks[side.block].metres
     first = walks.corner(curb_of(side, :first))
     last = walks.corner(curb_of(side, :last))
-    (some(to_first), some(to_last)) = (from_start[first], from_start[last]) else {
+    if not reached.has(first) and not reached.has(last) {
       left_out.push(LeftOut { side, obstacle: :unreachable })
-      continue
-    }
-
-    if leaflets > campaign.bag {
+    } else if leaflets > campaign.bag {
       left_out.push(LeftOut { side, obstacle: :more_than_a_bag })
     } else if metres > leaflets * campaign.worth {
       left_out.push(LeftOut { side, obstacle: :too_sparse })
     } else {
+      (some(to_first), some(to_last)) = (from_start[first], from_start[last])
+        else panic("a side leads from either of its ends to the other")
       metres_from_start = (to_first + to_last) / 2
       candidates.push(Candidate {
         side,
@@ -119,7 +119,6 @@ spec fn is_valid(walks: Sidewalks, campaign: Campaign, candidate: Candidate) -> 
     and candidate.corners.1 == walks.corner(curb_of(candidate.side, :last))
 }
 
-// That there's no safe walk is only tested.
 spec fn is_true_reason(
   walks: Sidewalks,
   campaign: Campaign,
@@ -129,11 +128,16 @@ spec fn is_true_reason(
   side = entry.side
   block = walks.map.blocks.get(side.block) else return false
   match entry.obstacle {
-    :unreachable => true
+    :unreachable => not can_be_reached(walks, side)
     :more_than_a_bag => walks.map.leaflets(side) > campaign.bag
     :too_sparse => block.metres > walks.map.leaflets(side) * campaign.worth
     :too_far => not adjoins(walks, chosen, side)
   }
+}
+
+spec fn can_be_reached(walks: Sidewalks, side: Side) -> Bool {
+  walks.has_walk(walks.start_corner(), walks.corner(curb_of(side, :first)))
+    or walks.has_walk(walks.start_corner(), walks.corner(curb_of(side, :last)))
 }
 
 spec fn adjoins(walks: Sidewalks, chosen: [Side], side: Side) -> Bool {

@@ -49,14 +49,26 @@ pub fn Move.heading(self, map: StreetMap) -> Heading {
   if @from.houses() is :left { along.turned_right() } else { along.turned_left() }
 }
 
-// Whether a move is plain walking, and crosses a busy road only at a listed crossing.
-spec fn is_safe_walking(map: StreetMap, move: Move) -> Bool {
+// Whether a move is on the map, and crosses a busy road only at a listed crossing.
+pub spec fn is_safe(map: StreetMap, move: Move) -> Bool {
   block = map.blocks.get(move.from.block) else return false
-  match move.action {
-    :walk => true
-    :deliver => false
-    :cross => not block.is_busy or block.crossings.has(move.from.end)
-  }
+  move.action is not :cross or not block.is_busy or block.crossings.has(move.from.end)
+}
+
+spec fn is_safe_walking(map: StreetMap, move: Move) -> Bool {
+  is_safe(map, move) and move.action is not :deliver
+}
+
+// Whether some moves are a safe, unbroken walk from one corner to another.
+pub spec fn Sidewalks.is_walk(self, from: Int, moves: [Move], to: Int) -> Bool {
+  last = moves.last() else return from == to
+  is_safe(@map, last)
+    and @corner(last.to()) == to
+    and @is_walk(from, moves[..moves.size - 1], @corner(last.from))
+}
+
+pub spec fn Sidewalks.has_walk(self, from: Int, to: Int) -> Bool {
+  any moves: List<Move> { @is_walk(from, moves, to) }
 }
 
 // The network's nodes are corners, and its edges are numbered as `moves` is.
@@ -70,7 +82,21 @@ pub type Sidewalks {
   costs: List<u32>,
   network: graph.Network,
 }
+  claim @corner_by_curb.size == 4 * @map.blocks.size
   claim every move in @moves { is_safe_walking(@map, move) }
+  claim has_every_move(@map, @corner_by_curb, @network)
+
+spec fn has_every_move(map: StreetMap, corner_by_curb: [Size], network: graph.Network) -> Bool {
+  every move: Move {
+    if is_safe_walking(map, move) {
+      corner_by_curb[move.to().number()] < network.graph.node_count
+        and network.graph.has_edge(
+          corner_by_curb[move.from.number()],
+          u32(corner_by_curb[move.to().number()]),
+        )
+    }
+  }
+}
 
 pub fn Sidewalks.new(take map: StreetMap) -> Sidewalks {
   var corner_count: Size = 0, first_corner = List<Size>()
@@ -106,6 +132,8 @@ pub fn Sidewalks.new(take map: StreetMap) -> Sidewalks {
 }
 
 fn corners_of_curbs(map: StreetMap, first_corner: [Size]) -> List<Size> {
+  claim result.size == 4 * map.blocks.size
+
   var corner_by_curb = List.filled(4 * map.blocks.size, Size(0))
   for junction in 0..map.junctions.size {
     spokes = map.spokes(junction)
@@ -125,7 +153,7 @@ fn corners_of_curbs(map: StreetMap, first_corner: [Size]) -> List<Size> {
 }
 
 fn possible_moves(map: StreetMap) -> List<Move> {
-  claim every move in result { is_safe_walking(map, move) }
+  claim every move: Move { result.has(move) == is_safe_walking(map, move) }
 
   var moves = List<Move>()
   for number, block in map.blocks {
@@ -166,6 +194,47 @@ pub fn Sidewalks.shortest_walk(self, from: Size, to: Size) -> List<Move>? {
 
   path = try @network.shortest_path(from, to, @costs)
   path.edges.map(edge => @moves[edge])
+}
+
+pub fn Sidewalks.corners_reached(self, origin: Size) -> Set<Size> {
+  claim every corner: Size {
+    if @has_walk(origin, corner) { result.has(corner) }
+  }
+
+  reached = Set.of(@network.graph.reachable([origin]).map(corner => Size(corner)))
+  prove reached.has(origin)
+  prove @has_no_way_out(reached)
+  prove every corner: Size {
+    every moves: List<Move> {
+      if @is_walk(origin, moves, corner) { reached.has(corner) }
+    }
+  } by {
+    stays_inside(self, reached, origin, moves, corner)
+  }
+
+  reached
+}
+
+spec fn Sidewalks.has_no_way_out(self, corners: Set<Size>) -> Bool {
+  every move: Move {
+    if is_safe_walking(@map, move) and corners.has(@corner(move.from)) {
+      corners.has(@corner(move.to()))
+    }
+  }
+}
+
+proof fn stays_inside(walks: Sidewalks, corners: Set<Size>, from: Size, moves: [Move], to: Size) {
+  require walks.has_no_way_out(corners), corners.has(from)
+  claim if walks.is_walk(from, moves, to) { corners.has(to) }
+
+  if moves.last() is some(last) and is_safe(walks.map, last) {
+    stays_inside(walks, corners, from, moves[..moves.size - 1], walks.corner(last.from))
+    walked = if last.action is :deliver { Move { ..last, action: :walk } } else { last }
+    prove is_safe_walking(walks.map, walked)
+      and walked.to() == last.to()
+      and walked.from == last.from
+    prove if corners.has(walks.corner(walked.from)) { corners.has(walks.corner(walked.to())) }
+  }
 }
 
 // Calls `reach` with each corner and its distance from the nearest of `origins`, nearest first. The
