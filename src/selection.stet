@@ -141,8 +141,15 @@ spec fn can_be_reached(walks: Sidewalks, side: Side) -> Bool {
 }
 
 spec fn adjoins(walks: Sidewalks, chosen: [Side], side: Side) -> Bool {
-  touches(walks, chosen, cluster_at(walks, side, :first))
-    or touches(walks, chosen, cluster_at(walks, side, :last))
+  is_next_to(walks, walks.start_corner(), side) or any other in chosen {
+    is_next_to(walks, walks.corner(curb_of(other, :first)), side)
+      or is_next_to(walks, walks.corner(curb_of(other, :last)), side)
+  }
+}
+
+spec fn is_next_to(walks: Sidewalks, corner: Size, side: Side) -> Bool {
+  walks.is_just_across(corner, walks.corner(curb_of(side, :first)))
+    or walks.is_just_across(corner, walks.corner(curb_of(side, :last)))
 }
 
 spec fn cluster_at(walks: Sidewalks, side: Side, end: End) -> Int {

@@ -71,6 +71,15 @@ pub spec fn Sidewalks.has_walk(self, from: Int, to: Int) -> Bool {
   any moves: List<Move> { @is_walk(from, moves, to) }
 }
 
+// Whether safe crossings alone lead from one corner to another, or they're the same corner.
+pub spec fn Sidewalks.is_just_across(self, from: Int, to: Int) -> Bool {
+  any moves: List<Move> { @is_walk(from, moves, to) and are_crossings(moves) }
+}
+
+spec fn are_crossings(moves: [Move]) -> Bool {
+  every move in moves { move.action is :cross }
+}
+
 // The network's nodes are corners, and its edges are numbered as `moves` is.
 pub type Sidewalks {
   pub readonly map: StreetMap,
@@ -85,6 +94,12 @@ pub type Sidewalks {
   claim @corner_by_curb.size == 4 * @map.blocks.size
   claim every move in @moves { is_safe_walking(@map, move) }
   claim has_every_move(@map, @corner_by_curb, @network)
+  claim every move: Move {
+    if is_safe(@map, move) and move.action is :cross {
+      @cluster_by_corner.get(@corner_by_curb[move.from.number()])
+        == @cluster_by_corner.get(@corner_by_curb[move.to().number()])
+    }
+  }
 
 spec fn has_every_move(map: StreetMap, corner_by_curb: [Size], network: graph.Network) -> Bool {
   every move: Move {
@@ -115,6 +130,12 @@ pub fn Sidewalks.new(take map: StreetMap) -> Sidewalks {
   costs = moves.map(move => u32(move.metres(map)))
   var clusters = graph.UnionFind()
   for edge, (from, to) in edges {
+    invariant every done in 0..edge {
+      if moves[done].action is :cross {
+        clusters.smallest_in_set(edges[done].0) == clusters.smallest_in_set(edges[done].1)
+      }
+    }
+
     if moves[edge].action is :cross { _ = clusters.union(from, to) }
   }
 
@@ -176,6 +197,30 @@ pub fn Sidewalks.corner(self, curb: Curb) -> Size { @corner_by_curb[curb.number(
 // Corners are in one cluster if crossings alone lead from one to the other. Its number is less than
 // `corner_count`.
 pub fn Sidewalks.cluster(self, corner: Size) -> Size { @cluster_by_corner[corner] }
+
+pub proof fn crossings_stay_in_a_cluster(walks: Sidewalks, from: Size, to: Size) {
+  about walks.is_just_across(from, to)
+  claim if walks.is_just_across(from, to) { walks.share_a_cluster(from, to) }
+
+  prove every moves: List<Move> {
+    if walks.is_walk(from, moves, to) and are_crossings(moves) { walks.share_a_cluster(from, to) }
+  } by {
+    each_crossing_stays(walks, from, moves, to)
+  }
+}
+
+spec fn Sidewalks.share_a_cluster(self, one: Size, other: Size) -> Bool {
+  @cluster_by_corner.get(one) == @cluster_by_corner.get(other)
+}
+
+proof fn each_crossing_stays(walks: Sidewalks, from: Size, moves: [Move], to: Size) {
+  require walks.is_walk(from, moves, to), are_crossings(moves)
+  claim walks.share_a_cluster(from, to)
+
+  if moves.last() is some(last) {
+    each_crossing_stays(walks, from, moves[..moves.size - 1], walks.corner(last.from))
+  }
+}
 
 // The corner that a place is at, which is the one after the last spoke that comes before it.
 pub fn Sidewalks.corner_of(self, place: Place) -> Size {
