@@ -234,11 +234,61 @@ pub fn Sidewalks.start_corner(self) -> Size { @corner_of(@map.places[streets.sta
 // The shortest walk between two corners, or none if there's no safe one.
 pub fn Sidewalks.shortest_walk(self, from: Size, to: Size) -> List<Move>? {
   claim if result is some(moves) {
-    every move in moves { is_safe_walking(@map, move) }
+    @is_walk(from, moves, to) and every move in moves { move.action is not :deliver }
   }
 
-  path = try @network.shortest_path(from, to, @costs)
-  path.edges.map(edge => @moves[edge])
+  arrivals = try @arrivals(from, to)
+  var backward = List<Move>(), corner = to
+  while corner != from {
+    invariant @is_walk(corner, backward.reversed(), to)
+    invariant every move in backward { move.action is not :deliver }
+
+    move = arrivals[corner]
+    proof walks_join(self, @corner(move.from), [move], corner, backward.reversed(), to)
+    backward.push(move)
+    corner = @corner(move.from)
+  }
+
+  backward.reversed()
+}
+
+// The last move of the shortest walk to `to`, and to each corner on the way. The graph's own
+// `shortest_path` finds the same walk, but doesn't claim that its edges join up.
+fn Sidewalks.arrivals(self, from: Size, to: Size) -> Map<Size, Move>? {
+  claim if result is some(arrivals) {
+    every corner, move in arrivals { is_safe_walking(@map, move) and @corner(move.to()) == corner }
+  }
+
+  var search = graph.Search.new(@network.graph.node_count), arrivals = Map<Size, Move>()
+
+  // allow(slow-guard): the guard loops over a list of one.
+  search.start([graph.Step { to: from, cost: 0 }])
+  while search.next() is some((corner, _)) {
+    if corner == to { return arrivals }
+    for edge in @network.out_edges(corner) {
+      move = @moves[edge]
+      next = @corner(move.to())
+      if search.relax(graph.Step { to: next, cost: @costs[edge] }) { arrivals[next] = move }
+    }
+  }
+
+  none
+}
+
+pub proof fn walks_join(
+  walks: Sidewalks,
+  from: Int,
+  first: [Move],
+  via: Int,
+  second: [Move],
+  to: Int,
+) {
+  require walks.is_walk(from, first, via), walks.is_walk(via, second, to)
+  claim walks.is_walk(from, first + second, to)
+
+  if second.last() is some(last) {
+    walks_join(walks, from, first, via, second[..second.size - 1], walks.corner(last.from))
+  }
 }
 
 pub fn Sidewalks.corners_reached(self, origin: Size) -> Set<Size> {
@@ -246,6 +296,7 @@ pub fn Sidewalks.corners_reached(self, origin: Size) -> Set<Size> {
     if @has_walk(origin, corner) { result.has(corner) }
   }
 
+  // allow(slow-guard): the guard loops over a list of one.
   reached = Set.of(@network.graph.reachable([origin]).map(corner => Size(corner)))
   prove reached.has(origin)
   prove @has_no_way_out(reached)

@@ -116,3 +116,12 @@ test "the crooked towns have bends, dead ends, narrow forks and junctions of man
 
   expect has_narrow_fork and [1, 2, 3, 4, 5, 6, 7].all(count => arm_counts.has(count))
 }
+
+test "a walk is the one that the graph's own search finds" (seed: Int, size: TownSize) {
+  walks = Sidewalks(map_file.parse(towns.crooked_town(seed, size)))
+  for corner in 0..walks.corner_count {
+    path = walks.network.shortest_path(walks.start_corner(), corner, walks.costs)
+    expect walks.shortest_walk(walks.start_corner(), corner)
+      == path.map(found => found.edges.map(edge => walks.moves[edge]))
+  }
+}
