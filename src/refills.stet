@@ -11,14 +11,43 @@ pub data Trip { from: Depot, to: Depot, visits: List<Visit> }
 // by then, and `effort` is the least that refilling has added so far, with this time.
 data Refill { index: Size, leaflets_before: Int, effort: Int }
 
+spec fn Refill.is_among(self, round: [Visit], count: Int) -> Bool {
+  @index < count <= round.size and @leaflets_before == load(round[..@index])
+}
+
+pub spec fn load(visits: [Visit]) -> Int { visits.sum(visit => visit.leaflets) }
+
 // Each visit has to fit in a bag.
 pub fn cut_into_trips(work: Workload, round: [Visit]) -> List<Trip> {
-  var bag_starts = List<Size>()
-  _ = refill_effort(work, round, index => bag_starts.push(index))
+  // The trips have the round's visits, in order, and each fits in a bag.
+  claim result.flat_map(trip => trip.visits) == round
+  claim every trip in result { load(trip.visits) <= work.bag }
+
+  // Each begins where the last one ended, from the start and back to it.
+  claim result.is_empty()
+    or result[0].from == work.start and result[result.size - 1].to == work.start
+  claim every i in 1..result.size { result[i - 1].to == result[i].from }
+
+  var bag_starts = Map<Size, Size>()  // By where the bag ends.
+  _ = refill_effort(work, round, (first, beyond) => {
+    invariant every end, begin in bag_starts {
+      begin < end <= round.size and load(round[begin..end]) <= work.bag
+    }
+
+    bag_starts[beyond] = first
+  })
 
   var trips = List<Trip>(), end = round.size, to = work.start
   while end > 0 {
-    begin = bag_starts[end - 1]
+    invariant end <= round.size
+    invariant trips.reversed().flat_map(trip => trip.visits) == round[end..]
+    invariant every trip in trips { load(trip.visits) <= work.bag }
+    invariant to == if trips.last() is some(next) { next.from } else { work.start }
+    invariant trips.is_empty() or trips[0].to == work.start
+    invariant end > 0 or to == work.start
+    invariant every i in 1..trips.size { trips[i].to == trips[i - 1].from }
+
+    begin = bag_starts[end]
     from = if begin == 0 {
       work.start
     } else {
@@ -35,7 +64,7 @@ pub fn cut_into_trips(work: Workload, round: [Visit]) -> List<Trip> {
 
 // The whole of a round's effort, from the start and back, with the best refills.
 pub fn round_effort(work: Workload, round: [Visit]) -> Int {
-  var total = refill_effort(work, round, _ => {}), spot = work.start.spot
+  var total = refill_effort(work, round, (_, _) => {}), spot = work.start.spot
   for visit in round {
     total += work.distances.between(spot, visit.entry) + visit.effort()
     spot = visit.exit
@@ -44,23 +73,37 @@ pub fn round_effort(work: Workload, round: [Visit]) -> Int {
   total + work.distances.between(spot, work.start.spot)
 }
 
-// The least effort that refilling adds to a round. For each visit, it tells `note_bag_start` where
-// the last bag would best begin if the round ended there.
-fn refill_effort(work: Workload, round: [Visit], note_bag_start: fn(Size)) -> Int {
+// The least effort that refilling adds to a round. For each visit, it tells `note_bag` where the
+// last bag would best begin, and where it would end, if the round ended there.
+fn refill_effort(work: Workload, round: [Visit], note_bag: fn(Size, Size)) -> Int {
   // The refills that the current bag could have come from. A later one is always the dearer, since
   // an earlier one that costs no less is never needed again.
   var choices = Deque<Refill>(), delivered = 0, least = 0
   for index, visit in round {
+    invariant delivered == load(round[..index])
+    invariant every choice in choices { choice.is_among(round, index) }
+
     extra = effort.per_bag + if index == 0 { 0 } else { detour(work, round[index - 1], visit) }
     refill = Refill { index, leaflets_before: delivered, effort: least + extra }
-    while choices.last() is some(last) and last.effort >= refill.effort { _ = choices.pop_back() }
+    while choices.last() is some(last) and last.effort >= refill.effort {
+      invariant every choice in choices { choice.is_among(round, index) }
+
+      _ = choices.pop_back()
+    }
 
     choices.push_back(refill)
     delivered += visit.leaflets
-    while delivered - choices[0].leaflets_before > work.bag { _ = choices.pop_front() }
+    while delivered - choices[0].leaflets_before > work.bag {
+      invariant every choice in choices { choice.is_among(round, index + 1) }
+
+      _ = choices.pop_front()
+    }
+
+    prove choices[0].is_among(round, index + 1)
+    prove load(round[choices[0].index..index + 1]) <= work.bag
 
     least = choices[0].effort
-    note_bag_start(choices[0].index)
+    note_bag(choices[0].index, index + 1)
   }
 
   least
