@@ -4,7 +4,7 @@
 
 import random
 import ./refills
-import ./rounds { Visit, Workload }
+import ./rounds { Delivery, Visit, Workload, times, times_in_all }
 
 const tries_per_visit = 1000
 const neighbor_count = 24
@@ -25,13 +25,54 @@ type Search {
   rng: random.Rng,
 }
 
+spec fn times_shared(shares: [Share], delivery: Delivery) -> Int {
+  shares.sum(share => times(share.round, delivery))
+}
+
+spec fn Search.is_by_helper(self) -> Bool {
+  every helper, share in @shares { share.helper == helper }
+}
+
+// Whether each draft is for a different one of the helpers.
+spec fn are_drafts(shares: [Share], drafts: [Share]) -> Bool {
+  numbers = helpers(drafts)
+  every i, helper in numbers {
+    helper < shares.size and every j in 0..i { numbers[j] != helper }
+  }
+}
+
+// How many more times a delivery would be made if the drafts replaced their helpers' shares.
+spec fn surplus(shares: [Share], drafts: [Share], delivery: Delivery) -> Int {
+  times_shared(drafts, delivery) - helpers(drafts).sum(helper => times_by(shares, helper, delivery))
+}
+
+spec fn helpers(drafts: [Share]) -> [Size] { drafts.map(draft => draft.helper) }
+
+spec fn times_by(shares: [Share], helper: Int, delivery: Delivery) -> Int {
+  if shares.get(helper) is some(share) { times(share.round, delivery) } else { 0 }
+}
+
 // The seed is fixed, so the same map and options always give the same rounds.
 pub fn improve(work: Workload, first_rounds: [List<Visit>]) -> List<List<Visit>> {
-  if work.visits.is_empty() { return [] }
+  // No delivery is lost, repeated or made up, and no more helpers are needed.
+  claim every delivery: Delivery {
+    times_in_all(result, delivery) == times_in_all(first_rounds, delivery)
+  }
+
+  claim result.size == first_rounds.size
+
+  if work.visits.is_empty() { return copy first_rounds }
   var search = Search(work, first_rounds), tries = 0, work_done = 0
   var current = total_strain(search.shares), least = current, best = copy search.shares
   mean_metres = F64(work.visits.sum(visit => visit.metres)) / F64(work.visits.size)
   loop {
+    invariant search.is_by_helper()
+    invariant search.shares.size == first_rounds.size and best.size == first_rounds.size
+    invariant every delivery: Delivery {
+      times_shared(search.shares, delivery) == times_in_all(first_rounds, delivery)
+        and times_shared(best, delivery) == times_in_all(first_rounds, delivery)
+    }
+
     progress =
       max(F64(tries) / F64(tries_per_visit * work.visits.size), F64(work_done) / F64(work_limit))
     if progress >= 1.0 { return best.map(share => share.round) }
@@ -62,6 +103,11 @@ fn strain(effort: F64) -> F64 { effort.powi(6) }
 fn total_strain(shares: [Share]) -> F64 { shares.sum(share => strain(F64(share.effort))) }
 
 fn Search.new(work: Workload, first_rounds: [List<Visit>]) -> Search {
+  claim result.is_by_helper() and result.shares.size == first_rounds.size
+  claim every delivery: Delivery {
+    times_shared(result.shares, delivery) == times_in_all(first_rounds, delivery)
+  }
+
   shares = List.filled_by(first_rounds.size, helper => {
     round = first_rounds[helper]
     Share { helper, round, effort: refills.round_effort(work, round) }
@@ -88,7 +134,24 @@ fn nearest_jobs(work: Workload, visit: Visit) -> List<Size> {
 }
 
 fn Search.accept(edit self, take changed: List<Share>) {
-  for share in take changed {
+  proved require @is_by_helper(), are_drafts(@shares, changed)
+  claim @is_by_helper() and @shares.size == old @shares.size
+  claim every delivery: Delivery {
+    times_shared(@shares, delivery)
+      == times_shared(old @shares, delivery) + surplus(old @shares, old changed, delivery)
+  }
+
+  for at, share in take changed {
+    invariant @is_by_helper() and @shares.size == old @shares.size
+    invariant every i in at..(old changed).size {
+      @shares[(old changed)[i].helper] == (old @shares)[(old changed)[i].helper]
+    }
+
+    invariant every delivery: Delivery {
+      times_shared(@shares, delivery)
+        == times_shared(old @shares, delivery) + surplus(old @shares, (old changed)[..at], delivery)
+    }
+
     for visit in share.round { @helper_by_job[visit.job] = share.helper }
     @shares[share.helper] = share
   }
@@ -96,38 +159,87 @@ fn Search.accept(edit self, take changed: List<Share>) {
 
 // Returns new versions of a few helpers' shares, which have the same visits between them.
 fn Search.propose(edit self, work: Workload) -> List<Share> {
+  proved require @is_by_helper()
+  claim @shares == old @shares and are_drafts(@shares, result)
+  claim every delivery: Delivery { surplus(@shares, result, delivery) == 0 }
+
   center = @rng.below(work.visits.size)
   var drafts = List<Share>(), loose = List<Visit>()
-  for _ in 0..=@rng.below(3) {
+  for _ in 0..1 + @rng.below(3) {
+    invariant are_drafts(@shares, drafts)
+    invariant every delivery: Delivery {
+      surplus(@shares, drafts, delivery) + times(loose, delivery) == 0
+    }
+
     job = @neighbors[center][@rng.below(@neighbors[center].size)]
     index = @draft_of(edit drafts, @helper_by_job[job])
-    edit round = drafts[index].round
-    at = round.find_where(visit => visit.job == job) else continue
-    size = 1 + @rng.below(longest_run)
-    begin = max(at - @rng.below(size), 0)
-    end = min(begin + size, round.size)
-    if @rng.chance(0.2) {
-      round[begin..end].reverse()
-      for edit visit in round[begin..end] { visit = visit.reversed() }
-    } else {
-      loose.extend(round[begin..end])
-      round.remove_range(begin, end)
-    }
+    spec before = drafts
+    loosen(edit drafts[index].round, job, edit loose, edit @rng)
+    prove helpers(drafts) == helpers(before)
   }
 
   // This gives a helper who has too little to do a chance of some work from elsewhere.
   if @rng.chance(0.1) { _ = @draft_of(edit drafts, @rng.below(@shares.size)) }
 
-  for edit draft in drafts { draft.effort = refills.round_effort(work, draft.round) }
+  update_efforts(work, edit drafts)
   @rng.shuffle(edit loose)
-  for visit in loose { put_back(work, edit drafts, visit, edit @rng) }
-  for edit draft in drafts { draft.effort = refills.round_effort(work, draft.round) }
+  for at, visit in loose {
+    invariant are_drafts(@shares, drafts)
+    invariant every delivery: Delivery {
+      surplus(@shares, drafts, delivery) + times(loose[at..], delivery) == 0
+    }
+
+    put_back(work, edit drafts, visit, edit @rng)
+  }
+
+  update_efforts(work, edit drafts)
 
   drafts
 }
 
+// Picks a run of visits around a job, and turns it around or takes it out.
+fn loosen(edit round: List<Visit>, job: Size, edit loose: List<Visit>, edit rng: random.Rng) {
+  claim every delivery: Delivery {
+    times(round, delivery) + times(loose, delivery)
+      == times(old round, delivery) + times(old loose, delivery)
+  }
+
+  at = round.find_where(visit => visit.job == job) else return
+  size = 1 + rng.below(longest_run)
+  begin = max(at - rng.below(size), 0)
+  end = min(begin + size, round.size)
+  if rng.chance(0.2) {
+    turn_around(edit round[begin..end])
+  } else {
+    loose.extend(round[begin..end])
+    round.remove_range(begin, end)
+  }
+}
+
+fn turn_around(edit run: [Visit]) {
+  claim every delivery: Delivery { times(run, delivery) == times(old run, delivery) }
+
+  run.reverse()
+  for edit visit in run { visit = visit.reversed() }
+}
+
+fn update_efforts(work: Workload, edit drafts: [Share]) {
+  claim helpers(drafts) == helpers(old drafts)
+  claim every delivery: Delivery {
+    times_shared(drafts, delivery) == times_shared(old drafts, delivery)
+  }
+
+  for edit draft in drafts { draft.effort = refills.round_effort(work, draft.round) }
+}
+
 // Returns where a helper's share is among the drafts, and adds it if it isn't there yet.
 fn Search.draft_of(self, edit drafts: List<Share>, helper: Size) -> Size {
+  proved require @is_by_helper(), are_drafts(@shares, drafts)
+  claim are_drafts(@shares, drafts)
+  claim every delivery: Delivery {
+    surplus(@shares, drafts, delivery) == surplus(@shares, old drafts, delivery)
+  }
+
   if drafts.find_where(draft => draft.helper == helper) is some(index) { return index }
   drafts.push(@shares[helper])
   drafts.size - 1
@@ -138,6 +250,11 @@ data Insertion { index: Size, is_reversed: Bool, metres: Int }
 
 // Refills are ignored here. They're worked out again once every visit is back.
 fn put_back(work: Workload, edit drafts: [Share], visit: Visit, edit rng: random.Rng) {
+  claim helpers(drafts) == helpers(old drafts)
+  claim every delivery: Delivery {
+    times_shared(drafts, delivery) == times_shared(old drafts, delivery) + times([visit], delivery)
+  }
+
   insertions = drafts.map(draft => cheap_insertion(work, draft.round, visit, edit rng))
   best = List.filled_by(drafts.size, index => index).min_by(index => {
     effort = drafts[index].effort

@@ -9,6 +9,17 @@ import ./streets { Side }
 // The delivery of one chosen side, in one direction. `job` is the side's number among the chosen.
 pub data Visit { job: Size, from: Curb, entry: Spot, exit: Spot, metres: Int, leaflets: Int }
 
+// What a visit delivers, whichever way it's walked.
+pub data Delivery { side: Side, leaflets: Int }
+
+pub spec fn times(visits: [Visit], delivery: Delivery) -> Int {
+  visits.count(visit => visit.from.side() == delivery.side and visit.leaflets == delivery.leaflets)
+}
+
+pub spec fn times_in_all(rounds: [List<Visit>], delivery: Delivery) -> Int {
+  rounds.sum(round => times(round, delivery))
+}
+
 // A place to fill a bag that can be reached from the start.
 pub data Depot { place: Size, spot: Spot }
 
@@ -88,8 +99,14 @@ pub fn Workload.metres_to(self, from: Spot, visit: Visit) -> Int {
 
 // Orders the visits by always going on to the nearest that's left.
 pub fn Workload.nearest_first(self, take visits: List<Visit>) -> List<Visit> {
+  claim every delivery: Delivery { times(result, delivery) == times(old visits, delivery) }
+
   var round = List<Visit>(), spot = @start.spot
   loop {
+    invariant every delivery: Delivery {
+      times(round, delivery) + times(visits, delivery) == times(old visits, delivery)
+    }
+
     nearest = visits.find_min_by(visit => @metres_to(spot, visit)) else return round
     visit = visits.remove(nearest)
     is_backward = @distances.between(spot, visit.exit) < @distances.between(spot, visit.entry)
