@@ -2,7 +2,7 @@
 
 import ./effort
 import ./selection { Selection }
-import ./sidewalks { Move }
+import ./sidewalks { Move, Sidewalks }
 import ./streets { Side, StreetMap }
 
 // There's a route for each helper who's needed.
@@ -17,7 +17,10 @@ pub fn Leg.delivered(self) -> List<Side> {
   @moves.filter(move => move.action is :deliver).map(move => move.from.side())
 }
 
+// What the sheet says to put in the bag.
 pub fn Leg.leaflets(self, map: StreetMap) -> Int {
+  claim result == mailboxes_served(map, @moves)
+
   @delivered().sum(side => Int(map.leaflets(side)))
 }
 
@@ -33,3 +36,37 @@ pub fn Route.minutes(self, map: StreetMap) -> Int {
 }
 
 pub fn Plan.legs(self) -> List<Leg> { @routes.flat_map(route => route.legs) }
+
+// ## Terms for the planner's claims
+
+pub spec fn mailboxes_served(map: StreetMap, moves: [Move]) -> Int {
+  moves.sum(move => if move.action is :deliver { map.takers(move.from.side()) } else { 0 })
+}
+
+pub spec fn times_delivered(moves: [Move], side: Side) -> Int {
+  moves.count(move => move.action is :deliver and move.from.side() == side)
+}
+
+pub spec fn Route.times_delivered(self, side: Side) -> Int {
+  @legs.sum(leg => times_delivered(leg.moves, side))
+}
+
+// Whether its moves are a safe, unbroken walk from one of its places to the other.
+pub spec fn Leg.is_walk(self, walks: Sidewalks) -> Bool {
+  @from < walks.map.places.size
+    and @to < walks.map.places.size
+    and walks.is_walk(
+      walks.corner_of(walks.map.places[@from]),
+      @moves,
+      walks.corner_of(walks.map.places[@to]),
+    )
+}
+
+// Whether each leg is a walk from where the last one ended, from the start and back to it.
+pub spec fn Route.is_loop(self, walks: Sidewalks) -> Bool {
+  not @legs.is_empty()
+    and @legs[0].from == streets.start
+    and @legs[@legs.size - 1].to == streets.start
+    and (every i in 1..@legs.size { @legs[i - 1].to == @legs[i].from })
+    and every leg in @legs { leg.is_walk(walks) }
+}

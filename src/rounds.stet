@@ -4,13 +4,18 @@
 import ./distances { Distances, Spot }
 import ./effort
 import ./sidewalks { Curb, Sidewalks, curb_of }
-import ./streets { Side }
+import ./streets { Side, StreetMap }
 
 // The delivery of one chosen side, in one direction. `job` is the side's number among the chosen.
 pub data Visit { job: Size, from: Curb, entry: Spot, exit: Spot, metres: Int, leaflets: Int }
 
 // What a visit delivers, whichever way it's walked.
 pub data Delivery { side: Side, leaflets: Int }
+
+// Whether its side is on the map, and it has the right number of leaflets for that side.
+pub spec fn Visit.is_on(self, map: StreetMap) -> Bool {
+  @from.block < map.blocks.size and @leaflets == map.takers(@from.side())
+}
 
 pub spec fn times(visits: [Visit], delivery: Delivery) -> Int {
   visits.count(visit => visit.from.side() == delivery.side and visit.leaflets == delivery.leaflets)
@@ -35,8 +40,12 @@ pub data Workload {
 const nearby_depot_count = 3
 
 pub fn Workload.new(walks: Sidewalks, chosen: [Side], bag: Int) -> Workload {
+  claim result.bag == bag and result.start.place == streets.start
+  claim result.visits.map(visit => visit.from.side()) == chosen
+  claim every visit in result.visits { visit.is_on(walks.map) }
+
   map = walks.map
-  from_start = walks.metres_from(walks.corner_of(map.places[streets.start]))
+  from_start = walks.metres_from(walks.start_corner())
   place_corners = map.places.map(place => walks.corner_of(place))
   var corners = place_corners.filter(corner => from_start[corner] is not none)
   for side in chosen {
@@ -67,7 +76,8 @@ pub fn Workload.new(walks: Sidewalks, chosen: [Side], bag: Int) -> Workload {
       .first_items(nearby_depot_count)
   })
 
-  Workload { visits, start: depots[0], nearby_depots, distances, bag }
+  start = Depot { place: streets.start, spot: distances.spot(walks.start_corner()) }
+  Workload { visits, start, nearby_depots, distances, bag }
 }
 
 pub fn Visit.reversed(self) -> Visit {

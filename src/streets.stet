@@ -82,7 +82,18 @@ pub fn StreetMap.sides(self) -> List<Side> {
   sides
 }
 
+// The mailboxes on a side that take advertising.
+pub spec fn StreetMap.takers(self, side: Side) -> Int {
+  block = @blocks.get(side.block) else return 0
+  match side.hand {
+    :left => block.left.total - block.left.refusing
+    :right => block.right.total - block.right.refusing
+  }
+}
+
 pub fn StreetMap.leaflets(self, side: Side) -> Count {
+  claim result == @takers(side)
+
   @blocks[side.block].mailboxes(side.hand).leaflets()
 }
 
