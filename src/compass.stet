@@ -44,6 +44,8 @@ pub fn Heading.passes(self, other: Heading, end: Heading) -> Bool {
 
 // Orders headings counterclockwise, beginning with east.
 pub fn Heading.comes_before(self, other: Heading) -> Bool {
+  claim result == is_before(self, other)
+
   if @is_in_first_half() == other.is_in_first_half() {
     @leftward(other) > 0
   } else {
@@ -52,6 +54,32 @@ pub fn Heading.comes_before(self, other: Heading) -> Bool {
 }
 
 fn Heading.is_in_first_half(self) -> Bool { @north > 0 or (@north == 0 and @east > 0) }
+
+pub spec fn Heading.has_length(self) -> Bool { @east != 0 or @north != 0 }
+
+// Whether `a` is at a smaller angle from east than `b`. Angles from 180 degrees on are the lower
+// half.
+pub spec fn is_before(a: Heading, b: Heading) -> Bool {
+  if is_upper(a) != is_upper(b) { is_upper(a) } else { a.east * b.north > a.north * b.east }
+}
+
+spec fn is_upper(heading: Heading) -> Bool {
+  if heading.north == 0 { heading.east > 0 } else { heading.north > 0 }
+}
+
+// If `a` isn't after `b`, it's before all that `b` is before, and `b` is after all that `a` is
+// after.
+pub proof fn order_is_total(a: Heading, b: Heading, other: Heading) {
+  require a.has_length(), b.has_length()
+  claim if not is_before(b, a) and is_before(b, other) { is_before(a, other) }
+  claim if not is_before(b, a) and is_before(other, a) { is_before(other, b) }
+  claim not (is_before(a, b) and is_before(b, a))
+
+  ab = a.east * b.north - a.north * b.east
+  bc = b.east * other.north - b.north * other.east
+  ac = a.east * other.north - a.north * other.east
+  prove ac * b.north == ab * other.north + bc * a.north
+}
 
 pub fn Heading.nearest_point(self) -> Point {
   // 5 in 12 is very nearly the slope halfway between two points.

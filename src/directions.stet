@@ -114,7 +114,7 @@ fn crossing_place(map: StreetMap, move: Move) -> Text {
     // A sharp corner can't be named by a compass point, which would be beyond the next road.
     diagonal = Heading { east: along.east + across.east, north: along.north + across.north }
     corner = diagonal.nearest_point()
-    is_sharp = map.spokes(junction).any(spoke => along.passes(spoke.heading, corner.heading()))
+    is_sharp = map.spokes(junction).any(spoke => along.passes(spoke, corner.heading()))
     if not is_sharp { return "to the {corner.word} corner" }
   }
 

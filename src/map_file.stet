@@ -179,7 +179,7 @@ fn Reader.add_place(edit self, line: Line) {
     else fail bad("\"{direction}\" isn't a compass point, such as north or south-west")
   spokes = @map.spokes(junction)
   if spokes.is_empty() { fail bad("no street meets \"{at}\"") }
-  if spokes.any(spoke => spoke.heading.is_same_way(corner.heading())) {
+  if spokes.any(spoke => spoke.is_same_way(corner.heading())) {
     fail bad("{direction} of \"{at}\" is in line with a road. Name a corner to one side of it")
   }
 

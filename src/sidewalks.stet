@@ -2,6 +2,7 @@
 
 import graph
 import ./compass { Heading }
+import ./corners { Corners, Stance }
 import ./streets { Arm, End, Hand, Place, Side, StreetMap }
 
 const quiet_crossing_metres = 10
@@ -27,6 +28,23 @@ pub fn Curb.houses(self) -> Hand {
 }
 
 fn Curb.number(self) -> Size { 4 * @block + 2 * Int(@end) + Int(@hand) }
+
+fn Curb.numbered(number: Size) -> Curb {
+  Curb { block: number / 4, end: End.all[number / 2 % 2], hand: Hand.all[number % 2] }
+}
+
+fn Curb.stance(self, map: StreetMap) -> Stance {
+  Stance {
+    junction: map.blocks[@block].junction(@end),
+    heading: map.heading(@arm()),
+    hand: @houses(),
+  }
+}
+
+// A place is never in line with a road, so either hand would do.
+fn stance_at(place: Place) -> Stance {
+  Stance { junction: place.junction, heading: place.corner.heading(), hand: :right }
+}
 
 pub fn Move.to(self) -> Curb {
   match @action {
@@ -84,7 +102,7 @@ spec fn are_crossings(moves: [Move]) -> Bool {
 pub type Sidewalks {
   pub readonly map: StreetMap,
   pub readonly corner_count: Size,
-  first_corner: List<Size>,  // By junction. A junction's corners are numbered in a row.
+  corners: Corners,
   corner_by_curb: List<Size>,
   cluster_by_corner: List<Size>,
   moves: List<Move>,
@@ -114,13 +132,9 @@ spec fn has_every_move(map: StreetMap, corner_by_curb: [Size], network: graph.Ne
 }
 
 pub fn Sidewalks.new(take map: StreetMap) -> Sidewalks {
-  var corner_count: Size = 0, first_corner = List<Size>()
-  for junction in 0..map.junctions.size {
-    first_corner.push(corner_count)
-    corner_count += map.spokes(junction).size
-  }
-
-  corner_by_curb = corners_of_curbs(map, first_corner)
+  corners = Corners(map)
+  corner_count = corners.count
+  corner_by_curb = corners_of_curbs(map, corners)
   moves = possible_moves(map)
   edges: List<(Int, Int)> = moves.map(move => {
     (Int(corner_by_curb[move.from.number()]), Int(corner_by_curb[move.to().number()]))
@@ -140,37 +154,16 @@ pub fn Sidewalks.new(take map: StreetMap) -> Sidewalks {
   }
 
   cluster_by_corner = clusters.labels(corner_count)
-  Sidewalks {
-    map,
-    corner_count,
-    first_corner,
-    corner_by_curb,
-    cluster_by_corner,
-    moves,
-    costs,
-    network,
-  }
+  Sidewalks { map, corner_count, corners, corner_by_curb, cluster_by_corner, moves, costs, network }
 }
 
-fn corners_of_curbs(map: StreetMap, first_corner: [Size]) -> List<Size> {
+fn corners_of_curbs(map: StreetMap, corners: Corners) -> List<Size> {
   claim result.size == 4 * map.blocks.size
-
-  var corner_by_curb = List.filled(4 * map.blocks.size, Size(0))
-  for junction in 0..map.junctions.size {
-    spokes = map.spokes(junction)
-    for index, spoke in spokes {
-      arm = spoke.arm else continue
-
-      // Looking out along a spoke, its own corner is on the left, and the last one's on the right.
-      for hand in Hand.all {
-        curb = Curb { block: arm.block, end: arm.end, hand }
-        corner = if curb.houses() is :left { index } else { (index - 1).floor_mod(spokes.size) }
-        corner_by_curb[curb.number()] = first_corner[junction] + corner
-      }
-    }
+  claim every curb: Curb {
+    if curb.block < map.blocks.size { corners.is_at(curb.stance(map), result[curb.number()]) }
   }
 
-  corner_by_curb
+  List.filled_by(4 * map.blocks.size, number => corners.at(Curb.numbered(number).stance(map)))
 }
 
 fn possible_moves(map: StreetMap) -> List<Move> {
@@ -222,12 +215,7 @@ proof fn each_crossing_stays(walks: Sidewalks, from: Size, moves: [Move], to: Si
   }
 }
 
-// The corner that a place is at, which is the one after the last spoke that comes before it.
-pub fn Sidewalks.corner_of(self, place: Place) -> Size {
-  spokes = @map.spokes(place.junction)
-  passed = spokes.count(spoke => spoke.heading.comes_before(place.corner.heading()))
-  @first_corner[place.junction] + (passed - 1).floor_mod(spokes.size)
-}
+pub fn Sidewalks.corner_of(self, place: Place) -> Size { @corners.at(stance_at(place)) }
 
 pub fn Sidewalks.start_corner(self) -> Size { @corner_of(@map.places[streets.start]) }
 

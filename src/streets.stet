@@ -132,14 +132,11 @@ fn StreetMap.reaches_line_of(self, block: Block, other: Block) -> Bool {
     and min(line.ahead(first), line.ahead(last)) <= line.ahead(line)
 }
 
-// A road that leaves a junction. It has no arm if it's a road that stops there, carried on.
-pub data Spoke { heading: Heading, arm: Arm? }
-
-// The roads that leave a junction, counterclockwise. Each gap between two of them is a corner.
-pub fn StreetMap.spokes(self, junction: Size) -> List<Spoke> {
-  var spokes = @junctions[junction].arms.map(arm => Spoke { heading: @heading(arm), arm })
-  if @unmapped_road(junction) is some(heading) { spokes.push(Spoke { heading, arm: none }) }
-  spokes.sort_with((a, b) => a.heading.comes_before(b.heading))
+// The roads that leave a junction, with the line of one that stops there and is taken to go on.
+// Each gap between two of them is a corner.
+pub fn StreetMap.spokes(self, junction: Size) -> List<Heading> {
+  var spokes = @junctions[junction].arms.map(arm => @heading(arm))
+  if @unmapped_road(junction) is some(heading) { spokes.push(heading) }
   spokes
 }
 
