@@ -33,9 +33,13 @@ type Reader {
 }
 
 pub fn parse(text: Str) -> StreetMap {
+  claim if succeeds { result.is_joined_up() }
+
   lines = lines_of(text).sorted_by(line => Int(line.kind))
   var reader = Reader {}
   for line in lines {
+    invariant reader.map.is_joined_up()
+
     reader.add(line) catch bad { fail Mistake { line: line.number, message: bad.message } }
   }
 
@@ -79,6 +83,8 @@ fn bad(message: Str) -> BadLine { BadLine { message } }
 fn Kind.misread(self) -> BadLine { bad("expected: {@form}") }
 
 fn Reader.add(edit self, line: Line) {
+  claim if succeeds and (old @map).is_joined_up() { @map.is_joined_up() }
+
   match line.kind {
     :junction => @add_junction(line.words)
     :street => @add_street(line.words)
@@ -142,6 +148,8 @@ fn Reader.check_for_collision(edit self, number: Size) {
 
 // The sidewalks at a junction are joined by the order of its arms, so each needs its own direction.
 fn Reader.add_block(edit self, take block: Block) {
+  claim if succeeds and (old @map).is_joined_up() { @map.is_joined_up() }
+
   number = @map.blocks.size
   @map.blocks.push(block)
   for end in End.all {

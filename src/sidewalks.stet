@@ -2,7 +2,7 @@
 
 import graph
 import ./compass { Heading }
-import ./corners { Corners, Stance }
+import ./corners { Corners, Stance, corner_is_clear, is_clear_between }
 import ./streets { Arm, End, Hand, Place, Side, StreetMap }
 
 const quiet_crossing_metres = 10
@@ -109,7 +109,14 @@ pub type Sidewalks {
   costs: List<u32>,
   network: graph.Network,
 }
+  claim @corners.spokes.size == @map.junctions.size
+  claim every junction, roads in @corners.spokes { roads == @map.spokes(junction) }
   claim @corner_by_curb.size == 4 * @map.blocks.size
+  claim every curb: Curb {
+    if curb.block < @map.blocks.size {
+      @corners.is_at(curb.stance(@map), @corner_by_curb[curb.number()])
+    }
+  }
   claim every move in @moves { is_safe_walking(@map, move) }
   claim has_every_move(@map, @corner_by_curb, @network)
   claim every move: Move {
@@ -216,6 +223,34 @@ proof fn each_crossing_stays(walks: Sidewalks, from: Size, moves: [Move], to: Si
 }
 
 pub fn Sidewalks.corner_of(self, place: Place) -> Size { @corners.at(stance_at(place)) }
+
+// A walk goes on from a curb or a place to another at the same corner. That step is never to
+// another junction, and never over a road.
+pub proof fn no_road_is_stepped_over(walks: Sidewalks, curb: Curb, next: Curb, place: Place) {
+  require walks.map.is_joined_up(),
+    curb.block < walks.map.blocks.size,
+    next.block < walks.map.blocks.size
+  claim if walks.corner(curb) == walks.corner(next) {
+    is_clear_step(walks.map, curb.stance(walks.map), next.stance(walks.map))
+  }
+
+  claim if walks.corner_of(place) returns corner and corner == walks.corner(curb) {
+    is_clear_step(walks.map, curb.stance(walks.map), stance_at(place))
+  }
+
+  here = curb.stance(walks.map)
+  if walks.corners.is_at(next.stance(walks.map), walks.corner(curb)) {
+    corner_is_clear(walks.corners, walks.corner(curb), here, next.stance(walks.map))
+  }
+
+  if walks.corners.is_at(stance_at(place), walks.corner(curb)) {
+    corner_is_clear(walks.corners, walks.corner(curb), here, stance_at(place))
+  }
+}
+
+spec fn is_clear_step(map: StreetMap, from: Stance, to: Stance) -> Bool {
+  from.junction == to.junction and is_clear_between(from, to, map.spokes(from.junction))
+}
 
 pub fn Sidewalks.start_corner(self) -> Size { @corner_of(@map.places[streets.start]) }
 

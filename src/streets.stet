@@ -97,6 +97,26 @@ pub fn StreetMap.leaflets(self, side: Side) -> Count {
   @blocks[side.block].mailboxes(side.hand).leaflets()
 }
 
+// Whether each block joins two different spots, and a junction's arms are just the ends that are
+// there.
+pub spec fn StreetMap.is_joined_up(self) -> Bool {
+  (every block in @blocks {
+    block.first < @junctions.size
+      and block.last < @junctions.size
+      and (@junctions[block.first].east != @junctions[block.last].east
+        or @junctions[block.first].north != @junctions[block.last].north)
+  })
+    and (every number, block in @blocks {
+      @junctions[block.first].arms.has(Arm { block: number, end: :first })
+        and @junctions[block.last].arms.has(Arm { block: number, end: :last })
+    })
+    and every number, junction in @junctions {
+      every arm in junction.arms {
+        arm.block < @blocks.size and @blocks[arm.block].junction(arm.end) == number
+      }
+    }
+}
+
 pub fn Junction.heading_to(self, other: Junction) -> Heading {
   Heading { east: other.east - @east, north: other.north - @north }
 }
@@ -135,6 +155,19 @@ fn StreetMap.reaches_line_of(self, block: Block, other: Block) -> Bool {
 // The roads that leave a junction, with the line of one that stops there and is taken to go on.
 // Each gap between two of them is a corner.
 pub fn StreetMap.spokes(self, junction: Size) -> List<Heading> {
+  // No road that ends here is left out.
+  claim if @is_joined_up() {
+    every arm: Arm {
+      if arm.block < @blocks.size and @blocks[arm.block].junction(arm.end) == junction {
+        result.has(@heading(arm))
+      }
+    }
+  }
+
+  claim if @is_joined_up() {
+    every spoke in result { spoke.has_length() }
+  }
+
   var spokes = @junctions[junction].arms.map(arm => @heading(arm))
   if @unmapped_road(junction) is some(heading) { spokes.push(heading) }
   spokes
