@@ -28,6 +28,11 @@ pub fn choose(walks: Sidewalks, campaign: Campaign) -> Selection {
   claim every side in result.chosen { 0 < walks.map.leaflets(side) <= campaign.bag }
   claim result.chosen.sum(side => walks.map.leaflets(side)) <= campaign.leaflets
 
+  // No chosen side is longer than its leaflets are worth.
+  claim every side in result.chosen {
+    walks.map.blocks[side.block].metres <= walks.map.leaflets(side) * campaign.worth
+  }
+
   // No side goes missing while there are leaflets for it.
   spec left_over = campaign.leaflets - result.chosen.sum(side => walks.map.leaflets(side))
   claim every side in walks.map.sides() {
@@ -114,6 +119,7 @@ spec fn is_valid(walks: Sidewalks, campaign: Campaign, candidate: Candidate) -> 
   candidate.side.block < walks.map.blocks.size
     and candidate.leaflets == walks.map.leaflets(candidate.side)
     and 0 < candidate.leaflets <= campaign.bag
+    and candidate.metres == walks.map.blocks[candidate.side.block].metres
     and candidate.metres <= candidate.leaflets * campaign.worth
     and candidate.corners.0 == walks.corner(curb_of(candidate.side, :first))
     and candidate.corners.1 == walks.corner(curb_of(candidate.side, :last))
@@ -219,7 +225,9 @@ type Area {
 spec fn Area.is_sound(self, walks: Sidewalks, campaign: Campaign) -> Bool {
   has_no_repeats(@chosen)
     and (every side in @chosen {
-      side.block < walks.map.blocks.size and 0 < walks.map.leaflets(side) <= campaign.bag
+      side.block < walks.map.blocks.size
+        and 0 < walks.map.leaflets(side) <= campaign.bag
+        and walks.map.blocks[side.block].metres <= walks.map.leaflets(side) * campaign.worth
     })
     and @leaflets_left >= 0
     and @leaflets_left == campaign.leaflets - @chosen.sum(side => walks.map.leaflets(side))
