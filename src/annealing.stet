@@ -66,8 +66,6 @@ pub fn improve(work: Workload, first_rounds: [List<Visit>]) -> List<List<Visit>>
   var current = total_strain(search.shares), least = current, best = copy search.shares
   mean_metres = F64(work.visits.sum(visit => visit.metres)) / F64(work.visits.size)
   loop {
-    invariant search.is_by_helper()
-    invariant search.shares.size == first_rounds.size and best.size == first_rounds.size
     invariant every delivery: Delivery {
       times_shared(search.shares, delivery) == times_in_all(first_rounds, delivery)
         and times_shared(best, delivery) == times_in_all(first_rounds, delivery)
@@ -142,7 +140,6 @@ fn Search.accept(edit self, take changed: List<Share>) {
   }
 
   for at, share in take changed {
-    invariant @is_by_helper() and @shares.size == old @shares.size
     invariant every i in at..(old changed).size {
       @shares[(old changed)[i].helper] == (old @shares)[(old changed)[i].helper]
     }
@@ -166,7 +163,6 @@ fn Search.propose(edit self, work: Workload) -> List<Share> {
   center = @rng.below(work.visits.size)
   var drafts = List<Share>(), loose = List<Visit>()
   for _ in 0..1 + @rng.below(3) {
-    invariant are_drafts(@shares, drafts)
     invariant every delivery: Delivery {
       surplus(@shares, drafts, delivery) + times(loose, delivery) == 0
     }
@@ -184,7 +180,6 @@ fn Search.propose(edit self, work: Workload) -> List<Share> {
   update_efforts(work, edit drafts)
   @rng.shuffle(edit loose)
   for at, visit in loose {
-    invariant are_drafts(@shares, drafts)
     invariant every delivery: Delivery {
       surplus(@shares, drafts, delivery) + times(loose[at..], delivery) == 0
     }

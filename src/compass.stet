@@ -69,16 +69,17 @@ spec fn is_upper(heading: Heading) -> Bool {
 
 // If `a` isn't after `b`, it's before all that `b` is before, and `b` is after all that `a` is
 // after.
-pub proof fn order_is_total(a: Heading, b: Heading, other: Heading) {
+pub proof fn order_is_transitive(a: Heading, b: Heading, other: Heading) {
   require a.has_length(), b.has_length()
   claim if not is_before(b, a) and is_before(b, other) { is_before(a, other) }
   claim if not is_before(b, a) and is_before(other, a) { is_before(other, b) }
   claim not (is_before(a, b) and is_before(b, a))
 
+  // Within one half, each comparison is the sign of a cross product, and this ties the three.
   ab = a.east * b.north - a.north * b.east
   bc = b.east * other.north - b.north * other.east
   ac = a.east * other.north - a.north * other.east
-  prove ac * b.north == ab * other.north + bc * a.north
+  prove ac * b.north == ab * other.north + bc * a.north  // So ac's sign follows from the others.
 }
 
 pub fn Heading.nearest_point(self) -> Point {

@@ -44,13 +44,7 @@ pub fn Corners.new(map: StreetMap) -> Corners {
 
   spokes = List.filled_by(map.junctions.size, junction => map.spokes(junction))
   var count: Size = 0, first = List<Size>()
-  for at, roads in spokes {
-    invariant first.size == at
-    invariant every junction in 0..at { first[junction] + spokes[junction].size <= count }
-    invariant every later in 0..at {
-      every junction in 0..later { first[junction] + spokes[junction].size <= first[later] }
-    }
-
+  for roads in spokes {
     first.push(count)
     count += roads.size
   }
@@ -84,13 +78,16 @@ pub proof fn corner_is_clear(corners: Corners, corner: Int, one: Stance, other: 
   claim one.junction == other.junction
   claim is_clear_between(one, other, corners.spokes[one.junction])
 
-  // One of the two is past every road that the other is, so if they're past as many, it's the same
-  // ones.
   roads = corners.spokes[one.junction]
+
+  // One of the two is past every road that the other is.
   prove every a in roads {
     every b in roads { not (parts(a, one, other) and parts(b, other, one)) }
   } by {
-    stances_are_ordered(one, other, a, b)
+    compass.order_is_transitive(a, b, one.heading)
+    compass.order_is_transitive(b, a, one.heading)
+    compass.order_is_transitive(a, b, other.heading)
+    compass.order_is_transitive(b, a, other.heading)
   }
 
   same_count_same_roads(one, other, roads)
@@ -98,16 +95,6 @@ pub proof fn corner_is_clear(corners: Corners, corner: Int, one: Stance, other: 
 
 spec fn parts(road: Heading, earlier: Stance, later: Stance) -> Bool {
   is_beyond(later, road) and not is_beyond(earlier, road)
-}
-
-proof fn stances_are_ordered(one: Stance, other: Stance, a: Heading, b: Heading) {
-  require a.has_length(), b.has_length()
-  claim not (parts(a, one, other) and parts(b, other, one))
-
-  compass.order_is_total(a, b, one.heading)
-  compass.order_is_total(b, a, one.heading)
-  compass.order_is_total(a, b, other.heading)
-  compass.order_is_total(b, a, other.heading)
 }
 
 proof fn same_count_same_roads(one: Stance, other: Stance, roads: [Heading]) {

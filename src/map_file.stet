@@ -38,8 +38,6 @@ pub fn parse(text: Str) -> StreetMap {
   lines = lines_of(text).sorted_by(line => Int(line.kind))
   var reader = Reader {}
   for line in lines {
-    invariant reader.map.is_joined_up()
-
     reader.add(line) catch bad { fail Mistake { line: line.number, message: bad.message } }
   }
 

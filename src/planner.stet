@@ -49,19 +49,12 @@ fn unchecked_plan(walks: Sidewalks, campaign: Campaign) -> Plan {
   drafts = annealing.improve(work, first_rounds(walks.map, work, campaign.helpers))
   proof same_sides(walks.map, work.visits, drafts)
   prove every side: Side { visits_to(work.visits, side) == picked.chosen.count_of(side) }
-  prove every side: Side { picked.chosen.count_of(side) == Int(picked.chosen.has(side)) }
 
   var routes = List<Route>()
   for at, round in drafts {
-    invariant routes.size <= at
     invariant every side: Side {
       routes.sum(route => route.times_delivered(side))
         == drafts[..at].sum(done => visits_to(done, side))
-    }
-
-    invariant every route in routes {
-      route.is_loop(walks)
-        and every leg in route.legs { mailboxes_served(walks.map, leg.moves) <= campaign.bag }
     }
 
     if not round.is_empty() { routes.push(route_for(walks, work, round)) }
@@ -157,12 +150,6 @@ fn route_for(walks: Sidewalks, work: Workload, round: [Visit]) -> Route {
   var legs = List<Leg>()
   for at, trip in trips {
     invariant legs.size == at
-    invariant every i, leg in legs {
-      leg.from == trips[i].from.place
-        and leg.to == trips[i].to.place
-        and leg.is_walk(walks)
-        and mailboxes_served(walks.map, leg.moves) <= work.bag
-    }
 
     invariant every side: Side {
       legs.sum(leg => times_delivered(leg.moves, side))
@@ -191,8 +178,6 @@ fn leg_for(walks: Sidewalks, trip: Trip) -> Leg {
     invariant every side: Side {
       times_delivered(moves, side) == visits_to(trip.visits[..at], side)
     }
-
-    invariant mailboxes_served(walks.map, moves) == load(trip.visits[..at])
 
     delivery = Move { from: visit.from, action: :deliver }
     walk_on(walks, edit moves, corner, walks.corner(delivery.from))

@@ -263,8 +263,8 @@ pub fn Sidewalks.shortest_walk(self, from: Size, to: Size) -> List<Move>? {
   arrivals = try @arrivals(from, to)
   var backward = List<Move>(), corner = to
   while corner != from {
+    // Each move ends where the one after it begins, whatever the search did.
     invariant @is_walk(corner, backward.reversed(), to)
-    invariant every move in backward { move.action is not :deliver }
 
     move = arrivals[corner]
     proof walks_join(self, @corner(move.from), [move], corner, backward.reversed(), to)

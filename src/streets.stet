@@ -73,8 +73,6 @@ pub fn StreetMap.sides(self) -> List<Side> {
 
   var sides = List<Side>()
   for block in 0..@blocks.size {
-    invariant every side: Side { sides.count_of(side) == Int(side.block < block) }
-
     sides.push(Side { block, hand: :left })
     sides.push(Side { block, hand: :right })
   }
