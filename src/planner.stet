@@ -1,5 +1,7 @@
 // Makes a plan: chooses the sides, shares them out, and joins them into loops.
 
+part proofs/planner
+
 import ./annealing
 import ./campaign { Campaign }
 import ./plan { Leg, Plan, Route, mailboxes_served, times_delivered }
@@ -69,33 +71,6 @@ spec fn visits_to(visits: [Visit], side: Side) -> Int {
 
 spec fn are_on(map: StreetMap, visits: [Visit]) -> Bool {
   every visit in visits { visit.is_on(map) }
-}
-
-proof fn same_sides(map: StreetMap, visits: [Visit], drafts: [List<Visit>]) {
-  require are_on(map, visits)
-  require every delivery: Delivery { times_in_all(drafts, delivery) == times(visits, delivery) }
-  claim every round in drafts { are_on(map, round) }
-  claim every side: Side {
-    drafts.sum(round => visits_to(round, side)) == visits_to(visits, side)
-  }
-
-  prove every round in drafts {
-    every visit in round { visit.is_on(map) }
-  } by {
-    delivery = Delivery { side: visit.from.side(), leaflets: visit.leaflets }
-    prove times(round, delivery) > 0
-    prove times_in_all(drafts, delivery) > 0
-    prove times(visits, delivery) > 0
-  }
-
-  prove every side: Side {
-    drafts.sum(round => visits_to(round, side)) == visits_to(visits, side)
-  } by {
-    delivery = Delivery { side, leaflets: map.takers(side) }
-    prove visits_to(visits, side) == times(visits, delivery)
-    prove every round in drafts { visits_to(round, side) == times(round, delivery) }
-    prove drafts.sum(round => visits_to(round, side)) == times_in_all(drafts, delivery)
-  }
 }
 
 fn first_rounds(map: StreetMap, work: Workload, helpers: Int) -> List<List<Visit>> {

@@ -1,5 +1,7 @@
 // Where a person can walk: the sides of the streets, joined at corners and by crossings.
 
+part proofs/sidewalks
+
 import graph
 import ./compass { Heading }
 import ./corners { Corners, Stance, corner_is_clear, is_clear_between }
@@ -109,6 +111,7 @@ pub type Sidewalks {
   costs: List<u32>,
   network: graph.Network,
 }
+  // Each curb is at the corner that the map's angles put it at.
   claim @corners.spokes.size == @map.junctions.size
   claim every junction, roads in @corners.spokes { roads == @map.spokes(junction) }
   claim @corner_by_curb.size == 4 * @map.blocks.size
@@ -117,8 +120,10 @@ pub type Sidewalks {
       @corners.is_at(curb.stance(@map), @corner_by_curb[curb.number()])
     }
   }
+  // The network has all the safe moves, and no others.
   claim every move in @moves { is_safe_walking(@map, move) }
   claim has_every_move(@map, @corner_by_curb, @network)
+  // A safe crossing never leads out of a cluster.
   claim every move: Move {
     if is_safe(@map, move) and move.action is :cross {
       @cluster_by_corner.get(@corner_by_curb[move.from.number()])
@@ -198,30 +203,6 @@ pub fn Sidewalks.corner(self, curb: Curb) -> Size { @corner_by_curb[curb.number(
 // `corner_count`.
 pub fn Sidewalks.cluster(self, corner: Size) -> Size { @cluster_by_corner[corner] }
 
-pub proof fn crossings_stay_in_a_cluster(walks: Sidewalks, from: Size, to: Size) {
-  about walks.is_just_across(from, to)
-  claim if walks.is_just_across(from, to) { walks.share_a_cluster(from, to) }
-
-  prove every moves: List<Move> {
-    if walks.is_walk(from, moves, to) and are_crossings(moves) { walks.share_a_cluster(from, to) }
-  } by {
-    each_crossing_stays(walks, from, moves, to)
-  }
-}
-
-spec fn Sidewalks.share_a_cluster(self, one: Size, other: Size) -> Bool {
-  @cluster_by_corner.get(one) == @cluster_by_corner.get(other)
-}
-
-proof fn each_crossing_stays(walks: Sidewalks, from: Size, moves: [Move], to: Size) {
-  require walks.is_walk(from, moves, to), are_crossings(moves)
-  claim walks.share_a_cluster(from, to)
-
-  if moves.last() is some(last) {
-    each_crossing_stays(walks, from, moves[..moves.size - 1], walks.corner(last.from))
-  }
-}
-
 pub fn Sidewalks.corner_of(self, place: Place) -> Size { @corners.at(stance_at(place)) }
 
 // A walk goes on from a curb or a place to another at the same corner. That step is never to
@@ -298,22 +279,7 @@ fn Sidewalks.arrivals(self, from: Size, to: Size) -> Map<Size, Move>? {
   none
 }
 
-pub proof fn walks_join(
-  walks: Sidewalks,
-  from: Int,
-  first: [Move],
-  via: Int,
-  second: [Move],
-  to: Int,
-) {
-  require walks.is_walk(from, first, via), walks.is_walk(via, second, to)
-  claim walks.is_walk(from, first + second, to)
-
-  if second.last() is some(last) {
-    walks_join(walks, from, first, via, second[..second.size - 1], walks.corner(last.from))
-  }
-}
-
+// Every corner that a safe walk leads to.
 pub fn Sidewalks.corners_reached(self, origin: Size) -> Set<Size> {
   claim every corner: Size {
     if @has_walk(origin, corner) { result.has(corner) }
@@ -332,28 +298,6 @@ pub fn Sidewalks.corners_reached(self, origin: Size) -> Set<Size> {
   }
 
   reached
-}
-
-spec fn Sidewalks.has_no_way_out(self, corners: Set<Size>) -> Bool {
-  every move: Move {
-    if is_safe_walking(@map, move) and corners.has(@corner(move.from)) {
-      corners.has(@corner(move.to()))
-    }
-  }
-}
-
-proof fn stays_inside(walks: Sidewalks, corners: Set<Size>, from: Size, moves: [Move], to: Size) {
-  require walks.has_no_way_out(corners), corners.has(from)
-  claim if walks.is_walk(from, moves, to) { corners.has(to) }
-
-  if moves.last() is some(last) and is_safe(walks.map, last) {
-    stays_inside(walks, corners, from, moves[..moves.size - 1], walks.corner(last.from))
-    walked = if last.action is :deliver { Move { ..last, action: :walk } } else { last }
-    prove is_safe_walking(walks.map, walked)
-      and walked.to() == last.to()
-      and walked.from == last.from
-    prove if corners.has(walks.corner(walked.from)) { corners.has(walks.corner(walked.to())) }
-  }
 }
 
 // Calls `reach` with each corner and its distance from the nearest of `origins`, nearest first. The
