@@ -98,3 +98,46 @@ test "a street can't run into a busy road without a junction, unless it's a brid
   expect not collides("101 20", "101 80", "")
   expect not collides("101 50", "150 50", "")
 }
+
+type Small = Int where 0 <= it <= 4
+type Dot = (Small, Small)
+
+// Whether two lines share a point. On so small a grid, they can only meet a whole number of 32nds,
+// or of some larger part, of the way along the first.
+fn lines_meet(a: Dot, b: Dot, p: Dot, q: Dot) -> Bool {
+  for parts in 1..=32 {
+    for at in 0..=parts {
+      (east, north) = (a.0 * (parts - at) + b.0 * at, a.1 * (parts - at) + b.1 * at)
+      to_p = (p.0 * parts - east, p.1 * parts - north)
+      to_q = (q.0 * parts - east, q.1 * parts - north)
+      if to_p.0 * to_q.1 == to_p.1 * to_q.0 and to_p.0 * to_q.0 + to_p.1 * to_q.1 <= 0 {
+        return true
+      }
+    }
+  }
+
+  false
+}
+
+test "at any angle, a street is refused just if it meets a busy road" (
+  a: Dot,
+  b: Dot,
+  p: Dot,
+  q: Dot,
+) {
+  if a == b or p == q { return }
+  map = """
+    {small_map}
+    junction w {a.0} {10 + a.1}
+    junction e {b.0} {10 + b.1}
+    junction p {p.0} {10 + p.1}
+    junction q {q.0} {10 + q.1}
+    street High w e 100 left 1 right 1 busy
+    street Lane p q 100 left 1 right 1
+    """
+  if lines_meet(a, b, p, q) {
+    expect parse(map) fails Mistake { line: 11, .. }
+  } else {
+    expect parse(map) succeeds
+  }
+}
