@@ -19,6 +19,9 @@ A side is *eligible* if it takes at least one leaflet, can be reached safely, fi
 - Times allow for walking at 4.8 km/h, 15 seconds for each leaflet and 2 minutes to fill a bag.
 - A bag is filled with just what its stretch needs, and it may be filled early on passing a box. The start can always be used for a refill.
 - The work is divided by time, so helpers may get different numbers of leaflets. A helper who isn't needed gets no sheet.
-- A lone busy road that stops on the map is taken to go straight on, unless another street within 45 degrees continues it, so nobody is sent around its end. Where two busy roads meet in an L or a T, the map is believed.
+- A lone busy road that stops on the map is taken to go straight on, unless another street continues it with a bend of less than 45 degrees, so nobody is sent around its end. Where two busy roads meet in an L or a T, the map is believed.
+- A side that's left out is listed under the first reason that's true of it: no safe walk, more than a bag, mailboxes too far apart, too long a walk.
+- A direction to cross names a corner only if that compass point lies in the corner that's reached. At a sharp corner, or where a street stops being busy, it says which arm to cross instead, as in "just east of the junction, to its north side".
+- Crossing a branch of the street that's being followed always gets a direction of its own.
 - There's no limit on a helper's hours.
 - Every listed place can have a refill box.

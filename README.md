@@ -81,18 +81,29 @@ With `--leaflets 60 --bag 40`, that map's sheet begins:
 
 ## What's proved, checked and tested
 
-The numbers are those of the rules in NOTES.md.
+The numbers are those of the rules in NOTES.md. The proofs run from the map, once it's been read, to the finished plan. They're about runs that give a plan, and don't show that the program never stops with a panic. They rely on the claims of Stet's own libraries.
 
-**Proved**
-- A side's count of leaflets is its mailboxes less those that refuse advertising (5). Reading those numbers from the map, and printing them, is only tested.
-- No side is chosen twice, each chosen side fits in a bag, and together they need no more leaflets than there are (1, 4, 6). That near and crowded sides come first, and which distant ones are worth the walk, is only tested.
-- An eligible side that adjoins the plan is chosen, unless it needs more leaflets than are left over (7). Working out which sides can be reached safely, and which corners are joined by crossings, is only tested.
-- Every side that takes leaflets is chosen, or is given a reason, or needs more leaflets than are left over (8). That it has just one reason, and none if it's chosen, is only tested, and so is printing them.
-- A side that's said to need more than a bag does, one whose mailboxes are said to be too far apart is longer than `--worth` times its leaflets, and one whose walk is said to be too long doesn't adjoin the plan.
-- A walk that's found between deliveries crosses a busy road only at a listed crossing (3). Working out which sidewalks meet at a corner is only tested.
+**Proved of the routes,** without leaning on the check below (`unchecked_plan` in src/planner.stet)
+- Each chosen side is delivered exactly once, and no other side is (1).
+- Each route is one unbroken walk from the start and back, through the places where it refills (2).
+- A busy road is crossed only at a listed crossing (3).
+- No stretch between refills needs more than a bag (4), and the number that's worked out for each bag is just what its stretch needs.
+- There are no more routes than helpers (6).
 
-**Checked on every run.** Before anything is printed, src/rules.stet checks the finished plan, and the program stops if it fails: each chosen side is delivered once and no other is (1), each route is an unbroken loop from the start (2), busy roads are crossed only at listed crossings (3), each stretch fits in a bag (4), and there are enough leaflets and helpers (6).
+**Proved of the corners** (`no_road_is_stepped_over` in src/sidewalks.stet)
+- Where a walk goes on from one sidewalk to another, or to or from a place, the two are at the same junction and no road lies between them, whatever the angles (2, 3). That counts every block that ends at the junction. It stops at the definitions: the counterclockwise order of directions, the hand that a sidewalk is on, and which roads are taken to go on off the map are only tested. So is the converse, that sidewalks with no road between them do meet.
+
+**Proved of the choice of sides** (`choose` in src/selection.stet), given those corners
+- A side's count of leaflets is its mailboxes less those that refuse advertising (5).
+- Each chosen side takes leaflets, fits in a bag and is no longer than `--worth` times its leaflets, and together they need no more leaflets than there are (4, 6).
+- An eligible side that adjoins the plan is chosen, unless it needs more leaflets than are left over (7).
+- Every side that takes leaflets is chosen, or is given a reason, or needs more leaflets than are left over. No side has two reasons, or has one and is chosen too (8).
+- If there's said to be no safe walk to a side, there's none. One that's said to need more than a bag does, and one whose mailboxes are said to be too far apart is longer than `--worth` times its leaflets. One whose walk is said to be too long doesn't adjoin the plan.
+
+**Also checked on every run.** Before anything is printed, src/rules.stet checks the finished plan against rules 1 to 4 and 6, and the program stops if it fails. It uses the same corners as the planner.
 
 **Only tested**
-- The wording of the sheets. A simulated helper, who knows only the map's text, follows the printed sheets around random grid towns and checks all six rules.
+- Reading the map's numbers and crossings, and refusing a street that runs into a busy road without a junction.
+- All that's printed. A simulated helper, who knows only the map's text and measures its angles, follows the sheets around random towns with various `--worth`. Some are grids, and some have bends, forks, diagonals, bridges and junctions of many streets. Each direction has to be true, and to lead to just one place. The organizer's counts of leaflets and bags, and the STREETS COVERED and LEFT OUT tables, are then compared with what was delivered, and so are the reasons when nothing can be covered. That tests all eight rules. Total distances, times and the descriptions of places have only examples.
+- That near and crowded sides come first, which distant ones are worth the walk, and that a side whose walk is too long is otherwise eligible.
 - That routes are short and evenly shared. They're found by a search that doesn't promise the very best. Short rounds and the choice of refills are compared with trying every possibility.

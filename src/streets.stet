@@ -173,7 +173,7 @@ pub fn StreetMap.spokes(self, junction: Size) -> List<Heading> {
 
 // A road that stops may only have reached the edge of the map, and walking around its end would
 // then be crossing it. So a dead end is taken to go straight on, and so is a lone busy road, unless
-// a street within 45 degrees already continues it.
+// a street already continues it with a bend of less than 45 degrees.
 fn StreetMap.unmapped_road(self, junction: Size) -> Heading? {
   arms = @junctions[junction].arms
   stopping = if arms.size == 1 { arms } else { arms.filter(arm => @blocks[arm.block].is_busy) }
