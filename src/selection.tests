@@ -78,6 +78,53 @@ test "a side that can't be chosen is listed with the reason" {
   }
 }
 
+// An empty lane, and a street of houses at its end, with the same mailboxes on every side. The lane
+// leaves a trunk road at one of its junctions, of which number 0 is the start.
+data Hamlet { turning: Int = 0, lane: Int, sides: Int, mailboxes: Int }
+
+const side_metres = 50
+
+// `trunk` has the length of each block of the trunk road, where there are no houses.
+fn countryside(trunk: [Int], hamlets: [Hamlet]) -> Sidewalks {
+  var text = "junction t0 0 0\nstart Home t0 north-west\n"
+  for at, metres in trunk {
+    text.add("junction t{at + 1} {1000 * (at + 1)} 0\n")
+    text.add("street Trunk t{at} t{at + 1} {metres} left 0 right 0\n")
+  }
+
+  for number, hamlet in hamlets {
+    text.add("street Lane t{hamlet.turning} {number}.0 {hamlet.lane} left 0 right 0\n")
+    for at in 0..=hamlet.sides {
+      text.add("junction {number}.{at} {1000 * hamlet.turning + number} {100 + at}\n")
+    }
+
+    for at in 0..hamlet.sides {
+      text.add("street {number} {number}.{at} {number}.{at + 1} {side_metres} ")
+      text.add("left {hamlet.mailboxes} right 0\n")
+    }
+  }
+
+  Sidewalks(map_file.parse(text))
+}
+
+// How many sides are chosen in each hamlet, when there are leaflets for them all.
+fn sides_covered(trunk: [Int], hamlets: [Hamlet]) -> List<Int> {
+  walks = countryside(trunk, hamlets)
+  names = select(walks, 10_000).chosen.map(side => walks.map.blocks[side.block].street)
+  List.filled_by(hamlets.size, number => Int(names.count(name => name == "{number}")))
+}
+
+const five_houses = Hamlet { lane: 2000, sides: 1, mailboxes: 5 }
+const ninety_houses = Hamlet { lane: 2000, sides: 18, mailboxes: 5 }
+
+test "an estate doesn't pay for the walk to five houses in another direction" {
+  expect sides_covered([], [five_houses, ninety_houses]) == [0, 18]
+}
+
+test "an estate isn't passed over because of a few houses in other directions" {
+  expect sides_covered([], [five_houses, five_houses, ninety_houses]) == [0, 0, 18]
+}
+
 const millbrook: [u8] = embed "../examples/millbrook.txt"
 
 test "nearly all of the dentist's leaflets go out with a low --worth" {
