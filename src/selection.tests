@@ -1,3 +1,4 @@
+import random
 import ./map_file
 import ./sidewalks { Curb }
 import ./streets { End }
@@ -123,6 +124,46 @@ test "an estate doesn't pay for the walk to five houses in another direction" {
 
 test "an estate isn't passed over because of a few houses in other directions" {
   expect sides_covered([], [five_houses, five_houses, ninety_houses]) == [0, 0, 18]
+}
+
+test "hamlets that are only worth the walk together are covered, without a poor one among them" {
+  close = Hamlet { turning: 1, lane: 300, sides: 6, mailboxes: 5 }
+  poor = Hamlet { ..close, sides: 1 }
+  expect sides_covered([2000], [close, close]) == [0, 0]
+  expect sides_covered([2000], [close, poor, close, close]) == [6, 0, 6, 6]
+}
+
+// The metres that a hamlet's leaflets are worth, less its street, and its lane out and back.
+fn Hamlet.surplus(self) -> Int { @sides * (100 * @mailboxes - side_metres) - 2 * @lane }
+
+test "an empty road is walked just if the houses beyond it are worth it" (seed: Int) {
+  var rng = random.new(seed)
+  trunk = List.filled_by(rng.below(4), _ => Int(1 + rng.below(1500)))
+  hamlets = List.filled_by(1 + rng.below(7), _ => Hamlet {
+    turning: rng.below(trunk.size + 1),
+    lane: 1 + rng.below(1500),
+    sides: 1 + rng.below(8),
+    mailboxes: 1 + rng.below(12),
+  })
+
+  var covered = List<Hamlet>()
+  for number, sides in sides_covered(trunk, hamlets) {
+    hamlet = hamlets[number]
+    if sides > 0 {
+      expect sides == hamlet.sides and hamlet.surplus() >= 0
+      covered.push(hamlet)
+    } else {
+      // The walk also goes back along the first side, and may cross each other lane twice.
+      walk = 2 * trunk[..hamlet.turning].sum() + side_metres + 20 * (hamlets.size - 1)
+      expect hamlet.surplus() < walk
+    }
+  }
+
+  farthest = covered.map(hamlet => hamlet.turning).max() else 0
+  for from in 0..farthest {
+    beyond = covered.filter(hamlet => hamlet.turning > from)
+    expect beyond.sum(hamlet => hamlet.surplus()) >= 2 * trunk[from..farthest].sum()
+  }
 }
 
 const millbrook: [u8] = embed "../examples/millbrook.txt"
