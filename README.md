@@ -18,14 +18,14 @@ The organizer's page says how long each helper will take, how many leaflets to p
 
 The same map and options always give the same sheets. The exit code is 1 if the map has a mistake or nothing can be covered, 2 for bad options or an unreadable file, and 3 if the output was lost.
 
-The example takes about a second, and 30,000 leaflets in a town of 20,000 blocks take about 20. Memory grows with the square of the sides chosen: 30,000 leaflets need 120 MB, and 400,000 need 10 GB.
+The example takes about a second, and 30,000 leaflets in a town of 20,000 blocks take about 20. That town can take as long with few leaflets, if `--worth` is so low that most of its sides are tried and passed over. Memory grows with the square of the sides chosen: 30,000 leaflets need 120 MB, and 400,000 need 10 GB.
 
 ## What `--worth` means
 
 A street side is *eligible* if it takes at least one leaflet, can be reached safely, fits in a bag, and is no longer than `--worth` times its leaflets. So with `--worth 10`, a side of 100 m needs 10 leaflets or more. Only eligible sides are covered, and near and crowded ones are preferred.
 
 - A side *adjoins the plan* if one of its ends is at the start or at an end of a covered side, or just over allowed crossings at that junction. An eligible side that adjoins the plan is always covered if the leaflets left over are enough for it, even where the helper has to walk back along it.
-- Any other side can only be reached along uncovered ones, so the walk out to it from the plan, and the walk back, are added to its length. If that comes to more than `--worth` times its leaflets, it's passed over, unless the sides that would be chosen next make up for it. With the default, five houses beyond 2 km of empty lane are passed over, and an estate of ninety there is covered.
+- Any other side can only be reached along uncovered ones, so the walk out to it from the plan, and the walk back, are added to its length. If that comes to more than `--worth` times its leaflets, it's passed over, unless the sides that it leads to make up for it. With the default, five houses beyond 2 km of empty lane are passed over, and an estate of ninety there is covered, whatever lies up other lanes.
 
 `--worth` only chooses the sides. It's no limit on the routes, which also have crossings, refills and doubling back.
 

@@ -187,31 +187,20 @@ fn grow_area(walks: Sidewalks, campaign: Campaign, candidates: [Candidate]) -> A
   claim every side: Side { result.mentions(side) <= times_among(candidates, side) }
   claim every candidate in result.candidates { not adjoins(walks, result.chosen, candidate.side) }
 
-  var area = Area(walks, campaign, candidates)
-  while area.best_bargain() is some(best) {
+  var area = Area(walks, campaign, candidates), tried: Tried = Map()
+  loop {
     invariant area.is_sound(walks, campaign)
     invariant every candidate in candidates { area.accounts_for(candidate) }
     invariant every side: Side { area.mentions(side) <= times_among(candidates, side) }
 
+    best = area.best_bargain(candidate => not area.has_tried(walks, campaign, tried, candidate))
+      else return area
     if area.gain(walks, campaign, best) >= 0 {
       area.add(walks, best)
-    } else if area.after_trial(walks, campaign) is some(larger) {
+    } else if area.after_trial(walks, campaign, best, edit tried) is some(larger) {
       area = larger
-    } else {
-      if area.best_worth_its_walk(walks, campaign) is none { break }
-
-      // A trial that fails is slow, so there isn't another until all of these have been added.
-      while area.best_worth_its_walk(walks, campaign) is some(next) {
-        invariant area.is_sound(walks, campaign)
-        invariant every candidate in candidates { area.accounts_for(candidate) }
-        invariant every side: Side { area.mentions(side) <= times_among(candidates, side) }
-
-        area.add(walks, next)
-      }
     }
   }
-
-  area
 }
 
 type Area {
@@ -300,29 +289,87 @@ fn Area.cover(edit self, walks: Sidewalks, corners: [Size]) {
   })
 }
 
-// The first side of a distant estate isn't worth its walk, but leads to others that make up for it.
-// So this adds the best bargains until they're worth their walk together, if they ever are.
-fn Area.after_trial(self, walks: Sidewalks, campaign: Campaign) -> Area? {
-  proved require @is_sound(walks, campaign)
-  claim if result is some(larger) { larger.is_sound(walks, campaign) and larger.grew_from(self) }
+// The sides that have been in a trial, each with the gain that it then offered the area by itself.
+type Tried = Map<Side, Int>
 
-  var trial = self, gain = 0
-  while trial.best_bargain() is some(best) {
-    invariant trial.is_sound(walks, campaign) and trial.grew_from(self)
-
-    gain += trial.gain(walks, campaign, best)
-    trial.add(walks, best)
-    if gain >= 0 { return trial }
-  }
-
-  none
+// A side that makes a loss isn't tried again until the area has come nearer to it.
+fn Area.has_tried(
+  self,
+  walks: Sidewalks,
+  campaign: Campaign,
+  tried: Tried,
+  candidate: Candidate,
+) -> Bool {
+  tried.get(candidate.side) is some(gain) and gain < 0 and gain == @gain(walks, campaign, candidate)
 }
 
-fn Area.best_bargain(self) -> Candidate? { @candidates.min_by(candidate => @price(candidate)) }
+// An area with some more sides, and what they gain together.
+type Trial { area: Area, gain: Int }
 
-fn Area.best_worth_its_walk(self, walks: Sidewalks, campaign: Campaign) -> Candidate? {
-  worthwhile = @candidates.filter(candidate => @gain(walks, campaign, candidate) >= 0)
-  worthwhile.min_by(candidate => @price(candidate))
+fn Trial.gain_with(self, walks: Sidewalks, campaign: Campaign, candidate: Candidate) -> Int {
+  @gain + @area.gain(walks, campaign, candidate)
+}
+
+// The first side of a distant estate isn't worth its walk, but leads to others that make up for it.
+// So this adds the best bargains that it leads to, until they're worth their walk together. Each
+// side that makes a loss is a fork, to go back to if nothing makes up for it.
+fn Area.after_trial(
+  self,
+  walks: Sidewalks,
+  campaign: Campaign,
+  first: Candidate,
+  edit tried: Tried,
+) -> Area? {
+  proved require @is_sound(walks, campaign), @candidates.has(first)
+  claim if result is some(larger) { larger.is_sound(walks, campaign) and larger.grew_from(self) }
+
+  var trial = Trial { area: self, gain: 0 }, forks = List<Trial>(), next: Candidate? = first
+  loop {
+    invariant trial.area.is_sound(walks, campaign) and trial.area.grew_from(self)
+    invariant every fork in forks {
+      fork.area.is_sound(walks, campaign) and fork.area.grew_from(self)
+    }
+
+    invariant if next is some(candidate) { trial.area.candidates.has(candidate) }
+
+    if next is some(candidate) {
+      tried[candidate.side] = @gain(walks, campaign, candidate)
+      gain = trial.gain_with(walks, campaign, candidate)
+      if gain < trial.gain { forks.push(trial) }
+      trial.area.add(walks, candidate)
+      trial.gain = gain
+      if gain >= 0 { return trial.area }
+    } else {
+      trial = forks.pop() else panic("a trial that hasn't paid has made a loss")
+      if forks.is_empty() { return none }
+    }
+
+    // A side that it's better to go straight to from a fork would only pay for a needless walk.
+    next = trial.area.best_bargain(other => {
+      gain = trial.gain_with(walks, campaign, other)
+      forks.all(fork => fork.gain_with(walks, campaign, other) <= gain)
+        and not @has_tried(walks, campaign, tried, other)
+    })
+  }
+}
+
+fn Area.best_bargain(self, is_allowed: fn(Candidate) -> Bool) -> Candidate? {
+  claim if result is some(best) { @candidates.has(best) }
+  claim if result is none {
+    every candidate in @candidates { not is_allowed(candidate) }
+  }
+
+  // A price is much quicker to work out than `is_allowed`, so it's compared first.
+  var best: Candidate? = none, lowest = 0.0
+  for candidate in @candidates {
+    price = @price(candidate)
+    if (best is none or price < lowest) and is_allowed(candidate) {
+      best = candidate
+      lowest = price
+    }
+  }
+
+  best
 }
 
 // The metres that a side's leaflets are worth, less its walk. For a side that adjoins the area only
