@@ -48,6 +48,11 @@ test "a long walk is made for an estate, but not for a few houses" {
   expect chosen_blocks(road(estate), 1000) == [0, 2, 3, 4]
 }
 
+test "the walk to an estate is to its near end, even if its best side is at the far end" {
+  estate = List<(Int, Str)>.filled(14, (120, "5")) + [(50, "20")]
+  expect chosen_blocks(road([(2000, "0")] + estate), 1000).size == 15
+}
+
 test "a side beyond an empty block has to be worth the walk out, along it and back" {
   walks = road([(100, "0"), (50, "10")])
   expect chosen_blocks(walks, 1000, worth: 30) == [1]
