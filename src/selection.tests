@@ -276,3 +276,37 @@ test "each side is covered, or listed once with a true reason, or needs more tha
     }
   }
 }
+
+// A side, with those of the others that adjoin it, or adjoin those, and so on.
+fn estate_of(walks: Sidewalks, side: Side, all: [Side]) -> List<Side> {
+  var estate: List<Side> = [side]
+  loop {
+    adjoining = corners_reached(walks, estate, may_walk_blocks: false)
+    larger = all.filter(other => ends(walks, other).any(corner => adjoining.has(corner)))
+    if larger.size == estate.size { return estate }
+    estate = larger
+  }
+}
+
+test "with leaflets to spare, no estate that's worth the walk is passed over" (
+  seed: Int,
+  size: TownSize,
+) {
+  town = each(towns.random_town(seed, size), towns.crooked_town(seed, size))
+  walks = Sidewalks(map_file.parse(town))
+  for worth in worths {
+    picked = select(walks, 10_000, worth)
+    covered = picked.chosen.flat_map(side => ends(walks, side)) + [walks.start_corner()]
+    too_far = picked.left_out.filter(entry => entry.obstacle is :too_far).map(entry => entry.side)
+    for side in too_far {
+      out_and_back = ends(walks, side).sum(end => {
+        metres = walks.metres_from(end)
+        covered.filter_map(corner => metres[corner]).min() else panic("it can be reached")
+      })
+
+      estate = estate_of(walks, side, too_far)
+      expect out_and_back + estate.sum(other => Int(walks.map.blocks[other.block].metres))
+        > worth * estate.sum(other => Int(walks.map.leaflets(other)))
+    }
+  }
+}
