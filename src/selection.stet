@@ -1,5 +1,6 @@
 // Picks the street sides to cover, by growing an area outward from the start.
 
+import graph
 import ./campaign { Campaign }
 import ./sidewalks { Sidewalks, curb_of }
 import ./streets { Count, End, Side }
@@ -193,12 +194,12 @@ fn grow_area(walks: Sidewalks, campaign: Campaign, candidates: [Candidate]) -> A
     invariant every candidate in candidates { area.accounts_for(candidate) }
     invariant every side: Side { area.mentions(side) <= times_among(candidates, side) }
 
-    best = area.best_bargain(candidate => not area.has_tried(walks, campaign, tried, candidate))
-      else return area
-    if area.gain(walks, campaign, best) >= 0 {
-      area.add(walks, best)
-    } else if area.after_trial(walks, campaign, best, edit tried) is some(larger) {
-      area = larger
+    match area.best_bargain(candidate => not area.has_tried(walks, campaign, tried, candidate)) {
+      some(best) if area.gain(walks, campaign, best) >= 0 => area.add(walks, best)
+      some(best) => {
+        if area.after_trial(walks, campaign, best, edit tried) is some(larger) { area = larger }
+      }
+      none => area = area.with_an_estate(walks, campaign) else return area
     }
   }
 }
@@ -353,6 +354,46 @@ fn Area.after_trial(
   }
 }
 
+// An estate is a group of sides that adjoin one another. A trial may have come into one at its far
+// end, so before it's passed over, it's tried from its nearest side.
+fn Area.with_an_estate(self, walks: Sidewalks, campaign: Campaign) -> Area? {
+  proved require @is_sound(walks, campaign)
+  claim if result is some(larger) { larger.is_sound(walks, campaign) and larger.grew_from(self) }
+
+  for _, estate in estates(walks, @candidates) {
+    nearest = estate.min_by(candidate => @out_and_back(candidate)) else panic("it has a side")
+    if estate.sum(candidate => candidate.surplus(campaign)) < @out_and_back(nearest) { continue }
+
+    // There may not be leaflets for all of it.
+    var trial = Trial { area: self, gain: 0 }, next: Candidate? = nearest
+    while next is some(candidate) {
+      invariant trial.area.is_sound(walks, campaign) and trial.area.grew_from(self)
+      invariant if next is some(other) { trial.area.candidates.has(other) }
+
+      trial.gain = trial.gain_with(walks, campaign, candidate)
+      trial.area.add(walks, candidate)
+      if trial.gain >= 0 { return trial.area }
+      next = trial.area.best_bargain(other => trial.area.is_adjoining(walks, other))
+    }
+  }
+
+  none
+}
+
+fn estates(walks: Sidewalks, candidates: [Candidate]) -> Map<Size, List<Candidate>> {
+  claim every _, estate in result {
+    every candidate in estate { candidates.has(candidate) }
+  }
+
+  var links = graph.UnionFind()
+  for candidate in candidates {
+    _ = links.union(walks.cluster(candidate.corners.0), walks.cluster(candidate.corners.1))
+  }
+
+  estate_by_cluster = links.labels(walks.corner_count)
+  candidates.group_by(candidate => estate_by_cluster[walks.cluster(candidate.corners.0)])
+}
+
 fn Area.best_bargain(self, is_allowed: fn(Candidate) -> Bool) -> Candidate? {
   claim if result is some(best) { @candidates.has(best) }
   claim if result is none {
@@ -375,18 +416,23 @@ fn Area.best_bargain(self, is_allowed: fn(Candidate) -> Bool) -> Candidate? {
 // The metres that a side's leaflets are worth, less its walk. For a side that adjoins the area only
 // its own length counts, even if the helper has to walk back, so its gain is never negative.
 fn Area.gain(self, walks: Sidewalks, campaign: Campaign, candidate: Candidate) -> Int {
-  is_adjoining = @touched.has(walks.cluster(candidate.corners.0))
-    or @touched.has(walks.cluster(candidate.corners.1))
-  metres = if is_adjoining { candidate.metres } else { @extra_metres(candidate) }
-  candidate.leaflets * campaign.worth - metres
+  walk = if @is_adjoining(walks, candidate) { 0 } else { @out_and_back(candidate) }
+  candidate.surplus(campaign) - walk
 }
 
-// The walk out to a side, along it and back. It's least for a side that closes a loop.
-fn Area.extra_metres(self, candidate: Candidate) -> Int {
-  @gaps[candidate.corners.0] + candidate.metres + @gaps[candidate.corners.1]
+fn Candidate.surplus(self, campaign: Campaign) -> Int { @leaflets * campaign.worth - @metres }
+
+fn Area.is_adjoining(self, walks: Sidewalks, candidate: Candidate) -> Bool {
+  @touched.has(walks.cluster(candidate.corners.0))
+    or @touched.has(walks.cluster(candidate.corners.1))
+}
+
+// The walk out to one end of a side, and back from the other. It's least if that closes a loop.
+fn Area.out_and_back(self, candidate: Candidate) -> Int {
+  @gaps[candidate.corners.0] + @gaps[candidate.corners.1]
 }
 
 fn Area.price(self, candidate: Candidate) -> F64 {
   remoteness = F64(half_value_metres + candidate.metres_from_start)
-  F64(@extra_metres(candidate)) * remoteness / F64(candidate.leaflets)
+  F64(@out_and_back(candidate) + candidate.metres) * remoteness / F64(candidate.leaflets)
 }
