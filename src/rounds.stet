@@ -44,6 +44,9 @@ pub fn Workload.new(walks: Sidewalks, chosen: [Side], bag: Int) -> Workload {
   claim result.visits.map(visit => visit.from.side()) == chosen
   claim every visit in result.visits { visit.is_on(walks.map) }
 
+  // The table of distances grows with the work, and not with the map or its boxes.
+  claim result.distances.spot_count <= 8 * chosen.size + 4
+
   map = walks.map
   from_start = walks.metres_from(walks.start_corner())
   place_corners = map.places.map(place => walks.corner_of(place))
