@@ -18,7 +18,7 @@ The organizer's page says how long each helper will take, how many leaflets to p
 
 The same map and options always give the same sheets. The exit code is 1 if the map has a mistake or nothing can be covered, 2 for bad options or an unreadable file, and 3 if the output was lost.
 
-The example takes about a second, and 30,000 leaflets in a town of 20,000 blocks take about 20. That town can take as long with few leaflets, if `--worth` is so low that most of its sides are tried and passed over. Memory grows with the square of the sides chosen: 30,000 leaflets need 120 MB, and 400,000 need 10 GB.
+The example takes about a second, and 30,000 leaflets in a town of 20,000 blocks take about 20. That town can take as long with few leaflets, if `--worth` is so low that most of its sides are tried and passed over. Memory grows with the square of the sides chosen: 30,000 leaflets need 90 MB, and 400,000 need 10 GB.
 
 ## What `--worth` means
 

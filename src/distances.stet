@@ -7,8 +7,11 @@ pub type Spot = Size
 
 pub type Distances { spot_by_corner: List<Spot?>, pub readonly spot_count: Size, metres: List<Int> }
 
-// All of the corners have to be reachable from one another. Repeats are ignored.
+// All of the corners have to be reachable from one another. They're numbered in order, and repeats
+// are ignored.
 pub fn Distances.new(walks: Sidewalks, corners: [Size]) -> Distances {
+  claim result.spot_count <= corners.size
+
   distinct = Set.of(corners).keys()
   count = distinct.size
   var spot_by_corner = List<Spot?>.filled(walks.corner_count, none)

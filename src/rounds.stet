@@ -32,7 +32,7 @@ pub data Depot { place: Size, spot: Spot }
 pub data Workload {
   visits: List<Visit>,  // By job.
   start: Depot,
-  nearby_depots: List<List<Depot>>,  // By spot.
+  nearby_depots: List<List<Depot>>,  // By spot, for the start and the ends of the visits.
   distances: Distances,
   bag: Int,
 }
@@ -48,19 +48,22 @@ pub fn Workload.new(walks: Sidewalks, chosen: [Side], bag: Int) -> Workload {
   claim result.distances.spot_count <= 8 * chosen.size + 4
 
   map = walks.map
-  from_start = walks.metres_from(walks.start_corner())
-  place_corners = map.places.map(place => walks.corner_of(place))
-  var corners = place_corners.filter(corner => from_start[corner] is not none)
+  var ends: List<Size> = [walks.start_corner()]
   for side in chosen {
-    for end in streets.End.all { corners.push(walks.corner(curb_of(side, end))) }
+    for end in streets.End.all { ends.push(walks.corner(curb_of(side, end))) }
+  }
+
+  stops = Set.of(ends).keys()
+  nearby = nearby_places(walks, stops)
+  place_corners = map.places.map(place => walks.corner_of(place))
+  var corners = copy stops
+  for at, places in nearby {
+    invariant corners.size <= stops.size + nearby_depot_count * at
+
+    corners.append(places.map(place => place_corners[place]))
   }
 
   distances = Distances(walks, corners)
-  var depots = List<Depot>()
-  for place, corner in place_corners {
-    if from_start[corner] is not none { depots.push(Depot { place, spot: distances.spot(corner) }) }
-  }
-
   visits = List.filled_by(chosen.size, job => {
     side = chosen[job]
     Visit {
@@ -73,14 +76,35 @@ pub fn Workload.new(walks: Sidewalks, chosen: [Side], bag: Int) -> Workload {
     }
   })
 
-  nearby_depots = List.filled_by(distances.spot_count, spot => {
-    copy depots
-      .sorted_by(depot => distances.between(spot, depot.spot))
-      .first_items(nearby_depot_count)
+  nearby_depots = nearby.map(places => {
+    places.map(place => Depot { place, spot: distances.spot(place_corners[place]) })
   })
 
   start = Depot { place: streets.start, spot: distances.spot(walks.start_corner()) }
   Workload { visits, start, nearby_depots, distances, bag }
+}
+
+// For each of the corners, the few places that are the shortest walk from it, nearest first.
+fn nearby_places(walks: Sidewalks, corners: [Size]) -> List<List<Size>> {
+  claim result.size == corners.size
+  claim every places in result { places.size <= nearby_depot_count }
+
+  reached = walks.corners_reached(walks.start_corner())
+  var places_by_corner = List.filled(walks.corner_count, List<Size>()), depot_count = 0
+  for number, place in walks.map.places {
+    places_by_corner[walks.corner_of(place)].push(number)
+    if reached.has(walks.corner_of(place)) { depot_count += 1 }
+  }
+
+  var searches = List.filled(corners.size, List<(Int, Size)>())
+  searches.parallel_each((index, edit found) => {
+    walks.explore([corners[index]], (corner, metres) => {
+      for place in places_by_corner[corner] { found.push((metres, place)) }
+      found.size < min(nearby_depot_count, depot_count)
+    })
+  })
+
+  searches.map(found => found.sorted().first_items(nearby_depot_count).map(((_, place)) => place))
 }
 
 pub fn Visit.reversed(self) -> Visit {
