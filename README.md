@@ -98,7 +98,7 @@ The numbers are those of the rules in NOTES.md. The proofs run from the map, onc
 - Each chosen side takes leaflets, fits in a bag and is no longer than `--worth` times its leaflets, and together they need no more leaflets than there are (4, 6).
 - An eligible side that adjoins the plan is chosen, unless it needs more leaflets than are left over (7).
 - Every side that takes leaflets is chosen, or is given a reason, or needs more leaflets than are left over. No side has two reasons, or has one and is chosen too (8).
-- If there's said to be no safe walk to a side, there's none. One that's said to need more than a bag does, and one whose mailboxes are said to be too far apart is longer than `--worth` times its leaflets. One whose walk is said to be too long doesn't adjoin the plan.
+- If there's said to be no safe walk to a side, there's none. One that's said to need more than a bag does, and one whose mailboxes are said to be too far apart fits in a bag, and is longer than `--worth` times its leaflets. One whose walk is said to be too long has neither of those two faults, needs no more leaflets than are left over, and doesn't adjoin the plan.
 
 **Also checked on every run.** Before anything is printed, src/rules.stet checks the finished plan against rules 1 to 4 and 6, and the program stops if it fails. It uses the same corners as the planner.
 

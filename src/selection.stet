@@ -61,6 +61,9 @@ pub fn choose(walks: Sidewalks, campaign: Campaign) -> Selection {
 
   // No side is listed with a false reason.
   claim every entry in result.left_out { is_true_reason(walks, campaign, result.chosen, entry) }
+  claim every entry in result.left_out {
+    if entry.obstacle is :too_far { walks.map.leaflets(entry.side) <= left_over }
+  }
 
   reached = walks.corners_reached(walks.start_corner())
   from_start = walks.metres_from(walks.start_corner())
@@ -134,11 +137,13 @@ spec fn is_true_reason(
 ) -> Bool {
   side = entry.side
   block = walks.map.blocks.get(side.block) else return false
+  fits_a_bag = walks.map.leaflets(side) <= campaign.bag
+  is_sparse = block.metres > walks.map.leaflets(side) * campaign.worth
   match entry.obstacle {
     :unreachable => not can_be_reached(walks, side)
-    :more_than_a_bag => walks.map.leaflets(side) > campaign.bag
-    :too_sparse => block.metres > walks.map.leaflets(side) * campaign.worth
-    :too_far => not adjoins(walks, chosen, side)
+    :more_than_a_bag => not fits_a_bag
+    :too_sparse => fits_a_bag and is_sparse
+    :too_far => fits_a_bag and not is_sparse and not adjoins(walks, chosen, side)
   }
 }
 
