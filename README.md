@@ -104,6 +104,6 @@ The numbers are those of the rules in NOTES.md. The proofs run from the map, onc
 
 **Only tested**
 - Reading the map's numbers and crossings, and refusing a street that runs into a busy road without a junction.
-- All that's printed. A simulated helper, who knows only the map's text and measures its angles, follows the sheets around random towns with various `--worth`. Some are grids, and some have bends, forks, diagonals, bridges and junctions of many streets. Each direction has to be true, and to lead to just one place. The organizer's counts of leaflets and bags, and the STREETS COVERED and LEFT OUT tables, are then compared with what was delivered, and so are the reasons when nothing can be covered. That tests all eight rules. Total distances, times and the descriptions of places have only examples.
+- All that's printed. A simulated helper, who knows only the map's text and measures its angles, follows the sheets around random towns with various `--worth`. Some are grids, and some have bends, forks, diagonals, bridges and junctions of many streets. Each direction has to be true, and to lead to just one place. Each helper's leaflets, bags, distance and time, and the STREETS COVERED and LEFT OUT tables, are then compared with what was delivered, and so are the reasons when nothing can be covered. That tests all eight rules. The whole plan's distances and the descriptions of places have only examples.
 - That near and crowded sides come first, which distant ones are worth the walk, and that a side whose walk is too long is otherwise eligible.
 - That routes are short and evenly shared. They're found by a search that doesn't promise the very best. Short rounds and the choice of refills are compared with trying every possibility.

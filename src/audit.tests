@@ -1,7 +1,7 @@
 // Checks what the organizer is told against what the helpers really delivered. Like the survey, it
 // uses none of the program's code.
 
-import ./survey { Corner, Road, Sidewalk, Survey }
+import ./survey { Corner, Road, Sidewalk, Survey, number, word_at }
 
 pub data Options { leaflets: Int, helpers: Int, bag: Int, worth: Int }
 
@@ -42,6 +42,17 @@ pub fn expect_tables(printed: Str, town: Survey, options: Options, delivered: [R
   }
 
   expect squeezed(printed) == squeezed(expected)
+}
+
+// Expects a sheet's second line to give this distance and time, rounded up to 100 m and 5 minutes.
+pub fn expect_totals(line: Str, metres: Int, leaflets: Int, bags: Int) {
+  printed_metres = 100 * number(word_at(line, "km,", -1).replace(".", ""))
+  expect 0 <= printed_metres - metres < 100
+
+  hours = if line.contains(" h ") { number(word_at(line, "h", -1)) } else { 0 }
+  printed_time = 1h * hours + 1m * number(word_at(line, "min", -1))
+  time = 750ms * metres + 15s * leaflets + 2m * bags
+  expect time <= printed_time < time + 5m
 }
 
 pub fn squeezed(text: Str) -> Text { text.words().list().join(" ") }

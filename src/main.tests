@@ -434,10 +434,14 @@ fn follow_the_sheets(town: Str, options: audit.Options) {
 
   var used = 0
   for index, sheet in pages[1..] {
+    metres_before = walker.metres
     walker.follow(sheet, bag)
     share = walker.taken.values().sum() - used
     expect sheet.starts_with("HELPER {index + 1} OF {pages.size - 1}\n{share} leaflet")
-    expect totals.contains(" {index + 1} {share} {sheet.count("\nBAG ")} ")
+    (heading, bags) = (sheet.lines()[1], sheet.count("\nBAG "))
+    audit.expect_totals(heading, walker.metres - metres_before, share, bags)
+    distance_and_time = (heading.cut_text(", ").1 else panic("{heading}")).replace(", about", "")
+    expect totals.contains(" {index + 1} {share} {bags} {distance_and_time} ")
     used += share
   }
 

@@ -9,6 +9,7 @@ pub type Walker {
   pub readonly at: Corner,
   facings: List<Angle> = [],  // At a bend, a crossing may have been over either half of the road.
   in_bag: Int = 0,
+  pub readonly metres: Int = 0,
   pub readonly delivered: List<Road> = [],
   pub readonly taken: Map<Text, Int> = Map(),  // By place.
 }
@@ -86,6 +87,10 @@ fn names_in(phrase: Str) -> List<Text> {
   phrase.replace(",", "").words().filter(word => word != "and").map(word => copy word)
 }
 
+fn width(road: Road) -> Int {
+  if road.is_busy { 20 } else { 10 }
+}
+
 fn Walker.go(edit self, line: Str) {
   [first] = @town.sidewalks_at(@at)
       .filter(sidewalk => {
@@ -103,12 +108,14 @@ fn Walker.go(edit self, line: Str) {
   loop {
     passed.push(if sidewalk.is_left { sidewalk.road } else { @town.road_back(sidewalk.road) })
     @at = @town.far_end(sidewalk)
+    @metres += sidewalk.road.metres
     metres_left -= sidewalk.road.metres
     if metres_left <= 0 { break }
     var next = @next_sidewalk(sidewalk)
     if not is_straight_on(sidewalk.road, next.road) {
       expect not next.road.is_busy
       crossed.push(next.road.name)
+      @metres += width(next.road)
       @at = @town.near_end(next.opposite())
       next = @next_sidewalk(sidewalk)
       expect is_straight_on(sidewalk.road, next.road)
@@ -163,6 +170,7 @@ fn Walker.cross(edit self, line: Str) {
     @town.sidewalks_at(@at).map(near => near.opposite()).filter(goal => @is_described(line, goal))
   first = goals.first() else panic("there's no such crossing at {@at}: {line}")
   @at = @town.near_end(first)
+  @metres += width(first.road)
   for goal in goals {
     expect goal.road.is_safe_to_cross() and line.contains("(!)") == goal.road.is_busy
     expect @town.near_end(goal) == @at
