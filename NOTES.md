@@ -1,5 +1,12 @@
 # Notes
 
+## Open questions
+- **How far does a busy road that stops on the map go on?** Today it's only through its last junction. A street that passes 5 m beyond its end is believed, and a helper may be sent along it to the road's other side. Such a map could be refused, but so would some where the road really ends.
+- **Should `bridge` say which road it passes?** Today it excuses the whole block, and may be on either road. So if a busy block is a bridge over one street, a forgotten junction with another goes unnoticed, and a helper is sent across the traffic. Naming the road would catch that, but existing maps would need editing.
+- **Is finishing sooner worth much more walking?** Today it is. With four helpers, ninety houses beyond 2 km of lane are shared by two, who walk 9.4 km to finish 10 minutes sooner than one who walks 5.0 km. A distant estate could be kept to one helper.
+- **Will a campaign ever have much more than 100,000 leaflets?** It's taken that it won't. That many need 760 MB, and memory grows with the square. A larger one would have to be planned district by district.
+- **Should a block that's much shorter than the gap between its junctions be refused?** Today its length is believed, so positions can be a sketch, but 15 typed for 150 goes unnoticed.
+
 ## Rules that must always hold
 1. Each chosen street side gets its leaflets exactly once, however often it's walked, and no other side gets any.
 2. Each helper's route is one unbroken walk that leaves from the start and comes back to it.
@@ -17,9 +24,9 @@ A side is *eligible* if it takes at least one leaflet, can be reached safely, fi
 - The two sides of a block are chosen separately, and a side is covered whole or not at all. So a few leaflets may be left over, and a side that needs more than a bag is left out and reported.
 - A crossing counts as 10 m of walking, or 20 m on a busy road.
 - Times allow for walking at 4.8 km/h, 15 seconds for each leaflet and 2 minutes to fill a bag.
-- A bag is filled with just what its stretch needs, and it may be filled early on passing a box. The start can always be used for a refill.
+- A bag is filled with just what its stretch needs, and it may be filled early on passing a box. The start can always be used for a refill. Of the boxes, only the three places nearest to the last delivery and to the next are considered, so one that's passed on a long walk may be missed.
 - The work is divided by time, so helpers may get different numbers of leaflets. A helper who isn't needed gets no sheet.
-- A lone busy road that stops on the map is taken to go straight on, unless another street continues it with a bend of less than 45 degrees, so nobody is sent around its end. Where two busy roads meet in an L or a T, the map is believed.
+- A lone busy road that stops on the map is taken to go straight on, unless another street continues it with a bend of less than 45 degrees, so nobody is sent around its end at that junction. Where two busy roads meet in an L or a T, the map is believed.
 - A side that's left out is listed under the first reason that's true of it: no safe walk, more than a bag, mailboxes too far apart, too long a walk.
 - A direction to cross names a corner only if that compass point lies in the corner that's reached. At a sharp corner, or where a street stops being busy, it says which arm to cross instead, as in "just east of the junction, to its north side".
 - Crossing a branch of the street that's being followed always gets a direction of its own.

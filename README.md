@@ -76,8 +76,8 @@ With `--leaflets 60 --bag 40`, that map's sheet begins:
 
 - A block is taken to be straight, so add a junction at a sharp bend, and at a crossing or a box in the middle of a block.
 - A quiet street can be crossed at either end of any block, and a `busy` one only at a `crossing`.
-- A street that passes over or under a busy road needs `bridge` at the end of its line. Without that or a junction, the map is refused.
-- If two busy roads meet at the edge of your map, draw a short block for each one that carries on. Otherwise they're taken to end there, and a route may pass where they'd have gone on.
+- Where a street passes over or under a busy road, one of the two needs `bridge` at the end of its line. Without that or a junction, the map is refused. A `bridge` is taken to clear every road that it meets, so keep its block short.
+- If a busy road carries on past the edge of your map, draw it to a short block beyond the last street that it meets. Otherwise it may be taken to end, or to turn into another street, and a route may pass where it would have gone on.
 
 ## What's proved, checked and tested
 
@@ -89,6 +89,8 @@ The numbers are those of the rules in NOTES.md. The proofs run from the map, onc
 - A busy road is crossed only at a listed crossing (3).
 - No stretch between refills needs more than a bag (4), and the number that's worked out for each bag is just what its stretch needs.
 - There are no more routes than helpers (6).
+
+These take `Move.to` as their definition of where a move ends. That walking along a side keeps to that side is only tested.
 
 **Proved of the corners** (`no_road_is_stepped_over` in src/sidewalks.stet)
 - Where a walk goes on from one sidewalk to another, or to or from a place, the two are at the same junction and no road lies between them, whatever the angles (2, 3). That counts every block that ends at the junction. It stops at the definitions: the counterclockwise order of directions, the hand that a sidewalk is on, and which roads are taken to go on off the map are only tested. So is the converse, that sidewalks with no road between them do meet.
@@ -105,5 +107,6 @@ The numbers are those of the rules in NOTES.md. The proofs run from the map, onc
 **Only tested**
 - Reading the map's numbers and crossings, and refusing a street that runs into a busy road without a junction.
 - All that's printed. A simulated helper, who knows only the map's text and measures its angles, follows the sheets around random towns with various `--worth`. Some are grids, and some have bends, forks, diagonals, bridges and junctions of many streets. Each direction has to be true, and to lead to just one place. Each helper's leaflets, bags, distance and time, and the STREETS COVERED and LEFT OUT tables, are then compared with what was delivered, and so are the reasons when nothing can be covered. That tests all eight rules. The whole plan's distances and the descriptions of places have only examples.
-- That near and crowded sides come first, which distant ones are worth the walk, and that a side whose walk is too long is otherwise eligible.
-- That routes are short and evenly shared. They're found by a search that doesn't promise the very best. Short rounds and the choice of refills are compared with trying every possibility.
+- That near and crowded sides come first, and that a side which is listed for any other reason does have a safe walk.
+- Which distant sides are worth the walk. With leaflets to spare, a group of sides that adjoin one another is never passed over on random towns if it's worth the walk, and on random dead-end lanes no empty road is walked unless the houses beyond it pay for it. Separate groups that only pay together, or part of one when leaflets are short, are found by a search that may miss some.
+- That routes are short and evenly shared. They're found by a search that doesn't promise the very best. Short rounds and the moments to refill are compared with trying every possibility.
