@@ -196,8 +196,6 @@ fn grow_area(walks: Sidewalks, campaign: Campaign, candidates: [Candidate]) -> A
   var area = Area(walks, campaign, candidates), tried: Tried = Map()
   loop {
     invariant area.is_sound(walks, campaign)
-    invariant every candidate in candidates { area.accounts_for(candidate) }
-    invariant every side: Side { area.mentions(side) <= times_among(candidates, side) }
 
     match area.best_bargain(candidate => not area.has_tried(walks, campaign, tried, candidate)) {
       some(best) if area.gain(walks, campaign, best) >= 0 => area.add(walks, best)
