@@ -8,6 +8,9 @@ import ./streets { Count, End, Side }
 // A mailbox this far from the start is worth half as much as one next door.
 const half_value_metres = 500
 
+// Limits the time and memory of a trial that makes one loss after another.
+const max_forks = 50
+
 pub type Obstacle = unreachable | more_than_a_bag | too_sparse | too_far
 
 // A side that has mailboxes which take leaflets, and why it isn't chosen.
@@ -351,7 +354,8 @@ fn Area.after_trial(
     // A side that it's better to go straight to from a fork would only pay for a needless walk.
     next = trial.area.best_bargain(other => {
       gain = trial.gain_with(walks, campaign, other)
-      forks.all(fork => fork.gain_with(walks, campaign, other) <= gain)
+      (gain >= trial.gain or forks.size < max_forks)
+        and forks.all(fork => fork.gain_with(walks, campaign, other) <= gain)
         and not @has_tried(walks, campaign, tried, other)
     })
   }
