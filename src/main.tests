@@ -400,6 +400,36 @@ test "a distant side is listed on standard error when nothing can be covered" wi
   })
 }
 
+fn expect_mistake(map: Str, line: Int, message: Str) {
+  stderr = "leaflets: line {line} of the map: {message}\n"
+  with_tool(() => {
+    expect run_command("- --leaflets 40", input: map) == CommandResult { exit_code: 1, stderr }
+  })
+}
+
+const canal_bridge = """
+  junction w 0 0
+  junction e 300 0
+  junction a 100 100
+  junction b 100 -100
+  junction c 200 100
+  junction d 200 -100
+  street "High Street" w e 300 left 0 right 0 busy bridge
+  street "Canal Walk" a b 200 left 0 right 0
+  street "Ash Road" a c 100 left 0 right 0
+  street "Mill Lane" c d 200 left 20 right 20
+  start Surgery c south-west
+  """
+
+test "a bridge over one street doesn't hide a forgotten junction with another" with scenarios {
+  expect_mistake(
+    canal_bridge.replace("bridge", each("bridge", `bridge "Canal Walk"`)),
+    10,
+    "Mill Lane runs into High Street, and one of them is busy. Give them a junction, or end this "
+      + `line with all the streets that it passes over or under, as in: bridge "High Street"`,
+  )
+}
+
 type TownSize = Int where 2 <= it <= 4
 type Helpers = Int where 1 <= it <= 4
 type Bag = Int where 15 <= it <= 120
