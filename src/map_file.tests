@@ -1,3 +1,4 @@
+import random
 import ./streets { Side }
 
 const small_map = """
@@ -139,5 +140,98 @@ test "at any angle, a street is refused just if it meets a busy road" (
     expect parse(map) fails Mistake { line: 11, .. }
   } else {
     expect parse(map) succeeds
+  }
+}
+
+// A block of a made-up map. `bridge` has the names that follow that word, if it's there.
+data Stroke { street: Text, ends: [Dot; 2], is_busy: Bool, bridge: List<Text>? = none }
+
+// A few blocks at any angle, which often meet, share a junction or belong to the same street.
+// Many are bridges, with up to `most_names` names.
+fn random_strokes(most_names: Int, edit rng: random.Rng) -> List<Stroke> {
+  var strokes = List<Stroke>()
+  count = 2 + rng.below(4)
+  while strokes.size < count {
+    ends = [random_dot(edit rng), random_dot(edit rng)]
+    stroke = Stroke { street: "Street{rng.below(4)}", ends, is_busy: rng.chance(0.4) }
+    if ends[0] != ends[1] and not strokes.any(other => stroke.sets_out_along(other)) {
+      strokes.push(stroke)
+    }
+  }
+
+  names = strokes.map(stroke => stroke.street)
+  for edit stroke in strokes {
+    if rng.chance(0.6) { stroke.bridge = rng.sample(names, rng.below(most_names + 1)) }
+  }
+
+  strokes
+}
+
+fn random_dot(edit rng: random.Rng) -> Dot { (rng.below(5), rng.below(5)) }
+
+// Each end, with the other.
+fn Stroke.both_ways(self) -> [(Dot, Dot); 2] { [(@ends[0], @ends[1]), (@ends[1], @ends[0])] }
+
+// Whether two blocks leave a junction in the same direction, which is a mistake of another kind.
+fn Stroke.sets_out_along(self, other: Stroke) -> Bool {
+  @both_ways().any(((a, b)) => other.both_ways().any(((p, q)) => {
+    a == p and (lines_meet(b, b, p, q) or lines_meet(q, q, a, b))
+  }))
+}
+
+fn Stroke.clashes_with(self, other: Stroke) -> Bool {
+  (@is_busy or other.is_busy)
+    and not @ends.any(dot => other.ends.has(dot))
+    and lines_meet(@ends[0], @ends[1], other.ends[0], other.ends[1])
+}
+
+fn Stroke.excuses(self, other: Stroke, strokes: [Stroke]) -> Bool {
+  names = @bridge else return false
+  if names.is_empty() {
+    return strokes.filter(stroke => @clashes_with(stroke)) == [other]
+  }
+
+  names.has(other.street)
+}
+
+fn Stroke.line(self) -> Text {
+  junctions = @ends.map(dot => "{dot.0}.{dot.1}").join(" ")
+  busy = if @is_busy { "busy" } else { "" }
+  bridge = if @bridge is some(names) { "bridge {names.join(" ")}" } else { "" }
+  "street {@street} {junctions} 5000 left 1 right 1 {busy} {bridge}"
+}
+
+// Expects the map to be refused just if it has a faulty pair of blocks, whatever the order of its
+// lines. The message has to name both streets of such a pair, and the line of one.
+fn expect_verdict(strokes: [Stroke], metres_apart: Int, edit rng: random.Rng) {
+  faults = strokes.flat_map(one => strokes.map(other => (one, other))).filter(((one, other)) => {
+    one.clashes_with(other) and not one.excuses(other, strokes) and not other.excuses(one, strokes)
+  })
+
+  var lines = strokes.map(stroke => stroke.line())
+  for (east, north) in Set.of(strokes.flat_map(stroke => copy stroke.ends[..])) {
+    lines.push("junction {east}.{north} {metres_apart * east} {100 + metres_apart * north}")
+  }
+
+  for _ in 0..3 {
+    rng.shuffle(edit lines)
+    _ = parse("{lines.join("\n")}\n{small_map}") catch mistake {
+      blamed = lines[(mistake.line else panic("{mistake.message}")) - 1]
+      expect faults.any(((one, other)) => {
+        blamed == one.line() and [one, other].all(stroke => mistake.message.contains(stroke.street))
+      })
+
+      continue
+    }
+
+    expect faults == []
+  }
+}
+
+test "a map is refused just if it has a clash that neither block's bridge excuses" (seed: Int) {
+  var rng = random.new(seed)
+  most_names = each(0, 2)
+  for _ in 0..20 {
+    expect_verdict(random_strokes(most_names, edit rng), 1000, edit rng)
   }
 }
