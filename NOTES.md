@@ -2,7 +2,6 @@
 
 ## Open questions
 - **How far does a busy road that stops on the map go on?** Today it's only through its last junction. A street that passes 5 m beyond its end is believed, and a helper may be sent along it to the road's other side. Such a map could be refused, but so would some where the road really ends.
-- **Should `bridge` say which road it passes?** Today it excuses the whole block, and may be on either road. So if a busy block is a bridge over one street, a forgotten junction with another goes unnoticed, and a helper is sent across the traffic. Naming the road would catch that, but existing maps would need editing.
 - **Is finishing sooner worth much more walking?** Today it is. With four helpers, ninety houses beyond 2 km of lane are shared by two, who walk 9.4 km to finish 10 minutes sooner than one who walks 5.0 km. A distant estate could be kept to one helper.
 - **Will a campaign ever have much more than 100,000 leaflets?** It's taken that it won't. That many need 760 MB, and memory grows with the square. A larger one would have to be planned district by district.
 - **Should a block that's much shorter than the gap between its junctions be refused?** Today its length is believed, so positions can be a sketch, but 15 typed for 150 goes unnoticed.
@@ -16,10 +15,13 @@
 6. The plan never needs more leaflets or more helpers than there are.
 7. An eligible side that adjoins the plan is never left uncovered if the leaflets left over are enough for it, even where the helper has to walk back along it.
 8. Every side that takes leaflets is covered, or is listed once with its reason, or needs more leaflets than are left over.
+9. No map is accepted in which a street runs into a busy road without a junction, unless a bridge excuses that very clash.
 
 A side is *eligible* if it takes at least one leaflet, can be reached safely, fits in a bag, and is no longer than `--worth` times its leaflets. It *adjoins the plan* if one of its ends can be reached from the start, or from an end of a covered side, without walking along any block: it's at the same corner, or over allowed crossings at that junction.
 
 ## Other rules
+- Whether a map is refused never depends on the order of its lines. Only one mistake is reported at a time, and a clash is reported at the later of its two lines.
+- Clashes are counted by block. So a bridge that passes right over the junction between two blocks of a street has two clashes, and has to name the street.
 - A mailbox 500 m from the start counts for half as much as one beside it, when sides are chosen.
 - The two sides of a block are chosen separately, and a side is covered whole or not at all. So a few leaflets may be left over, and a side that needs more than a bag is left out and reported.
 - A crossing counts as 10 m of walking, or 20 m on a busy road.

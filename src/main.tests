@@ -422,11 +422,55 @@ const canal_bridge = """
   """
 
 test "a bridge over one street doesn't hide a forgotten junction with another" with scenarios {
-  expect_mistake(
-    canal_bridge.replace("bridge", each("bridge", `bridge "Canal Walk"`)),
-    10,
-    "Mill Lane runs into High Street, and one of them is busy. Give them a junction, or end this "
-      + `line with all the streets that it passes over or under, as in: bridge "High Street"`,
+  clash = "runs into High Street, and one of them is busy."
+  unnamed = "A bridge that passes more than one block has to name their streets."
+  advice = "Give the two a junction, or end this line with all the streets that it passes over or "
+    + `under, as in: bridge "High Street"`
+
+  // With two clashes and no names, High Street's bridge excuses neither.
+  expect_mistake(canal_bridge, 8, "Canal Walk {clash} {unnamed} {advice}")
+
+  both_bridges = canal_bridge.replace("200 left 0 right 0", "200 left 0 right 0 bridge")
+  expect_mistake(both_bridges, 10, "Mill Lane {clash} {unnamed} {advice}")
+
+  named = canal_bridge.replace("bridge", `bridge "Canal Walk"`)
+  expect_mistake(named, 10, "Mill Lane {clash} {advice}")
+}
+
+test "a bridge may pass over all the streets that it names" with scenarios {
+  expect_plan(
+    canal_bridge.replace("bridge", `bridge "Canal Walk" "Mill Lane"`),
+    "--leaflets 40",
+    """
+      LEAFLET PLAN
+      It uses 40 of 40 leaflets, on 2 street sides, with 1 of 1 helper. Of 0.5 km on
+      foot, 0.4 km is spent delivering.
+
+      Helper  Leaflets  Bags  Distance    Time
+           1        40     1    0.5 km  20 min
+
+      LEAFLETS TO PUT OUT
+          40 at Surgery (south-west corner of Ash Road and Mill Lane)
+
+      STREETS COVERED
+      Street     Sides  Leaflets
+      Mill Lane      2        40
+      \u{c}
+      HELPER 1 OF 1
+      40 leaflets, 0.5 km, about 20 min
+
+      BAG 1 OF 1: Take 40 leaflets at Surgery (south-west corner of Ash Road and Mill
+                  Lane).
+         1. [ ] DELIVER  From here, go south along Mill Lane, west side, for 200 m to
+                         its end. 20 leaflets, on your right.
+         2.     walk     Turn left and cross Mill Lane to its east side.
+         3. [ ] DELIVER  Turn left and go north along Mill Lane, east side, for 200 m
+                         to Ash Road. 20 leaflets, on your right.
+         4.     walk     Turn around and cross Ash Road to its south side.
+
+      DONE: You're back at Surgery (south-west corner of Ash Road and Mill Lane).
+
+      """,
   )
 }
 

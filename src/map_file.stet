@@ -1,6 +1,7 @@
 // Reads a map file. README.md describes the format.
 
 import shlex
+import ./busy_roads
 import ./compass { Point }
 import ./streets {
   Arm, Block, Coordinate, Count, End, Junction, Mailboxes, Metres, Place, StreetMap,
@@ -18,7 +19,7 @@ data BadLine { message: Text }
 // Lines are read in this order, whatever their order in the file, as each kind builds on the last.
 table Kind | form: Str {
   junction | "junction NAME EAST NORTH"
-  street   | "street NAME JUNCTION JUNCTION METRES left N [no-ads N] right N [no-ads N] [busy] [bridge]"
+  street   | "street NAME JUNCTION JUNCTION METRES left N [no-ads N] right N [no-ads N] [busy] [bridge [STREET...]]"
   crossing | "crossing JUNCTION toward JUNCTION"
   start    | "start NAME JUNCTION CORNER"
   refill   | "refill NAME JUNCTION CORNER"
@@ -29,7 +30,7 @@ data Line { number: Int, kind: Kind, words: List<Text> }
 type Reader {
   map: StreetMap = StreetMap {},
   junction_numbers: Map<Text, Size> = Map(),
-  busy_blocks: List<Size> = [],
+  block_lines: List<Int> = [],  // The number of each block's line.
 }
 
 pub fn parse(text: Str) -> StreetMap {
@@ -41,6 +42,8 @@ pub fn parse(text: Str) -> StreetMap {
     reader.add(line) catch bad { fail Mistake { line: line.number, message: bad.message } }
   }
 
+  reader.check_bridge_names()
+  reader.check_clashes()
   if not lines.any(line => line.kind is :start) {
     fail Mistake { line: none, message: "there's no start. Add a line: {Kind.start.form}" }
   }
@@ -85,7 +88,7 @@ fn Reader.add(edit self, line: Line) {
 
   match line.kind {
     :junction => @add_junction(line.words)
-    :street => @add_street(line.words)
+    :street => @add_street(line)
     :crossing => @add_crossing(line.words)
     :start if not @map.places.is_empty() => fail bad("there's already a start")
     :start | :refill => @add_place(line)
@@ -103,14 +106,14 @@ fn Reader.add_junction(edit self, words: [Text]) {
   @map.junctions.push(Junction { name, east: coordinate(east), north: coordinate(north) })
 }
 
-fn Reader.add_street(edit self, words: [Text]) {
-  [street, first, last, length, ..] = words else fail Kind.street.misread()
-  var rest = Words { unread: words[4..] }
+fn Reader.add_street(edit self, line: Line) {
+  [street, first, last, length, ..] = line.words else fail Kind.street.misread()
+  var rest = Words { unread: line.words[4..] }
   left = rest.mailboxes("left")
   right = rest.mailboxes("right")
   is_busy = rest.skip("busy")
   is_bridge = rest.skip("bridge")
-  if not rest.unread.is_empty() { fail Kind.street.misread() }
+  if not is_bridge and not rest.unread.is_empty() { fail Kind.street.misread() }
   @add_block(Block {
     street,
     first: @junction(first),
@@ -119,30 +122,47 @@ fn Reader.add_street(edit self, words: [Text]) {
     left,
     right,
     is_busy,
-    is_bridge,
+    bridge: if is_bridge { copy rest.unread } else { none },
   })
 
-  @check_for_collision(@map.blocks.size - 1)
+  @block_lines.push(line.number)
+}
+
+fn Reader.mistake_in(self, block: Size, message: Str) -> Mistake {
+  Mistake { line: @block_lines[block], message }
+}
+
+fn Reader.check_bridge_names(self) {
+  known = Set.of(@map.blocks.map(block => block.street))
+  for number, block in @map.blocks {
+    names = block.bridge else continue
+    unknown = names.first_where(name => not known.has(name)) else continue
+    fail @mistake_in(
+      number,
+      "no street is named \"{unknown}\". Follow bridge only with the names of streets, "
+        + "and put one that has a space in double quotes",
+    )
+  }
 }
 
 // If a street ran over a busy road with no junction, helpers would be sent across the traffic.
-fn Reader.check_for_collision(edit self, number: Size) {
-  block = @map.blocks[number]
-  hit = if block.is_busy {
-    @map.blocks[..number].find_where(other => @map.collide(block, other))
-  } else {
-    @busy_blocks.filter(other => @map.collide(block, @map.blocks[other])).first()
+fn Reader.check_clashes(self) {
+  (later, earlier) = busy_roads.unexcused_clash(@map) else return
+  (street, other) = (@map.blocks[later].street, @map.blocks[earlier].street)
+  var fault = "{street} runs into {other}, and one of them is busy."
+  if [later, earlier].any(number => @map.blocks[number].bridge is some([])) {
+    fault.add(" A bridge that passes more than one block has to name their streets.")
   }
 
-  if hit is some(other) {
-    fail bad(
-      "{block.street} runs into {@map.blocks[other].street}, and one of them is busy. "
-        + "Give them a junction, or end this line with \"bridge\" if it passes over or under"
-    )
-  }
-
-  if block.is_busy { @busy_blocks.push(number) }
+  fail @mistake_in(
+    later,
+    "{fault} Give the two a junction, or end this line with all the streets that it passes over "
+      + "or under, as in: bridge {quoted(other)}",
+  )
 }
+
+// A name as it's written in a map.
+fn quoted(name: Str) -> Text { `"` + name.replace(`\`, `\\`).replace(`"`, `\"`) + `"` }
 
 // The sidewalks at a junction are joined by the order of its arms, so each needs its own direction.
 fn Reader.add_block(edit self, take block: Block) {

@@ -100,6 +100,31 @@ test "a street can't run into a busy road without a junction, unless it's a brid
   expect not collides("101 50", "150 50", "")
 }
 
+test "a bridge can only name a street that's on the map" {
+  expect complaint("street Oak b c 100 left 1 right 1 bridge Elm Oak") == "accepted"
+  name = each("Ash", "elm", "a", "busy")
+  expect complaint("street Oak b c 100 left 1 right 1 bridge Elm {name}")
+    == "no street is named \"{name}\". Follow bridge only with the names of streets, and put one "
+      + "that has a space in double quotes"
+}
+
+test "the bridge that a message suggests can be copied into the map" {
+  name = each("High", `"St John's Road"`, `"The \"Mile\""`, `"A\B\\"`)
+  map = """
+    {small_map}
+    junction w 0 50
+    junction e 100 50
+    junction p 50 20
+    junction q 50 80
+    street {name} w e 100 left 1 right 1 busy
+    street Lane p q 60 left 1 right 1
+    """
+  var advice = ""
+  _ = parse(map) catch mistake { advice = mistake.message.cut_text("as in:").1 else "" }
+  expect advice.starts_with(" bridge ")
+  expect parse(map + advice) succeeds
+}
+
 type Small = Int where 0 <= it <= 4
 type Dot = (Small, Small)
 

@@ -30,7 +30,7 @@ pub data Block {
   left: Mailboxes,
   right: Mailboxes,
   is_busy: Bool,
-  is_bridge: Bool,            // It passes over or under the roads that it meets on the way.
+  bridge: List<Text>?,  // The streets that it's said to pass over or under. There may be no names.
   crossings: List<End> = [],  // The ends that have a listed crossing.
 }
 
@@ -55,6 +55,8 @@ pub fn Hand.other(self) -> Hand {
 pub fn Block.junction(self, end: End) -> Size {
   if end is :first { @first } else { @last }
 }
+
+pub fn Block.ends_at(self, junction: Size) -> Bool { @first == junction or @last == junction }
 
 pub fn Block.mailboxes(self, hand: Hand) -> Mailboxes {
   if hand is :left { @left } else { @right }
@@ -123,31 +125,6 @@ pub fn Junction.heading_to(self, other: Junction) -> Heading {
 pub fn StreetMap.heading(self, arm: Arm) -> Heading {
   block = @blocks[arm.block]
   @junctions[block.junction(arm.end)].heading_to(@junctions[block.junction(arm.end.other())])
-}
-
-// Whether two blocks that share no junction run into each other, taking each as a straight line.
-pub fn StreetMap.collide(self, one: Block, other: Block) -> Bool {
-  if one.is_bridge or other.is_bridge { return false }
-  if End.all.any(end => one.junction(end) == other.first or one.junction(end) == other.last) {
-    return false
-  }
-
-  @reaches_line_of(one, other) and @reaches_line_of(other, one)
-}
-
-// Whether a block touches or crosses the line that another lies on.
-fn StreetMap.reaches_line_of(self, block: Block, other: Block) -> Bool {
-  origin = @junctions[other.first]
-  line = origin.heading_to(@junctions[other.last])
-  first = origin.heading_to(@junctions[block.first])
-  last = origin.heading_to(@junctions[block.last])
-  if line.leftward(first) != 0 or line.leftward(last) != 0 {
-    return line.leftward(first).sign() != line.leftward(last).sign()
-  }
-
-  // They're on the same line, so they only meet if they overlap.
-  max(line.ahead(first), line.ahead(last)) >= 0
-    and min(line.ahead(first), line.ahead(last)) <= line.ahead(line)
 }
 
 // The roads that leave a junction, with the line of one that stops there and is taken to go on.

@@ -52,7 +52,7 @@ pub fn crooked_town(seed: Int, size: Int) -> Text {
     text.add("junction {name_of(dot)} {40 * dot.0} {40 * dot.1}\n")
   }
 
-  var blocks = List<(Dot, Dot)>()
+  var blocks = List<(Dot, Dot)>(), names = Map<(Dot, Dot), Text>()
   for _ in 0..=rng.below(16 * size) {
     [first, last] = rng.sample(dots, 2)[..] else panic("there are enough junctions")
     if ways_out(blocks, first).any(way => is_same_way(way, way_between(first, last)))
@@ -60,8 +60,8 @@ pub fn crooked_town(seed: Int, size: Int) -> Text {
       continue
     }
 
-    is_bridge = blocks.any(other => may_meet((first, last), other))
-    if is_bridge and rng.chance(0.8) { continue }
+    bridged = blocks.filter(other => may_meet((first, last), other)).map(other => names[other])
+    if not bridged.is_empty() and rng.chance(0.8) { continue }
     blocks.push((first, last))
     road = Road {
       name: ["Ash", "Elm", "Oak"][rng.below(3)],
@@ -69,7 +69,8 @@ pub fn crooked_town(seed: Int, size: Int) -> Text {
       last: name_of(last),
     }
 
-    text.add(random_block(road, edit rng, is_bridge))
+    names[(first, last)] = road.name
+    text.add(random_block(road, edit rng, bridged))
   }
 
   // A place can't be in line with a road.
@@ -109,9 +110,10 @@ fn may_meet(a: (Dot, Dot), b: (Dot, Dot)) -> Bool {
   })
 }
 
-fn random_block(road: Road, edit rng: random.Rng, is_bridge: Bool = false) -> Text {
+fn random_block(road: Road, edit rng: random.Rng, bridged: [Text] = []) -> Text {
   sides = "left {random_mailboxes(edit rng)} right {random_mailboxes(edit rng)}"
-  kind = "{if rng.chance(0.25) { "busy" } else { "" }} {if is_bridge { "bridge" } else { "" }}"
+  bridge = if bridged.is_empty() { "" } else { "bridge {bridged.join(" ")}" }
+  kind = "{if rng.chance(0.25) { "busy" } else { "" }} {bridge}"
   metres = block_metres + 10 * rng.below(5)
   street = "street {road.name} {road.first} {road.last} {metres} {sides} {kind}\n"
   if rng.chance(0.3) { "{street}crossing {road.first} toward {road.last}\n" } else { street }
