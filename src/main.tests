@@ -474,6 +474,76 @@ test "a bridge may pass over all the streets that it names" with scenarios {
   )
 }
 
+const unfinished_road = """
+  junction w 0 0
+  junction m 100 0
+  junction e 200 0
+  junction n 100 100
+  junction ne 220 100
+  junction se 220 -100
+  street "High Street" w m 100 left 0 right 0 busy
+  street "High Street" m e 100 left 0 right 0 busy
+  street "Elm Road" m n 100 left 0 right 0
+  street "Ash Road" n ne 120 left 0 right 0
+  street "Mill Lane" ne se 200 left 20 right 20
+  start Surgery m north-east
+  """
+
+test "nobody is led around the drawn end of a busy road" with scenarios {
+  expect_mistake(
+    unfinished_road.replace("right 20", each("right 20", `right 20 bridge "High Street"`)),
+    8,
+    `High Street is busy, and stops at "e" with Mill Lane at most 20 m ahead. If it goes on, draw `
+      + "it past Mill Lane, with a junction or a bridge. If it really ends, make its last few "
+      + "metres a block that isn't busy",
+  )
+}
+
+test "a street that's 21 m beyond the end of a busy road is believed" with scenarios {
+  expect_plan(
+    unfinished_road.replace("220", "221").replace("120", "121"),
+    "--leaflets 40",
+    """
+      LEAFLET PLAN
+      It uses 40 of 40 leaflets, on 2 street sides, with 1 of 1 helper. Of 0.9 km on
+      foot, 0.4 km is spent delivering.
+
+      Helper  Leaflets  Bags  Distance    Time
+           1        40     1    0.9 km  25 min
+
+      LEAFLETS TO PUT OUT
+          40 at Surgery (north-east corner of High Street and Elm Road)
+
+      STREETS COVERED
+      Street     Sides  Leaflets
+      Mill Lane      2        40
+      \u{c}
+      HELPER 1 OF 1
+      40 leaflets, 0.9 km, about 25 min
+
+      BAG 1 OF 1: Take 40 leaflets at Surgery (north-east corner of High Street and
+                  Elm Road).
+         1.     walk     From here, go north along Elm Road, east side, for 100 m to
+                         Ash Road.
+         2.     walk     Turn right and go east along Ash Road, south side, for 121 m
+                         to Mill Lane.
+         3. [ ] DELIVER  Turn right and go south along Mill Lane, west side, for 200 m
+                         to its end. 20 leaflets, on your right.
+         4.     walk     Turn left and cross Mill Lane to its east side.
+         5. [ ] DELIVER  Turn left and go north along Mill Lane, east side, for 200 m
+                         to Ash Road. 20 leaflets, on your right.
+         6.     walk     Turn around and cross Ash Road to its south side.
+         7.     walk     Turn right and go west along Ash Road, south side, for 121 m
+                         to Elm Road.
+         8.     walk     Turn left and go south along Elm Road, east side, for 100 m
+                         to High Street.
+
+      DONE: You're back at Surgery (north-east corner of High Street and Elm Road).
+
+      """,
+  )
+}
+
 type TownSize = Int where 2 <= it <= 4
 type Helpers = Int where 1 <= it <= 4
 type Bag = Int where 15 <= it <= 120
