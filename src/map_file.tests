@@ -219,6 +219,29 @@ fn Stroke.excuses(self, other: Stroke, strokes: [Stroke]) -> Bool {
   names.has(other.street)
 }
 
+// Whether the line from `p` to `q` has a point that's at most 20 m straight on from `a` past `end`.
+// It steps along that line as `lines_meet` does.
+fn is_just_beyond(a: Dot, end: Dot, p: Dot, q: Dot, metres_apart: Int) -> Bool {
+  way = (end.0 - a.0, end.1 - a.1)
+  for parts in 1..=32 {
+    for at in 0..=parts {
+      east = metres_apart * (p.0 * (parts - at) + q.0 * at - end.0 * parts)
+      north = metres_apart * (p.1 * (parts - at) + q.1 * at - end.1 * parts)
+      is_straight_on = east * way.1 == north * way.0 and east * way.0 + north * way.1 >= 0
+      if is_straight_on and east.pow(2) + north.pow(2) <= (20 * parts).pow(2) { return true }
+    }
+  }
+
+  false
+}
+
+fn Stroke.stops_short_of(self, other: Stroke, strokes: [Stroke], metres_apart: Int) -> Bool {
+  @is_busy and other != self and @both_ways().any(((from, end)) => {
+    strokes.count(stroke => stroke.ends.has(end)) == 1
+      and is_just_beyond(from, end, other.ends[0], other.ends[1], metres_apart)
+  })
+}
+
 fn Stroke.line(self) -> Text {
   junctions = @ends.map(dot => "{dot.0}.{dot.1}").join(" ")
   busy = if @is_busy { "busy" } else { "" }
@@ -230,7 +253,8 @@ fn Stroke.line(self) -> Text {
 // lines. The message has to name both streets of such a pair, and the line of one.
 fn expect_verdict(strokes: [Stroke], metres_apart: Int, edit rng: random.Rng) {
   faults = strokes.flat_map(one => strokes.map(other => (one, other))).filter(((one, other)) => {
-    one.clashes_with(other) and not one.excuses(other, strokes) and not other.excuses(one, strokes)
+    is_excused = one.excuses(other, strokes) or other.excuses(one, strokes)
+    one.stops_short_of(other, strokes, metres_apart) or (one.clashes_with(other) and not is_excused)
   })
 
   var lines = strokes.map(stroke => stroke.line())
@@ -258,5 +282,20 @@ test "a map is refused just if it has a clash that neither block's bridge excuse
   most_names = each(0, 2)
   for _ in 0..20 {
     expect_verdict(random_strokes(most_names, edit rng), 1000, edit rng)
+  }
+}
+
+test "a map is refused too just if a block is in the 20 m beyond a busy dead end" (seed: Int) {
+  var rng = random.new(seed)
+
+  // With these, many blocks are exactly 20 m on, or just either side of that.
+  for metres_apart in [5, 7, 10, 14, 15, 20, 21, 40] {
+    strokes = random_strokes(2, edit rng)
+    expect_verdict(strokes, metres_apart, edit rng)
+
+    // With every clash excused, only a dead end is left to be at fault.
+    names = strokes.map(stroke => stroke.street)
+    bridges = strokes.map(stroke => Stroke { ..stroke, bridge: names })
+    expect_verdict(bridges, metres_apart, edit rng)
   }
 }
