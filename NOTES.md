@@ -1,7 +1,6 @@
 # Notes
 
 ## Open questions
-- **How far does a busy road that stops on the map go on?** Today it's only through its last junction. A street that passes 5 m beyond its end is believed, and a helper may be sent along it to the road's other side. Such a map could be refused, but so would some where the road really ends.
 - **Is finishing sooner worth much more walking?** Today it is. With four helpers, ninety houses beyond 2 km of lane are shared by two, who walk 9.4 km to finish 10 minutes sooner than one who walks 5.0 km. A distant estate could be kept to one helper.
 - **Will a campaign ever have much more than 100,000 leaflets?** It's taken that it won't. That many need 760 MB, and memory grows with the square. A larger one would have to be planned district by district.
 - **Should a block that's much shorter than the gap between its junctions be refused?** Today its length is believed, so positions can be a sketch, but 15 typed for 150 goes unnoticed.
@@ -16,6 +15,7 @@
 7. An eligible side that adjoins the plan is never left uncovered if the leaflets left over are enough for it, even where the helper has to walk back along it.
 8. Every side that takes leaflets is covered, or is listed once with its reason, or needs more leaflets than are left over.
 9. No map is accepted in which a street runs into a busy road without a junction, unless a bridge excuses that very clash.
+10. No map is accepted in which a street passes across the 20 m beyond a busy road's dead end.
 
 A side is *eligible* if it takes at least one leaflet, can be reached safely, fits in a bag, and is no longer than `--worth` times its leaflets. It *adjoins the plan* if one of its ends can be reached from the start, or from an end of a covered side, without walking along any block: it's at the same corner, or over allowed crossings at that junction.
 

@@ -77,6 +77,8 @@ With `--leaflets 60 --bag 40`, that map's sheet begins:
 - A block is taken to be straight, so add a junction at a sharp bend, and at a crossing or a box in the middle of a block.
 - A quiet street can be crossed at either end of any block, and a `busy` one only at a `crossing`.
 - Two blocks *clash* if they cross or touch without sharing a junction, and one of them is busy. The map is then refused, unless one of the two excuses that clash with `bridge` at the end of its line. `bridge "Canal Walk" "Mill Lane"` says that the block passes over or under those streets, which have to be on the map, and excuses its clashes with them alone. `bridge` with no names excuses a clash only if it's that block's only one, counting those that another bridge excuses.
+- Where a busy block ends at a junction that no other block has, it's taken to go straight on for 20 m. If any other block crosses or touches that stretch, exactly 20 m included, the map is refused, and `bridge` doesn't excuse it. Streets that are farther off are believed, so a helper may be sent along one to the road's other side.
+- If a busy road really does end that near a street, add a junction a few metres before its end, and leave `busy` off the last block. Helpers may then cross that block, as they would any quiet street.
 - If a busy road carries on past the edge of your map, draw it to a short block beyond the last street that it meets. Otherwise it may be taken to end, or to turn into another street, and a route may pass where it would have gone on.
 
 ## What's proved, checked and tested

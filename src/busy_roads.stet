@@ -1,7 +1,11 @@
 // Finds the slips in a map that would send a helper across a busy road. Each block is taken as a
 // straight line.
 
-import ./streets { Block, StreetMap }
+import ./compass { Heading }
+import ./streets { Arm, Block, StreetMap }
+
+// How far a busy road is taken to go straight on from a junction that no other block has.
+pub const overrun_metres = 20
 
 // Returns the numbers of two blocks, the later one first.
 pub fn unexcused_clash(map: StreetMap) -> (Size, Size)? {
@@ -50,4 +54,41 @@ fn reaches_line_of(map: StreetMap, block: Block, other: Block) -> Bool {
   // They're on the same line, so they only meet if they overlap.
   max(line.ahead(first), line.ahead(last)) >= 0
     and min(line.ahead(first), line.ahead(last)) <= line.ahead(line)
+}
+
+// Returns the dead end of a busy road, and the number of a block that's in the way of its overrun.
+pub fn blocked_overrun(map: StreetMap) -> (Arm, Size)? {
+  for end in map.junctions {
+    [arm] = end.arms else continue
+    if not map.blocks[arm.block].is_busy { continue }
+    onward = map.heading(arm).reversed()
+    for number, block in map.blocks {
+      first = end.heading_to(map.junctions[block.first])
+      last = end.heading_to(map.junctions[block.last])
+      if number != arm.block and meets_overrun(onward, first, last) { return (arm, number) }
+    }
+  }
+
+  none
+}
+
+// `first` and `last` are where a block's ends are, in metres from the dead end.
+fn meets_overrun(onward: Heading, first: Heading, last: Heading) -> Bool {
+  (first_side, last_side) = (onward.leftward(first), onward.leftward(last))
+  if first_side == 0 and last_side == 0 {
+    // The block is on the road's own line.
+    near = min(onward.ahead(first), onward.ahead(last))
+    far = max(onward.ahead(first), onward.ahead(last))
+    return far >= 0 and (near <= 0 or is_in_overrun(onward, near, onward.ahead(onward)))
+  }
+
+  first_side.sign() != last_side.sign()
+    and is_in_overrun(onward, first.leftward(last), last_side - first_side)
+}
+
+// Whether the point at `part / whole` times `onward` is in the overrun. Lengths are compared by
+// their squares, so that the answer is exact at any angle.
+fn is_in_overrun(onward: Heading, part: Int, whole: Int) -> Bool {
+  limit = i128(overrun_metres) * whole
+  part.sign() != -whole.sign() and i128(part) * part <= limit * limit / onward.ahead(onward)
 }

@@ -44,6 +44,7 @@ pub fn parse(text: Str) -> StreetMap {
 
   reader.check_bridge_names()
   reader.check_clashes()
+  reader.check_dead_ends()
   if not lines.any(line => line.kind is :start) {
     fail Mistake { line: none, message: "there's no start. Add a line: {Kind.start.form}" }
   }
@@ -158,6 +159,19 @@ fn Reader.check_clashes(self) {
     later,
     "{fault} Give the two a junction, or end this line with all the streets that it passes over "
       + "or under, as in: bridge {quoted(other)}",
+  )
+}
+
+// If the road really goes on, a street that passes just beyond its drawn end crosses the traffic.
+fn Reader.check_dead_ends(self) {
+  (arm, number) = busy_roads.blocked_overrun(@map) else return
+  (road, other) = (@map.blocks[arm.block], @map.blocks[number].street)
+  fail @mistake_in(
+    arm.block,
+    "{road.street} is busy, and stops at \"{@map.junctions[road.junction(arm.end)].name}\" with "
+      + "{other} at most {busy_roads.overrun_metres} m ahead. If it goes on, draw it past {other}, "
+      + "with a junction or a bridge. If it really ends, make its last few metres a block that "
+      + "isn't busy",
   )
 }
 

@@ -1,5 +1,6 @@
 import random
 import ./streets { Side }
+import ./towns
 
 const small_map = """
   junction a 0 0
@@ -79,8 +80,10 @@ test "a street line with a word missing or misspelled is refused" {
 test "no text makes the reader panic" (text: Text) { _ = complaint(text) }
 
 // Whether a street between two positions is refused beside a busy road from (0, 50) to (100, 50).
+// That turns into a side street, so its east end is no dead end.
 fn collides(from: Str, to: Str, ending: Str) -> Bool {
   busy_road = "junction w 0 50\njunction e 100 50\nstreet High w e 100 left 1 right 1 busy"
+    + "\njunction n 100 90\nstreet Side e n 40 left 1 right 1"
   lane = "junction p {from}\njunction q {to}\nstreet Lane p q 60 left 1 right 1 {ending}"
   _ = parse(each("{small_map}\n{busy_road}\n{lane}", "{small_map}\n{lane}\n{busy_road}")) catch e {
     expect e.message.contains("runs into")
@@ -152,14 +155,16 @@ test "at any angle, a street is refused just if it meets a busy road" (
   q: Dot,
 ) {
   if a == b or p == q { return }
+
+  // On so large a grid, a street that misses the road misses it by more than 20 m.
   map = """
     {small_map}
-    junction w {a.0} {10 + a.1}
-    junction e {b.0} {10 + b.1}
-    junction p {p.0} {10 + p.1}
-    junction q {q.0} {10 + q.1}
-    street High w e 100 left 1 right 1 busy
-    street Lane p q 100 left 1 right 1
+    junction w {1000 * a.0} {100 + 1000 * a.1}
+    junction e {1000 * b.0} {100 + 1000 * b.1}
+    junction p {1000 * p.0} {100 + 1000 * p.1}
+    junction q {1000 * q.0} {100 + 1000 * q.1}
+    street High w e 5000 left 1 right 1 busy
+    street Lane p q 5000 left 1 right 1
     """
   if lines_meet(a, b, p, q) {
     expect parse(map) fails Mistake { line: 11, .. }
@@ -219,26 +224,10 @@ fn Stroke.excuses(self, other: Stroke, strokes: [Stroke]) -> Bool {
   names.has(other.street)
 }
 
-// Whether the line from `p` to `q` has a point that's at most 20 m straight on from `a` past `end`.
-// It steps along that line as `lines_meet` does.
-fn is_just_beyond(a: Dot, end: Dot, p: Dot, q: Dot, metres_apart: Int) -> Bool {
-  way = (end.0 - a.0, end.1 - a.1)
-  for parts in 1..=32 {
-    for at in 0..=parts {
-      east = metres_apart * (p.0 * (parts - at) + q.0 * at - end.0 * parts)
-      north = metres_apart * (p.1 * (parts - at) + q.1 * at - end.1 * parts)
-      is_straight_on = east * way.1 == north * way.0 and east * way.0 + north * way.1 >= 0
-      if is_straight_on and east.pow(2) + north.pow(2) <= (20 * parts).pow(2) { return true }
-    }
-  }
-
-  false
-}
-
 fn Stroke.stops_short_of(self, other: Stroke, strokes: [Stroke], metres_apart: Int) -> Bool {
   @is_busy and other != self and @both_ways().any(((from, end)) => {
     strokes.count(stroke => stroke.ends.has(end)) == 1
-      and is_just_beyond(from, end, other.ends[0], other.ends[1], metres_apart)
+      and towns.is_just_beyond(from, end, other.ends[0], other.ends[1], metres_apart)
   })
 }
 
@@ -298,4 +287,48 @@ test "a map is refused too just if a block is in the 20 m beyond a busy dead end
     bridges = strokes.map(stroke => Stroke { ..stroke, bridge: names })
     expect_verdict(bridges, metres_apart, edit rng)
   }
+}
+
+// Whether a lane is refused near the dead end of a busy road, which is at (0, 0).
+fn is_too_near(road_from: Str, lane_from: Str, lane_to: Str) -> Bool {
+  map = """
+    junction far {road_from}
+    junction end 0 0
+    junction p {lane_from}
+    junction q {lane_to}
+    street High far end 1000000 left 1 right 1 busy
+    street Lane p q 1000000 left 1 right 1 bridge
+    start Home end north
+    """
+  _ = parse(map) catch mistake {
+    expect mistake.line == 5 and mistake.message.contains("Lane at most 20 m ahead")
+    return true
+  }
+
+  false
+}
+
+test is_too_near {
+  "-9 0", "0 0", "0 5"                                       => true
+  "-9 0", "20 0", "20 5"                                     => true
+  "-9 0", "20 1", "20 5"                                     => false
+  "-9 0", "-1 -5", "-1 5"                                    => false
+  "-3 -4", "12 16", "30 40"                                  => true
+  "-3 -4", "15 20", "30 40"                                  => false
+  "-1 -1", "0 28", "28 0"                                    => true
+  "-1 -1", "0 29", "29 0"                                    => false
+  "-1200000 -1600000", "-799988 600016", "800012 -599984"    => true
+  "-1200000 -1600000", "-799988 600016", "800012 -599983"    => false
+  "-1200000 -1600000", "6700000 10000000", "8300000 8800000" => false
+}
+
+test "a busy road that really ends near a street is drawn with a quiet last block" {
+  road = """
+    junction far 50 200
+    junction last 50 9
+    junction end 50 5
+    street High far last 191 left 1 right 1 busy
+    """
+  expect parse("{small_map}\n{road}") fails Mistake { line: 9, .. }
+  expect parse("{small_map}\n{road}\nstreet High last end 4 left 0 right 0") succeeds
 }

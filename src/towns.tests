@@ -37,7 +37,9 @@ pub fn random_town(seed: Int, size: Int) -> Text {
   text
 }
 
-type Dot = (Int, Int)  // East and north.
+pub type Dot = (Int, Int)  // East and north.
+
+const dot_metres = 40
 
 // Junctions that are scattered on a fine grid, and joined at any angle. So there are bends, narrow
 // forks, diagonals, bridges and junctions of many streets. With so few names, a street often leaves
@@ -49,10 +51,10 @@ pub fn crooked_town(seed: Int, size: Int) -> Text {
   }
 
   for dot in dots {
-    text.add("junction {name_of(dot)} {40 * dot.0} {40 * dot.1}\n")
+    text.add("junction {name_of(dot)} {dot_metres * dot.0} {dot_metres * dot.1}\n")
   }
 
-  var blocks = List<(Dot, Dot)>(), names = Map<(Dot, Dot), Text>()
+  var blocks = List<(Dot, Dot)>(), names = Map<(Dot, Dot), Text>(), lines = List<Text>()
   for _ in 0..=rng.below(16 * size) {
     [first, last] = rng.sample(dots, 2)[..] else panic("there are enough junctions")
     if ways_out(blocks, first).any(way => is_same_way(way, way_between(first, last)))
@@ -70,7 +72,11 @@ pub fn crooked_town(seed: Int, size: Int) -> Text {
     }
 
     names[(first, last)] = road.name
-    text.add(random_block(road, edit rng, bridged))
+    lines.push(random_block(road, edit rng, bridged))
+  }
+
+  for number, line in lines {
+    text.add(if stops_short(blocks[number], blocks) { line.replace("busy", "") } else { line })
   }
 
   // A place can't be in line with a road.
@@ -107,6 +113,31 @@ fn may_meet(a: (Dot, Dot), b: (Dot, Dot)) -> Bool {
   not [a.0, a.1].any(dot => dot == b.0 or dot == b.1) and [(a, b), (b, a)].all(((line, ends)) => {
     way = way_between(line.0, line.1)
     leftward(way, way_between(line.0, ends.0)) * leftward(way, way_between(line.0, ends.1)) <= 0
+  })
+}
+
+// Whether the line from `p` to `q` has a point that's at most 20 m straight on from `from` past
+// `end`. It steps along that line, in parts so fine that it can't miss the nearest such point.
+pub fn is_just_beyond(from: Dot, end: Dot, p: Dot, q: Dot, metres_apart: Int) -> Bool {
+  (way, line) = (way_between(from, end), way_between(p, q))
+  parts = if leftward(way, line) == 0 { line.0.gcd(line.1) } else { leftward(way, line).abs() }
+  for at in 0..=parts {
+    east = metres_apart * ((p.0 - end.0) * parts + line.0 * at)
+    north = metres_apart * ((p.1 - end.1) * parts + line.1 * at)
+    is_straight_on = (east, north) == (0, 0) or is_same_way(way, (east, north))
+    if is_straight_on and east.pow(2) + north.pow(2) <= (20 * parts).pow(2) { return true }
+  }
+
+  false
+}
+
+// Whether a block has a dead end with another block just beyond it, and so can't be busy.
+fn stops_short(block: (Dot, Dot), blocks: [(Dot, Dot)]) -> Bool {
+  [block, (block.1, block.0)].any(((from, end)) => {
+    ways_out(blocks, end).size == 1
+      and blocks.any(
+        other => other != block and is_just_beyond(from, end, other.0, other.1, dot_metres)
+      )
   })
 }
 
