@@ -544,6 +544,58 @@ test "a street that's 21 m beyond the end of a busy road is believed" with scena
   )
 }
 
+const short_close = """
+  junction gate 0 0
+  junction head 0 150
+  street "Elm Close" gate head 74 left 10 right 10
+  start Surgery gate west
+  """
+
+test "a length that's less than half the straight line is refused" with scenarios {
+  expect_mistake(
+    short_close,
+    3,
+    `74 m is less than half the straight line from "gate" to "head", which is about 150 m. `
+      + "Correct the length, or the positions of the junctions",
+  )
+}
+
+test "a length of exactly half is accepted, and so are apostrophes in quotes" with scenarios {
+  expect_plan(
+    short_close.replace("Elm", "O'Brien's").replace("74", "75") + "  # it's exactly half",
+    "--leaflets 20",
+    """
+      LEAFLET PLAN
+      It uses 20 of 20 leaflets, on 2 street sides, with 1 of 1 helper. Of 0.2 km on
+      foot, 0.2 km is spent delivering.
+
+      Helper  Leaflets  Bags  Distance    Time
+           1        20     1    0.2 km  10 min
+
+      LEAFLETS TO PUT OUT
+          20 at Surgery (O'Brien's Close, west of gate)
+
+      STREETS COVERED
+      Street           Sides  Leaflets
+      O'Brien's Close      2        20
+      \u{c}
+      HELPER 1 OF 1
+      20 leaflets, 0.2 km, about 10 min
+
+      BAG 1 OF 1: Take 20 leaflets at Surgery (O'Brien's Close, west of gate).
+         1. [ ] DELIVER  From here, go north along O'Brien's Close, west side, for
+                         75 m to its end. 10 leaflets, on your left.
+         2.     walk     Turn right and cross O'Brien's Close to its east side.
+         3. [ ] DELIVER  Turn right and go south along O'Brien's Close, east side, for
+                         75 m to its end. 10 leaflets, on your left.
+         4.     walk     Turn right and cross O'Brien's Close to its west side.
+
+      DONE: You're back at Surgery (O'Brien's Close, west of gate).
+
+      """,
+  )
+}
+
 type TownSize = Int where 2 <= it <= 4
 type Helpers = Int where 1 <= it <= 4
 type Bag = Int where 15 <= it <= 120
