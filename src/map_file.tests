@@ -332,3 +332,24 @@ test "a busy road that really ends near a street is drawn with a quiet last bloc
   expect parse("{small_map}\n{road}") fails Mistake { line: 9, .. }
   expect parse("{small_map}\n{road}\nstreet High last end 4 left 0 right 0") succeeds
 }
+
+test "a length is refused just if it's less than half the straight line" (seed: Int) {
+  var rng = random.new(seed)
+  reach = each(10, 1000, 700_000, 10_000_000)
+  [p, q] = List.filled_by(2, _ => (rng.below(2 * reach) - reach, rng.below(2 * reach) - reach))[..]
+    else panic("there are two")
+  straight = F64(q.0 - p.0).hypot(F64(q.1 - p.1))
+  half = (straight / 2.0).to_int() else panic("it's a number")
+  for length in [1, half - 1, half, half + 1, 1_000_000] {
+    if p == q or Metres.of(length) is none { continue }
+    message = complaint(
+      "street Oak p q {length} left 1 right 1\njunction p {p.0} {p.1}\njunction q {q.0} {q.1}"
+    )
+
+    if F64(length) < straight / 2.0 {
+      expect message.starts_with("{length} m ") and message.contains(" {straight.to_fixed(0)} m.")
+    } else {
+      expect message == "accepted"
+    }
+  }
+}
