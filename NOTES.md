@@ -3,7 +3,6 @@
 ## Open questions
 - **Is finishing sooner worth much more walking?** Today it is. With four helpers, ninety houses beyond 2 km of lane are shared by two, who walk 9.4 km to finish 10 minutes sooner than one who walks 5.0 km. A distant estate could be kept to one helper.
 - **Will a campaign ever have much more than 100,000 leaflets?** It's taken that it won't. That many need 760 MB, and memory grows with the square. A larger one would have to be planned district by district.
-- **Should a block that's much shorter than the gap between its junctions be refused?** Today its length is believed, so positions can be a sketch, but 15 typed for 150 goes unnoticed.
 
 ## Rules that must always hold
 1. Each chosen street side gets its leaflets exactly once, however often it's walked, and no other side gets any.

@@ -75,6 +75,7 @@ With `--leaflets 60 --bag 40`, that map's sheet begins:
                        south-east corner.
 
 - A block is taken to be straight, so add a junction at a sharp bend, and at a crossing or a box in the middle of a block.
+- A block's length can't be less than half the straight line between its junctions. Exactly half is accepted, and so is any greater length.
 - A quiet street can be crossed at either end of any block, and a `busy` one only at a `crossing`.
 - Two blocks *clash* if they cross or touch without sharing a junction, and one of them is busy. The map is then refused, unless one of the two excuses that clash with `bridge` at the end of its line. `bridge "Canal Walk" "Mill Lane"` says that the block passes over or under those streets, which have to be on the map, and excuses its clashes with them alone. `bridge` with no names excuses a clash only if it's that block's only one, counting those that another bridge excuses.
 - Where a busy block ends at a junction that no other block has, it's taken to go straight on for 20 m. If any other block crosses or touches that stretch, exactly 20 m included, the map is refused, and `bridge` doesn't excuse it. Streets that are farther off are believed, so a helper may be sent along one to the road's other side.

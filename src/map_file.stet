@@ -127,6 +127,22 @@ fn Reader.add_street(edit self, line: Line) {
   })
 
   @block_lines.push(line.number)
+  @check_length(@map.blocks[@map.blocks.size - 1])
+}
+
+// Positions may be rough, so a block may be somewhat shorter than they make it.
+fn Reader.check_length(self, block: Block) {
+  first = @map.junctions[block.first]
+  last = @map.junctions[block.last]
+  line = first.heading_to(last)
+  squared = line.ahead(line)
+  if 4 * block.metres * block.metres >= squared { return }
+  nearest_metre = ((4 * squared).isqrt() + 1) / 2
+  fail bad(
+    "{block.metres} m is less than half the straight line from \"{first.name}\" to "
+      + "\"{last.name}\", which is about {nearest_metre} m. "
+      + "Correct the length, or the positions of the junctions"
+  )
 }
 
 fn Reader.mistake_in(self, block: Size, message: Str) -> Mistake {

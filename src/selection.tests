@@ -90,18 +90,19 @@ data Hamlet { turning: Int = 0, lane: Int, sides: Int, mailboxes: Int }
 
 const side_metres = 50
 
-// `trunk` has the length of each block of the trunk road, where there are no houses.
+// `trunk` has the length of each block of the trunk road, where there are no houses. The junctions
+// are drawn close together, so that even very short blocks are accepted.
 fn countryside(trunk: [Int], hamlets: [Hamlet]) -> Sidewalks {
   var text = "junction t0 0 0\nstart Home t0 north-west\n"
   for at, metres in trunk {
-    text.add("junction t{at + 1} {1000 * (at + 1)} 0\n")
+    text.add("junction t{at + 1} {at + 1} 0\n")
     text.add("street Trunk t{at} t{at + 1} {metres} left 0 right 0\n")
   }
 
   for number, hamlet in hamlets {
     text.add("street Lane t{hamlet.turning} {number}.0 {hamlet.lane} left 0 right 0\n")
     for at in 0..=hamlet.sides {
-      text.add("junction {number}.{at} {1000 * hamlet.turning + number} {100 + at}\n")
+      text.add("junction {number}.{at} {hamlet.turning + number} {1 + at}\n")
     }
 
     for at in 0..hamlet.sides {
@@ -144,9 +145,9 @@ fn Hamlet.surplus(self) -> Int { @sides * (100 * @mailboxes - side_metres) - 2 *
 test "an empty road is walked just if the houses beyond it are worth it" (seed: Int) {
   var rng = random.new(seed)
   trunk = List.filled_by(rng.below(4), _ => Int(1 + rng.below(1500)))
-  hamlets = List.filled_by(1 + rng.below(7), _ => Hamlet {
+  hamlets = List.filled_by(1 + rng.below(7), number => Hamlet {
     turning: rng.below(trunk.size + 1),
-    lane: 1 + rng.below(1500),
+    lane: 1 + max(rng.below(1500), number / 2),  // A shorter one would be refused.
     sides: 1 + rng.below(8),
     mailboxes: 1 + rng.below(12),
   })

@@ -72,7 +72,7 @@ pub fn crooked_town(seed: Int, size: Int) -> Text {
     }
 
     names[(first, last)] = road.name
-    lines.push(random_block(road, edit rng, bridged))
+    lines.push(random_block(road, edit rng, bridged, least_metres(first, last)))
   }
 
   for number, line in lines {
@@ -101,6 +101,12 @@ fn name_of(dot: Dot) -> Text { "{dot.0}.{dot.1}" }
 fn way_between(from: Dot, to: Dot) -> Dot { (to.0 - from.0, to.1 - from.1) }
 fn leftward(way: Dot, other: Dot) -> Int { way.0 * other.1 - way.1 * other.0 }
 fn is_same_way(a: Dot, b: Dot) -> Bool { leftward(a, b) == 0 and a.0 * b.0 + a.1 * b.1 > 0 }
+
+// Half the straight line, rounded up.
+fn least_metres(first: Dot, last: Dot) -> Int {
+  (east, north) = way_between(first, last)
+  (F64(east).hypot(F64(north)) * F64(dot_metres) / 2.0).ceil().to_int() else panic("it's a number")
+}
 
 fn ways_out(blocks: [(Dot, Dot)], dot: Dot) -> List<Dot> {
   blocks
@@ -141,11 +147,11 @@ fn stops_short(block: (Dot, Dot), blocks: [(Dot, Dot)]) -> Bool {
   })
 }
 
-fn random_block(road: Road, edit rng: random.Rng, bridged: [Text] = []) -> Text {
+fn random_block(road: Road, edit rng: random.Rng, bridged: [Text] = [], shortest: Int = 1) -> Text {
   sides = "left {random_mailboxes(edit rng)} right {random_mailboxes(edit rng)}"
   bridge = if bridged.is_empty() { "" } else { "bridge {bridged.join(" ")}" }
   kind = "{if rng.chance(0.25) { "busy" } else { "" }} {bridge}"
-  metres = block_metres + 10 * rng.below(5)
+  metres = max(block_metres + 10 * rng.below(5), shortest)
   street = "street {road.name} {road.first} {road.last} {metres} {sides} {kind}\n"
   if rng.chance(0.3) { "{street}crossing {road.first} toward {road.last}\n" } else { street }
 }
