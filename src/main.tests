@@ -596,6 +596,15 @@ test "a length of exactly half is accepted, and so are apostrophes in quotes" wi
   )
 }
 
+test "a name that would lose letters is refused" with scenarios {
+  name = each("O'Brien's", `A\B`, "'Elm Close'")
+  expect_mistake(
+    short_close.replace(`"Elm Close"`, name).replace("74", "150"),
+    3,
+    "put a name that has an apostrophe or a backslash in double quotes. Single quotes won't do",
+  )
+}
+
 type TownSize = Int where 2 <= it <= 4
 type Helpers = Int where 1 <= it <= 4
 type Bag = Int where 15 <= it <= 120
