@@ -31,7 +31,7 @@ A street side is *eligible* if it takes at least one leaflet, can be reached saf
 
 ## The map
 
-A map is a text file, or `-` for standard input. Its lines can be in any order. A name with a space or an apostrophe goes in double quotes.
+A map is a text file, or `-` for standard input. Its lines can be in any order. A name with a space, an apostrophe or a backslash goes in double quotes, where `\"` stands for a double quote and `\\` for one backslash. An apostrophe or a backslash that's outside both double quotes and comments is refused, and so is a name in single quotes.
 
     # Each junction has a name, and its position in whole metres east and north of any point.
     junction west 0 0

@@ -68,6 +68,12 @@ fn lines_of(text: Str) -> List<Line> {
 
 // Returns none for a blank line or a comment.
 fn split_line(number: Int, content: Str) -> Line? {
+  if has_bare_escape(content) {
+    fail bad(
+      "put a name that has an apostrophe or a backslash in double quotes. Single quotes won't do"
+    )
+  }
+
   words = shlex.split(content, skip_comments: true)
     else fail bad("a quote isn't closed. Put a name that has an apostrophe in double quotes")
   if words.any(word => word.is_blank() or word.chars.any(c => c.is_unsafe_to_print())) {
@@ -78,6 +84,27 @@ fn split_line(number: Int, content: Str) -> Line? {
   kinds = Kind.all.map(kind => kind.name).join(", ")
   kind = Kind.from_name(first) else fail bad("\"{first}\" isn't one of: {kinds}")
   Line { number, kind, words: copy words[1..] }
+}
+
+type Context = between_words | in_word | in_quotes | escaped
+
+// Whether there's an apostrophe or a backslash outside double quotes and comments. shlex would take
+// it as quoting, and drop it from the name.
+fn has_bare_escape(content: Str) -> Bool {
+  var context = Context.between_words
+  for byte in content.bytes {
+    context = match (context, byte) {
+      (:in_quotes, '"') => :in_word
+      (:in_quotes, '\\') => :escaped
+      (:in_quotes | :escaped, _) | (_, '"') => :in_quotes
+      (:between_words, '#') => return false
+      (_, '\'' | '\\') => return true
+      (_, ' ' | '\t' | '\r') => :between_words
+      else => :in_word
+    }
+  }
+
+  false
 }
 
 fn bad(message: Str) -> BadLine { BadLine { message } }
