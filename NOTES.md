@@ -1,8 +1,7 @@
 # Notes
 
 ## Open questions
-- **Is finishing sooner worth much more walking?** Today it is. With four helpers, ninety houses beyond 2 km of lane are shared by two, who walk 9.4 km to finish 10 minutes sooner than one who walks 5.0 km. A distant estate could be kept to one helper.
-- **Will a campaign ever have much more than 100,000 leaflets?** It's taken that it won't. That many need 760 MB, and memory grows with the square. A larger one would have to be planned district by district.
+None.
 
 ## Rules that must always hold
 1. Each chosen street side gets its leaflets exactly once, however often it's walked, and no other side gets any.
@@ -27,6 +26,8 @@ A side is *eligible* if it takes at least one leaflet, can be reached safely, fi
 - Times allow for walking at 4.8 km/h, 15 seconds for each leaflet and 2 minutes to fill a bag.
 - A bag is filled with just what its stretch needs, and it may be filled early on passing a box. The start can always be used for a refill. Of the boxes, only the three places nearest to the last delivery and to the next are considered, so one that's passed on a long walk may be missed.
 - The work is divided by time, so helpers may get different numbers of leaflets. A helper who isn't needed gets no sheet.
+- Finishing sooner is worth more walking, so several helpers may each walk out to one distant estate. The organizer can ask for fewer helpers.
+- Campaigns aren't expected to exceed 100,000 leaflets, though larger ones aren't refused.
 - A lone busy road that stops on the map is taken to go straight on, unless another street continues it with a bend of less than 45 degrees, so nobody is sent around its end at that junction. Where two busy roads meet in an L or a T, the map is believed.
 - A side that's left out is listed under the first reason that's true of it: no safe walk, more than a bag, mailboxes too far apart, too long a walk.
 - A direction to cross names a corner only if that compass point lies in the corner that's reached. At a sharp corner, or where a street stops being busy, it says which arm to cross instead, as in "just east of the junction, to its north side".
