@@ -2,34 +2,61 @@
 // straight line.
 
 import ./compass { Heading }
-import ./streets { Arm, Block, StreetMap }
+import ./streets { Arm, Block, Coordinate, StreetMap }
 
 // How far a busy road is taken to go straight on from a junction that no other block has.
 pub const overrun_metres = 20
 
+// The rectangle that holds a block. Comparing these rules out most pairs of blocks quickly.
+data Bounds { west: Coordinate, east: Coordinate, south: Coordinate, north: Coordinate }
+
+fn bounds_of(map: StreetMap, block: Block) -> Bounds {
+  first = map.junctions[block.first]
+  last = map.junctions[block.last]
+  Bounds {
+    west: min(first.east, last.east),
+    east: max(first.east, last.east),
+    south: min(first.north, last.north),
+    north: max(first.north, last.north),
+  }
+}
+
+fn Bounds.is_within(self, metres: Int, other: Bounds) -> Bool {
+  other.west <= @east + metres
+    and other.east >= @west - metres
+    and other.south <= @north + metres
+    and other.north >= @south - metres
+}
+
 // Returns the numbers of two blocks, the later one first.
 pub fn unexcused_clash(map: StreetMap) -> (Size, Size)? {
+  bounds = map.blocks.map(block => bounds_of(map, block))
   for number, road in map.blocks {
     if not road.is_busy { continue }
-    found =
-      map.blocks.find_where(other => clash(map, road, other) and not is_excused(map, road, other))
-    if found is some(other) { return (max(number, other), min(number, other)) }
+    clashes = clashes_of(map, bounds, number)
+    if road.has_nameless_bridge() and clashes.size == 1 { continue }
+    for other in clashes {
+      block = map.blocks[other]
+      is_excused = road.is_bridge_over(block.street)
+        or block.is_bridge_over(road.street)
+        or (block.has_nameless_bridge() and clashes_of(map, bounds, other).size == 1)
+      if not is_excused { return (max(number, other), min(number, other)) }
+    }
   }
 
   none
 }
 
-fn is_excused(map: StreetMap, one: Block, other: Block) -> Bool {
-  // Names come first, since counting a block's clashes takes a search of the whole map.
-  names(one, other) or names(other, one) or needs_no_name(map, one) or needs_no_name(map, other)
-}
+fn clashes_of(map: StreetMap, bounds: [Bounds], number: Size) -> List<Size> {
+  own = bounds[number]
+  var found = List<Size>()
+  for other, area in bounds {
+    if own.is_within(0, area) and clash(map, map.blocks[number], map.blocks[other]) {
+      found.push(other)
+    }
+  }
 
-fn names(block: Block, other: Block) -> Bool {
-  block.bridge is some(passed) and passed.has(other.street)
-}
-
-fn needs_no_name(map: StreetMap, block: Block) -> Bool {
-  block.bridge is some([]) and map.blocks.count(other => clash(map, block, other)) == 1
+  found
 }
 
 // Whether two blocks that share no junction run into each other, and one of them is busy.
@@ -58,14 +85,17 @@ fn reaches_line_of(map: StreetMap, block: Block, other: Block) -> Bool {
 
 // Returns the dead end of a busy road, and the number of a block that's in the way of its overrun.
 pub fn blocked_overrun(map: StreetMap) -> (Arm, Size)? {
+  bounds = map.blocks.map(block => bounds_of(map, block))
   for end in map.junctions {
     [arm] = end.arms else continue
     if not map.blocks[arm.block].is_busy { continue }
     onward = map.heading(arm).reversed()
-    for number, block in map.blocks {
-      first = end.heading_to(map.junctions[block.first])
-      last = end.heading_to(map.junctions[block.last])
-      if number != arm.block and meets_overrun(onward, first, last) { return (arm, number) }
+    spot = Bounds { west: end.east, east: end.east, south: end.north, north: end.north }
+    for number, area in bounds {
+      if not spot.is_within(overrun_metres, area) or number == arm.block { continue }
+      first = end.heading_to(map.junctions[map.blocks[number].first])
+      last = end.heading_to(map.junctions[map.blocks[number].last])
+      if meets_overrun(onward, first, last) { return (arm, number) }
     }
   }
 

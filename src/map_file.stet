@@ -194,7 +194,7 @@ fn Reader.check_clashes(self) {
   (later, earlier) = busy_roads.unexcused_clash(@map) else return
   (street, other) = (@map.blocks[later].street, @map.blocks[earlier].street)
   var fault = "{street} runs into {other}, and one of them is busy."
-  if [later, earlier].any(number => @map.blocks[number].bridge is some([])) {
+  if [later, earlier].any(number => @map.blocks[number].has_nameless_bridge()) {
     fault.add(" A bridge that passes more than one block has to name their streets.")
   }
 

@@ -58,6 +58,12 @@ pub fn Block.junction(self, end: End) -> Size {
 
 pub fn Block.ends_at(self, junction: Size) -> Bool { @first == junction or @last == junction }
 
+pub fn Block.has_nameless_bridge(self) -> Bool { @bridge is some([]) }
+
+pub fn Block.is_bridge_over(self, street: Str) -> Bool {
+  @bridge is some(names) and names.has(street)
+}
+
 pub fn Block.mailboxes(self, hand: Hand) -> Mailboxes {
   if hand is :left { @left } else { @right }
 }
