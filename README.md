@@ -105,11 +105,17 @@ These take `Move.to` as their definition of where a move ends. That walking alon
 - Every side that takes leaflets is chosen, or is given a reason, or needs more leaflets than are left over. No side has two reasons, or has one and is chosen too (8).
 - If there's said to be no safe walk to a side, there's none. One that's said to need more than a bag does, and one whose mailboxes are said to be too far apart fits in a bag, and is longer than `--worth` times its leaflets. One whose walk is said to be too long has neither of those two faults, needs no more leaflets than are left over, and doesn't adjoin the plan.
 
+**Proved of every map that's accepted** (`parse` in src/map_file.stet), taking each block as a straight line
+- Where a block shares any point with a busy block, and they share no junction, one of them is a bridge that names the other's street, or is a bridge with no names and no other clash (9).
+- No other block has a point in the 20 m straight on from a busy block's dead end, at any angle (10). A dead end is a junction for which the reader has listed just one block.
+
+That a map is refused only if it breaks a rule, and whatever the order of its lines, is only tested.
+
 **Also checked on every run.** Before anything is printed, src/rules.stet checks the finished plan against rules 1 to 4 and 6, and the program stops if it fails. It uses the same corners as the planner.
 
 **Only tested**
-- Reading the map's numbers and crossings, and refusing a street that runs into a busy road without a junction.
-- All that's printed. A simulated helper, who knows only the map's text and measures its angles, follows the sheets around random towns with various `--worth`. Some are grids, and some have bends, forks, diagonals, bridges and junctions of many streets. Each direction has to be true, and to lead to just one place. Each helper's leaflets, bags, distance and time, and the STREETS COVERED and LEFT OUT tables, are then compared with what was delivered, and so are the reasons when nothing can be covered. That tests all eight rules. The whole plan's distances and the descriptions of places have only examples.
+- Reading the map's names, numbers, bridges and crossings, refusing a length that's too short or an unquoted apostrophe or backslash, and the messages for mistakes.
+- All that's printed. A simulated helper, who knows only the map's text and measures its angles, follows the sheets around random towns with various `--worth`. Some are grids, and some have bends, forks, diagonals, bridges and junctions of many streets. Each direction has to be true, and to lead to just one place. Each helper's leaflets, bags, distance and time, and the STREETS COVERED and LEFT OUT tables, are then compared with what was delivered, and so are the reasons when nothing can be covered. That tests rules 1 to 8. The whole plan's distances and the descriptions of places have only examples.
 - That near and crowded sides come first, and that a side which is listed for any other reason does have a safe walk.
 - Which distant sides are worth the walk. With leaflets to spare, a group of sides that adjoin one another is never passed over on random towns if it's worth the walk, and on random dead-end lanes no empty road is walked unless the houses beyond it pay for it. Separate groups that only pay together, or part of one when leaflets are short, are found by a search that may miss some.
 - That routes are short and evenly shared. They're found by a search that doesn't promise the very best. Short rounds and the moments to refill are compared with trying every possibility.

@@ -36,6 +36,10 @@ type Reader {
 pub fn parse(text: Str) -> StreetMap {
   claim if succeeds { result.is_joined_up() }
 
+  // Rules 9 and 10 of NOTES.md.
+  claim if succeeds { busy_roads.has_only_excused_clashes(result) }
+  claim if succeeds { busy_roads.has_clear_overruns(result) }
+
   lines = lines_of(text).sorted_by(line => Int(line.kind))
   var reader = Reader {}
   for line in lines {
@@ -207,6 +211,8 @@ fn Reader.check_clashes(self) {
 
 // If the road really goes on, a street that passes just beyond its drawn end crosses the traffic.
 fn Reader.check_dead_ends(self) {
+  proved require @map.is_joined_up()
+
   (arm, number) = busy_roads.blocked_overrun(@map) else return
   (road, other) = (@map.blocks[arm.block], @map.blocks[number].street)
   fail @mistake_in(
