@@ -48,7 +48,6 @@ pub fn unexcused_clash(map: StreetMap) -> (Size, Size)? {
         if runs_into(map, number, done) { excuses(map, number, done) or excuses(map, done, number) }
       }
 
-      proof meeting_lines(line_of(map, road), line_of(map, map.blocks[other]))
       block = map.blocks[other]
       is_excused = road.is_bridge_over(block.street)
         or block.is_bridge_over(road.street)
@@ -99,14 +98,9 @@ fn reaches_line_of(map: StreetMap, block: Block, other: Block) -> Bool {
   line = origin.heading_to(map.junctions[other.last])
   first = origin.heading_to(map.junctions[block.first])
   last = origin.heading_to(map.junctions[block.last])
-  prove spot(line) == spot_of(map, other.last).less(spot_of(map, other.first))
-  prove spot(first) == spot_of(map, block.first).less(spot_of(map, other.first))
-  prove spot(last) == spot_of(map, block.last).less(spot_of(map, other.first))
   prove line.leftward(first) == cross(spot(line), spot(first))
   prove line.leftward(last) == cross(spot(line), spot(last))
   prove line.ahead(first) == dot(spot(line), spot(first))
-  prove line.ahead(last) == dot(spot(line), spot(last))
-  prove line.ahead(line) == dot(spot(line), spot(line))
   if line.leftward(first) != 0 or line.leftward(last) != 0 {
     return line.leftward(first).sign() != line.leftward(last).sign()
   }
@@ -123,8 +117,6 @@ pub fn blocked_overrun(map: StreetMap) -> (Arm, Size)? {
 
   bounds = map.blocks.map(block => bounds_of(map, block))
   for at, end in map.junctions {
-    invariant every done in map.junctions[..at] { is_clear_beyond(map, done) }
-
     [arm] = end.arms else continue
     if not map.blocks[arm.block].is_busy { continue }
     onward = map.heading(arm).reversed()

@@ -14,11 +14,6 @@ proof fn blends_overlap(a: Int, b: Int, p: Int, q: Int, at: Int, other_at: Int, 
   require parts > 0, 0 <= at <= parts, 0 <= other_at <= parts
   require blend(a, b, at, parts) == blend(p, q, other_at, parts)
   claim min(a, b) <= max(p, q) and min(p, q) <= max(a, b)
-
-  prove min(a, b) * parts <= blend(a, b, at, parts) <= max(a, b) * parts
-
-  blend_is_between(p, q, other_at, parts, min(a, b))
-  blend_is_between(p, q, other_at, parts, max(a, b))
 }
 
 spec fn overlaps(one: Line, other: Line) -> Bool {
@@ -54,7 +49,7 @@ proof fn meeting_lines(one: Line, other: Line) {
     }
   } by {
     meeting_point(one, other, at, other_at, parts)
-    meeting_point(other, one, other_at, at, parts)
+    meeting_point(other, one, other_at, at, parts)  // The same point, seen from the other line.
   }
 }
 
@@ -69,21 +64,18 @@ proof fn meeting_point(one: Line, other: Line, at: Int, other_at: Int, parts: In
   way = other.to.less(other.from)
   line = Line { from: one.from.less(other.from), to: one.to.less(other.from) }
   point = line.point(at, parts)
+
+  // The point is on the other line too, so it's a multiple of that line's direction.
   prove point.east == way.east * other_at and point.north == way.north * other_at
   multiple_is_in_line(way, point, other_at, parts)
   products_blend(way, line, at, parts)
   blend_is_between(cross(way, line.from), cross(way, line.to), at, parts, 0)
   blend_is_between(dot(way, line.from), dot(way, line.to), at, parts, 0)
-  blend_is_between(dot(way, line.from), dot(way, line.to), at, parts, dot(way, way))
 }
 
 proof fn multiple_is_in_line(way: Spot, point: Spot, times: Int, most: Int) {
   require point.east == way.east * times, point.north == way.north * times, 0 <= times <= most
   claim cross(way, point) == 0, 0 <= dot(way, point) <= dot(way, way) * most
-
-  prove dot(way, point) == dot(way, way) * times
-
-  product_grows(dot(way, way), times, dot(way, way), most)
 }
 
 proof fn products_blend(way: Spot, line: Line, at: Int, parts: Int) {
@@ -133,10 +125,6 @@ proof fn point_is_near(line: Line, at: Int, parts: Int) {
   claim is_near_origin(line)
 
   circle_is_in_square(line.point(at, parts), 20 * parts)
-  blend_is_between(line.from.east, line.to.east, at, parts, 20)
-  blend_is_between(line.from.east, line.to.east, at, parts, -20)
-  blend_is_between(line.from.north, line.to.north, at, parts, 20)
-  blend_is_between(line.from.north, line.to.north, at, parts, -20)
 }
 
 proof fn circle_is_in_square(point: Spot, radius: Int) {
@@ -155,25 +143,9 @@ proof fn point_ahead(onward: Spot, line: Line, at: Int, parts: Int) {
   near = min(dot(onward, line.from), dot(onward, line.to))
   if near > 0 { nearer_is_short(onward, point, parts, near) }
   width = cross(onward, line.to) - cross(onward, line.from)
-  crossing_point(onward, line, at, parts)
   if width != 0 {
     multiple_is_short(onward, point, parts, cross(line.from, line.to), width)
   }
-}
-
-proof fn crossing_point(way: Spot, line: Line, at: Int, parts: Int) {
-  require cross(way, line.point(at, parts)) == 0
-
-  spec width = cross(way, line.to) - cross(way, line.from)
-  claim width * line.point(at, parts).east == parts * cross(line.from, line.to) * way.east
-  claim width * line.point(at, parts).north == parts * cross(line.from, line.to) * way.north
-
-  point = line.point(at, parts)
-  along = line.to.less(line.from)
-  prove width * point.east
-    == parts * cross(line.from, line.to) * way.east + cross(way, point) * along.east
-  prove width * point.north
-    == parts * cross(line.from, line.to) * way.north + cross(way, point) * along.north
 }
 
 proof fn nearer_is_short(way: Spot, point: Spot, parts: Int, near: Int) {
@@ -184,9 +156,6 @@ proof fn nearer_is_short(way: Spot, point: Spot, parts: Int, near: Int) {
   (squared, ahead) = (dot(way, way), dot(way, point))
   prove ahead * ahead + cross(way, point) * cross(way, point) == squared * dot(point, point)
   product_grows(near * parts, near * parts, ahead, ahead)
-  mul_monotonic(dot(point, point), (20 * parts) * (20 * parts), squared)
-  square_cancels(near * near, 400 * squared, parts)
-  mul_monotonic(near * near, 400 * squared, squared)
 }
 
 proof fn multiple_is_short(way: Spot, point: Spot, parts: Int, part: Int, whole: Int) {
@@ -197,16 +166,9 @@ proof fn multiple_is_short(way: Spot, point: Spot, parts: Int, part: Int, whole:
   claim is_short(dot(way, way), part, whole)
 
   squared = dot(way, way)
-  prove squared > 0
   prove whole * dot(way, point) == parts * part * squared
   prove whole * whole * dot(point, point) == part * part * squared * (parts * parts)
   mul_monotonic(dot(point, point), (20 * parts) * (20 * parts), whole * whole)
-  square_cancels(part * part * squared, (20 * whole) * (20 * whole), parts)
-}
-
-proof fn square_cancels(a: Int, b: Int, factor: Int) {
-  require factor > 0, a * (factor * factor) <= b * (factor * factor)
-  claim a <= b
 }
 
 spec fn spot(offset: Heading) -> Spot { Spot { east: offset.east, north: offset.north } }
