@@ -1,27 +1,29 @@
 # Notes
 
 ## Open questions
-None.
+- Suppose that the plan keeps within `--minutes` anyway, and passes over a side that isn't worth its walk, for which nobody has time either. Adding the option should change nothing, but "nobody has time" should also come before "the walk is too long". Which wins? For now the sides, routes and sheets stay just the same, and that side is listed under "Nobody has time".
 
 ## Rules that must always hold
 1. Each chosen street side gets its leaflets exactly once, however often it's walked, and no other side gets any.
 2. Each helper's route is one unbroken walk that leaves from the start and comes back to it.
 3. Nobody is sent across a busy road, except at a listed crossing.
-4. Nobody runs out: no stretch between refills needs more leaflets than a bag holds.
+4. Nobody runs out: no stretch between refills needs more leaflets than that helper's own bag holds.
 5. No leaflet is counted for a mailbox that refuses advertising.
 6. The plan never needs more leaflets or more helpers than there are.
-7. An eligible side that adjoins the plan is never left uncovered if the leaflets left over are enough for it, even where the helper has to walk back along it.
+7. An eligible side that adjoins the plan is never left uncovered if the leaflets left over are enough for it and some helper has time for it, even where the helper has to walk back along it.
 8. Every side that takes leaflets is covered, or is listed once with its reason, or needs more leaflets than are left over.
 9. No map is accepted in which a street runs into a busy road without a junction, unless a bridge excuses that very clash.
 10. No map is accepted in which a street passes across the 20 m beyond a busy road's dead end.
+11. Nobody's route takes longer than their own limit, counting every walk, crossing, leaflet and refill, and the way back. It's the time as printed, rounded up to five minutes, that counts.
+12. No side is said to be left out for time while some helper has time for it.
 
-A side is *eligible* if it takes at least one leaflet, can be reached safely, fits in a bag, and is no longer than `--worth` times its leaflets. It *adjoins the plan* if one of its ends can be reached from the start, or from an end of a covered side, without walking along any block: it's at the same corner, or over allowed crossings at that junction.
+A side is *eligible* if it takes at least one leaflet, can be reached safely, fits in somebody's bag, and is no longer than `--worth` times its leaflets. It *adjoins the plan* if one of its ends can be reached from the start, or from an end of a covered side, without walking along any block: it's at the same corner, or over allowed crossings at that junction. A helper *has time for* a side if it fits their bag, and they could add it to their route within their limit as one more bag, filled at the start, by the shortest safe walks there and back. That includes a helper with no route.
 
 ## Other rules
 - Whether a map is refused never depends on the order of its lines. Only one mistake is reported at a time, and a clash is reported at the later of its two lines.
 - Clashes are counted by block. So a bridge that passes right over the junction between two blocks of a street has two clashes, and has to name the street.
 - A mailbox 500 m from the start counts for half as much as one beside it, when sides are chosen.
-- The two sides of a block are chosen separately, and a side is covered whole or not at all. So a few leaflets may be left over, and a side that needs more than a bag is left out and reported.
+- The two sides of a block are chosen separately, and a side is covered whole or not at all. So a few leaflets may be left over, and a side that needs more than anybody's bag is left out and reported.
 - A crossing counts as 10 m of walking, or 20 m on a busy road.
 - Times allow for walking at 4.8 km/h, 15 seconds for each leaflet and 2 minutes to fill a bag.
 - A bag is filled with just what its stretch needs, and it may be filled early on passing a box. The start can always be used for a refill. Of the boxes, only the three places nearest to the last delivery and to the next are considered, so one that's passed on a long walk may be missed.
@@ -29,8 +31,10 @@ A side is *eligible* if it takes at least one leaflet, can be reached safely, fi
 - Finishing sooner is worth more walking, so several helpers may each walk out to one distant estate. The organizer can ask for fewer helpers.
 - Campaigns aren't expected to exceed 100,000 leaflets, though larger ones aren't refused.
 - A lone busy road that stops on the map is taken to go straight on, unless another street continues it with a bend of less than 45 degrees, so nobody is sent around its end at that junction. Where two busy roads meet in an L or a T, the map is believed.
-- A side that's left out is listed under the first reason that's true of it: no safe walk, more than a bag, mailboxes too far apart, too long a walk.
+- A side that's left out is listed under the first reason that's true of it: no safe walk, more than a bag, mailboxes too far apart, nobody has time, too long a walk.
 - A direction to cross names a corner only if that compass point lies in the corner that's reached. At a sharp corner, or where a street stops being busy, it says which arm to cross instead, as in "just east of the junction, to its north side".
 - Crossing a branch of the street that's being followed always gets a direction of its own.
-- There's no limit on a helper's hours.
+- When time is short, a distant estate is covered only if the part that there's time for is worth the walk.
+- A limit of under five minutes is accepted, and that helper gets no route.
+- Helpers' names are compared exactly, as a map's are, so Ann and ann are two helpers.
 - Every listed place can have a refill box.
