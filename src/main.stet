@@ -32,7 +32,7 @@ fn main() -> u8 {
   }
 
   text = bytes.utf8() else return complain(1, "the map isn't UTF-8 text")
-  map = map_file.parse(text) catch mistake { return complain(1, mistake.words()) }
+  map = map_file.parse(text) catch mistake { return complain(1, mistake.words("map")) }
   walks = Sidewalks(map)
   campaign = Campaign {
     leaflets: options.leaflets,

@@ -1,20 +1,11 @@
 // Reads a map file. README.md describes the format.
 
-import shlex
 import ./busy_roads
 import ./compass { Point }
+import ./line_format { BadLine, Mistake, bad }
 import ./streets {
   Arm, Block, Coordinate, Count, End, Junction, Mailboxes, Metres, Place, StreetMap,
 }
-
-pub data Mistake { line: Int?, message: Text }
-
-pub fn Mistake.words(self) -> Text {
-  if @line is some(number) { "line {number} of the map: {@message}" } else { @message }
-}
-
-// What's wrong with the line that's being read.
-data BadLine { message: Text }
 
 // Lines are read in this order, whatever their order in the file, as each kind builds on the last.
 table Kind | form: Str {
@@ -58,60 +49,14 @@ pub fn parse(text: Str) -> StreetMap {
 
 fn lines_of(text: Str) -> List<Line> {
   var lines = List<Line>()
-  for index, content in text.trim_prefix("\u{feff}").lines() {
-    number = index + 1
-    line = split_line(number, content) catch bad {
-      fail Mistake { line: number, message: bad.message }
-    }
-
-    if line is some(found) { lines.push(found) }
-  }
+  line_format.each_line(text, (number, words) => {
+    kinds = Kind.all.map(kind => kind.name).join(", ")
+    kind = Kind.from_name(words[0]) else fail bad("\"{words[0]}\" isn't one of: {kinds}")
+    lines.push(Line { number, kind, words: copy words[1..] })
+  })
 
   lines
 }
-
-// Returns none for a blank line or a comment.
-fn split_line(number: Int, content: Str) -> Line? {
-  if has_bare_escape(content) {
-    fail bad(
-      "put a name that has an apostrophe or a backslash in double quotes. Single quotes won't do"
-    )
-  }
-
-  words = shlex.split(content, skip_comments: true)
-    else fail bad("a quote isn't closed. Put a name that has an apostrophe in double quotes")
-  if words.any(word => word.is_blank() or word.chars.any(c => c.is_unsafe_to_print())) {
-    fail bad("a name can't be blank or hold control characters")
-  }
-
-  first = try words.first()
-  kinds = Kind.all.map(kind => kind.name).join(", ")
-  kind = Kind.from_name(first) else fail bad("\"{first}\" isn't one of: {kinds}")
-  Line { number, kind, words: copy words[1..] }
-}
-
-type Context = between_words | in_word | in_quotes | escaped
-
-// Whether there's an apostrophe or a backslash outside double quotes and comments. shlex would take
-// it as quoting, and drop it from the name.
-fn has_bare_escape(content: Str) -> Bool {
-  var context = Context.between_words
-  for byte in content.bytes {
-    context = match (context, byte) {
-      (:in_quotes, '"') => :in_word
-      (:in_quotes, '\\') => :escaped
-      (:in_quotes | :escaped, _) | (_, '"') => :in_quotes
-      (:between_words, '#') => return false
-      (_, '\'' | '\\') => return true
-      (_, ' ' | '\t' | '\r') => :between_words
-      else => :in_word
-    }
-  }
-
-  false
-}
-
-fn bad(message: Str) -> BadLine { BadLine { message } }
 
 fn Kind.misread(self) -> BadLine { bad("expected: {@form}") }
 

@@ -80,32 +80,6 @@ test "a street line with a word missing or misspelled is refused" {
 
 test "no text makes the reader panic" (text: Text) { _ = complaint(text) }
 
-// Every text of up to `size` of these characters.
-fn spellings(size: Int) -> List<Text> {
-  if size == 0 { return [""] }
-  characters = ["a", "é", "$", "#", "'", `"`, `\`, " ", "\t", "\r", "\u{c}"]
-  spellings(size - 1).flat_map(text => characters.map(next => "{text}{next}")) + [""]
-}
-
-// Whether what follows `before` on a line is outside quotes and comments. It is if the splitter has
-// no quote open there, and would take notice of another letter.
-fn is_in_the_open(before: Str) -> Bool {
-  words = shlex.split(before, skip_comments: true)
-  words is not none and words != shlex.split("{before}x", skip_comments: true)
-}
-
-test "an apostrophe or a backslash is refused just if it's outside double quotes and comments" {
-  for text in spellings(5) {
-    var is_stray = false, message = ""
-    for at, byte in text.bytes {
-      if byte is '\'' | '\\' and is_in_the_open(text[..at]) { is_stray = true }
-    }
-
-    _ = split_line(1, text) catch bad { message = bad.message }
-    expect (text, message.contains("backslash")) == (text, is_stray)
-  }
-}
-
 // Whether a street between two positions is refused beside a busy road from (0, 50) to (100, 50).
 // That turns into a side street, so its east end is no dead end.
 fn collides(from: Str, to: Str, ending: Str) -> Bool {
