@@ -9,3 +9,8 @@ pub data Campaign {
   bag: Amount,    // How many leaflets a bag holds.
   worth: Amount,  // How many metres of walking it's worth to deliver one leaflet.
 }
+
+// How many leaflets a helper can carry, and how long they may be out.
+pub data Limits { bag: Amount, minutes: Amount? = none }
+
+pub data Member { name: Text, limits: Limits }
