@@ -23,8 +23,7 @@ fn least_by_trial(work: Workload, done: [Visit], left: [Visit]) -> Int {
 
 test "a short round comes out as good as trying every order" {
   walks = Sidewalks(map_file.parse(towns.random_town(each(0..25), 3)))
-  chosen =
-    selection.choose(walks, Campaign { leaflets: 500, helpers: 1, bag: 40, worth: 100 }).chosen
+  chosen = selection.choose(walks, Campaign { leaflets: 500, helpers: 1, bag: 40, worth: 100 })
   if chosen.is_empty() { return }
   work = Workload(walks, chosen.reversed().first_items(5), 40)
   expect refills.round_effort(work, improve(work, [work.visits])[0])

@@ -79,7 +79,7 @@ pub fn left_out(map: StreetMap, all: [LeftOut]) -> List<Text> {
 fn street_table(map: StreetMap, sides: [Side]) -> Text {
   var rows = List<List<Text>>()
   for street, group in sides.group_by(side => map.blocks[side.block].street) {
-    leaflets = group.sum(side => Int(map.leaflets(side)))
+    leaflets = map.leaflets_for(group)
     rows.push([street, group.size.with_commas(), leaflets.with_commas()])
   }
 

@@ -26,7 +26,9 @@ pub fn make_plan(walks: Sidewalks, campaign: Campaign) -> Plan {
 
 // The claims are here, and not on `make_plan`, so that they can't lean on its check.
 fn unchecked_plan(walks: Sidewalks, campaign: Campaign) -> Plan {
-  claim result.selection == selection.choose(walks, campaign)
+  claim selection.is_sound(walks, campaign, result.selection.chosen)
+  claim selection.is_complete(walks, campaign, result.selection.chosen, Set())
+  claim result.selection.is_explained(walks, campaign)
 
   // Each chosen side is delivered exactly once, and no other side is.
   claim every side: Side {
@@ -46,11 +48,11 @@ fn unchecked_plan(walks: Sidewalks, campaign: Campaign) -> Plan {
   // There's a helper for each route.
   claim result.routes.size <= campaign.helpers
 
-  picked = selection.choose(walks, campaign)
-  work = Workload(walks, picked.chosen, campaign.bag)
+  chosen = selection.choose(walks, campaign)
+  work = Workload(walks, chosen, campaign.bag)
   drafts = annealing.improve(work, first_rounds(walks.map, work, campaign.helpers))
   proof same_sides(walks.map, work.visits, drafts)
-  prove every side: Side { visits_to(work.visits, side) == picked.chosen.count_of(side) }
+  prove every side: Side { visits_to(work.visits, side) == chosen.count_of(side) }
 
   var routes = List<Route>()
   for at, round in drafts {
@@ -62,7 +64,7 @@ fn unchecked_plan(walks: Sidewalks, campaign: Campaign) -> Plan {
     if not round.is_empty() { routes.push(route_for(walks, work, round)) }
   }
 
-  Plan { selection: picked, routes }
+  Plan { selection: selection.explain(walks, campaign, chosen), routes }
 }
 
 spec fn visits_to(visits: [Visit], side: Side) -> Int {

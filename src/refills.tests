@@ -34,7 +34,7 @@ fn trip_effort(work: Workload, trip: Trip) -> Int {
 
 test "no other way to cut a round into bags is less effort" (seed: Int, bag: Bag) {
   walks = Sidewalks(map_file.parse(towns.random_town(seed, 3)))
-  chosen = selection.choose(walks, Campaign { leaflets: 1000, helpers: 1, bag, worth: 100 }).chosen
+  chosen = selection.choose(walks, Campaign { leaflets: 1000, helpers: 1, bag, worth: 100 })
   work = Workload(walks, chosen, bag)
   var rng = random.new(seed)
   round = rng.sample(work.visits, 9)

@@ -1,7 +1,7 @@
 // Picks the street sides to cover, by growing an area outward from the start.
 
 import graph
-import ./campaign { Campaign }
+import ./campaign { Amount, Campaign }
 import ./sidewalks { Sidewalks, curb_of }
 import ./streets { Count, End, Side }
 
@@ -26,108 +26,179 @@ data Candidate {
   metres_from_start: Int,
 }
 
-pub fn choose(walks: Sidewalks, campaign: Campaign) -> Selection {
-  // No side is chosen twice, each has leaflets that fit in a bag, and there are enough for all.
-  claim has_no_repeats(result.chosen)
-  claim every side in result.chosen { 0 < walks.map.leaflets(side) <= campaign.bag }
-  claim result.chosen.sum(side => walks.map.leaflets(side)) <= campaign.leaflets
+// Adds sides that aren't `barred` to those that are `covered` already, best first.
+pub fn choose(
+  walks: Sidewalks,
+  campaign: Campaign,
+  covered: [Side] = [],
+  barred: Set<Side> = Set(),
+) -> List<Side> {
+  proved require is_sound(walks, campaign, covered)
+  claim is_sound(walks, campaign, result)
+  claim is_complete(walks, campaign, result, barred)
+  claim every side in result { covered.has(side) or not barred.has(side) }
 
-  // No chosen side is longer than its leaflets are worth.
-  claim every side in result.chosen {
-    walks.map.blocks[side.block].metres <= walks.map.leaflets(side) * campaign.worth
+  allowed = candidates_beside(walks, campaign, covered).filter(other => not barred.has(other.side))
+  grow_area(walks, campaign, Area(walks, campaign, covered, allowed)).chosen
+}
+
+// No side is chosen twice, or is longer than its leaflets are worth. Each has leaflets that fit in
+// a bag, and there are enough for all.
+pub spec fn is_sound(walks: Sidewalks, campaign: Campaign, chosen: [Side]) -> Bool {
+  has_no_repeats(chosen)
+    and (every side in chosen { is_suitable(walks, campaign, side) })
+    and left_over(walks, campaign, chosen) >= 0
+}
+
+// Nobody is left holding enough leaflets for an eligible side that adjoins the plan, unless that
+// side is `excused`.
+pub spec fn is_complete(
+  walks: Sidewalks,
+  campaign: Campaign,
+  chosen: [Side],
+  excused: Set<Side>,
+) -> Bool {
+  every side: Side {
+    if is_available(walks, campaign, chosen, side) and adjoins(walks, chosen, side) {
+      excused.has(side)
+    }
+  }
+}
+
+// Gives the reason for each side that isn't chosen.
+pub fn explain(walks: Sidewalks, campaign: Campaign, chosen: [Side]) -> Selection {
+  claim result.chosen == chosen
+  claim if is_complete(walks, campaign, chosen, Set()) { result.is_explained(walks, campaign) }
+
+  screen = Screen(walks, campaign, chosen)
+  var left_out = List<LeftOut>()
+  sides = walks.map.sides()
+  for at, side in sides {
+    invariant every other: Side {
+      left_out.count(entry => entry.side == other) <= sides[..at].count_of(other)
+    }
+
+    match screen.standing(walks, side) {
+      :settled => {}
+      :ineligible(obstacle) => left_out.push(LeftOut { side, obstacle })
+      :available => left_out.push(LeftOut { side, obstacle: :too_far })
+    }
   }
 
+  Selection { chosen: copy chosen, left_out }
+}
+
+pub spec fn Selection.is_explained(self, walks: Sidewalks, campaign: Campaign) -> Bool {
   // No side goes missing while there are leaflets for it.
-  spec left_over = campaign.leaflets - result.chosen.sum(side => walks.map.leaflets(side))
-  claim every side in walks.map.sides() {
-    if 0 < walks.map.leaflets(side) <= left_over {
-      result.chosen.has(side) or any entry in result.left_out { entry.side == side }
+  has_all = every side: Side {
+    if 0 < walks.map.takers(side) <= left_over(walks, campaign, @chosen) {
+      @chosen.has(side) or any entry in @left_out { entry.side == side }
     }
   }
 
   // No side is listed twice, or both chosen and listed, or listed if it takes no leaflets.
+  has_no_extras = (every side: Side { @left_out.count(entry => entry.side == side) <= 1 })
+    and every entry in @left_out {
+      walks.map.takers(entry.side) > 0 and not @chosen.has(entry.side)
+    }
+
+  has_all
+    and has_no_extras
+    and every entry in @left_out { is_true_reason(walks, campaign, @chosen, entry) }
+}
+
+spec fn left_over(walks: Sidewalks, campaign: Campaign, chosen: [Side]) -> Int {
+  campaign.leaflets - chosen.sum(side => walks.map.takers(side))
+}
+
+// Whether a side is eligible, if it can be reached.
+spec fn is_suitable(walks: Sidewalks, campaign: Campaign, side: Side) -> Bool {
+  side.block < walks.map.blocks.size
+    and 0 < walks.map.takers(side) <= campaign.bag
+    and walks.map.blocks[side.block].metres <= walks.map.takers(side) * campaign.worth
+}
+
+// Whether a side is eligible and uncovered, and there are enough leaflets left over for it.
+spec fn is_available(walks: Sidewalks, campaign: Campaign, chosen: [Side], side: Side) -> Bool {
+  is_suitable(walks, campaign, side)
+    and can_be_reached(walks, side)
+    and not chosen.has(side)
+    and walks.map.takers(side) <= left_over(walks, campaign, chosen)
+}
+
+// Sorts out which sides could be added to those that are chosen.
+data Screen {
+  chosen: Set<Side>,
+  leaflets_left: Int,
+  reached: Set<Size>,
+  bag: Amount,
+  worth: Amount,
+}
+
+// A side is settled if it's chosen, or takes no leaflets, or needs more than are left over.
+type Standing = settled | ineligible(Obstacle) | available
+
+fn Screen.new(walks: Sidewalks, campaign: Campaign, chosen: [Side]) -> Screen {
+  Screen {
+    chosen: Set.of(chosen),
+    leaflets_left: campaign.leaflets - walks.map.leaflets_for(chosen),
+    reached: walks.corners_reached(walks.start_corner()),
+    bag: campaign.bag,
+    worth: campaign.worth,
+  }
+}
+
+fn Screen.standing(self, walks: Sidewalks, side: Side) -> Standing {
+  leaflets = walks.map.leaflets(side)
+  if leaflets == 0 or @chosen.has(side) { return :settled }
+  (first, last) = walks.ends(side)
+  if not @reached.has(first) and not @reached.has(last) { return :ineligible(:unreachable) }
+  if leaflets > @bag { return :ineligible(:more_than_a_bag) }
+  if walks.map.blocks[side.block].metres > leaflets * @worth { return :ineligible(:too_sparse) }
+  if leaflets > @leaflets_left { :settled } else { :available }
+}
+
+fn candidates_beside(walks: Sidewalks, campaign: Campaign, chosen: [Side]) -> List<Candidate> {
+  claim are_candidates(walks, campaign, chosen, result)
   claim every side: Side {
-    result.chosen.count_of(side) + result.left_out.count(entry => entry.side == side) <= 1
-  }
-
-  claim every entry in result.left_out { walks.map.leaflets(entry.side) > 0 }
-
-  // Nobody is left holding enough leaflets for an eligible side that adjoins the plan.
-  claim every side in walks.map.sides() {
-    if 0 < walks.map.leaflets(side) <= min(campaign.bag, left_over)
-        and walks.map.blocks[side.block].metres <= walks.map.leaflets(side) * campaign.worth
-        and can_be_reached(walks, side)
-        and adjoins(walks, result.chosen, side) {
-      result.chosen.has(side)
+    if is_available(walks, campaign, chosen, side) {
+      any candidate in result { candidate.side == side }
     }
   }
 
-  // No side is listed with a false reason.
-  claim every entry in result.left_out { is_true_reason(walks, campaign, result.chosen, entry) }
-  claim every entry in result.left_out {
-    if entry.obstacle is :too_far { walks.map.leaflets(entry.side) <= left_over }
-  }
-
-  reached = walks.corners_reached(walks.start_corner())
+  screen = Screen(walks, campaign, chosen)
   from_start = walks.metres_from(walks.start_corner())
-  var candidates = List<Candidate>(), left_out = List<LeftOut>()
-  sides = walks.map.sides()
-  for at, side in sides {
-    invariant every entry in left_out {
-      entry.obstacle != :too_far and is_true_reason(walks, campaign, [], entry)
+  walks.map.sides().filter(side => screen.standing(walks, side) is :available).map(side => {
+    corners = walks.ends(side)
+    (some(to_first), some(to_last)) = (from_start[corners.0], from_start[corners.1])
+      else panic("a side leads from either of its ends to the other")
+    Candidate {
+      side,
+      leaflets: walks.map.leaflets(side),
+      metres: walks.map.blocks[side.block].metres,
+      corners,
+      metres_from_start: (to_first + to_last) / 2,
     }
+  })
+}
 
-    invariant every other: Side {
-      left_out.count(entry => entry.side == other) + times_among(candidates, other)
-        <= sides[..at].count_of(other)
-    }
-
-    invariant every done in sides[..at] {
-      walks.map.leaflets(done) == 0
-        or (any entry in left_out { entry.side == done })
-        or (any candidate in candidates { candidate.side == done })
-    }
-
-    leaflets = walks.map.leaflets(side)
-    if leaflets == 0 { continue }
-    metres = walks.map.blocks[side.block].metres
-    first = walks.corner(curb_of(side, :first))
-    last = walks.corner(curb_of(side, :last))
-    if not reached.has(first) and not reached.has(last) {
-      left_out.push(LeftOut { side, obstacle: :unreachable })
-    } else if leaflets > campaign.bag {
-      left_out.push(LeftOut { side, obstacle: :more_than_a_bag })
-    } else if metres > leaflets * campaign.worth {
-      left_out.push(LeftOut { side, obstacle: :too_sparse })
-    } else {
-      (some(to_first), some(to_last)) = (from_start[first], from_start[last])
-        else panic("a side leads from either of its ends to the other")
-      metres_from_start = (to_first + to_last) / 2
-      candidates.push(Candidate {
-        side,
-        leaflets,
-        metres,
-        corners: (first, last),
-        metres_from_start,
-      })
-    }
+spec fn are_candidates(
+  walks: Sidewalks,
+  campaign: Campaign,
+  chosen: [Side],
+  candidates: [Candidate],
+) -> Bool {
+  every candidate in candidates {
+    is_valid(walks, campaign, candidate)
+      and candidate.leaflets <= left_over(walks, campaign, chosen)
+      and not chosen.has(candidate.side)
   }
-
-  area = grow_area(walks, campaign, candidates)
-  passed_over = area.candidates.map(other => LeftOut { side: other.side, obstacle: :too_far })
-  prove every side: Side {
-    passed_over.count(entry => entry.side == side) == times_among(area.candidates, side)
-  }
-
-  Selection { chosen: area.chosen, left_out: left_out + passed_over }
 }
 
 spec fn is_valid(walks: Sidewalks, campaign: Campaign, candidate: Candidate) -> Bool {
-  candidate.side.block < walks.map.blocks.size
-    and candidate.leaflets == walks.map.leaflets(candidate.side)
-    and 0 < candidate.leaflets <= campaign.bag
+  is_suitable(walks, campaign, candidate.side)
+    and candidate.leaflets == walks.map.takers(candidate.side)
     and candidate.metres == walks.map.blocks[candidate.side.block].metres
-    and candidate.metres <= candidate.leaflets * campaign.worth
     and candidate.corners.0 == walks.corner(curb_of(candidate.side, :first))
     and candidate.corners.1 == walks.corner(curb_of(candidate.side, :last))
 }
@@ -140,13 +211,15 @@ spec fn is_true_reason(
 ) -> Bool {
   side = entry.side
   block = walks.map.blocks.get(side.block) else return false
-  fits_a_bag = walks.map.leaflets(side) <= campaign.bag
-  is_sparse = block.metres > walks.map.leaflets(side) * campaign.worth
+  fits_a_bag = walks.map.takers(side) <= campaign.bag
+  is_sparse = block.metres > walks.map.takers(side) * campaign.worth
+  is_wanted =
+    fits_a_bag and not is_sparse and walks.map.takers(side) <= left_over(walks, campaign, chosen)
   match entry.obstacle {
     :unreachable => not can_be_reached(walks, side)
     :more_than_a_bag => not fits_a_bag
     :too_sparse => fits_a_bag and is_sparse
-    :too_far => fits_a_bag and not is_sparse and not adjoins(walks, chosen, side)
+    :too_far => is_wanted and not adjoins(walks, chosen, side)
   }
 }
 
@@ -184,21 +257,15 @@ spec fn has_no_repeats(sides: [Side]) -> Bool {
   }
 }
 
-spec fn times_among(candidates: [Candidate], side: Side) -> Int {
-  candidates.count(candidate => candidate.side == side)
-}
-
 // Keeps adding the best bargain that there are leaflets for, until no side is worth its walk.
-fn grow_area(walks: Sidewalks, campaign: Campaign, candidates: [Candidate]) -> Area {
-  proved require every candidate in candidates { is_valid(walks, campaign, candidate) }
-  claim result.is_sound(walks, campaign)
-  claim every candidate in candidates { result.accounts_for(candidate) }
-  claim every side: Side { result.mentions(side) <= times_among(candidates, side) }
+fn grow_area(walks: Sidewalks, campaign: Campaign, take area: Area) -> Area {
+  proved require area.is_sound(walks, campaign)
+  claim result.is_sound(walks, campaign) and result.grew_from(old area)
   claim every candidate in result.candidates { not adjoins(walks, result.chosen, candidate.side) }
 
-  var area = Area(walks, campaign, candidates), tried: Tried = Map()
+  var tried: Tried = Map()
   loop {
-    invariant area.is_sound(walks, campaign)
+    invariant area.is_sound(walks, campaign) and area.grew_from(old area)
 
     match area.best_bargain(candidate => not area.has_tried(walks, campaign, tried, candidate)) {
       some(best) if area.gain(walks, campaign, best) >= 0 => area.add(walks, best)
@@ -219,51 +286,58 @@ type Area {
 }
 
 spec fn Area.is_sound(self, walks: Sidewalks, campaign: Campaign) -> Bool {
-  has_no_repeats(@chosen)
-    and (every side in @chosen {
-      side.block < walks.map.blocks.size
-        and 0 < walks.map.leaflets(side) <= campaign.bag
-        and walks.map.blocks[side.block].metres <= walks.map.leaflets(side) * campaign.worth
-    })
-    and @leaflets_left >= 0
-    and @leaflets_left == campaign.leaflets - @chosen.sum(side => walks.map.leaflets(side))
+  is_sound(walks, campaign, @chosen)
+    and @leaflets_left == left_over(walks, campaign, @chosen)
     and (every cluster: Size { @touched.has(cluster) == touches(walks, @chosen, cluster) })
-    and every candidate in @candidates {
-      is_valid(walks, campaign, candidate)
-        and candidate.leaflets <= @leaflets_left
-        and not @chosen.has(candidate.side)
-    }
+    and are_candidates(walks, campaign, @chosen, @candidates)
 }
 
 spec fn Area.accounts_for(self, candidate: Candidate) -> Bool {
   @chosen.has(candidate.side) or @candidates.has(candidate) or candidate.leaflets > @leaflets_left
 }
 
-spec fn Area.mentions(self, side: Side) -> Int {
-  @chosen.count_of(side) + times_among(@candidates, side)
+spec fn Area.mentions(self, side: Side) -> Bool {
+  @chosen.has(side) or any candidate in @candidates { candidate.side == side }
 }
 
 spec fn Area.grew_from(self, earlier: Area) -> Bool {
-  (every side: Side { @mentions(side) <= earlier.mentions(side) }) and every candidate: Candidate {
-    if earlier.accounts_for(candidate) { @accounts_for(candidate) }
-  }
+  (every side: Side {
+    if @mentions(side) { earlier.mentions(side) }
+  })
+    and every candidate: Candidate {
+      if earlier.accounts_for(candidate) { @accounts_for(candidate) }
+    }
 }
 
-fn Area.new(walks: Sidewalks, campaign: Campaign, candidates: [Candidate]) -> Area {
-  proved require every candidate in candidates { is_valid(walks, campaign, candidate) }
+fn Area.new(
+  walks: Sidewalks,
+  campaign: Campaign,
+  chosen: [Side],
+  take candidates: List<Candidate>,
+) -> Area {
+  proved require is_sound(walks, campaign, chosen),
+    are_candidates(walks, campaign, chosen, candidates)
   claim result.is_sound(walks, campaign)
-  claim every candidate in candidates { result.accounts_for(candidate) }
-  claim every side: Side { result.mentions(side) <= times_among(candidates, side) }
+  claim result.chosen == chosen and result.candidates == old candidates
 
   var area = Area {
-    chosen: [],
-    leaflets_left: campaign.leaflets,
-    candidates: candidates.filter(candidate => candidate.leaflets <= campaign.leaflets),
+    chosen: copy chosen,
+    leaflets_left: campaign.leaflets - walks.map.leaflets_for(chosen),
+    candidates,
     gaps: List.filled(walks.corner_count, Int.max_value()),
     touched: Set(),
   }
 
   area.cover(walks, [walks.start_corner()])
+  for at, side in chosen {
+    invariant every cluster: Size {
+      area.touched.has(cluster) == touches(walks, chosen[..at], cluster)
+    }
+
+    (first, last) = walks.ends(side)
+    area.cover(walks, [first, last])
+  }
+
   area
 }
 

@@ -18,7 +18,8 @@ fn road(blocks: [(Int, Str)], extra_lines: Str = "") -> Sidewalks {
 }
 
 fn select(walks: Sidewalks, leaflets: Int, worth: Int = 100) -> Selection {
-  choose(walks, Campaign { leaflets, helpers: 1, bag: 50, worth })
+  campaign = Campaign { leaflets, helpers: 1, bag: 50, worth }
+  explain(walks, campaign, choose(walks, campaign))
 }
 
 fn chosen_blocks(walks: Sidewalks, leaflets: Int, worth: Int = 100) -> List<Int> {
@@ -82,6 +83,16 @@ test "a side that can't be chosen is listed with the reason" {
       LeftOut { side: Side { block: 2, hand: :left }, obstacle: :too_sparse },
     ],
   }
+}
+
+test "a choice goes on from the sides that are covered, and passes over those that are barred" {
+  walks = road([(100, "10"), (100, "10"), (100, "10"), (100, "10")])
+  sides = walks.map.sides().filter(side => side.hand is :left)
+  campaign = Campaign { leaflets: 30, helpers: 1, bag: 50, worth: 10 }
+  barred = Set.of([sides[1]])
+  expect choose(walks, campaign, [], barred) == [sides[0]]
+  expect choose(walks, campaign, [sides[2]], barred) == [sides[2], sides[0], sides[3]]
+  expect choose(walks, campaign, sides[2..]) == [sides[2], sides[3], sides[0]]
 }
 
 // An empty lane, and a street of houses at its end, with the same mailboxes on every side. The lane
@@ -177,7 +188,7 @@ const millbrook: [u8] = embed "../examples/millbrook.txt"
 test "nearly all of the dentist's leaflets go out with a low --worth" {
   walks = Sidewalks(map_file.parse(millbrook.utf8_lossy()))
   campaign = Campaign { leaflets: 3000, helpers: 4, bag: 250, worth: each(8, 10) }
-  expect choose(walks, campaign).chosen.sum(side => Int(walks.map.leaflets(side))) >= 2950
+  expect choose(walks, campaign).sum(side => Int(walks.map.leaflets(side))) >= 2950
 }
 
 // The rest works out NOTES.md's terms from the map, without the searches that `choose` uses.
@@ -237,7 +248,7 @@ test "nobody is left holding enough leaflets for an eligible side that adjoins t
   walks = Sidewalks(map_file.parse(towns.random_town(seed, size)))
   for worth in worths {
     campaign = Campaign { leaflets, helpers: 1, bag, worth }
-    chosen = choose(walks, campaign).chosen
+    chosen = choose(walks, campaign)
     adjoining = corners_reached(walks, chosen, may_walk_blocks: false)
     for side in passed_over(walks, campaign, chosen) {
       expect not ends(walks, side).any(corner => adjoining.has(corner))
@@ -255,7 +266,7 @@ test "each side is covered, or listed once with a true reason, or needs more tha
   reachable = corners_reached(walks, [], may_walk_blocks: true)
   for worth in worths {
     campaign = Campaign { leaflets, helpers: 1, bag, worth }
-    picked = choose(walks, campaign)
+    picked = explain(walks, campaign, choose(walks, campaign))
     left_over = leaflets - picked.chosen.sum(side => Int(walks.map.leaflets(side)))
     for side in walks.map.sides() {
       needed = walks.map.leaflets(side)

@@ -199,6 +199,11 @@ fn possible_moves(map: StreetMap) -> List<Move> {
 
 pub fn Sidewalks.corner(self, curb: Curb) -> Size { @corner_by_curb[curb.number()] }
 
+// The corners at a side's first and last ends.
+pub fn Sidewalks.ends(self, side: Side) -> (Size, Size) {
+  (@corner(curb_of(side, :first)), @corner(curb_of(side, :last)))
+}
+
 // Corners are in one cluster if crossings alone lead from one to the other. Its number is less than
 // `corner_count`.
 pub fn Sidewalks.cluster(self, corner: Size) -> Size { @cluster_by_corner[corner] }

@@ -103,6 +103,12 @@ pub fn StreetMap.leaflets(self, side: Side) -> Count {
   @blocks[side.block].mailboxes(side.hand).leaflets()
 }
 
+pub fn StreetMap.leaflets_for(self, sides: [Side]) -> Int {
+  claim result == sides.sum(side => @takers(side))
+
+  sides.sum(side => Int(@leaflets(side)))
+}
+
 // Whether each block joins two different spots, and a junction's arms are just the ends that are
 // there.
 pub spec fn StreetMap.is_joined_up(self) -> Bool {
