@@ -1,10 +1,13 @@
 // Shortens the rounds and evens them out, by simulated annealing. Each try picks a few runs of
 // visits in one part of the map. It turns some around, and takes the others out, to put each of
-// their visits back where it fits best.
+// their visits back where it fits best. A visit that nobody has time for waits, until a try
+// near it finds it room.
 
 import random
+import ./campaign { Limits }
 import ./refills
 import ./rounds { Delivery, Visit, Workload, times, times_in_all }
+import ./streets { Side }
 
 const tries_per_visit = 1000
 const neighbor_count = 24
@@ -15,12 +18,31 @@ const oversight = 0.05
 // changes.
 const work_limit = 40_000_000
 
+// What a typical leaflet counts for, as effort, when a try would deliver less to save time.
+const leaflet_value = 40.0
+
+// A round for each helper, and the visits that are in none of them.
+pub data Sharing { rounds: List<List<Visit>>, waiting: List<Visit> = [] }
+
+pub spec fn Sharing.times(self, delivery: Delivery) -> Int {
+  times_in_all(@rounds, delivery) + times(@waiting, delivery)
+}
+
+pub spec fn are_optional(visits: [Visit], required: Set<Side>) -> Bool {
+  every visit in visits { not required.has(visit.from.side()) }
+}
+
 // One helper's round.
-data Share { helper: Size, round: List<Visit>, effort: Int }
+data Share { helper: Size, limits: Limits, round: List<Visit>, effort: Int }
+
+// New versions of a few helpers' shares, with the waiting visits that were `taken` for them, and
+// the visits that were `dropped` for lack of room.
+data Proposal { drafts: List<Share>, taken: List<Visit>, dropped: List<Visit> }
 
 type Search {
   shares: List<Share>,  // By helper.
-  helper_by_job: List<Size>,
+  waiting: List<Visit>,
+  helper_by_job: List<Size>,    // For the jobs that aren't waiting.
   neighbors: List<List<Size>>,  // For each job, the jobs nearest to it.
   rng: random.Rng,
 }
@@ -52,46 +74,84 @@ spec fn times_by(shares: [Share], helper: Int, delivery: Delivery) -> Int {
   if shares.get(helper) is some(share) { times(share.round, delivery) } else { 0 }
 }
 
+// Delivers as much as it can within each helper's limits, and then finishes as soon as it can. The
+// first rounds have to be within those limits. It does its usual work divided by `haste`.
 // The seed is fixed, so the same map and options always give the same rounds.
-pub fn improve(work: Workload, first_rounds: [List<Visit>]) -> List<List<Visit>> {
+pub fn improve(
+  work: Workload,
+  team: [Limits],
+  first: Sharing,
+  required: Set<Side> = Set(),
+  haste: Int = 1,
+) -> Sharing {
   // No delivery is lost, repeated or made up, and no more helpers are needed.
-  claim every delivery: Delivery {
-    times_in_all(result, delivery) == times_in_all(first_rounds, delivery)
-  }
+  claim every delivery: Delivery { result.times(delivery) == first.times(delivery) }
+  claim result.rounds.size == first.rounds.size
 
-  claim result.size == first_rounds.size
+  // A side that's required is never dropped.
+  claim if are_optional(first.waiting, required) { are_optional(result.waiting, required) }
 
-  if work.visits.is_empty() { return copy first_rounds }
-  var search = Search(work, first_rounds), tries = 0, work_done = 0
-  var current = total_strain(search.shares), least = current, best = copy search.shares
+  if work.visits.is_empty() { return first }
+  var search = Search(work, team, first), tries = 0, work_done = 0
+  var best = copy search.shares, best_waiting = copy first.waiting
+  var current = (work.value(first.waiting), total_strain(search.shares)), least = current
   mean_metres = F64(work.visits.sum(visit => visit.metres)) / F64(work.visits.size)
+  effort_per_value =
+    leaflet_value * F64(work.visits.sum(visit => visit.leaflets)) / F64(work.value(work.visits))
   loop {
     invariant every delivery: Delivery {
-      times_shared(search.shares, delivery) == times_in_all(first_rounds, delivery)
-        and times_shared(best, delivery) == times_in_all(first_rounds, delivery)
+      times_shared(search.shares, delivery) + times(search.waiting, delivery)
+          == first.times(delivery)
+        and times_shared(best, delivery) + times(best_waiting, delivery) == first.times(delivery)
     }
 
-    progress =
-      max(F64(tries) / F64(tries_per_visit * work.visits.size), F64(work_done) / F64(work_limit))
-    if progress >= 1.0 { return best.map(share => share.round) }
-    drafts = search.propose(work)
+    progress = max(
+      F64(tries) / F64(tries_per_visit * work.visits.size),
+      F64(work_done * haste) / F64(work_limit),
+    )
+    if progress >= 1.0 {
+      return Sharing { rounds: best.map(share => share.round), waiting: best_waiting }
+    }
+
+    Proposal { drafts, taken, dropped } = search.propose(work)
     tries += 1
     work_done += drafts.sum(draft => draft.round.size)
 
     // A try may make things worse, by about a block's walk at first, and by very little at the end.
     allowance = mean_metres * F64(0.03).pow(progress) * -(1.0 - search.rng.float()).ln()
-    old_efforts = drafts.map(draft => F64(search.shares[draft.helper].effort))
-    rise = total_strain(drafts) - old_efforts.sum(effort => strain(effort))
-    typical = old_efforts.sum() / F64(old_efforts.size)
-    if rise > strain(typical + allowance) - strain(typical) { continue }
+    loss = work.value(dropped) - work.value(taken)
+    if drafts.any(draft => not draft.limits.has_time_for(draft.effort))
+        or dropped.any(visit => required.has(visit.from.side()))
+        or search.is_much_worse(drafts, F64(loss) * effort_per_value, allowance) {
+      search.waiting.append(taken)
+      continue
+    }
 
+    current = (current.0 + loss, current.1 + search.rise_in_strain(drafts))
     search.accept(drafts)
-    current += rise
+    search.waiting.append(dropped)
     if current < least {
       least = current
       best = copy search.shares
+      best_waiting = copy search.waiting
     }
   }
+}
+
+// `loss` is how much less the drafts deliver than the shares that they'd replace.
+fn Search.is_much_worse(self, drafts: [Share], loss: F64, allowance: F64) -> Bool {
+  if loss < 0.0 { return false }
+  old_effort = drafts.sum(draft => @shares[draft.helper].effort)
+  if loss > 0.0 {
+    return loss + F64(drafts.sum(draft => draft.effort) - old_effort) > allowance
+  }
+
+  typical = F64(old_effort) / F64(drafts.size)
+  @rise_in_strain(drafts) > strain(typical + allowance) - strain(typical)
+}
+
+fn Search.rise_in_strain(self, drafts: [Share]) -> F64 {
+  total_strain(drafts) - drafts.sum(draft => strain(F64(@shares[draft.helper].effort)))
 }
 
 // The search makes the total of this small. It rises steeply, so that the rounds come out even as
@@ -100,19 +160,21 @@ fn strain(effort: F64) -> F64 { effort.powi(6) }
 
 fn total_strain(shares: [Share]) -> F64 { shares.sum(share => strain(F64(share.effort))) }
 
-fn Search.new(work: Workload, first_rounds: [List<Visit>]) -> Search {
-  claim result.is_by_helper() and result.shares.size == first_rounds.size
+fn Search.new(work: Workload, team: [Limits], first: Sharing) -> Search {
+  claim result.is_by_helper() and result.shares.size == first.rounds.size
   claim every delivery: Delivery {
-    times_shared(result.shares, delivery) == times_in_all(first_rounds, delivery)
+    times_shared(result.shares, delivery) == times_in_all(first.rounds, delivery)
   }
 
-  shares = List.filled_by(first_rounds.size, helper => {
-    round = first_rounds[helper]
-    Share { helper, round, effort: refills.round_effort(work, round) }
+  shares = List.filled_by(first.rounds.size, helper => {
+    round = first.rounds[helper]
+    limits = team[helper]
+    Share { helper, limits, round, effort: refills.round_effort(work, limits.bag, round) }
   })
 
   var search = Search {
     shares,
+    waiting: first.waiting,
     helper_by_job: List.filled(work.visits.size, Size(0)),
     neighbors: work.visits.map(visit => nearest_jobs(work, visit)),
     rng: random.new(1),
@@ -154,20 +216,30 @@ fn Search.accept(edit self, take changed: List<Share>) {
   }
 }
 
-// Returns new versions of a few helpers' shares, which have the same visits between them.
-fn Search.propose(edit self, work: Workload) -> List<Share> {
+// The visits that it takes stop waiting, so they have to be put back if it's turned down.
+fn Search.propose(edit self, work: Workload) -> Proposal {
   proved require @is_by_helper()
-  claim @shares == old @shares and are_drafts(@shares, result)
-  claim every delivery: Delivery { surplus(@shares, result, delivery) == 0 }
+  claim @shares == old @shares and are_drafts(@shares, result.drafts)
+  claim every delivery: Delivery {
+    surplus(@shares, result.drafts, delivery) + times(result.dropped, delivery)
+      == times(result.taken, delivery)
+  }
+
+  claim is_permutation(@waiting + result.taken, old @waiting)
 
   center = @rng.below(work.visits.size)
-  var drafts = List<Share>(), loose = List<Visit>()
+  var drafts = List<Share>(), loose = List<Visit>(), taken = List<Visit>(), dropped = List<Visit>()
   for _ in 0..1 + @rng.below(3) {
     invariant every delivery: Delivery {
       surplus(@shares, drafts, delivery) + times(loose, delivery) == 0
     }
 
     job = @neighbors[center][@rng.below(@neighbors[center].size)]
+    if @waiting.find_where(visit => visit.job == job) is some(at) {
+      taken.push(@waiting.swap_remove(at))
+      continue
+    }
+
     index = @draft_of(edit drafts, @helper_by_job[job])
     spec before = drafts
     loosen(edit drafts[index].round, job, edit loose, edit @rng)
@@ -175,21 +247,23 @@ fn Search.propose(edit self, work: Workload) -> List<Share> {
   }
 
   // This gives a helper who has too little to do a chance of some work from elsewhere.
-  if @rng.chance(0.1) { _ = @draft_of(edit drafts, @rng.below(@shares.size)) }
+  if drafts.is_empty() or @rng.chance(0.1) { _ = @draft_of(edit drafts, @rng.below(@shares.size)) }
 
   update_efforts(work, edit drafts)
+  loose.extend(taken)
   @rng.shuffle(edit loose)
   for at, visit in loose {
     invariant every delivery: Delivery {
-      surplus(@shares, drafts, delivery) + times(loose[at..], delivery) == 0
+      surplus(@shares, drafts, delivery) + times(loose[at..], delivery) + times(dropped, delivery)
+        == times(taken, delivery)
     }
 
-    put_back(work, edit drafts, visit, edit @rng)
+    if not put_back(work, edit drafts, visit, edit @rng) { dropped.push(visit) }
   }
 
   update_efforts(work, edit drafts)
 
-  drafts
+  Proposal { drafts, taken, dropped }
 }
 
 // Picks a run of visits around a job, and turns it around or takes it out.
@@ -224,7 +298,9 @@ fn update_efforts(work: Workload, edit drafts: [Share]) {
     times_shared(drafts, delivery) == times_shared(old drafts, delivery)
   }
 
-  for edit draft in drafts { draft.effort = refills.round_effort(work, draft.round) }
+  for edit draft in drafts {
+    draft.effort = refills.round_effort(work, draft.limits.bag, draft.round)
+  }
 }
 
 // Returns where a helper's share is among the drafts, and adds it if it isn't there yet.
@@ -243,25 +319,50 @@ fn Search.draft_of(self, edit drafts: List<Share>, helper: Size) -> Size {
 // A way to add a visit to a round, and the walking that it adds.
 data Insertion { index: Size, is_reversed: Bool, metres: Int }
 
-// Refills are ignored here. They're worked out again once every visit is back.
-fn put_back(work: Workload, edit drafts: [Share], visit: Visit, edit rng: random.Rng) {
+// Returns false if it fits nowhere. Refills don't count in choosing the place, but only in whether
+// there's time. They're worked out again once every visit is back.
+fn put_back(work: Workload, edit drafts: [Share], visit: Visit, edit rng: random.Rng) -> Bool {
   claim helpers(drafts) == helpers(old drafts)
   claim every delivery: Delivery {
-    times_shared(drafts, delivery) == times_shared(old drafts, delivery) + times([visit], delivery)
+    times_shared(drafts, delivery)
+      == times_shared(old drafts, delivery) + if result { times([visit], delivery) } else { 0 }
   }
 
   insertions = drafts.map(draft => cheap_insertion(work, draft.round, visit, edit rng))
-  best = List.filled_by(drafts.size, index => index).min_by(index => {
-    effort = drafts[index].effort
-    strain(F64(effort + insertions[index].metres + visit.effort())) - strain(F64(effort))
-  }) else panic("the visit came from one of the drafts")
+  var choices = List.filled_by(drafts.size, index => index)
+  loop {
+    invariant helpers(drafts) == helpers(old drafts)
+    invariant every delivery: Delivery {
+      times_shared(drafts, delivery) == times_shared(old drafts, delivery)
+    }
 
-  insertion = insertions[best]
-  drafts[best].round.insert(
-    insertion.index,
-    if insertion.is_reversed { visit.reversed() } else { visit },
-  )
-  drafts[best].effort += insertion.metres + visit.effort()
+    best = choices.find_min_by(index => {
+      effort = drafts[index].effort
+      strain(F64(effort + insertions[index].metres + visit.effort())) - strain(F64(effort))
+    }) else return false
+
+    choice = choices.remove(best)
+    if drafts[choice].try_insert(work, visit, insertions[choice]) { return true }
+  }
+}
+
+fn Share.try_insert(edit self, work: Workload, visit: Visit, insertion: Insertion) -> Bool {
+  claim @helper == old @helper
+  claim every delivery: Delivery {
+    times(@round, delivery)
+      == times(old @round, delivery) + if result { times([visit], delivery) } else { 0 }
+  }
+
+  estimate = @effort + insertion.metres + visit.effort()
+  if visit.leaflets > @limits.bag or not @limits.has_time_for(estimate) { return false }
+  @round.insert(insertion.index, if insertion.is_reversed { visit.reversed() } else { visit })
+  if refills.takes_too_long(work, @limits, @round) {
+    _ = @round.remove(insertion.index)
+    return false
+  }
+
+  @effort = estimate
+  true
 }
 
 // It sometimes overlooks the cheapest, or an order that walks farther to refill more cheaply would

@@ -2,8 +2,8 @@
 
 part proofs/planner
 
-import ./annealing
-import ./campaign { Campaign }
+import ./annealing { Sharing }
+import ./campaign { Campaign, Limits }
 import ./plan { Leg, Plan, Route, mailboxes_served, times_delivered }
 import ./refills { Trip, load }
 import ./rounds { Delivery, Visit, Workload, times, times_in_all }
@@ -49,8 +49,10 @@ fn unchecked_plan(walks: Sidewalks, campaign: Campaign) -> Plan {
   claim result.routes.size <= campaign.helpers
 
   chosen = selection.choose(walks, campaign)
-  work = Workload(walks, chosen, campaign.bag)
-  drafts = annealing.improve(work, first_rounds(walks.map, work, campaign.helpers))
+  work = Workload(walks, chosen)
+  first = Sharing { rounds: first_rounds(walks.map, work, campaign.helpers) }
+  team = first.rounds.map(_ => Limits { bag: campaign.bag })
+  drafts = annealing.improve(work, team, first, Set.of(chosen)).rounds
   proof same_sides(walks.map, work.visits, drafts)
   prove every side: Side { visits_to(work.visits, side) == chosen.count_of(side) }
 
@@ -61,7 +63,7 @@ fn unchecked_plan(walks: Sidewalks, campaign: Campaign) -> Plan {
         == drafts[..at].sum(done => visits_to(done, side))
     }
 
-    if not round.is_empty() { routes.push(route_for(walks, work, round)) }
+    if not round.is_empty() { routes.push(route_for(walks, work, campaign.bag, round)) }
   }
 
   Plan { selection: selection.explain(walks, campaign, chosen), routes }
@@ -116,13 +118,13 @@ fn bearing(map: StreetMap, visit: Visit) -> F64 {
 }
 
 // Fills in the refills, and the walks between a round's deliveries.
-fn route_for(walks: Sidewalks, work: Workload, round: [Visit]) -> Route {
+fn route_for(walks: Sidewalks, work: Workload, bag: Int, round: [Visit]) -> Route {
   proved require not round.is_empty(), are_on(walks.map, round), work.start.place == streets.start
   claim result.is_loop(walks)
   claim every side: Side { result.times_delivered(side) == visits_to(round, side) }
-  claim every leg in result.legs { mailboxes_served(walks.map, leg.moves) <= work.bag }
+  claim every leg in result.legs { mailboxes_served(walks.map, leg.moves) <= bag }
 
-  trips = refills.cut_into_trips(work, round)
+  trips = refills.cut_into_trips(work, bag, round)
   prove every trip in trips { are_on(walks.map, trip.visits) }
   var legs = List<Leg>()
   for at, trip in trips {

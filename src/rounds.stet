@@ -3,6 +3,7 @@
 
 import ./distances { Distances, Spot }
 import ./effort
+import ./selection { half_value_metres }
 import ./sidewalks { Curb, Sidewalks, curb_of }
 import ./streets { Side, StreetMap }
 
@@ -34,13 +35,12 @@ pub data Workload {
   start: Depot,
   nearby_depots: List<List<Depot>>,  // By spot, for the start and the ends of the visits.
   distances: Distances,
-  bag: Int,
 }
 
 const nearby_depot_count = 3
 
-pub fn Workload.new(walks: Sidewalks, chosen: [Side], bag: Int) -> Workload {
-  claim result.bag == bag and result.start.place == streets.start
+pub fn Workload.new(walks: Sidewalks, chosen: [Side]) -> Workload {
+  claim result.start.place == streets.start
   claim result.visits.map(visit => visit.from.side()) == chosen
   claim every visit in result.visits { visit.is_on(walks.map) }
 
@@ -81,7 +81,7 @@ pub fn Workload.new(walks: Sidewalks, chosen: [Side], bag: Int) -> Workload {
   })
 
   start = Depot { place: streets.start, spot: distances.spot(walks.start_corner()) }
-  Workload { visits, start, nearby_depots, distances, bag }
+  Workload { visits, start, nearby_depots, distances }
 }
 
 // For each of the corners, the few places that are the shortest walk from it, nearest first.
@@ -113,12 +113,25 @@ pub fn Visit.reversed(self) -> Visit {
 
 pub fn Visit.effort(self) -> Int { @metres + effort.per_leaflet * @leaflets }
 
+// What some visits count for when there isn't time for all, in thousandths of a leaflet that's
+// delivered at the start.
+pub fn Workload.value(self, visits: [Visit]) -> Int {
+  visits.sum(visit => {
+    from_start = @metres_via(visit.entry, @start, visit.exit) / 2
+    (1000 * visit.leaflets * half_value_metres).ceil_div(half_value_metres + from_start)
+  })
+}
+
 // The depot that's least out of the way between two spots, of those that are near either.
 pub fn Workload.depot_between(self, from: Spot, to: Spot) -> Depot {
-  var best = @start
+  var best = @start, least = @metres_via(from, @start, to)
   for spot in [from, to] {
     for depot in @nearby_depots[spot] {
-      if @metres_via(from, depot, to) < @metres_via(from, best, to) { best = depot }
+      metres = @metres_via(from, depot, to)
+      if metres < least {
+        best = depot
+        least = metres
+      }
     }
   }
 

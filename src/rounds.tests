@@ -9,7 +9,7 @@ test "distances aren't worked out between boxes that are far from the work" {
     }
   }
 
-  work = Workload(towns.even_town(20, boxes), [Side { block: 0, hand: :left }], 50)
+  work = Workload(towns.even_town(20, boxes), [Side { block: 0, hand: :left }])
   expect work.distances.spot_count < 10
 }
 
@@ -20,7 +20,7 @@ test "the boxes that are considered for a refill are the nearest" (seed: Int) {
   }
 
   walks = towns.even_town(4, boxes)
-  work = Workload(walks, rng.sample(walks.map.sides(), 3), 50)
+  work = Workload(walks, rng.sample(walks.map.sides(), 3))
   for visit in work.visits + work.visits.map(visit => visit.reversed()) {
     metres = walks.metres_from(walks.corner(visit.from))
     places = List.filled_by(walks.map.places.size, place => {

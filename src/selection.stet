@@ -6,7 +6,7 @@ import ./sidewalks { Sidewalks, curb_of }
 import ./streets { Count, End, Side }
 
 // A mailbox this far from the start is worth half as much as one next door.
-const half_value_metres = 500
+pub const half_value_metres = 500
 
 // Limits the time and memory of a trial that makes one loss after another.
 const max_forks = 50

@@ -3,6 +3,7 @@
 import unicode
 import unicode/wrapping
 import ./directions
+import ./effort
 import ./plan { Route }
 import ./streets { StreetMap }
 
@@ -48,8 +49,7 @@ pub fn kilometres(metres: Int) -> Text {
   "{(tenths / 10).with_commas()}.{tenths % 10} km"
 }
 
-// It's only an estimate, so it's rounded up to five minutes.
 pub fn hours(minutes: Int) -> Text {
-  rounded = minutes.round_up(5)
+  rounded = minutes.round_up(effort.rounding_minutes)
   if rounded < 60 { "{rounded} min" } else { "{rounded / 60} h {(rounded % 60).zero_pad(2)} min" }
 }
