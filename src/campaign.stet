@@ -5,12 +5,15 @@ import ./effort
 // The range only keeps sums and products from overflowing.
 pub type Amount = Int where 1 <= it <= 1_000_000_000
 
+// `bag` and `minutes` are for helpers without names. The members of a team have their own.
 pub data Campaign {
   leaflets: Amount,
   helpers: Amount,
   bag: Amount,    // How many leaflets a bag holds.
   worth: Amount,  // How many metres of walking it's worth to deliver one leaflet.
-}
+  minutes: Amount? = none,
+  team: List<Member> = [],
+} where team.is_empty() or team.size == helpers
 
 // How many leaflets a helper can carry, and how long they may be out.
 pub data Limits { bag: Amount, minutes: Amount? = none }
@@ -26,4 +29,17 @@ pub fn Limits.most_effort(self) -> Int? {
 pub fn Limits.has_time_for(self, work: Int) -> Bool {
   most = @most_effort() else return true
   work <= most
+}
+
+// Helpers are numbered from 0.
+pub fn Campaign.limits_of(self, helper: Int) -> Limits {
+  if @team.get(helper) is some(member) { return member.limits }
+  Limits { bag: @bag, minutes: @minutes }
+}
+
+pub fn Campaign.largest_bag(self) -> Amount {
+  claim every helper in 0..@helpers { @limits_of(helper).bag <= result }
+  claim any helper in 0..@helpers { @limits_of(helper).bag == result }
+
+  @limits_of(@team.find_max_by(member => member.limits.bag) else 0).bag
 }

@@ -5,10 +5,10 @@ import ./selection { Selection }
 import ./sidewalks { Move, Sidewalks }
 import ./streets { Side, StreetMap }
 
-// There's a route for each helper who's needed.
+// There's a route for each helper who's needed, in the helpers' order.
 pub data Plan { selection: Selection, routes: List<Route> }
 
-pub data Route { legs: List<Leg> }
+pub data Route { helper: Size, legs: List<Leg> }
 
 // The stretch between two of the map's places, which is done with one filling of the bag.
 pub data Leg { from: Size, to: Size, moves: List<Move> }
@@ -30,10 +30,11 @@ pub fn Route.metres(self, map: StreetMap) -> Int {
   @legs.sum(leg => leg.moves.sum(move => move.metres(map)))
 }
 
-pub fn Route.minutes(self, map: StreetMap) -> Int {
-  total = @metres(map) + effort.per_leaflet * @leaflets(map) + effort.per_bag * @legs.size
-  total.ceil_div(effort.per_minute)
+pub fn Route.effort(self, map: StreetMap) -> Int {
+  @metres(map) + effort.per_leaflet * @leaflets(map) + effort.per_bag * @legs.size
 }
+
+pub fn Route.minutes(self, map: StreetMap) -> Int { @effort(map).ceil_div(effort.per_minute) }
 
 pub fn Plan.legs(self) -> List<Leg> { @routes.flat_map(route => route.legs) }
 

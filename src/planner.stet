@@ -63,7 +63,7 @@ fn unchecked_plan(walks: Sidewalks, campaign: Campaign) -> Plan {
         == drafts[..at].sum(done => visits_to(done, side))
     }
 
-    if not round.is_empty() { routes.push(route_for(walks, work, campaign.bag, round)) }
+    if not round.is_empty() { routes.push(route_for(walks, work, at, campaign.bag, round)) }
   }
 
   Plan { selection: selection.explain(walks, campaign, chosen), routes }
@@ -118,9 +118,9 @@ fn bearing(map: StreetMap, visit: Visit) -> F64 {
 }
 
 // Fills in the refills, and the walks between a round's deliveries.
-fn route_for(walks: Sidewalks, work: Workload, bag: Int, round: [Visit]) -> Route {
+fn route_for(walks: Sidewalks, work: Workload, helper: Size, bag: Int, round: [Visit]) -> Route {
   proved require not round.is_empty(), are_on(walks.map, round), work.start.place == streets.start
-  claim result.is_loop(walks)
+  claim result.helper == helper and result.is_loop(walks)
   claim every side: Side { result.times_delivered(side) == visits_to(round, side) }
   claim every leg in result.legs { mailboxes_served(walks.map, leg.moves) <= bag }
 
@@ -138,7 +138,7 @@ fn route_for(walks: Sidewalks, work: Workload, bag: Int, round: [Visit]) -> Rout
     legs.push(leg_for(walks, trip))
   }
 
-  Route { legs }
+  Route { helper, legs }
 }
 
 fn leg_for(walks: Sidewalks, trip: Trip) -> Leg {

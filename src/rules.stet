@@ -6,7 +6,13 @@ import ./plan { Leg, Plan, Route }
 import ./sidewalks { Move, Sidewalks }
 import ./streets { Side, StreetMap }
 
-pub type Rule = delivered_once | continuous | safe_crossings | fits_the_bag | within_supplies
+pub type Rule =
+  | delivered_once
+  | continuous
+  | safe_crossings
+  | fits_the_bag
+  | within_supplies
+  | in_time
 
 // Returns the first rule that the plan breaks.
 pub fn broken_rule(walks: Sidewalks, campaign: Campaign, plan: Plan) -> Rule? {
@@ -18,13 +24,24 @@ pub fn broken_rule(walks: Sidewalks, campaign: Campaign, plan: Plan) -> Rule? {
 
   if not plan.routes.all(route => is_a_loop(walks, route)) { return :continuous }
   if not legs.all(leg => leg.moves.all(move => is_safe(map, move))) { return :safe_crossings }
-  if legs.any(leg => leaflets_needed(map, leg) > campaign.bag) { return :fits_the_bag }
+  for route in plan.routes {
+    limits = campaign.limits_of(route.helper)
+    if route.legs.any(leg => leaflets_needed(map, leg) > limits.bag) { return :fits_the_bag }
+    if limits.minutes is some(most) and route.minutes(map).round_up(5) > most { return :in_time }
+  }
+
   if legs.sum(leg => leaflets_needed(map, leg)) > campaign.leaflets
-      or plan.routes.size > campaign.helpers {
+      or not has_helpers(campaign, plan.routes) {
     return :within_supplies
   }
 
   none
+}
+
+// Whether each route has a helper of its own.
+fn has_helpers(campaign: Campaign, routes: [Route]) -> Bool {
+  routes.all(route => route.helper < campaign.helpers)
+    and Set.of(routes.map(route => route.helper)).size == routes.size
 }
 
 fn delivers_once(chosen: [Side], delivered: [Side]) -> Bool {

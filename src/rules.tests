@@ -1,3 +1,4 @@
+import ./campaign { Limits, Member }
 import ./map_file
 import ./selection { Selection }
 import ./sidewalks { Action, Curb }
@@ -41,11 +42,11 @@ fn verdict(
   legs: [Leg],
   campaign: Campaign = roomy,
   chosen: [Hand] = Hand.all,
-  idle: Int = 0,
+  idle: [Size] = [],
 ) -> Rule? {
   selection = Selection { chosen: chosen.map(hand => Side { block: 0, hand }), left_out: [] }
-  var routes: List<Route> = [Route { legs: copy legs }]
-  routes.grow_by(idle, Route { legs: [] })
+  var routes: List<Route> = [Route { helper: 0, legs: copy legs }]
+  routes.append(idle.map(helper => Route { helper, legs: [] }))
   broken_rule(Sidewalks(map_file.parse(high_street)), campaign, Plan { selection, routes })
 }
 
@@ -87,5 +88,17 @@ test "too many leaflets or helpers are caught" {
   legs = [outward(), homeward()]
   expect verdict(legs, Campaign { ..roomy, bag: 9 }) == :fits_the_bag
   expect verdict(legs, Campaign { ..roomy, leaflets: 17 }) == :within_supplies
-  expect verdict(legs, idle: 1) == :within_supplies
+  expect verdict(legs, idle: [1]) == :within_supplies
+  expect verdict(legs, Campaign { ..roomy, helpers: 2 }, idle: [0]) == :within_supplies
+}
+
+fn with_ann(limits: Limits) -> Campaign {
+  Campaign { ..roomy, team: [Member { name: "Ann", limits }] }
+}
+
+test "a route that's too much for its own helper is caught" {
+  legs = [outward(), homeward()]  // They take 14 minutes.
+  expect verdict(legs, with_ann(Limits { bag: 10, minutes: 15 })) is none
+  expect verdict(legs, with_ann(Limits { bag: 10, minutes: 14 })) == :in_time
+  expect verdict(legs, with_ann(Limits { bag: 9 })) == :fits_the_bag
 }
