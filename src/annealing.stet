@@ -93,8 +93,8 @@ pub fn improve(
 
   if work.visits.is_empty() { return first }
   var search = Search(work, team, first), tries = 0, work_done = 0
-  var best = copy search.shares, best_waiting = copy first.waiting
-  var current = (work.value(first.waiting), total_strain(search.shares)), least = current
+  var best = copy search.shares, best_waiting = copy search.waiting
+  var current = (work.value(search.waiting), total_strain(search.shares)), least = current
   mean_metres = F64(work.visits.sum(visit => visit.metres)) / F64(work.visits.size)
   effort_per_value =
     leaflet_value * F64(work.visits.sum(visit => visit.leaflets)) / F64(work.value(work.visits))
@@ -163,18 +163,19 @@ fn total_strain(shares: [Share]) -> F64 { shares.sum(share => strain(F64(share.e
 fn Search.new(work: Workload, team: [Limits], first: Sharing) -> Search {
   claim result.is_by_helper() and result.shares.size == first.rounds.size
   claim every delivery: Delivery {
-    times_shared(result.shares, delivery) == times_in_all(first.rounds, delivery)
+    times_shared(result.shares, delivery) + times(result.waiting, delivery) == first.times(delivery)
   }
 
-  shares = List.filled_by(first.rounds.size, helper => {
+  var shares = List.filled_by(first.rounds.size, helper => {
     round = first.rounds[helper]
     limits = team[helper]
     Share { helper, limits, round, effort: refills.round_effort(work, limits.bag, round) }
   })
 
+  waiting = fill_up(work, edit shares, first.waiting.sorted_by(visit => visit.job))
   var search = Search {
     shares,
-    waiting: first.waiting,
+    waiting,
     helper_by_job: List.filled(work.visits.size, Size(0)),
     neighbors: work.visits.map(visit => nearest_jobs(work, visit)),
     rng: random.new(1),
@@ -182,6 +183,54 @@ fn Search.new(work: Workload, team: [Limits], first: Sharing) -> Search {
 
   search.accept(shares)
   search
+}
+
+// Adds each visit that there's room for, and returns the rest. If anybody has time for one of them
+// as one more bag, at least one is added. The planner relies on that to finish.
+fn fill_up(work: Workload, edit shares: [Share], visits: [Visit]) -> List<Visit> {
+  claim helpers(shares) == helpers(old shares)
+  claim every visit in result { visits.has(visit) }
+  claim every delivery: Delivery {
+    times_shared(shares, delivery) + times(result, delivery)
+      == times_shared(old shares, delivery) + times(visits, delivery)
+  }
+
+  var rest = List<Visit>(), rng = random.new(1)
+  for at, visit in visits {
+    invariant helpers(shares) == helpers(old shares)
+    invariant every delivery: Delivery {
+      times_shared(shares, delivery) + times(rest, delivery)
+        == times_shared(old shares, delivery) + times(visits[..at], delivery)
+    }
+
+    if not put_back(work, edit shares, visit, edit rng) and not put_last(work, edit shares, visit) {
+      rest.push(visit)
+    }
+  }
+
+  update_efforts(work, edit shares)
+  rest
+}
+
+// The end of a round may be a longer walk than the cheapest place, but need a shorter refill.
+fn put_last(work: Workload, edit shares: [Share], visit: Visit) -> Bool {
+  claim helpers(shares) == helpers(old shares)
+  claim every delivery: Delivery {
+    times_shared(shares, delivery)
+      == times_shared(old shares, delivery) + if result { times([visit], delivery) } else { 0 }
+  }
+
+  for index in 0..shares.size {
+    invariant helpers(shares) == helpers(old shares)
+    invariant every delivery: Delivery {
+      times_shared(shares, delivery) == times_shared(old shares, delivery)
+    }
+
+    at_the_end = Insertion { index: shares[index].round.size, is_reversed: false, metres: 0 }
+    if shares[index].try_insert(work, visit, at_the_end) { return true }
+  }
+
+  false
 }
 
 fn nearest_jobs(work: Workload, visit: Visit) -> List<Size> {

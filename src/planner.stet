@@ -2,8 +2,10 @@
 
 part proofs/planner
 
-import ./annealing { Sharing }
-import ./campaign { Campaign, Limits }
+import ./annealing
+import ./campaign { Campaign }
+import ./first_rounds
+import ./free_time
 import ./plan { Leg, Plan, Route, mailboxes_served, times_delivered }
 import ./refills { Trip, load }
 import ./rounds { Delivery, Visit, Workload, times, times_in_all }
@@ -29,44 +31,83 @@ fn unchecked_plan(walks: Sidewalks, campaign: Campaign) -> Plan {
   claim selection.is_sound(walks, campaign, result.selection.chosen)
   claim selection.is_complete(walks, campaign, result.selection.chosen, Set())
   claim result.selection.is_explained(walks, campaign)
+  claim are_routes_for(walks, campaign, result.selection.chosen, result.routes)
 
+  draft = no_draft.revised(walks, campaign, selection.choose(walks, campaign))
+  Plan { selection: selection.explain(walks, campaign, draft.chosen), routes: draft.routes }
+}
+
+spec fn are_routes_for(
+  walks: Sidewalks,
+  campaign: Campaign,
+  chosen: [Side],
+  routes: [Route],
+) -> Bool {
   // Each chosen side is delivered exactly once, and no other side is.
-  claim every side: Side {
-    result.routes.sum(route => route.times_delivered(side))
-      == Int(result.selection.chosen.has(side))
+  deliver_once = every side: Side {
+    routes.sum(route => route.times_delivered(side)) == Int(chosen.has(side))
   }
 
   // Each route is one unbroken walk from the start and back, and crosses busy roads only at listed
   // crossings.
-  claim every route in result.routes { route.is_loop(walks) }
+  are_loops = every route in routes { route.is_loop(walks) }
 
-  // No stretch between refills needs more than a bag.
-  claim every route in result.routes {
-    every leg in route.legs { mailboxes_served(walks.map, leg.moves) <= campaign.bag }
+  // No stretch between refills needs more than that helper's bag holds.
+  fit_the_bags = every route in routes {
+    every leg in route.legs {
+      mailboxes_served(walks.map, leg.moves) <= campaign.limits_of(route.helper).bag
+    }
   }
 
-  // There's a helper for each route.
-  claim result.routes.size <= campaign.helpers
+  // Each route has a helper of its own, and they're in order.
+  have_helpers = routes.size <= campaign.helpers and every i, route in routes {
+    route.helper < campaign.helpers and every j in 0..i { routes[j].helper < route.helper }
+  }
 
-  chosen = selection.choose(walks, campaign)
-  work = Workload(walks, chosen)
-  first = Sharing { rounds: first_rounds(walks.map, work, campaign.helpers) }
-  team = first.rounds.map(_ => Limits { bag: campaign.bag })
-  drafts = annealing.improve(work, team, first, Set.of(chosen)).rounds
-  proof same_sides(walks.map, work.visits, drafts)
-  prove every side: Side { visits_to(work.visits, side) == chosen.count_of(side) }
+  deliver_once and are_loops and fit_the_bags and have_helpers
+}
+
+// A plan that may yet get more sides.
+data Draft { chosen: List<Side>, routes: List<Route> }
+
+const no_draft = Draft { chosen: [], routes: [] }
+
+spec fn Draft.is_sound(self, walks: Sidewalks, campaign: Campaign) -> Bool {
+  selection.is_sound(walks, campaign, @chosen) and are_routes_for(walks, campaign, @chosen, @routes)
+}
+
+// Beginning from this draft's routes, covers as many of the `offered` sides as there's time for.
+fn Draft.revised(
+  self,
+  walks: Sidewalks,
+  campaign: Campaign,
+  offered: [Side],
+  haste: Int = 1,
+) -> Draft {
+  proved require selection.is_sound(walks, campaign, offered)
+  claim result.is_sound(walks, campaign)
+
+  work = Workload(walks, offered)
+  days = free_time.days(walks.map, campaign, @routes, idle: offered.size)
+  first = first_rounds.sketch(walks.map, work, days, @routes)
+  sharing = annealing.improve(work, days.map(day => day.limits), first, Set.of(@chosen), haste)
+  proof same_sides(walks.map, work.visits, sharing.rounds + [sharing.waiting])
+  prove every side: Side { visits_to(work.visits, side) == offered.count_of(side) }
 
   var routes = List<Route>()
-  for at, round in drafts {
+  for helper, round in sharing.rounds {
     invariant every side: Side {
       routes.sum(route => route.times_delivered(side))
-        == drafts[..at].sum(done => visits_to(done, side))
+        == sharing.rounds[..helper].sum(done => visits_to(done, side))
     }
 
-    if not round.is_empty() { routes.push(route_for(walks, work, at, campaign.bag, round)) }
+    if not round.is_empty() {
+      routes.push(route_for(walks, work, helper, days[helper].limits.bag, round))
+    }
   }
 
-  Plan { selection: selection.explain(walks, campaign, chosen), routes }
+  waiting = Set.of(sharing.waiting.map(visit => visit.from.side()))
+  Draft { chosen: offered.filter(side => not waiting.has(side)), routes }
 }
 
 spec fn visits_to(visits: [Visit], side: Side) -> Int {
@@ -75,46 +116,6 @@ spec fn visits_to(visits: [Visit], side: Side) -> Int {
 
 spec fn are_on(map: StreetMap, visits: [Visit]) -> Bool {
   every visit in visits { visit.is_on(map) }
-}
-
-fn first_rounds(map: StreetMap, work: Workload, helpers: Int) -> List<List<Visit>> {
-  claim result.size <= helpers
-  claim every delivery: Delivery {
-    times_in_all(result, delivery) == times(work.visits, delivery)
-  }
-
-  share_out(map, work.visits, helpers).map(share => work.nearest_first(share))
-}
-
-// Cuts the area like a cake around the start, into slices of about equal effort.
-fn share_out(map: StreetMap, visits: [Visit], helpers: Int) -> List<List<Visit>> {
-  claim result.size <= helpers
-  claim every delivery: Delivery { times_in_all(result, delivery) == times(visits, delivery) }
-
-  var shares = List.filled(min(helpers, visits.size), List<Visit>()), done = 0
-  total = visits.sum(visit => visit.effort())
-  around = visits.sorted_by(visit => bearing(map, visit))
-  for at, visit in around {
-    invariant every delivery: Delivery {
-      times_in_all(shares, delivery) == times(around[..at], delivery)
-    }
-
-    share = (done + visit.effort() / 2).mul_div(shares.size, total, :down)
-      else panic("a part of the total is less than the total")
-    shares[share].push(visit)
-    done += visit.effort()
-  }
-
-  shares
-}
-
-// The angle at which the middle of a visit's block lies from the start.
-fn bearing(map: StreetMap, visit: Visit) -> F64 {
-  start = map.junctions[map.places[streets.start].junction]
-  block = map.blocks[visit.from.block]
-  first = start.heading_to(map.junctions[block.first])
-  last = start.heading_to(map.junctions[block.last])
-  F64(first.north + last.north).atan2(F64(first.east + last.east))
 }
 
 // Fills in the refills, and the walks between a round's deliveries.
