@@ -1,8 +1,14 @@
 // How long the work takes. Effort is time, counted as the metres that could be walked in it.
 
+import ./streets { Side, StreetMap }
+
 pub const per_minute = 80
 pub const per_leaflet = 20
 pub const per_bag = 160
 
 // A time is only an estimate, so it's printed rounded up to this many minutes.
 pub const rounding_minutes = 5
+
+pub fn of_delivering(map: StreetMap, side: Side) -> Int {
+  map.blocks[side.block].metres + per_leaflet * map.leaflets(side)
+}

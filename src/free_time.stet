@@ -39,6 +39,6 @@ pub fn out_of_time(walks: Sidewalks, campaign: Campaign, routes: [Route]) -> Set
 // Filling a bag, and walking out to a side, along it and back. It's none if there's no safe walk.
 fn errand_effort(walks: Sidewalks, from_start: [Int?], side: Side) -> Int? {
   (first, last) = walks.ends(side)
-  metres = (try from_start[first]) + walks.map.blocks[side.block].metres + (try from_start[last])
-  effort.per_bag + metres + effort.per_leaflet * walks.map.leaflets(side)
+  walk = (try from_start[first]) + (try from_start[last])
+  effort.per_bag + walk + effort.of_delivering(walks.map, side)
 }

@@ -14,6 +14,7 @@ data Options {
   leaflets: Amount,     // how many leaflets there are
   helpers: Amount = 1,  // how many people deliver them
   bag: Amount = 250,    // how many leaflets a bag holds
+  minutes: Amount?,     // the longest that a helper may be out
   worth: Amount = 100,  // how many metres it's worth walking for one leaflet
 }
 
@@ -39,6 +40,7 @@ fn main() -> u8 {
     helpers: options.helpers,
     bag: options.bag,
     worth: options.worth,
+    minutes: options.minutes,
   }
 
   plan = planner.make_plan(walks, campaign)

@@ -70,7 +70,13 @@ test "a mistake prints no sheets, and has an exit code" with scenarios {
     bad = run_command("bad --leaflets 9")
     expect bad.exit_code == 1 and bad.stdout == ""
     expect bad.stderr.starts_with("leaflets: line 2 of the map: expected: street NAME")
-    for options in ["", "--leaflets 0", "--leaflets 9 --bag 0", "--leaflets 9 --helpers -1"] {
+    for options in [
+      "",
+      "--leaflets 0",
+      "--leaflets 9 --bag 0",
+      "--leaflets 9 --helpers -1",
+      "--leaflets 9 --minutes 0",
+    ] {
       expect run_command("close {options}").exit_code == 2
     }
   })
@@ -603,6 +609,114 @@ test "a name that would lose letters is refused" with scenarios {
     3,
     "put a name that has an apostrophe or a backslash in double quotes. Single quotes won't do",
   )
+}
+
+const two_roads = """
+  junction w -400 0
+  junction m 0 0
+  junction e 100 0
+  street "West Road" m w 400 left 0 right 72
+  street "East Road" m e 100 left 10 right 0
+  start Surgery m north
+  """
+
+test "a printed time may equal --minutes" with scenarios {
+  expect_plan(
+    two_roads.replace("72", "60"),
+    "--leaflets 100 --minutes 35",
+    """
+      LEAFLET PLAN
+      It uses 70 of 100 leaflets, on 2 street sides, with 1 of 1 helper. Of 1.0 km on
+      foot, 0.5 km is spent delivering.
+
+      Helper  Leaflets  Bags  Distance    Time
+           1        70     1    1.0 km  35 min
+
+      LEAFLETS TO PUT OUT
+          70 at Surgery (north corner of West Road and East Road)
+
+      STREETS COVERED
+      Street     Sides  Leaflets
+      East Road      1        10
+      West Road      1        60
+      \u{c}
+      HELPER 1 OF 1
+      70 leaflets, 1.0 km, about 35 min
+
+      BAG 1 OF 1: Take 70 leaflets at Surgery (north corner of West Road and East
+                  Road).
+         1. [ ] DELIVER  From here, go east along East Road, north side, for 100 m to
+                         its end. 10 leaflets, on your left.
+         2.     walk     Turn around and go west along East Road, north side, for
+                         100 m to West Road.
+         3. [ ] DELIVER  Keep straight on and go west along West Road, north side, for
+                         400 m to its end. 60 leaflets, on your right.
+         4.     walk     Turn around and go east along West Road, north side, for
+                         400 m to East Road.
+
+      DONE: You're back at Surgery (north corner of West Road and East Road).
+
+      """,
+  )
+}
+
+test "32 minutes' work doesn't fit in 34, so the thinner side is left out" with scenarios {
+  expect_plan(
+    two_roads.replace("72", "60"),
+    "--leaflets 90 --minutes 34",
+    """
+      LEAFLET PLAN
+      It uses 60 of 90 leaflets, on 1 street side, with 1 of 1 helper. Of 0.8 km on
+      foot, 0.4 km is spent delivering.
+
+      Helper  Leaflets  Bags  Distance    Time
+           1        60     1    0.8 km  30 min
+
+      LEAFLETS TO PUT OUT
+          60 at Surgery (north corner of West Road and East Road)
+
+      STREETS COVERED
+      Street     Sides  Leaflets
+      West Road      1        60
+
+      LEFT OUT: Nobody has time for them. Add helpers, or give them longer.
+      Street     Sides  Leaflets
+      East Road      1        10
+      \u{c}
+      HELPER 1 OF 1
+      60 leaflets, 0.8 km, about 30 min
+
+      BAG 1 OF 1: Take 60 leaflets at Surgery (north corner of West Road and East
+                  Road).
+         1. [ ] DELIVER  From here, go west along West Road, north side, for 400 m to
+                         its end. 60 leaflets, on your right.
+         2.     walk     Turn around and go east along West Road, north side, for
+                         400 m to East Road.
+
+      DONE: You're back at Surgery (north corner of West Road and East Road).
+
+      """,
+  )
+}
+
+test "if nobody has time for anything, that goes to standard error" with scenarios {
+  with_tool(() => {
+    run = run_command("- --leaflets 100 --helpers 2 --minutes {each(1, 9)}", input: two_roads)
+    expect run.exit_code == 1 and run.stdout == ""
+    expect run.stderr.starts_with("LEFT OUT: Nobody has time for them.")
+  })
+}
+
+test "a plan that keeps within --minutes is unchanged, but lack of time is the earlier reason"
+    with scenarios {
+  with_tool(() => {
+    usual = run_command("- --leaflets 25", input: far_yard).stdout
+    expect run_command("- --leaflets 25 --minutes 70", input: far_yard).stdout == usual
+    expect run_command("- --leaflets 25 --minutes 65", input: far_yard).stdout == usual.replace(
+      "The walk to reach them is too long. Raise --worth to consider them.",
+      "Nobody has time for them. Add helpers, or give them longer.",
+    )
+  })
 }
 
 type TownSize = Int where 2 <= it <= 4

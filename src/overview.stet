@@ -12,6 +12,7 @@ table explanation(obstacle: Obstacle) -> Str {
   :unreachable     => "There's no safe walk from the start. Is a crossing missing from the map?"
   :more_than_a_bag => "One side needs more than a bag. Split it with a junction, or raise --bag."
   :too_sparse      => "The mailboxes are too far apart. Raise --worth to consider them."
+  :no_time         => "Nobody has time for them. Add helpers, or give them longer."
   :too_far         => "The walk to reach them is too long. Raise --worth to consider them."
 }
 

@@ -4,8 +4,9 @@ part proofs/planner
 
 import ./annealing
 import ./campaign { Campaign }
+import ./effort
 import ./first_rounds
-import ./free_time
+import ./free_time { out_of_time }
 import ./plan { Leg, Plan, Route, mailboxes_served, times_delivered }
 import ./refills { Trip, load }
 import ./rounds { Delivery, Visit, Workload, times, times_in_all }
@@ -13,6 +14,11 @@ import ./rules
 import ./selection
 import ./sidewalks { Move, Sidewalks, walks_join }
 import ./streets { Side, StreetMap }
+
+const max_passes = 8
+
+// A small change to a draft gets this many times less searching than a first draft.
+const touch_up_haste = 100
 
 pub fn make_plan(walks: Sidewalks, campaign: Campaign) -> Plan {
   claim result == unchecked_plan(walks, campaign)
@@ -29,12 +35,87 @@ pub fn make_plan(walks: Sidewalks, campaign: Campaign) -> Plan {
 // The claims are here, and not on `make_plan`, so that they can't lean on its check.
 fn unchecked_plan(walks: Sidewalks, campaign: Campaign) -> Plan {
   claim selection.is_sound(walks, campaign, result.selection.chosen)
-  claim selection.is_complete(walks, campaign, result.selection.chosen, Set())
-  claim result.selection.is_explained(walks, campaign)
   claim are_routes_for(walks, campaign, result.selection.chosen, result.routes)
 
-  draft = no_draft.revised(walks, campaign, selection.choose(walks, campaign))
-  Plan { selection: selection.explain(walks, campaign, draft.chosen), routes: draft.routes }
+  spec late = out_of_time(walks, campaign, result.routes)
+  claim selection.is_complete(walks, campaign, result.selection.chosen, late)
+  claim result.selection.is_explained(walks, campaign, late)
+
+  var draft = unhurried_draft(walks, campaign) else fitted_draft(walks, campaign)
+
+  // Any time that's left goes to sides that are worth their walk alone, so none is taken out again.
+  loop {
+    invariant draft.is_sound(walks, campaign)
+
+    no_time = out_of_time(walks, campaign, draft.routes)
+    extras = selection.worth_adding_alone(walks, campaign, draft.chosen, no_time)
+    if extras.is_empty() {
+      return Plan {
+        selection: selection.explain(walks, campaign, draft.chosen, no_time),
+        routes: draft.routes,
+      }
+    }
+
+    offered = draft.offer(walks, campaign, all_but(walks.map, extras))
+    larger = draft.revised(walks, campaign, offered, touch_up_haste)
+    if larger.chosen.size <= draft.chosen.size { panic("somebody has time for each extra side") }
+    draft = larger
+  }
+}
+
+// What helpers who are all alike would do with no limit on their time, if it keeps within theirs.
+fn unhurried_draft(walks: Sidewalks, campaign: Campaign) -> Draft? {
+  claim if result is some(draft) { draft.is_sound(walks, campaign) }
+
+  limits = campaign.limits_of(0)
+  if campaign.team.any(member => member.limits != limits) { return none }
+  unhurried = Campaign { ..campaign, bag: limits.bag, minutes: none, team: [] }
+  chosen = selection.choose(walks, unhurried)
+
+  // There's no need to search if the delivering alone takes too long.
+  delivering = chosen.sum(side => effort.of_delivering(walks.map, side))
+  if not limits.has_time_for(delivering / campaign.helpers) { return none }
+
+  draft = no_draft.revised(walks, unhurried, chosen)
+  if draft.routes.all(route => limits.has_time_for(route.effort(walks.map))) { draft } else { none }
+}
+
+// Each pass offers the helpers more sides than they may have time for, and keeps those that they
+// take. One pass is usually enough, unless its sides suited only some of the team.
+fn fitted_draft(walks: Sidewalks, campaign: Campaign) -> Draft {
+  claim result.is_sound(walks, campaign)
+
+  var draft = no_draft, given_up = Set<Side>()
+  for pass in 1..=max_passes {
+    invariant draft.is_sound(walks, campaign)
+
+    offered =
+      draft.offer(walks, campaign, out_of_time(walks, campaign, draft.routes).union(given_up))
+    if offered.size == draft.chosen.size { break }
+    larger = draft.revised(walks, campaign, offered, haste: pass.pow(3))
+    if larger.chosen.size == offered.size { return larger }
+
+    // A distant side may only have been worth its walk along with others that there's no time for.
+    worthwhile = selection.choose(walks, campaign, draft.chosen, all_but(walks.map, larger.chosen))
+    if worthwhile.size == larger.chosen.size {
+      draft = larger
+    } else {
+      for estate in selection.estates_among(
+        walks,
+        offered.filter(side => not worthwhile.has(side)),
+      ) {
+        if estate.any(side => larger.chosen.has(side)) { given_up.extend(estate) }
+      }
+
+      draft = larger.revised(walks, campaign, worthwhile, touch_up_haste)
+    }
+  }
+
+  draft
+}
+
+fn all_but(map: StreetMap, sides: [Side]) -> Set<Side> {
+  Set.of(map.sides()).difference(Set.of(sides))
 }
 
 spec fn are_routes_for(
@@ -74,6 +155,21 @@ const no_draft = Draft { chosen: [], routes: [] }
 
 spec fn Draft.is_sound(self, walks: Sidewalks, campaign: Campaign) -> Bool {
   selection.is_sound(walks, campaign, @chosen) and are_routes_for(walks, campaign, @chosen, @routes)
+}
+
+// Its sides, and the best of those that aren't barred. The search is slow with many sides, so they
+// need no more leaflets than the helpers could hand out if walking took no time.
+fn Draft.offer(self, walks: Sidewalks, campaign: Campaign, barred: Set<Side>) -> List<Side> {
+  proved require selection.is_sound(walks, campaign, @chosen)
+  claim selection.is_sound(walks, campaign, result)
+
+  days = free_time.days(walks.map, campaign, @routes, idle: walks.map.sides().size)
+  more = days.sum(
+    day => day.spare_effort().map(spare => spare / effort.per_leaflet) else campaign.leaflets
+  )
+  if more <= 0 { return @chosen }
+  leaflets = min(campaign.leaflets, walks.map.leaflets_for(@chosen) + more)
+  selection.choose(walks, Campaign { ..campaign, leaflets }, @chosen, barred)
 }
 
 // Beginning from this draft's routes, covers as many of the `offered` sides as there's time for.

@@ -38,3 +38,65 @@ test "a box near the work saves going back to the start" {
   plan = make_plan(towns.even_town(4, "refill Shop 2.2 north-east"), campaign_of(480, 1, 60))
   expect plan.legs().count(leg => leg.from == 1) >= 3
 }
+
+test "a limit that the plan keeps within anyway changes no route" (
+  seed: Int,
+  size: TownSize,
+  leaflets: Leaflets,
+  helpers: Helpers,
+) {
+  walks = Sidewalks(map_file.parse(towns.random_town(seed, size)))
+  campaign = campaign_of(leaflets, helpers, 50)
+  routes = make_plan(walks, campaign).routes
+  longest = routes.map(route => route.minutes(walks.map)).max() else 1
+  expect make_plan(walks, Campaign { ..campaign, minutes: longest.round_up(5) }).routes == routes
+}
+
+const millbrook: [u8] = embed "../examples/millbrook.txt"
+
+test "the dentist's helpers deliver at least 2,000 leaflets in a morning" {
+  set_time_limit(120s)
+  walks = Sidewalks(map_file.parse(millbrook.utf8_lossy()))
+  plan = make_plan(walks, Campaign { ..campaign_of(3000, 4, 250), minutes: 180 })
+  expect walks.map.leaflets_for(plan.selection.chosen) >= 2000
+}
+
+// Two straight roads that leave the start. Each block is (metres, left side's mailboxes).
+fn two_roads(east: [(Int, Int)], west: [(Int, Int)] = []) -> Sidewalks {
+  var text = "junction 0 0 0\nstart Home 0 north\n"
+  for (way, blocks) in [(1, east), (-1, west)] {
+    for at, (metres, mailboxes) in blocks {
+      end = way * (at + 1)
+      text.add("junction {end} {end} 0\n")
+      text.add("street Long {way * at} {end} {metres} left {mailboxes} right 0\n")
+    }
+  }
+
+  Sidewalks(map_file.parse(text))
+}
+
+fn delivered_in(walks: Sidewalks, minutes: Int, worth: Int = 100) -> Int {
+  plan = make_plan(walks, Campaign { ..campaign_of(1000, 1, 250), minutes, worth })
+  walks.map.leaflets_for(plan.selection.chosen)
+}
+
+test "with time for only one, a near side comes before a distant one that's a little fuller" {
+  expect delivered_in(two_roads([(100, 20)], [(400, 0), (100, 21)]), 20) == 20
+}
+
+const far_estate = [(2000, 0)] + List<(Int, Int)>.filled(40, (50, 20))
+
+test "an estate is covered only if the part that there's time for is worth the walk" {
+  expect delivered_in(two_roads(far_estate), 70) == 0
+  expect delivered_in(two_roads(far_estate), 75) == 60
+}
+
+test "an estate that there's too little time for gives way to a smaller one that pays" {
+  hamlet = [(300, 0)] + List<(Int, Int)>.filled(8, (10, 1))
+  expect delivered_in(two_roads(far_estate, hamlet), 65) == 8
+}
+
+test "a crowded side that's only worth reaching by delivering on the way doesn't go alone" {
+  expect delivered_in(two_roads([(100, 10), (100, 30)]), 15, worth: 10) == 10
+  expect delivered_in(two_roads([(100, 10), (100, 30)]), 15, worth: 14) == 30
+}

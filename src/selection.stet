@@ -11,7 +11,7 @@ pub const half_value_metres = 500
 // Limits the time and memory of a trial that makes one loss after another.
 const max_forks = 50
 
-pub type Obstacle = unreachable | more_than_a_bag | too_sparse | too_far
+pub type Obstacle = unreachable | more_than_a_bag | too_sparse | no_time | too_far
 
 // A side that has mailboxes which take leaflets, and why it isn't chosen.
 pub data LeftOut { side: Side, obstacle: Obstacle }
@@ -65,10 +65,33 @@ pub spec fn is_complete(
   }
 }
 
-// Gives the reason for each side that isn't chosen.
-pub fn explain(walks: Sidewalks, campaign: Campaign, chosen: [Side]) -> Selection {
+// The sides that aren't barred, and that are each worth their walk from those that are chosen.
+pub fn worth_adding_alone(
+  walks: Sidewalks,
+  campaign: Campaign,
+  chosen: [Side],
+  barred: Set<Side>,
+) -> List<Side> {
+  proved require is_sound(walks, campaign, chosen)
+  claim if result.is_empty() { is_complete(walks, campaign, chosen, barred) }
+
+  area = Area(walks, campaign, chosen, candidates_beside(walks, campaign, chosen))
+  area.candidates
+    .filter(other => not barred.has(other.side) and area.gain(walks, campaign, other) >= 0)
+    .map(other => other.side)
+}
+
+// Gives the reason for each side that isn't chosen. `no_time` has those that nobody has time for.
+pub fn explain(
+  walks: Sidewalks,
+  campaign: Campaign,
+  chosen: [Side],
+  no_time: Set<Side>,
+) -> Selection {
   claim result.chosen == chosen
-  claim if is_complete(walks, campaign, chosen, Set()) { result.is_explained(walks, campaign) }
+  claim if is_complete(walks, campaign, chosen, no_time) {
+    result.is_explained(walks, campaign, no_time)
+  }
 
   screen = Screen(walks, campaign, chosen)
   var left_out = List<LeftOut>()
@@ -81,6 +104,7 @@ pub fn explain(walks: Sidewalks, campaign: Campaign, chosen: [Side]) -> Selectio
     match screen.standing(walks, side) {
       :settled => {}
       :ineligible(obstacle) => left_out.push(LeftOut { side, obstacle })
+      :available if no_time.has(side) => left_out.push(LeftOut { side, obstacle: :no_time })
       :available => left_out.push(LeftOut { side, obstacle: :too_far })
     }
   }
@@ -88,7 +112,12 @@ pub fn explain(walks: Sidewalks, campaign: Campaign, chosen: [Side]) -> Selectio
   Selection { chosen: copy chosen, left_out }
 }
 
-pub spec fn Selection.is_explained(self, walks: Sidewalks, campaign: Campaign) -> Bool {
+pub spec fn Selection.is_explained(
+  self,
+  walks: Sidewalks,
+  campaign: Campaign,
+  no_time: Set<Side>,
+) -> Bool {
   // No side goes missing while there are leaflets for it.
   has_all = every side: Side {
     if 0 < walks.map.takers(side) <= left_over(walks, campaign, @chosen) {
@@ -104,7 +133,7 @@ pub spec fn Selection.is_explained(self, walks: Sidewalks, campaign: Campaign) -
 
   has_all
     and has_no_extras
-    and every entry in @left_out { is_true_reason(walks, campaign, @chosen, entry) }
+    and every entry in @left_out { is_true_reason(walks, campaign, @chosen, no_time, entry) }
 }
 
 spec fn left_over(walks: Sidewalks, campaign: Campaign, chosen: [Side]) -> Int {
@@ -114,7 +143,7 @@ spec fn left_over(walks: Sidewalks, campaign: Campaign, chosen: [Side]) -> Int {
 // Whether a side is eligible, if it can be reached.
 spec fn is_suitable(walks: Sidewalks, campaign: Campaign, side: Side) -> Bool {
   side.block < walks.map.blocks.size
-    and 0 < walks.map.takers(side) <= campaign.bag
+    and 0 < walks.map.takers(side) <= campaign.largest_bag()
     and walks.map.blocks[side.block].metres <= walks.map.takers(side) * campaign.worth
 }
 
@@ -143,7 +172,7 @@ fn Screen.new(walks: Sidewalks, campaign: Campaign, chosen: [Side]) -> Screen {
     chosen: Set.of(chosen),
     leaflets_left: campaign.leaflets - walks.map.leaflets_for(chosen),
     reached: walks.corners_reached(walks.start_corner()),
-    bag: campaign.bag,
+    bag: campaign.largest_bag(),
     worth: campaign.worth,
   }
 }
@@ -207,11 +236,12 @@ spec fn is_true_reason(
   walks: Sidewalks,
   campaign: Campaign,
   chosen: [Side],
+  no_time: Set<Side>,
   entry: LeftOut,
 ) -> Bool {
   side = entry.side
   block = walks.map.blocks.get(side.block) else return false
-  fits_a_bag = walks.map.takers(side) <= campaign.bag
+  fits_a_bag = walks.map.takers(side) <= campaign.largest_bag()
   is_sparse = block.metres > walks.map.takers(side) * campaign.worth
   is_wanted =
     fits_a_bag and not is_sparse and walks.map.takers(side) <= left_over(walks, campaign, chosen)
@@ -219,7 +249,8 @@ spec fn is_true_reason(
     :unreachable => not can_be_reached(walks, side)
     :more_than_a_bag => not fits_a_bag
     :too_sparse => fits_a_bag and is_sparse
-    :too_far => is_wanted and not adjoins(walks, chosen, side)
+    :no_time => is_wanted and no_time.has(side)
+    :too_far => is_wanted and not no_time.has(side) and not adjoins(walks, chosen, side)
   }
 }
 
@@ -328,16 +359,18 @@ fn Area.new(
     touched: Set(),
   }
 
-  area.cover(walks, [walks.start_corner()])
+  var corners: List<Size> = [walks.start_corner()]
   for at, side in chosen {
     invariant every cluster: Size {
-      area.touched.has(cluster) == touches(walks, chosen[..at], cluster)
+      (any corner in corners { walks.cluster(corner) == cluster })
+        == touches(walks, chosen[..at], cluster)
     }
 
     (first, last) = walks.ends(side)
-    area.cover(walks, [first, last])
+    corners.append([first, last])
   }
 
+  area.cover(walks, corners)
   area
 }
 
@@ -466,13 +499,24 @@ fn estates(walks: Sidewalks, candidates: [Candidate]) -> Map<Size, List<Candidat
     every candidate in estate { candidates.has(candidate) }
   }
 
+  numbers = estate_numbers(walks, candidates.map(candidate => candidate.side))
+  candidates.group_by(candidate => numbers[walks.cluster(candidate.corners.0)])
+}
+
+pub fn estates_among(walks: Sidewalks, sides: [Side]) -> List<List<Side>> {
+  numbers = estate_numbers(walks, sides)
+  sides.group_by(side => numbers[walks.cluster(walks.ends(side).0)]).values()
+}
+
+// By cluster.
+fn estate_numbers(walks: Sidewalks, sides: [Side]) -> List<Size> {
   var links = graph.UnionFind()
-  for candidate in candidates {
-    _ = links.union(walks.cluster(candidate.corners.0), walks.cluster(candidate.corners.1))
+  for side in sides {
+    (first, last) = walks.ends(side)
+    _ = links.union(walks.cluster(first), walks.cluster(last))
   }
 
-  estate_by_cluster = links.labels(walks.corner_count)
-  candidates.group_by(candidate => estate_by_cluster[walks.cluster(candidate.corners.0)])
+  links.labels(walks.corner_count)
 }
 
 fn Area.best_bargain(self, is_allowed: fn(Candidate) -> Bool) -> Candidate? {

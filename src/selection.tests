@@ -19,7 +19,7 @@ fn road(blocks: [(Int, Str)], extra_lines: Str = "") -> Sidewalks {
 
 fn select(walks: Sidewalks, leaflets: Int, worth: Int = 100) -> Selection {
   campaign = Campaign { leaflets, helpers: 1, bag: 50, worth }
-  explain(walks, campaign, choose(walks, campaign))
+  explain(walks, campaign, choose(walks, campaign), Set())
 }
 
 fn chosen_blocks(walks: Sidewalks, leaflets: Int, worth: Int = 100) -> List<Int> {
@@ -266,7 +266,7 @@ test "each side is covered, or listed once with a true reason, or needs more tha
   reachable = corners_reached(walks, [], may_walk_blocks: true)
   for worth in worths {
     campaign = Campaign { leaflets, helpers: 1, bag, worth }
-    picked = explain(walks, campaign, choose(walks, campaign))
+    picked = explain(walks, campaign, choose(walks, campaign), Set())
     left_over = leaflets - picked.chosen.sum(side => Int(walks.map.leaflets(side)))
     for side in walks.map.sides() {
       needed = walks.map.leaflets(side)
@@ -283,6 +283,7 @@ test "each side is covered, or listed once with a true reason, or needs more tha
         :unreachable => not ends(walks, entry.side).any(corner => reachable.has(corner))
         :more_than_a_bag => needed > bag
         :too_sparse => walks.map.blocks[entry.side.block].metres > worth * needed
+        :no_time => false
         :too_far => eligible_rest.has(entry.side)
       }
     }

@@ -310,7 +310,7 @@ pub fn Sidewalks.corners_reached(self, origin: Size) -> Set<Size> {
 pub fn Sidewalks.explore(self, origins: [Size], reach: fn(Size, Int) -> Bool) {
   var search = graph.Search.new(@network.graph.node_count)
 
-  // allow(slow-guard): the guard loops over the origins, and there are only one or two.
+  // allow(slow-guard): the guard loops over the origins, as the search does anyway.
   search.start(origins.map(corner => graph.Step { to: corner, cost: 0 }))
   while search.next() is some((corner, metres)) {
     if reach(corner, metres) { search.relax_out_edges(@network, @costs, _ => 0) }
