@@ -37,6 +37,8 @@ pub fn Campaign.limits_of(self, helper: Int) -> Limits {
   Limits { bag: @bag, minutes: @minutes }
 }
 
+pub fn Campaign.name_of(self, helper: Int) -> Text? { @team.get(helper)?.name }
+
 pub fn Campaign.largest_bag(self) -> Amount {
   claim every helper in 0..@helpers { @limits_of(helper).bag <= result }
   claim any helper in 0..@helpers { @limits_of(helper).bag == result }

@@ -1,4 +1,4 @@
-import server/scenarios { CommandResult, run_command }
+import server/scenarios { CommandResult, run_command, write_file }
 import ./audit
 import ./towns
 import ./walker { Walker }
@@ -716,6 +716,185 @@ test "a plan that keeps within --minutes is unchanged, but lack of time is the e
       "The walk to reach them is too long. Raise --worth to consider them.",
       "Nobody has time for them. Add helpers, or give them longer.",
     )
+  })
+}
+
+fn expect_team_plan(map: Str, team: Str, options: Str, stdout: Str) {
+  with_tool(() => {
+    write_file("team", team)
+    expect run_command("- --team team {options}", input: map)
+      == CommandResult { exit_code: 0, stdout }
+  })
+}
+
+test "a team has names, and a helper's own minutes override --minutes" with scenarios {
+  expect_team_plan(
+    two_roads,
+    "# Saturday\nhelper Ann\n\nhelper \"Mr O'Neill\" minutes 30  # he's free longer\n",
+    "--leaflets 100 --minutes 10",
+    """
+      LEAFLET PLAN
+      It uses 82 of 100 leaflets, on 2 street sides, with 2 of 2 helpers. Of 1.0 km on
+      foot, 0.5 km is spent delivering.
+
+      Helper      Leaflets  Bags  Distance    Time
+      Ann               10     1    0.2 km  10 min
+      Mr O'Neill        72     1    0.8 km  30 min
+
+      LEAFLETS TO PUT OUT
+          82 at Surgery (north corner of West Road and East Road)
+
+      STREETS COVERED
+      Street     Sides  Leaflets
+      East Road      1        10
+      West Road      1        72
+      \u{c}
+      HELPER 1 OF 2: Ann
+      10 leaflets, 0.2 km, about 10 min
+
+      BAG 1 OF 1: Take 10 leaflets at Surgery (north corner of West Road and East
+                  Road).
+         1. [ ] DELIVER  From here, go east along East Road, north side, for 100 m to
+                         its end. 10 leaflets, on your left.
+         2.     walk     Turn around and go west along East Road, north side, for
+                         100 m to West Road.
+
+      DONE: You're back at Surgery (north corner of West Road and East Road).
+      \u{c}
+      HELPER 2 OF 2: Mr O'Neill
+      72 leaflets, 0.8 km, about 30 min
+
+      BAG 1 OF 1: Take 72 leaflets at Surgery (north corner of West Road and East
+                  Road).
+         1. [ ] DELIVER  From here, go west along West Road, north side, for 400 m to
+                         its end. 72 leaflets, on your right.
+         2.     walk     Turn around and go east along West Road, north side, for
+                         400 m to East Road.
+
+      DONE: You're back at Surgery (north corner of West Road and East Road).
+
+      """,
+  )
+}
+
+test "a side is more than a bag only if it fits nobody's" with scenarios {
+  expect_team_plan(
+    two_roads.replace("left 0", "left 73"),
+    "helper Cy minutes 9\nhelper Dee\nhelper Bob minutes 30 bag 72\n",
+    "--leaflets 200 --bag 20",
+    """
+      LEAFLET PLAN
+      It uses 82 of 200 leaflets, on 2 street sides, with 2 of 3 helpers. Of 1.0 km on
+      foot, 0.5 km is spent delivering.
+
+      Helper  Leaflets  Bags  Distance    Time
+      Dee           10     1    0.2 km  10 min
+      Bob           72     1    0.8 km  30 min
+      No route for Cy.
+
+      LEAFLETS TO PUT OUT
+          82 at Surgery (north corner of West Road and East Road)
+
+      STREETS COVERED
+      Street     Sides  Leaflets
+      East Road      1        10
+      West Road      1        72
+
+      LEFT OUT: One side needs more than a bag. Split it with a junction, or raise
+                --bag.
+      Street     Sides  Leaflets
+      West Road      1        73
+      \u{c}
+      HELPER 1 OF 2: Dee
+      10 leaflets, 0.2 km, about 10 min
+
+      BAG 1 OF 1: Take 10 leaflets at Surgery (north corner of West Road and East
+                  Road).
+         1. [ ] DELIVER  From here, go east along East Road, north side, for 100 m to
+                         its end. 10 leaflets, on your left.
+         2.     walk     Turn around and go west along East Road, north side, for
+                         100 m to West Road.
+
+      DONE: You're back at Surgery (north corner of West Road and East Road).
+      \u{c}
+      HELPER 2 OF 2: Bob
+      72 leaflets, 0.8 km, about 30 min
+
+      BAG 1 OF 1: Take 72 leaflets at Surgery (north corner of West Road and East
+                  Road).
+         1. [ ] DELIVER  From here, go west along West Road, north side, for 400 m to
+                         its end. 72 leaflets, on your right.
+         2.     walk     Turn around and go east along West Road, north side, for
+                         400 m to East Road.
+
+      DONE: You're back at Surgery (north corner of West Road and East Road).
+
+      """,
+  )
+}
+
+test "nobody has time for a side if the only helper who can carry it hasn't" with scenarios {
+  expect_team_plan(
+    two_roads,
+    "helper Ann bag 20\nhelper Bob minutes 5\n",
+    "--leaflets 100",
+    """
+      LEAFLET PLAN
+      It uses 10 of 100 leaflets, on 1 street side, with 1 of 2 helpers. Of 0.2 km on
+      foot, 0.1 km is spent delivering.
+
+      Helper  Leaflets  Bags  Distance    Time
+      Ann           10     1    0.2 km  10 min
+      No route for Bob.
+
+      LEAFLETS TO PUT OUT
+          10 at Surgery (north corner of West Road and East Road)
+
+      STREETS COVERED
+      Street     Sides  Leaflets
+      East Road      1        10
+
+      LEFT OUT: Nobody has time for them. Add helpers, or give them longer.
+      Street     Sides  Leaflets
+      West Road      1        72
+      \u{c}
+      HELPER 1 OF 1: Ann
+      10 leaflets, 0.2 km, about 10 min
+
+      BAG 1 OF 1: Take 10 leaflets at Surgery (north corner of West Road and East
+                  Road).
+         1. [ ] DELIVER  From here, go east along East Road, north side, for 100 m to
+                         its end. 10 leaflets, on your left.
+         2.     walk     Turn around and go west along East Road, north side, for
+                         100 m to West Road.
+
+      DONE: You're back at Surgery (north corner of West Road and East Road).
+
+      """,
+  )
+}
+
+test "a mistake in a team prints no sheets, and has an exit code" with scenarios {
+  with_tool(() => {
+    write_file("twice", "helper Ann minutes 60\nhelper Bob\nhelper \"Ann\" bag 100\n")
+    write_file("empty", "")
+    for (file, exit_code, message) in [
+      ("twice", u8(1), `line 3 of the team: there's already a helper named "Ann"`),
+      ("empty", 1, "the team has no helper. Add a line: helper NAME [minutes N] [bag N]"),
+      ("latin", 1, "the team isn't UTF-8 text"),
+      ("none", 2, "none: no such file or folder"),
+    ] {
+      expect run_command("close --leaflets 100 --team {file}")
+        == CommandResult { exit_code, stderr: "leaflets: {message}\n" }
+    }
+  })
+}
+
+test "a team can't be given with --helpers" with scenarios {
+  with_tool(() => {
+    write_file("team", "helper Ann\n")
+    run = run_command("- --leaflets 100 --helpers 1 --team team", input: two_roads)
+    expect run.exit_code == 2 and run.stdout == "" and run.stderr.contains("--team or --helpers")
   })
 }
 

@@ -19,7 +19,7 @@ table explanation(obstacle: Obstacle) -> Str {
 pub fn page(map: StreetMap, campaign: Campaign, plan: Plan) -> Text {
   var sections: List<Text> = [
     totals(map, campaign, plan),
-    helper_table(map, plan),
+    helper_table(map, campaign, plan) + idle_members(campaign, plan),
     boxes(map, plan),
     "STREETS COVERED\n" + street_table(map, plan.selection.chosen),
   ]
@@ -40,11 +40,11 @@ fn totals(map: StreetMap, campaign: Campaign, plan: Plan) -> Text {
   "LEAFLET PLAN\n" + paragraph("", words)
 }
 
-fn helper_table(map: StreetMap, plan: Plan) -> Text {
+fn helper_table(map: StreetMap, campaign: Campaign, plan: Plan) -> Text {
   var rows: List<List<Text>> = [["Helper", "Leaflets", "Bags", "Distance", "Time"]]
   for index, route in plan.routes {
     rows.push([
-      "{index + 1}",
+      campaign.name_of(route.helper) else "{index + 1}",
       route.leaflets(map).with_commas(),
       route.legs.size.with_commas(),
       kilometres(route.metres(map)),
@@ -52,7 +52,24 @@ fn helper_table(map: StreetMap, plan: Plan) -> Text {
     ])
   }
 
-  unicode.format_table(rows, [:right, :right, :right, :right, :right])
+  unicode.format_table(rows, [
+    if campaign.team.is_empty() { :right } else { :left },
+    :right,
+    :right,
+    :right,
+    :right,
+  ])
+}
+
+fn idle_members(campaign: Campaign, plan: Plan) -> Text {
+  var text = ""
+  for helper, member in campaign.team {
+    if plan.routes.all(route => route.helper != helper) {
+      text.add("No route for {member.name}.\n")
+    }
+  }
+
+  text
 }
 
 fn boxes(map: StreetMap, plan: Plan) -> Text {

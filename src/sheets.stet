@@ -16,9 +16,10 @@ table label(kind: directions.Kind) -> Str {
   :busy_crossing => "(!) CROSS"
 }
 
-pub fn sheet(map: StreetMap, route: Route, helper: Int, helpers: Int) -> Text {
-  var text = "HELPER {helper} OF {helpers}\n", number = 0
-  text.add("{route.leaflets(map).with_noun("leaflet")}, {kilometres(route.metres(map))}, ")
+pub fn sheet(map: StreetMap, route: Route, helper: Int, helpers: Int, name: Text?) -> Text {
+  var text = "HELPER {helper} OF {helpers}", number = 0
+  if name is some(known) { text.add(": {known}") }
+  text.add("\n{route.leaflets(map).with_noun("leaflet")}, {kilometres(route.metres(map))}, ")
   text.add("about {hours(route.minutes(map))}\n")
   for index, leg in route.legs {
     place = directions.place_words(map, map.places[leg.from])
