@@ -3,23 +3,39 @@
 
 import ./survey { Corner, Road, Sidewalk, Survey, number, word_at }
 
-pub data Options { leaflets: Int, helpers: Int, bag: Int, worth: Int }
+pub data Options { leaflets: Int, helpers: List<Helper>, worth: Int }
+
+pub data Helper { name: Text? = none, bag: Int, minutes: Int? = none }
+
+pub fn Helper.may_take(self, time: Duration) -> Bool {
+  limit = @minutes else return true
+  5 * time.ms().ceil_div(5m.ms()) <= limit
+}
 
 // In the order that they're printed. A side is listed under the first that's true of it.
 table Reason   | heading: Str {
   no_safe_walk | "There's no safe walk from the start. Is a crossing missing from the map?"
   over_a_bag   | "One side needs more than a bag. Split it with a junction, or raise --bag."
   too_thin     | "The mailboxes are too far apart. Raise --worth to consider them."
+  no_time      | "Nobody has time for them. Add helpers, or give them longer."
   too_far      | "The walk to reach them is too long. Raise --worth to consider them."
 }
 
 // Expects `printed` to be exactly the tables of what's covered and left out, apart from spacing.
-pub fn expect_tables(printed: Str, town: Survey, options: Options, delivered: [Road]) {
+// `times` has how long each helper was out.
+pub fn expect_tables(
+  printed: Str,
+  town: Survey,
+  options: Options,
+  delivered: [Road],
+  times: [Duration],
+) {
   reachable = corners_reached(town, [town.start()], may_walk_blocks: true)
   covered = delivered.flat_map(side => ends(town, side)) + [town.start()]
   adjoining = corners_reached(town, covered, may_walk_blocks: false)
   left_over = options.leaflets - delivered.sum(side => side.takers)
   expect left_over >= 0
+  from_start = shortest_walks(town)
 
   var left_out = List<(Reason, Road)>()
   for side in town.sides().filter(side => side.takers > 0) {
@@ -28,8 +44,13 @@ pub fn expect_tables(printed: Str, town: Survey, options: Options, delivered: [R
       expect not delivered.has(side)
       left_out.push((found, side))
     } else if not delivered.has(side) and side.takers <= left_over {
-      expect not ends(town, side).any(corner => adjoining.has(corner))
-      left_out.push((:too_far, side))
+      metres = side.metres + ends(town, side).sum(corner => from_start[corner])
+      if anybody_has_time(options.helpers, times, side, time_for(metres, side.takers, 1)) {
+        expect not ends(town, side).any(corner => adjoining.has(corner))
+        left_out.push((:too_far, side))
+      } else {
+        left_out.push((:no_time, side))
+      }
     }
   }
 
@@ -51,15 +72,27 @@ pub fn expect_totals(line: Str, metres: Int, leaflets: Int, bags: Int) {
 
   hours = if line.contains(" h ") { number(word_at(line, "h", -1)) } else { 0 }
   printed_time = 1h * hours + 1m * number(word_at(line, "min", -1))
-  time = 750ms * metres + 15s * leaflets + 2m * bags
+  time = time_for(metres, leaflets, bags)
   expect time <= printed_time < time + 5m
+}
+
+pub fn time_for(metres: Int, leaflets: Int, bags: Int) -> Duration {
+  750ms * metres + 15s * leaflets + 2m * bags
+}
+
+fn anybody_has_time(helpers: [Helper], times: [Duration], side: Road, extra: Duration) -> Bool {
+  for index, helper in helpers {
+    if side.takers <= helper.bag and helper.may_take(times[index] + extra) { return true }
+  }
+
+  false
 }
 
 pub fn squeezed(text: Str) -> Text { text.words().list().join(" ") }
 
 fn why_ineligible(options: Options, side: Road, is_reachable: Bool) -> Reason? {
   if not is_reachable { return :no_safe_walk }
-  if side.takers > options.bag { return :over_a_bag }
+  if options.helpers.all(helper => side.takers > helper.bag) { return :over_a_bag }
   if side.metres > options.worth * side.takers { :too_thin } else { none }
 }
 
@@ -89,4 +122,23 @@ fn corners_reached(town: Survey, origins: [Corner], may_walk_blocks: Bool) -> Se
   }
 
   reached
+}
+
+// The metres from the start to each corner that can be reached safely.
+fn shortest_walks(town: Survey) -> Map<Corner, Int> {
+  var shortest = Map<Corner, Int>(), waiting: List<(Corner, Int)> = [(town.start(), 0)]
+  while waiting.find_min_by(entry => entry.1) is some(nearest) {
+    (corner, metres) = waiting.swap_remove(nearest)
+    if shortest.has(corner) { continue }
+    shortest[corner] = metres
+    for sidewalk in town.sidewalks_at(corner) {
+      road = sidewalk.road
+      waiting.push((town.far_end(sidewalk), metres + road.metres))
+      if road.is_safe_to_cross() {
+        waiting.push((town.near_end(sidewalk.opposite()), metres + road.width()))
+      }
+    }
+  }
+
+  shortest
 }

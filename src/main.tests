@@ -1,3 +1,4 @@
+import random
 import server/scenarios { CommandResult, run_command, write_file }
 import ./audit
 import ./towns
@@ -910,17 +911,19 @@ type WorthIndex = Int where 0 <= it < worths.size
 const nothing_covered =
   "leaflets: no street side can be covered with these --leaflets, --bag and --worth\n"
 
-fn follow_the_sheets(town: Str, options: audit.Options) {
-  audit.Options { leaflets, helpers, bag, worth } = options
-  run = run_command(
-    "- --leaflets {leaflets} --helpers {helpers} --bag {bag} --worth {worth}",
-    input: town,
-  )
+fn follow_the_sheets(town: Str, leaflets: Int, helpers: Int, bag: Int, worth: Int) {
+  options = audit.Options { leaflets, helpers: List.filled(helpers, audit.Helper { bag }), worth }
+  follow_the_plan(town, options, "--helpers {helpers} --bag {bag}")
+}
 
-  var walker = Walker(town)
+// `flags` has to ask for the helpers that `options` has.
+fn follow_the_plan(town: Str, options: audit.Options, flags: Str) {
+  audit.Options { leaflets, helpers, worth } = options
+  run = run_command("- --leaflets {leaflets} --worth {worth} {flags}", input: town)
+  var walker = Walker(town), times = helpers.map(_ => 0s)
   if run.stderr.strip_suffix(nothing_covered) is some(reasons) {
     expect run.exit_code == 1 and run.stdout == ""
-    audit.expect_tables(reasons, walker.town, options, [])
+    audit.expect_tables(reasons, walker.town, options, [], times)
     return
   }
 
@@ -928,19 +931,36 @@ fn follow_the_sheets(town: Str, options: audit.Options) {
   pages = run.stdout.split_text(page_break).list()
   (summary, tables) = pages[0].cut_text("STREETS COVERED")
   totals = audit.squeezed(summary)
-  expect 1 <= pages.size - 1 <= helpers
+  expect 1 <= pages.size - 1 <= helpers.size
 
   var used = 0
   for index, sheet in pages[1..] {
+    name = sheet.lines()[0].cut_text(": ").1
+    helper = if name is none {
+      index
+    } else {
+      helpers.find_where(other => other.name == name) else panic("a stranger has a sheet")
+    }
+
+    expect times[helper..].all(time => time == 0s)
     metres_before = walker.metres
-    walker.follow(sheet, bag)
+    walker.follow(sheet, helpers[helper].bag)
     share = walker.taken.values().sum() - used
-    expect sheet.starts_with("HELPER {index + 1} OF {pages.size - 1}\n{share} leaflet")
+    title = helpers[helper].name.map(known => ": {known}") else ""
+    expect sheet.starts_with("HELPER {index + 1} OF {pages.size - 1}{title}\n{share} leaflet")
     (heading, bags) = (sheet.lines()[1], sheet.count("\nBAG "))
     audit.expect_totals(heading, walker.metres - metres_before, share, bags)
+    times[helper] = audit.time_for(walker.metres - metres_before, share, bags)
+    expect helpers[helper].may_take(times[helper])
     distance_and_time = (heading.cut_text(", ").1 else panic("{heading}")).replace(", about", "")
-    expect totals.contains(" {index + 1} {share} {bags} {distance_and_time} ")
+    label = helpers[helper].name else "{index + 1}"
+    expect totals.contains(" {label} {share} {bags} {distance_and_time} ")
     used += share
+  }
+
+  for index, helper in helpers {
+    name = helper.name else continue
+    expect summary.contains("\nNo route for {name}.\n") == (times[index] == 0s)
   }
 
   expect totals.contains(
@@ -948,7 +968,13 @@ fn follow_the_sheets(town: Str, options: audit.Options) {
   )
   expect totals.count(" at Place") == walker.taken.size
   for place, count in walker.taken { expect totals.contains(" {count} at {place} ") }
-  audit.expect_tables("STREETS COVERED{tables else ""}", walker.town, options, walker.delivered)
+  audit.expect_tables(
+    "STREETS COVERED{tables else ""}",
+    walker.town,
+    options,
+    walker.delivered,
+    times,
+  )
 }
 
 test "helpers who do just what their sheets say keep every rule" (
@@ -960,10 +986,9 @@ test "helpers who do just what their sheets say keep every rule" (
   worth: WorthIndex,
 ) with scenarios {
   set_time_limit(120s)
-  options = audit.Options { leaflets, helpers, bag, worth: worths[worth] }
   with_tool(() => {
-    follow_the_sheets(towns.random_town(seed, size), options)
-    follow_the_sheets(towns.crooked_town(seed, size), options)
+    follow_the_sheets(towns.random_town(seed, size), leaflets, helpers, bag, worths[worth])
+    follow_the_sheets(towns.crooked_town(seed, size), leaflets, helpers, bag, worths[worth])
   })
 }
 
@@ -971,8 +996,50 @@ test "the sheets can be followed on larger towns too" with scenarios {
   set_time_limit(120s)
   seed = each(0..6)
   with_tool(() => {
-    options = audit.Options { leaflets: 900, helpers: 3, bag: 100, worth: 100 }
-    follow_the_sheets(towns.random_town(seed, 7), options)
-    follow_the_sheets(towns.crooked_town(seed, 7), audit.Options { ..options, bag: 20, worth: 9 })
+    follow_the_sheets(towns.random_town(seed, 7), leaflets: 900, helpers: 3, bag: 100, worth: 100)
+    follow_the_sheets(towns.crooked_town(seed, 7), leaflets: 900, helpers: 3, bag: 20, worth: 9)
+  })
+}
+
+fn follow_a_random_team(town: Str, seed: Int, leaflets: Int, size: Int, worth: Int) {
+  var rng = random.new(seed), file = "", helpers = List<audit.Helper>()
+  for number in 0..size {
+    (name, bag) = ("Pat{number}", 5 + rng.below(50))
+    minutes: Int? = if rng.chance(0.9) { 1 + rng.below(10 + leaflets / 5) } else { none }
+    helpers.push(audit.Helper { name, bag, minutes })
+    file.add("helper {name} {minutes.map(limit => "minutes {limit}") else ""} bag {bag}\n")
+  }
+
+  write_file("team", file)
+  follow_the_plan(town, audit.Options { leaflets, helpers, worth }, "--team team")
+}
+
+type Minutes = Int where 1 <= it <= 90
+
+test "helpers who do just what their sheets say keep to their own hours and bags" (
+  seed: Int,
+  size: TownSize,
+  leaflets: Leaflets,
+  helpers: Helpers,
+  minutes: Minutes,
+  worth: WorthIndex,
+) with scenarios {
+  set_time_limit(120s)
+  alike = List.filled(helpers, audit.Helper { bag: 250, minutes })
+  options = audit.Options { leaflets, helpers: alike, worth: worths[worth] }
+  with_tool(() => {
+    for town in [towns.random_town(seed, size), towns.crooked_town(seed, size)] {
+      follow_the_plan(town, options, "--helpers {helpers} --minutes {minutes}")
+      follow_a_random_team(town, seed, leaflets, helpers, worths[worth])
+    }
+  })
+}
+
+test "a team's sheets can be followed on larger towns too" with scenarios {
+  set_time_limit(120s)
+  seed = each(0..6)
+  with_tool(() => {
+    follow_a_random_team(towns.random_town(seed, 7), seed, leaflets: 900, size: 5, worth: 100)
+    follow_a_random_team(towns.crooked_town(seed, 7), seed, leaflets: 900, size: 3, worth: 12)
   })
 }

@@ -1,3 +1,5 @@
+import random
+import ./campaign { Limits, Member }
 import ./map_file
 import ./towns
 
@@ -99,4 +101,24 @@ test "an estate that there's too little time for gives way to a smaller one that
 test "a crowded side that's only worth reaching by delivering on the way doesn't go alone" {
   expect delivered_in(two_roads([(100, 10), (100, 30)]), 15, worth: 10) == 10
   expect delivered_in(two_roads([(100, 10), (100, 30)]), 15, worth: 14) == 30
+}
+
+// The sides are dealt out at random, and each helper gets just the bag and the time for their own.
+test "if there's a way to share out everything, a small plan leaves nothing out" (
+  seed: Int,
+  helpers: Helpers,
+) {
+  walks = Sidewalks(map_file.parse(towns.random_town(seed, 2)))
+  campaign = campaign_of(1000, helpers, 50)
+  work = Workload(walks, selection.choose(walks, campaign))
+  var rng = random.new(seed), hands = List.filled(helpers, List<Visit>())
+  for visit in work.visits { hands[rng.below(helpers)].push(visit) }
+
+  team = hands.map(hand => {
+    bag = (hand.map(visit => visit.leaflets).max() else 1) * (1 + rng.below(2))
+    needed = refills.round_effort(work, bag, work.nearest_first(hand)).ceil_div(effort.per_minute)
+    Member { name: "Pat", limits: Limits { bag, minutes: max(needed.round_up(5), 1) } }
+  })
+
+  expect make_plan(walks, Campaign { ..campaign, team }).selection.chosen.size == work.visits.size
 }

@@ -142,3 +142,7 @@ pub fn Sidewalk.side(self) -> Angle {
 }
 
 pub fn Road.is_safe_to_cross(self) -> Bool { @has_crossing or not @is_busy }
+
+pub fn Road.width(self) -> Int {
+  if @is_busy { 20 } else { 10 }
+}

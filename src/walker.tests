@@ -87,10 +87,6 @@ fn names_in(phrase: Str) -> List<Text> {
   phrase.replace(",", "").words().filter(word => word != "and").map(word => copy word)
 }
 
-fn width(road: Road) -> Int {
-  if road.is_busy { 20 } else { 10 }
-}
-
 fn Walker.go(edit self, line: Str) {
   [first] = @town.sidewalks_at(@at)
       .filter(sidewalk => {
@@ -115,7 +111,7 @@ fn Walker.go(edit self, line: Str) {
     if not is_straight_on(sidewalk.road, next.road) {
       expect not next.road.is_busy
       crossed.push(next.road.name)
-      @metres += width(next.road)
+      @metres += next.road.width()
       @at = @town.near_end(next.opposite())
       next = @next_sidewalk(sidewalk)
       expect is_straight_on(sidewalk.road, next.road)
@@ -170,7 +166,7 @@ fn Walker.cross(edit self, line: Str) {
     @town.sidewalks_at(@at).map(near => near.opposite()).filter(goal => @is_described(line, goal))
   first = goals.first() else panic("there's no such crossing at {@at}: {line}")
   @at = @town.near_end(first)
-  @metres += width(first.road)
+  @metres += first.road.width()
   for goal in goals {
     expect goal.road.is_safe_to_cross() and line.contains("(!)") == goal.road.is_busy
     expect @town.near_end(goal) == @at
