@@ -18,8 +18,8 @@ const oversight = 0.05
 // changes.
 const work_limit = 40_000_000
 
-// What a typical leaflet counts for, as effort, when a try would deliver less to save time.
-const leaflet_value = 40.0
+// A try may deliver less to save time, if it saves this many times the usual effort for that much.
+const least_saving = 2.0
 
 // A round for each helper, and the visits that are in none of them.
 pub data Sharing { rounds: List<List<Visit>>, waiting: List<Visit> = [] }
@@ -97,7 +97,7 @@ pub fn improve(
   var current = (work.value(search.waiting), total_strain(search.shares)), least = current
   mean_metres = F64(work.visits.sum(visit => visit.metres)) / F64(work.visits.size)
   effort_per_value =
-    leaflet_value * F64(work.visits.sum(visit => visit.leaflets)) / F64(work.value(work.visits))
+    least_saving * F64(work.visits.sum(visit => visit.effort())) / F64(work.value(work.visits))
   loop {
     invariant every delivery: Delivery {
       times_shared(search.shares, delivery) + times(search.waiting, delivery)
