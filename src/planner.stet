@@ -63,21 +63,26 @@ fn unchecked_plan(walks: Sidewalks, campaign: Campaign) -> Plan {
   }
 }
 
-// What helpers who are all alike would do with no limit on their time, if it keeps within theirs.
+// What helpers with the same bags would do with no limit on their time, if it keeps within theirs.
 fn unhurried_draft(walks: Sidewalks, campaign: Campaign) -> Draft? {
   claim if result is some(draft) { draft.is_sound(walks, campaign) }
 
-  limits = campaign.limits_of(0)
-  if campaign.team.any(member => member.limits != limits) { return none }
-  unhurried = Campaign { ..campaign, bag: limits.bag, minutes: none, team: [] }
+  bag = campaign.largest_bag()
+  if campaign.team.any(member => member.limits.bag != bag) { return none }
+  unhurried = Campaign { ..campaign, bag, minutes: none, team: [] }
   chosen = selection.choose(walks, unhurried)
 
-  // There's no need to search if the delivering alone takes too long.
-  delivering = chosen.sum(side => effort.of_delivering(walks.map, side))
-  if not limits.has_time_for(delivering / campaign.helpers) { return none }
+  // There's no need to search if a fair share of the delivering alone takes too long.
+  share = chosen.sum(side => effort.of_delivering(walks.map, side)) / campaign.helpers
+  days = free_time.days(walks.map, campaign, [], idle: 1)
+  if not days.all(day => day.limits.has_time_for(share)) { return none }
 
   draft = no_draft.revised(walks, unhurried, chosen)
-  if draft.routes.all(route => limits.has_time_for(route.effort(walks.map))) { draft } else { none }
+  for route in draft.routes {
+    if not campaign.limits_of(route.helper).has_time_for(route.effort(walks.map)) { return none }
+  }
+
+  draft
 }
 
 // Each pass offers the helpers more sides than they may have time for, and keeps those that they

@@ -52,6 +52,10 @@ test "a limit that the plan keeps within anyway changes no route" (
   routes = make_plan(walks, campaign).routes
   longest = routes.map(route => route.minutes(walks.map)).max() else 1
   expect make_plan(walks, Campaign { ..campaign, minutes: longest.round_up(5) }).routes == routes
+
+  var team = List.filled(helpers, Member { name: "Pat", limits: Limits { bag: 50 } })
+  team[0].limits.minutes = longest.round_up(5)
+  expect make_plan(walks, Campaign { ..campaign, bag: 1, team }).routes == routes
 }
 
 const millbrook: [u8] = embed "../examples/millbrook.txt"
