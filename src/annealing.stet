@@ -14,6 +14,9 @@ const neighbor_count = 24
 const longest_run = 10
 const oversight = 0.05
 
+// Working out refills is slow, so a try only does it for the last few visits that it puts back.
+const careful_visits = 3
+
 // Limits the time on a large job. A try counts as the number of visits in the rounds that it
 // changes.
 const work_limit = 40_000_000
@@ -203,7 +206,8 @@ fn fill_up(work: Workload, edit shares: [Share], visits: [Visit]) -> List<Visit>
         == times_shared(old shares, delivery) + times(visits[..at], delivery)
     }
 
-    if not put_back(work, edit shares, visit, edit rng) and not put_last(work, edit shares, visit) {
+    if not put_back(work, edit shares, visit, true, edit rng)
+        and not put_last(work, edit shares, visit) {
       rest.push(visit)
     }
   }
@@ -227,7 +231,7 @@ fn put_last(work: Workload, edit shares: [Share], visit: Visit) -> Bool {
     }
 
     at_the_end = Insertion { index: shares[index].round.size, is_reversed: false, metres: 0 }
-    if shares[index].try_insert(work, visit, at_the_end) { return true }
+    if shares[index].try_insert(work, visit, at_the_end, counts_refills: true) { return true }
   }
 
   false
@@ -307,7 +311,8 @@ fn Search.propose(edit self, work: Workload) -> Proposal {
         == times(taken, delivery)
     }
 
-    if not put_back(work, edit drafts, visit, edit @rng) { dropped.push(visit) }
+    counts_refills = loose.size - at <= careful_visits
+    if not put_back(work, edit drafts, visit, counts_refills, edit @rng) { dropped.push(visit) }
   }
 
   update_efforts(work, edit drafts)
@@ -368,9 +373,15 @@ fn Search.draft_of(self, edit drafts: List<Share>, helper: Size) -> Size {
 // A way to add a visit to a round, and the walking that it adds.
 data Insertion { index: Size, is_reversed: Bool, metres: Int }
 
-// Returns false if it fits nowhere. Refills don't count in choosing the place, but only in whether
-// there's time. They're worked out again once every visit is back.
-fn put_back(work: Workload, edit drafts: [Share], visit: Visit, edit rng: random.Rng) -> Bool {
+// Returns false if it fits nowhere. Refills may count in whether there's time, but never in
+// choosing the place. They're worked out again once every visit is back.
+fn put_back(
+  work: Workload,
+  edit drafts: [Share],
+  visit: Visit,
+  counts_refills: Bool,
+  edit rng: random.Rng,
+) -> Bool {
   claim helpers(drafts) == helpers(old drafts)
   claim every delivery: Delivery {
     times_shared(drafts, delivery)
@@ -391,11 +402,17 @@ fn put_back(work: Workload, edit drafts: [Share], visit: Visit, edit rng: random
     }) else return false
 
     choice = choices.remove(best)
-    if drafts[choice].try_insert(work, visit, insertions[choice]) { return true }
+    if drafts[choice].try_insert(work, visit, insertions[choice], counts_refills) { return true }
   }
 }
 
-fn Share.try_insert(edit self, work: Workload, visit: Visit, insertion: Insertion) -> Bool {
+fn Share.try_insert(
+  edit self,
+  work: Workload,
+  visit: Visit,
+  insertion: Insertion,
+  counts_refills: Bool,
+) -> Bool {
   claim @helper == old @helper
   claim every delivery: Delivery {
     times(@round, delivery)
@@ -405,7 +422,7 @@ fn Share.try_insert(edit self, work: Workload, visit: Visit, insertion: Insertio
   estimate = @effort + insertion.metres + visit.effort()
   if visit.leaflets > @limits.bag or not @limits.has_time_for(estimate) { return false }
   @round.insert(insertion.index, if insertion.is_reversed { visit.reversed() } else { visit })
-  if refills.takes_too_long(work, @limits, @round) {
+  if counts_refills and refills.takes_too_long(work, @limits, @round) {
     _ = @round.remove(insertion.index)
     return false
   }
