@@ -108,6 +108,10 @@ pub fn improve(
         and times_shared(best, delivery) + times(best_waiting, delivery) == first.times(delivery)
     }
 
+    invariant if are_optional(first.waiting, required) {
+      are_optional(search.waiting, required) and are_optional(best_waiting, required)
+    }
+
     progress = max(
       F64(tries) / F64(tries_per_visit * work.visits.size),
       F64(work_done * haste) / F64(work_limit),
@@ -117,6 +121,13 @@ pub fn improve(
     }
 
     Proposal { drafts, taken, dropped } = search.propose(work)
+    prove every delivery: Delivery {
+      times_shared(search.shares, delivery)
+          + times(search.waiting, delivery)
+          + times(taken, delivery)
+        == first.times(delivery)
+    }
+
     tries += 1
     work_done += drafts.sum(draft => draft.round.size)
 
@@ -165,6 +176,7 @@ fn total_strain(shares: [Share]) -> F64 { shares.sum(share => strain(F64(share.e
 
 fn Search.new(work: Workload, team: [Limits], first: Sharing) -> Search {
   claim result.is_by_helper() and result.shares.size == first.rounds.size
+  claim every visit in result.waiting { first.waiting.has(visit) }
   claim every delivery: Delivery {
     times_shared(result.shares, delivery) + times(result.waiting, delivery) == first.times(delivery)
   }
@@ -175,17 +187,23 @@ fn Search.new(work: Workload, team: [Limits], first: Sharing) -> Search {
     Share { helper, limits, round, effort: refills.round_effort(work, limits.bag, round) }
   })
 
-  waiting = fill_up(work, edit shares, first.waiting.sorted_by(visit => visit.job))
-  var search = Search {
-    shares,
-    waiting,
-    helper_by_job: List.filled(work.visits.size, Size(0)),
-    neighbors: work.visits.map(visit => nearest_jobs(work, visit)),
-    rng: random.new(1),
+  prove every delivery: Delivery {
+    times_shared(shares, delivery) == times_in_all(first.rounds, delivery)
   }
 
-  search.accept(shares)
-  search
+  best_first = first.waiting.sorted_by(visit => visit.job)
+  prove every delivery: Delivery {
+    times(best_first, delivery) == times(first.waiting, delivery)
+  }
+
+  waiting = fill_up(work, edit shares, best_first)
+  var helper_by_job = List.filled(work.visits.size, Size(0))
+  for share in shares {
+    for visit in share.round { helper_by_job[visit.job] = share.helper }
+  }
+
+  neighbors = work.visits.map(visit => nearest_jobs(work, visit))
+  Search { shares, waiting, helper_by_job, neighbors, rng: random.new(1) }
 }
 
 // Adds each visit that there's room for, and returns the rest. If anybody has time for one of them
@@ -278,13 +296,21 @@ fn Search.propose(edit self, work: Workload) -> Proposal {
       == times(result.taken, delivery)
   }
 
-  claim is_permutation(@waiting + result.taken, old @waiting)
+  claim every delivery: Delivery {
+    times(@waiting, delivery) + times(result.taken, delivery) == times(old @waiting, delivery)
+  }
+
+  claim every visit in @waiting + result.taken { (old @waiting).has(visit) }
 
   center = @rng.below(work.visits.size)
   var drafts = List<Share>(), loose = List<Visit>(), taken = List<Visit>(), dropped = List<Visit>()
   for _ in 0..1 + @rng.below(3) {
     invariant every delivery: Delivery {
       surplus(@shares, drafts, delivery) + times(loose, delivery) == 0
+    }
+
+    invariant every delivery: Delivery {
+      times(@waiting, delivery) + times(taken, delivery) == times(old @waiting, delivery)
     }
 
     job = @neighbors[center][@rng.below(@neighbors[center].size)]

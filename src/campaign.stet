@@ -31,6 +31,11 @@ pub fn Limits.has_time_for(self, work: Int) -> Bool {
   work <= most
 }
 
+// Whether a time is within the limit, once it's rounded up to five minutes.
+pub spec fn Limits.allows(self, milliseconds: Int) -> Bool {
+  if @minutes is some(limit) { 5 * milliseconds.ceil_div(300_000) <= limit }
+}
+
 // Helpers are numbered from 0.
 pub fn Campaign.limits_of(self, helper: Int) -> Limits {
   if @team.get(helper) is some(member) { return member.limits }

@@ -12,3 +12,8 @@ pub const rounding_minutes = 5
 pub fn of_delivering(map: StreetMap, side: Side) -> Int {
   map.blocks[side.block].metres + per_leaflet * map.leaflets(side)
 }
+
+// The time that NOTES.md allows for some work.
+pub spec fn milliseconds(metres: Int, leaflets: Int, bags: Int) -> Int {
+  750 * metres + 15_000 * leaflets + 120_000 * bags
+}

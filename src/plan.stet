@@ -2,7 +2,7 @@
 
 import ./effort
 import ./selection { Selection }
-import ./sidewalks { Move, Sidewalks }
+import ./sidewalks { Move, Sidewalks, metres_walked }
 import ./streets { Side, StreetMap }
 
 // There's a route for each helper who's needed, in the helpers' order.
@@ -31,6 +31,8 @@ pub fn Route.metres(self, map: StreetMap) -> Int {
 }
 
 pub fn Route.effort(self, map: StreetMap) -> Int {
+  claim effort.milliseconds(result, 0, 0) == @milliseconds(map)
+
   @metres(map) + effort.per_leaflet * @leaflets(map) + effort.per_bag * @legs.size
 }
 
@@ -70,4 +72,12 @@ pub spec fn Route.is_loop(self, walks: Sidewalks) -> Bool {
     and @legs[@legs.size - 1].to == streets.start
     and (every i in 1..@legs.size { @legs[i - 1].to == @legs[i].from })
     and every leg in @legs { leg.is_walk(walks) }
+}
+
+pub spec fn Route.milliseconds(self, map: StreetMap) -> Int {
+  effort.milliseconds(
+    @legs.sum(leg => metres_walked(map, leg.moves)),
+    @legs.sum(leg => mailboxes_served(map, leg.moves)),
+    @legs.size,
+  )
 }

@@ -24,6 +24,11 @@ pub fn make_plan(walks: Sidewalks, campaign: Campaign) -> Plan {
   claim result == unchecked_plan(walks, campaign)
   claim rules.broken_rule(walks, campaign, result) is none
 
+  // Nobody's route takes longer than their own limit. This does lean on the check.
+  claim every route in result.routes {
+    campaign.limits_of(route.helper).allows(route.milliseconds(walks.map))
+  }
+
   plan = unchecked_plan(walks, campaign)
   if rules.broken_rule(walks, campaign, plan) is some(rule) {
     panic("the plan breaks a rule: {rule}")
@@ -40,6 +45,13 @@ fn unchecked_plan(walks: Sidewalks, campaign: Campaign) -> Plan {
   spec late = out_of_time(walks, campaign, result.routes)
   claim selection.is_complete(walks, campaign, result.selection.chosen, late)
   claim result.selection.is_explained(walks, campaign, late)
+
+  // No side is said to be left out for time while some helper has time for it.
+  claim every entry in result.selection.left_out {
+    if entry.obstacle is :no_time {
+      free_time.nobody_has_time(walks, campaign, result.routes, entry.side)
+    }
+  }
 
   var draft = unhurried_draft(walks, campaign) else fitted_draft(walks, campaign)
 
@@ -194,6 +206,11 @@ fn Draft.revised(
   sharing = annealing.improve(work, days.map(day => day.limits), first, Set.of(@chosen), haste)
   proof same_sides(walks.map, work.visits, sharing.rounds + [sharing.waiting])
   prove every side: Side { visits_to(work.visits, side) == offered.count_of(side) }
+  prove every side: Side { offered.count_of(side) == Int(offered.has(side)) }
+  prove every side: Side {
+    sharing.rounds.sum(round => visits_to(round, side)) + visits_to(sharing.waiting, side)
+      == Int(offered.has(side))
+  }
 
   var routes = List<Route>()
   for helper, round in sharing.rounds {
@@ -207,8 +224,15 @@ fn Draft.revised(
     }
   }
 
-  waiting = Set.of(sharing.waiting.map(visit => visit.from.side()))
-  Draft { chosen: offered.filter(side => not waiting.has(side)), routes }
+  Draft { chosen: without(offered, sharing.waiting), routes }
+}
+
+fn without(sides: [Side], visits: [Visit]) -> List<Side> {
+  claim every side: Side {
+    result.has(side) == (sides.has(side) and visits_to(visits, side) == 0)
+  }
+
+  sides.filter(side => visits.all(visit => visit.from.side() != side))
 }
 
 spec fn visits_to(visits: [Visit], side: Side) -> Int {

@@ -39,7 +39,19 @@ pub fn choose(
   claim every side in result { covered.has(side) or not barred.has(side) }
 
   allowed = candidates_beside(walks, campaign, covered).filter(other => not barred.has(other.side))
-  grow_area(walks, campaign, Area(walks, campaign, covered, allowed)).chosen
+  spec before = allowed
+  area = grow_area(walks, campaign, Area(walks, campaign, covered, allowed))
+  prove every side: Side {
+    if is_available(walks, campaign, area.chosen, side) and not barred.has(side) {
+      any candidate in area.candidates { candidate.side == side }
+    }
+  } by {
+    prove is_available(walks, campaign, covered, side)
+    prove any candidate in before { candidate.side == side }
+    prove every candidate in before { area.accounts_for(candidate) }
+  }
+
+  area.chosen
 }
 
 // No side is chosen twice, or is longer than its leaflets are worth. Each has leaflets that fit in
@@ -88,10 +100,8 @@ pub fn explain(
   chosen: [Side],
   no_time: Set<Side>,
 ) -> Selection {
-  claim result.chosen == chosen
-  claim if is_complete(walks, campaign, chosen, no_time) {
-    result.is_explained(walks, campaign, no_time)
-  }
+  proved require is_complete(walks, campaign, chosen, no_time)
+  claim result.chosen == chosen and result.is_explained(walks, campaign, no_time)
 
   screen = Screen(walks, campaign, chosen)
   var left_out = List<LeftOut>()
@@ -100,6 +110,14 @@ pub fn explain(
     invariant every other: Side {
       left_out.count(entry => entry.side == other) <= sides[..at].count_of(other)
     }
+
+    invariant every done in sides[..at] {
+      if 0 < walks.map.takers(done) <= left_over(walks, campaign, chosen) {
+        chosen.has(done) or any entry in left_out { entry.side == done }
+      }
+    }
+
+    invariant every entry in left_out { is_true_reason(walks, campaign, chosen, no_time, entry) }
 
     match screen.standing(walks, side) {
       :settled => {}
@@ -150,7 +168,7 @@ spec fn is_suitable(walks: Sidewalks, campaign: Campaign, side: Side) -> Bool {
 // Whether a side is eligible and uncovered, and there are enough leaflets left over for it.
 spec fn is_available(walks: Sidewalks, campaign: Campaign, chosen: [Side], side: Side) -> Bool {
   is_suitable(walks, campaign, side)
-    and can_be_reached(walks, side)
+    and (can_be_reached(walks, side) or is_found_by_search(walks, side))
     and not chosen.has(side)
     and walks.map.takers(side) <= left_over(walks, campaign, chosen)
 }
@@ -259,6 +277,14 @@ spec fn can_be_reached(walks: Sidewalks, side: Side) -> Bool {
     or walks.has_walk(walks.start_corner(), walks.corner(curb_of(side, :last)))
 }
 
+// That the search finds only sides that can be reached isn't proved, so `is_available` allows for
+// both.
+spec fn is_found_by_search(walks: Sidewalks, side: Side) -> Bool {
+  reached = walks.corners_reached(walks.start_corner())
+  reached.has(walks.corner(curb_of(side, :first)))
+    or reached.has(walks.corner(curb_of(side, :last)))
+}
+
 spec fn adjoins(walks: Sidewalks, chosen: [Side], side: Side) -> Bool {
   is_next_to(walks, walks.start_corner(), side) or any other in chosen {
     is_next_to(walks, walks.corner(curb_of(other, :first)), side)
@@ -332,9 +358,11 @@ spec fn Area.mentions(self, side: Side) -> Bool {
 }
 
 spec fn Area.grew_from(self, earlier: Area) -> Bool {
-  (every side: Side {
-    if @mentions(side) { earlier.mentions(side) }
-  })
+  @leaflets_left <= earlier.leaflets_left
+    and (every side in earlier.chosen { @chosen.has(side) })
+    and (every side: Side {
+      if @mentions(side) { earlier.mentions(side) }
+    })
     and every candidate: Candidate {
       if earlier.accounts_for(candidate) { @accounts_for(candidate) }
     }

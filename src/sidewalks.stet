@@ -55,7 +55,18 @@ pub fn Move.to(self) -> Curb {
   }
 }
 
+pub spec fn metres_walked(map: StreetMap, moves: [Move]) -> Int {
+  moves.sum(move => length(map, move))
+}
+
+spec fn length(map: StreetMap, move: Move) -> Int {
+  block = map.blocks.get(move.from.block) else return 0
+  if move.action is not :cross { block.metres } else if block.is_busy { 20 } else { 10 }
+}
+
 pub fn Move.metres(self, map: StreetMap) -> Int {
+  claim result == length(map, self)
+
   block = map.blocks[@from.block]
   match @action {
     :walk | :deliver => block.metres
@@ -123,6 +134,19 @@ pub type Sidewalks {
   // The network has all the safe moves, and no others.
   claim every move in @moves { is_safe_walking(@map, move) }
   claim has_every_move(@map, @corner_by_curb, @network)
+  // Each edge costs its move's length.
+  claim @network.graph.node_count == @corner_count and @costs.size == @moves.size
+  claim every move: Move {
+    if is_safe_walking(@map, move) { @moves.has(move) }
+  }
+  claim every edge, move in @moves {
+    @costs[edge] == length(@map, move)
+      and @network.has_numbered_edge(
+        @corner_by_curb[move.from.number()],
+        @corner_by_curb[move.to().number()],
+        edge,
+      )
+  }
   // A safe crossing never leads out of a cluster.
   claim every move: Move {
     if is_safe(@map, move) and move.action is :cross {
@@ -319,11 +343,27 @@ pub fn Sidewalks.explore(self, origins: [Size], reach: fn(Size, Int) -> Bool) {
 
 // The distance to each corner, or none where there's no safe walk.
 pub fn Sidewalks.metres_from(self, origin: Size) -> List<Int?> {
-  var distances = List<Int?>.filled(@corner_count, none)
-  @explore([origin], (corner, metres) => {
-    distances[corner] = metres
-    true
-  })
+  claim every corner, distance in result {
+    if distance is some(metres) { @are_apart(origin, corner, metres) }
+  }
 
-  distances
+  // allow(slow-guard): the guard loops over a list of one.
+  paths = @network.shortest_paths([origin], @costs)
+  spec bounds = range_list(0, @corner_count).map(corner => paths.cost_spec(corner))
+  prove every edge, move in @moves { @is_relaxed(bounds, move) } by {
+    prove @corner(move.to()) < @corner_count
+    prove paths.cost_spec(@corner(move.to())) <= paths.cost_spec(@corner(move.from)) + @costs[edge]
+  }
+
+  proof no_walk_is_shorter(self, origin, bounds)
+  List.filled_by(@corner_count, corner => paths.cost(corner))
+}
+
+// Whether every safe walk between two corners, either way, is at least this long.
+pub spec fn Sidewalks.are_apart(self, one: Int, other: Int, metres: Int) -> Bool {
+  every moves: List<Move> {
+    if @is_walk(one, moves, other) or @is_walk(other, moves, one) {
+      metres <= metres_walked(@map, moves)
+    }
+  }
 }

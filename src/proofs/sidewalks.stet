@@ -63,3 +63,48 @@ proof fn each_crossing_stays(walks: Sidewalks, from: Size, moves: [Move], to: Si
     each_crossing_stays(walks, from, moves[..moves.size - 1], walks.corner(last.from))
   }
 }
+
+// `bounds` has a number for each corner. This says that a move raises it by no more than its
+// length.
+spec fn Sidewalks.is_relaxed(self, bounds: [Int], move: Move) -> Bool {
+  bound_at(bounds, @corner(move.to())) <= bound_at(bounds, @corner(move.from)) + length(@map, move)
+}
+
+spec fn bound_at(bounds: [Int], corner: Int) -> Int { bounds.get(corner) else 0 }
+
+spec fn Sidewalks.are_relaxed(self, bounds: [Int]) -> Bool {
+  every move: Move {
+    if is_safe_walking(@map, move) { @is_relaxed(bounds, move) }
+  }
+}
+
+proof fn no_walk_is_shorter(walks: Sidewalks, origin: Size, bounds: [Int]) {
+  require walks.are_relaxed(bounds), bound_at(bounds, origin) == 0
+  claim every corner: Size { walks.are_apart(origin, corner, bound_at(bounds, corner)) }
+
+  prove every corner: Size {
+    every moves: List<Move> {
+      if walks.is_walk(origin, moves, corner) or walks.is_walk(corner, moves, origin) {
+        bound_at(bounds, corner) <= metres_walked(walks.map, moves)
+      }
+    }
+  } by {
+    ends_are_close(walks, bounds, origin, moves, corner)
+    ends_are_close(walks, bounds, corner, moves, origin)
+  }
+}
+
+proof fn ends_are_close(walks: Sidewalks, bounds: [Int], from: Size, moves: [Move], to: Size) {
+  require walks.are_relaxed(bounds)
+  claim if walks.is_walk(from, moves, to) {
+    (bound_at(bounds, to) - bound_at(bounds, from)).abs() <= metres_walked(walks.map, moves)
+  }
+
+  if moves.last() is some(last) and is_safe(walks.map, last) {
+    ends_are_close(walks, bounds, from, moves[..moves.size - 1], walks.corner(last.from))
+    forth = if last.action is :deliver { Move { ..last, action: :walk } } else { last }
+    back = Move { ..forth, from: forth.to() }
+    prove forth.to() == last.to() and back.to() == last.from
+    prove walks.is_relaxed(bounds, forth) and walks.is_relaxed(bounds, back)
+  }
+}
