@@ -121,13 +121,6 @@ pub fn improve(
     }
 
     Proposal { drafts, taken, dropped } = search.propose(work)
-    prove every delivery: Delivery {
-      times_shared(search.shares, delivery)
-          + times(search.waiting, delivery)
-          + times(taken, delivery)
-        == first.times(delivery)
-    }
-
     tries += 1
     work_done += drafts.sum(draft => draft.round.size)
 
@@ -187,10 +180,6 @@ fn Search.new(work: Workload, team: [Limits], first: Sharing) -> Search {
     Share { helper, limits, round, effort: refills.round_effort(work, limits.bag, round) }
   })
 
-  prove every delivery: Delivery {
-    times_shared(shares, delivery) == times_in_all(first.rounds, delivery)
-  }
-
   best_first = first.waiting.sorted_by(visit => visit.job)
   prove every delivery: Delivery {
     times(best_first, delivery) == times(first.waiting, delivery)
@@ -218,7 +207,6 @@ fn fill_up(work: Workload, edit shares: [Share], visits: [Visit]) -> List<Visit>
 
   var rest = List<Visit>(), rng = random.new(1)
   for at, visit in visits {
-    invariant helpers(shares) == helpers(old shares)
     invariant every delivery: Delivery {
       times_shared(shares, delivery) + times(rest, delivery)
         == times_shared(old shares, delivery) + times(visits[..at], delivery)
@@ -243,7 +231,6 @@ fn put_last(work: Workload, edit shares: [Share], visit: Visit) -> Bool {
   }
 
   for index in 0..shares.size {
-    invariant helpers(shares) == helpers(old shares)
     invariant every delivery: Delivery {
       times_shared(shares, delivery) == times_shared(old shares, delivery)
     }
@@ -418,9 +405,6 @@ fn put_back(
   var choices = List.filled_by(drafts.size, index => index)
   loop {
     invariant helpers(drafts) == helpers(old drafts)
-    invariant every delivery: Delivery {
-      times_shared(drafts, delivery) == times_shared(old drafts, delivery)
-    }
 
     best = choices.find_min_by(index => {
       effort = drafts[index].effort

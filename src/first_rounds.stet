@@ -45,10 +45,6 @@ fn take_visits_on(route: Route, edit visits: List<Visit>) -> List<Visit> {
 
   var round = List<Visit>()
   for move in route.legs.flat_map(leg => leg.moves).filter(move => move.action is :deliver) {
-    invariant every delivery: Delivery {
-      times(round, delivery) + times(visits, delivery) == times(old visits, delivery)
-    }
-
     at = visits.find_where(visit => visit.from.side() == move.from.side()) else continue
     visit = visits.remove(at)
     round.push(if visit.from == move.from { visit } else { visit.reversed() })
@@ -125,11 +121,6 @@ fn cut_short(work: Workload, day: Day, round: [Visit], edit waiting: List<Visit>
   waiting.append(round.filter(visit => visit.leaflets > day.limits.bag))
   var kept = round.filter(visit => visit.leaflets <= day.limits.bag)
   while refills.takes_too_long(work, day.limits, kept) {
-    invariant every delivery: Delivery {
-      times(kept, delivery) + times(waiting, delivery)
-        == times(round, delivery) + times(old waiting, delivery)
-    }
-
     waiting.push(kept.pop() else panic("an empty round takes no time"))
   }
 

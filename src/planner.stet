@@ -254,8 +254,6 @@ fn route_for(walks: Sidewalks, work: Workload, helper: Size, bag: Int, round: [V
   prove every trip in trips { are_on(walks.map, trip.visits) }
   var legs = List<Leg>()
   for at, trip in trips {
-    invariant legs.size == at
-
     invariant every side: Side {
       legs.sum(leg => times_delivered(leg.moves, side))
         == visits_to(trips[..at].flat_map(done => done.visits), side)

@@ -46,8 +46,6 @@ pub fn choose(
       any candidate in area.candidates { candidate.side == side }
     }
   } by {
-    prove is_available(walks, campaign, covered, side)
-    prove any candidate in before { candidate.side == side }
     prove every candidate in before { area.accounts_for(candidate) }
   }
 

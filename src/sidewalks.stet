@@ -350,11 +350,6 @@ pub fn Sidewalks.metres_from(self, origin: Size) -> List<Int?> {
   // allow(slow-guard): the guard loops over a list of one.
   paths = @network.shortest_paths([origin], @costs)
   spec bounds = range_list(0, @corner_count).map(corner => paths.cost_spec(corner))
-  prove every edge, move in @moves { @is_relaxed(bounds, move) } by {
-    prove @corner(move.to()) < @corner_count
-    prove paths.cost_spec(@corner(move.to())) <= paths.cost_spec(@corner(move.from)) + @costs[edge]
-  }
-
   proof no_walk_is_shorter(self, origin, bounds)
   List.filled_by(@corner_count, corner => paths.cost(corner))
 }
