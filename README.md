@@ -11,20 +11,46 @@ A command that plans leaflet rounds. Given a street map, it picks the nearby str
 |-|-|-|
 | `--leaflets N` | | How many leaflets there are. |
 | `--helpers N` | 1 | How many people deliver them. |
+| `--team FILE` | | Names the helpers, in place of `--helpers`. See below. |
 | `--bag N` | 250 | How many leaflets a bag holds. |
+| `--minutes N` | no limit | The longest that a helper may be out. |
 | `--worth METRES` | 100 | How far it's worth walking for one leaflet. Lower it to leave out thin streets. See below. |
 
-The organizer's page says how long each helper will take, how many leaflets to put in each box, which streets are covered, and which couldn't be and why: there's no safe walk, a side needs more than a bag, its mailboxes are too far apart, or the walk to reach it is too long. An eligible side (see below) that needs more leaflets than are left over isn't listed. If nothing can be covered, the reasons go to standard error.
+The organizer's page says how long each helper will take, how many leaflets to put in each box, which streets are covered, and which couldn't be and why: there's no safe walk, a side needs more than a bag, its mailboxes are too far apart, nobody has time for it, or the walk to reach it is too long. An eligible side (see below) that needs more leaflets than are left over isn't listed. If nothing can be covered, the reasons go to standard error.
 
-The same map and options always give the same sheets. The exit code is 1 if the map has a mistake or nothing can be covered, 2 for bad options or an unreadable file, and 3 if the output was lost.
+The same map and options always give the same sheets. The exit code is 1 if the map or the team has a mistake or nothing can be covered, 2 for bad options or an unreadable file, and 3 if the output was lost.
 
-The example takes about a second, and 30,000 leaflets in a town of 20,000 blocks take about 20. That town can take as long with few leaflets, if `--worth` is so low that most of its sides are tried and passed over. Memory grows with the square of the sides chosen: 30,000 leaflets need 90 MB, and 400,000 need 10 GB.
+The example takes about a second, and 30,000 leaflets in a town of 20,000 blocks take about 20. That town can take as long with few leaflets, if `--worth` is so low that most of its sides are tried and passed over. Memory grows with the square of the sides chosen: 30,000 leaflets need 90 MB, and 400,000 need 10 GB. When time is short, the example takes up to three seconds, and that town takes 40 helpers up to a minute. Very small bags spread the work over more of the town, which can then need 1 GB.
+
+## A team, and its time
+
+A team file has a line for each helper. Quotes, comments and blank lines are as in a map.
+
+    helper Ann minutes 120 bag 100
+    helper "Mr O'Neill" bag 400
+    helper Cy
+
+`minutes` and `bag` are optional, in that order, and run from 1 to 1,000,000,000. They override `--minutes` and `--bag` for that helper, upward or downward. No name can be empty or repeated.
+
+    out/leaflets examples/millbrook.txt --leaflets 3000 --team examples/team.txt --minutes 180
+
+    Helper      Leaflets  Bags  Distance        Time
+    Ann              310     4    2.8 km  2 h 00 min
+    Mr O'Neill       552     2    3.0 km  3 h 00 min
+    Cy               520     3    3.6 km  3 h 00 min
+
+Each sheet has its helper's name. Anyone who gets no sheet has a line under the table, as in `No route for Cy.`
+
+- A time is printed rounded up to five minutes, and that may equal the limit but not exceed it. So 32 minutes' work doesn't fit in 34.
+- When there's time for everything, the work is shared so that the last helper finishes soon. When there isn't, fewer sides are covered, and near and crowded ones are still preferred.
+- A helper *has time for* a side if it fits their bag, and they could add it to their route within their limit as one more bag, filled at the start, by the shortest safe walks there and back. That includes a helper with no route.
+- If the plan keeps within `--minutes` anyway, that option changes no route. A side that isn't worth its walk is then listed under "Nobody has time" if that's true as well.
 
 ## What `--worth` means
 
-A street side is *eligible* if it takes at least one leaflet, can be reached safely, fits in a bag, and is no longer than `--worth` times its leaflets. So with `--worth 10`, a side of 100 m needs 10 leaflets or more. Only eligible sides are covered, and near and crowded ones are preferred.
+A street side is *eligible* if it takes at least one leaflet, can be reached safely, fits in somebody's bag, and is no longer than `--worth` times its leaflets. So with `--worth 10`, a side of 100 m needs 10 leaflets or more. Only eligible sides are covered, and near and crowded ones are preferred.
 
-- A side *adjoins the plan* if one of its ends is at the start or at an end of a covered side, or just over allowed crossings at that junction. An eligible side that adjoins the plan is always covered if the leaflets left over are enough for it, even where the helper has to walk back along it.
+- A side *adjoins the plan* if one of its ends is at the start or at an end of a covered side, or just over allowed crossings at that junction. An eligible side that adjoins the plan is always covered if the leaflets left over are enough for it and some helper has time for it, even where the helper has to walk back along it.
 - Any other side can only be reached along uncovered ones, so the walk out to it from the plan, and the walk back, are added to its length. If that comes to more than `--worth` times its leaflets, it's passed over, unless the sides that it leads to make up for it. With the default, five houses beyond 2 km of empty lane are passed over, and an estate of ninety there is covered, whatever lies up other lanes.
 
 `--worth` only chooses the sides. It's no limit on the routes, which also have crossings, refills and doubling back.
@@ -90,20 +116,21 @@ The numbers are those of the rules in NOTES.md. The proofs run from the map, onc
 - Each chosen side is delivered exactly once, and no other side is (1).
 - Each route is one unbroken walk from the start and back, through the places where it refills (2).
 - A busy road is crossed only at a listed crossing (3).
-- No stretch between refills needs more than a bag (4), and the number that's worked out for each bag is just what its stretch needs.
-- There are no more routes than helpers (6).
+- No stretch between refills needs more than that helper's own bag holds (4), and the number that's worked out for each bag is just what its stretch needs.
+- There are no more routes than helpers, and no helper has two (6).
 
 These take `Move.to` as their definition of where a move ends. That walking along a side keeps to that side is only tested.
 
 **Proved of the corners** (`no_road_is_stepped_over` in src/sidewalks.stet)
 - Where a walk goes on from one sidewalk to another, or to or from a place, the two are at the same junction and no road lies between them, whatever the angles (2, 3). That counts every block that ends at the junction. It stops at the definitions: the counterclockwise order of directions, the hand that a sidewalk is on, and which roads are taken to go on off the map are only tested. So is the converse, that sidewalks with no road between them do meet.
 
-**Proved of the choice of sides** (`choose` in src/selection.stet), given those corners
+**Proved of the choice of sides** (`unchecked_plan`, in the terms of src/selection.stet), given those corners
 - A side's count of leaflets is its mailboxes less those that refuse advertising (5).
-- Each chosen side takes leaflets, fits in a bag and is no longer than `--worth` times its leaflets, and together they need no more leaflets than there are (4, 6).
-- An eligible side that adjoins the plan is chosen, unless it needs more leaflets than are left over (7).
+- Each chosen side takes leaflets, fits in somebody's bag and is no longer than `--worth` times its leaflets, and together they need no more leaflets than there are (4, 6).
+- An eligible side that adjoins the plan is chosen, unless it needs more leaflets than are left over, or nobody has time for it (7).
 - Every side that takes leaflets is chosen, or is given a reason, or needs more leaflets than are left over. No side has two reasons, or has one and is chosen too (8).
 - If there's said to be no safe walk to a side, there's none. One that's said to need more than a bag does, and one whose mailboxes are said to be too far apart fits in a bag, and is longer than `--worth` times its leaflets. One whose walk is said to be too long has neither of those two faults, needs no more leaflets than are left over, and doesn't adjoin the plan.
+- If nobody is said to have time for a side, then no helper has, by any safe walks there and back (12). That side has neither of those two faults, and needs no more leaflets than are left over.
 
 **Proved of every map that's accepted** (`parse` in src/map_file.stet), taking each block as a straight line
 - Where a block shares any point with a busy block, and they share no junction, one of them is a bridge that names the other's street, or is a bridge with no names and no other clash (9).
@@ -111,11 +138,12 @@ These take `Move.to` as their definition of where a move ends. That walking alon
 
 That a map is refused only if it breaks a rule, and whatever the order of its lines, is only tested.
 
-**Also checked on every run.** Before anything is printed, src/rules.stet checks the finished plan against rules 1 to 4 and 6, and the program stops if it fails. It uses the same corners as the planner.
+**Also checked on every run.** Before anything is printed, src/rules.stet checks the finished plan against rules 1 to 4, 6 and 11, and the program stops if it fails. It uses the same corners as the planner. That nobody's route takes longer than their own limit (11) rests on this check. It's proved that a plan which passes it keeps to the limits, counting every walk, crossing, leaflet and refill. That the search always gives such a plan is only tested.
 
 **Only tested**
-- Reading the map's names, numbers, bridges and crossings, refusing a length that's too short or an unquoted apostrophe or backslash, and the messages for mistakes.
-- All that's printed. A simulated helper, who knows only the map's text and measures its angles, follows the sheets around random towns with various `--worth`. Some are grids, and some have bends, forks, diagonals, bridges and junctions of many streets. Each direction has to be true, and to lead to just one place. Each helper's leaflets, bags, distance and time, and the STREETS COVERED and LEFT OUT tables, are then compared with what was delivered, and so are the reasons when nothing can be covered. That tests rules 1 to 8. The whole plan's distances and the descriptions of places have only examples.
-- That near and crowded sides come first, and that a side which is listed for any other reason does have a safe walk.
-- Which distant sides are worth the walk. With leaflets to spare, a group of sides that adjoin one another is never passed over on random towns if it's worth the walk, and on random dead-end lanes no empty road is walked unless the houses beyond it pay for it. Separate groups that only pay together, or part of one when leaflets are short, are found by a search that may miss some.
+- Reading the map's names, numbers, bridges and crossings, refusing a length that's too short or an unquoted apostrophe or backslash, and the messages for mistakes. Reading the team, and giving each helper their own limits or the usual ones.
+- All that's printed. A simulated helper, who knows only the map's text and measures its angles, follows the sheets around random towns with various `--worth`, `--minutes` and teams. Some are grids, and some have bends, forks, diagonals, bridges and junctions of many streets. Each direction has to be true, and to lead to just one place. Each helper's leaflets, bags, distance and time, and the STREETS COVERED and LEFT OUT tables, are then compared with what was delivered, and so are the reasons when nothing can be covered. That tests rules 1 to 8, 11 and 12. The whole plan's distances and the descriptions of places have only examples.
+- That near and crowded sides come first, and that a side which is listed for any other reason does have a safe walk. That somebody does have time for a side whose walk is said to be too long.
+- Which distant sides are worth the walk. With leaflets to spare, a group of sides that adjoin one another is never passed over on random towns if it's worth the walk, and on random dead-end lanes no empty road is walked unless the houses beyond it pay for it. Separate groups that only pay together, or part of one when leaflets are short, are found by a search that may miss some. So is the part of an estate that pays when time is short, which has only examples.
 - That routes are short and evenly shared. They're found by a search that doesn't promise the very best. Short rounds and the moments to refill are compared with trying every possibility.
+- That short time is well used. Four helpers deliver at least 2,000 of Millbrook's leaflets in three hours, and small random teams that have just enough time for everything leave nothing out. A large plan that would only just fit may lose a side or two.
