@@ -1,7 +1,7 @@
 # Notes
 
 ## Open questions
-- Suppose that the plan keeps within `--minutes` anyway, and passes over a side that isn't worth its walk, for which nobody has time either. Adding the option should change nothing, but "nobody has time" should also come before "the walk is too long". Which wins? For now the sides, routes and sheets stay just the same, and that side is listed under "Nobody has time".
+None.
 
 ## Rules that must always hold
 1. Each chosen street side gets its leaflets exactly once, however often it's walked, and no other side gets any.
@@ -14,10 +14,12 @@
 8. Every side that takes leaflets is covered, or is listed once with its reason, or needs more leaflets than are left over.
 9. No map is accepted in which a street runs into a busy road without a junction, unless a bridge excuses that very clash.
 10. No map is accepted in which a street passes across the 20 m beyond a busy road's dead end.
-11. Nobody's route takes longer than their own limit, counting every walk, crossing, leaflet and refill, and the way back. It's the time as printed, rounded up to five minutes, that counts.
+11. Nobody's route takes longer than their own limit, counting every walk, crossing, leaflet and refill, any rest, and the way back. It's the time as printed, rounded up to five minutes, that counts.
 12. No side is said to be left out for time while some helper has time for it.
+13. A sheet has at most one rest, and the time shown includes it exactly when the sheet has it.
+14. The organizer's table and the sheet always show the same time for a helper.
 
-A side is *eligible* if it takes at least one leaflet, can be reached safely, fits in somebody's bag, and is no longer than `--worth` times its leaflets. It *adjoins the plan* if one of its ends can be reached from the start, or from an end of a covered side, without walking along any block: it's at the same corner, or over allowed crossings at that junction. A helper *has time for* a side if it fits their bag, and they could add it to their route within their limit as one more bag, filled at the start, by the shortest safe walks there and back. That includes a helper with no route.
+A side is *eligible* if it takes at least one leaflet, can be reached safely, fits in somebody's bag, and is no longer than `--worth` times its leaflets. It *adjoins the plan* if one of its ends can be reached from the start, or from an end of a covered side, without walking along any block: it's at the same corner, or over allowed crossings at that junction. A helper *has time for* a side if it fits their bag, and they could add it to their route within their limit as one more bag, filled at the start, by the shortest safe walks there and back. That includes a helper with no route. A rest counts too, if the longer route would have one.
 
 ## Other rules
 - Whether a map is refused never depends on the order of its lines. Only one mistake is reported at a time, and a clash is reported at the later of its two lines.
@@ -28,6 +30,9 @@ A side is *eligible* if it takes at least one leaflet, can be reached safely, fi
 - Times allow for walking at 4.8 km/h, 15 seconds for each leaflet and 2 minutes to fill a bag.
 - A bag is filled with just what its stretch needs, and it may be filled early on passing a box. The start can always be used for a refill. Of the boxes, only the three places nearest to the last delivery and to the next are considered, so one that's passed on a long walk may be missed.
 - The work is divided by time, so helpers may get different numbers of leaflets. A helper who isn't needed gets no sheet.
+- Rests are left out when the work is evened out, so a helper who's just over three hours may finish a whole rest later than one who's just under.
+- A rest is never shortened or dropped to fit a limit. The helper gets less work instead.
+- A rest that follows the last step of a bag comes before the refill.
 - Finishing sooner is worth more walking, so several helpers may each walk out to one distant estate. The organizer can ask for fewer helpers.
 - Campaigns aren't expected to exceed 100,000 leaflets, though larger ones aren't refused.
 - A lone busy road that stops on the map is taken to go straight on, unless another street continues it with a bend of less than 45 degrees, so nobody is sent around its end at that junction. Where two busy roads meet in an L or a T, the map is believed.
