@@ -6,6 +6,9 @@ pub const per_minute = 80
 pub const per_leaflet = 20
 pub const per_bag = 160
 
+// A route that takes any longer than three hours has a rest, if there are rests.
+pub const most_without_rest = 180 * per_minute
+
 // A time is only an estimate, so it's printed rounded up to this many minutes.
 pub const rounding_minutes = 5
 

@@ -107,6 +107,16 @@ test "a crowded side that's only worth reaching by delivering on the way doesn't
   expect delivered_in(two_roads([(100, 10), (100, 30)]), 15, worth: 14) == 30
 }
 
+// Out and back, the first block takes exactly three hours, and the second adds 4 minutes.
+test "a side that would bring on a rest is covered only if there's time for the rest too" {
+  walks = two_roads([(4720, 240), (60, 10)])
+  for (minutes, delivered) in [(180, 240), (204, 240), (205, 250)] {
+    plan = make_plan(walks, Campaign { ..campaign_of(1000, 1, 250), minutes, rest: 20 })
+    expect walks.map.leaflets_for(plan.selection.chosen) == delivered
+    expect plan.selection.left_out.all(entry => entry.obstacle is :no_time)
+  }
+}
+
 // The sides are dealt out at random, and each helper gets just the bag and the time for their own.
 test "if there's a way to share out everything, a small plan leaves nothing out" (
   seed: Int,

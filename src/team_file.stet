@@ -27,7 +27,11 @@ fn member_of(words: [Text], usual: Limits) -> Member {
     [] => usual
     ["minutes", minutes] => Limits { ..usual, minutes: amount(minutes) }
     ["bag", bag] => Limits { ..usual, bag: amount(bag) }
-    ["minutes", minutes, "bag", bag] => Limits { minutes: amount(minutes), bag: amount(bag) }
+    ["minutes", minutes, "bag", bag] => Limits {
+      ..usual,
+      minutes: amount(minutes),
+      bag: amount(bag),
+    }
     else => fail bad("expected: {form}")
   }
 

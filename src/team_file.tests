@@ -45,3 +45,8 @@ test "a team needs a helper" {
 }
 
 test "no text makes the team's reader panic" (text: Text) { _ = complaint(text) }
+
+test "every helper has the usual rest, whatever else is on their line" {
+  line = "helper Ann {each("", "minutes 200", "bag 9", "minutes 200 bag 9")}"
+  expect parse(line, Limits { ..usual, rest: 20 })[0].limits.rest == 20
+}
