@@ -42,8 +42,9 @@ test "a grid of quiet streets is covered without walking any side twice" {
 test "the dentist's helpers finish together, and spend most of their walk delivering" {
   set_time_limit(120s)
   walks = Sidewalks(map_file.parse(millbrook.utf8() else panic("the sample is text")))
-  plan = planner.make_plan(walks, Campaign { leaflets: 3000, helpers: 4, bag: 250, worth: 100 })
-  minutes = plan.routes.map(route => route.minutes(walks.map)).sorted()
+  campaign = Campaign { leaflets: 3000, helpers: 4, bag: 250, worth: 100 }
+  plan = planner.make_plan(walks, campaign)
+  minutes = plan.routes.map(route => route.minutes(walks.map, campaign)).sorted()
   expect minutes.size == 4 and minutes[3] - minutes[0] <= 20
 
   delivering = plan.selection.chosen.sum(side => Int(walks.map.blocks[side.block].metres))

@@ -6,7 +6,7 @@ import ./streets { Place, StreetMap }
 
 pub type Kind = deliver | walk | busy_crossing
 
-pub data Direction { kind: Kind, words: Text }
+pub data Direction { kind: Kind, words: Text, leaflets: Int = 0 }
 
 table opening(turn: Turn) -> Str {
   :straight   => "Keep straight on and"
@@ -29,10 +29,7 @@ pub fn for_moves(map: StreetMap, moves: [Move]) -> List<Direction> {
     }
 
     directions.push(match move.action {
-      :deliver => Direction {
-        kind: :deliver,
-        words: "{start} {going(map, run)} {delivering(map, run)}",
-      }
+      :deliver => delivering(map, start, run)
       :walk => Direction { kind: :walk, words: "{start} {going(map, run)}" }
       :cross => Direction {
         kind: if map.blocks[move.from.block].is_busy { :busy_crossing } else { :walk },
@@ -80,13 +77,17 @@ fn going(map: StreetMap, run: [Move]) -> Text {
     + "to {landmark(map, run[run.size - 1].to())}{on_the_way}."
 }
 
-fn delivering(map: StreetMap, run: [Move]) -> Text {
+fn delivering(map: StreetMap, start: Str, run: [Move]) -> Direction {
   sides = run.filter(move => move.action is :deliver).map(move => move.from.side())
   leaflets = sides.sum(side => Int(map.leaflets(side)))
   refusing = sides.sum(side => Int(map.blocks[side.block].mailboxes(side.hand).refusing))
-  words = "{leaflets.with_noun("leaflet")}, on your {run[0].from.houses()}."
-  if refusing == 0 { return words }
-  "{words} Skip {refusing.with_noun("no-ads mailbox", "no-ads mailboxes")}."
+  var words = "{start} {going(map, run)} "
+  words.add("{leaflets.with_noun("leaflet")}, on your {run[0].from.houses()}.")
+  if refusing > 0 {
+    words.add(" Skip {refusing.with_noun("no-ads mailbox", "no-ads mailboxes")}.")
+  }
+
+  Direction { kind: :deliver, words, leaflets }
 }
 
 fn crossing(map: StreetMap, move: Move) -> Text {

@@ -78,8 +78,7 @@ fn main() -> u8 {
 
   var pages: List<Text> = [overview.page(walks.map, campaign, plan)]
   for index, route in plan.routes {
-    name = campaign.name_of(route.helper)
-    pages.push(sheets.sheet(walks.map, route, index + 1, plan.routes.size, name))
+    pages.push(sheets.sheet(walks.map, campaign, route, index + 1, plan.routes.size))
   }
 
   io.write_stdout(pages.join(page_break)) catch e { return complain(3, "the output was lost: {e}") }

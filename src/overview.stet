@@ -48,7 +48,7 @@ fn helper_table(map: StreetMap, campaign: Campaign, plan: Plan) -> Text {
       route.leaflets(map).with_commas(),
       route.legs.size.with_commas(),
       kilometres(route.metres(map)),
-      hours(route.minutes(map)),
+      hours(route.minutes(map, campaign)),
     ])
   }
 

@@ -1,5 +1,6 @@
 // A finished plan, move by move.
 
+import ./campaign { Campaign, Rest }
 import ./effort
 import ./selection { Selection }
 import ./sidewalks { Move, Sidewalks, metres_walked }
@@ -36,7 +37,14 @@ pub fn Route.effort(self, map: StreetMap) -> Int {
   @metres(map) + effort.per_leaflet * @leaflets(map) + effort.per_bag * @legs.size
 }
 
-pub fn Route.minutes(self, map: StreetMap) -> Int { @effort(map).ceil_div(effort.per_minute) }
+pub fn Route.rest(self, map: StreetMap, campaign: Campaign) -> Rest? {
+  campaign.limits_of(@helper).rest_for(@effort(map))
+}
+
+// How long its helper is out, with any rest.
+pub fn Route.minutes(self, map: StreetMap, campaign: Campaign) -> Int {
+  @effort(map).ceil_div(effort.per_minute) + (@rest(map, campaign) else 0)
+}
 
 pub fn Plan.legs(self) -> List<Leg> { @routes.flat_map(route => route.legs) }
 

@@ -50,7 +50,7 @@ test "a limit that the plan keeps within anyway changes no route" (
   walks = Sidewalks(map_file.parse(towns.random_town(seed, size)))
   campaign = campaign_of(leaflets, helpers, 50)
   routes = make_plan(walks, campaign).routes
-  longest = routes.map(route => route.minutes(walks.map)).max() else 1
+  longest = routes.map(route => route.minutes(walks.map, campaign)).max() else 1
   expect make_plan(walks, Campaign { ..campaign, minutes: longest.round_up(5) }).routes == routes
 
   var team = List.filled(helpers, Member { name: "Pat", limits: Limits { bag: 50 } })

@@ -27,7 +27,9 @@ pub fn broken_rule(walks: Sidewalks, campaign: Campaign, plan: Plan) -> Rule? {
   for route in plan.routes {
     limits = campaign.limits_of(route.helper)
     if route.legs.any(leg => leaflets_needed(map, leg) > limits.bag) { return :fits_the_bag }
-    if limits.minutes is some(most) and route.minutes(map).round_up(5) > most { return :in_time }
+    if limits.minutes is some(most) and route.minutes(map, campaign).round_up(5) > most {
+      return :in_time
+    }
   }
 
   if legs.sum(leg => leaflets_needed(map, leg)) > campaign.leaflets

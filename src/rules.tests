@@ -43,11 +43,12 @@ fn verdict(
   campaign: Campaign = roomy,
   chosen: [Hand] = Hand.all,
   idle: [Size] = [],
+  map: Str = high_street,
 ) -> Rule? {
   selection = Selection { chosen: chosen.map(hand => Side { block: 0, hand }), left_out: [] }
   var routes: List<Route> = [Route { helper: 0, legs: copy legs }]
   routes.append(idle.map(helper => Route { helper, legs: [] }))
-  broken_rule(Sidewalks(map_file.parse(high_street)), campaign, Plan { selection, routes })
+  broken_rule(Sidewalks(map_file.parse(map)), campaign, Plan { selection, routes })
 }
 
 test "a sound plan passes, though it walks each side twice" {
@@ -101,4 +102,12 @@ test "a route that's too much for its own helper is caught" {
   expect verdict(legs, with_ann(Limits { bag: 10, minutes: 15 })) is none
   expect verdict(legs, with_ann(Limits { bag: 10, minutes: 14 })) == :in_time
   expect verdict(legs, with_ann(Limits { bag: 9 })) == :fits_the_bag
+}
+
+test "a route that's only too long with its rest is caught" {
+  legs = [outward(), homeward()]
+  long_street = high_street.replace("a b 100", "a b 3500")  // They now take 184 minutes.
+  limits = Limits { bag: 10, minutes: 190, rest: 6 }
+  expect verdict(legs, with_ann(limits), map: long_street) is none
+  expect verdict(legs, with_ann(Limits { ..limits, rest: 7 }), map: long_street) == :in_time
 }

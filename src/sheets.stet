@@ -2,7 +2,8 @@
 
 import unicode
 import unicode/wrapping
-import ./directions
+import ./campaign { Campaign, Rest }
+import ./directions { Direction }
 import ./effort
 import ./plan { Route }
 import ./streets { StreetMap }
@@ -10,30 +11,72 @@ import ./streets { StreetMap }
 const page_width = 80
 const no_break_space = "\u{a0}"
 
+// One paragraph of a sheet. A bag is given by the index of its leg.
+type Entry = bag(Size) | direction(Direction) | rest(Rest)
+
 table label(kind: directions.Kind) -> Str {
   :deliver       => "[ ] DELIVER"
   :walk          => "    walk"
   :busy_crossing => "(!) CROSS"
 }
 
-pub fn sheet(map: StreetMap, route: Route, helper: Int, helpers: Int, name: Text?) -> Text {
+pub fn sheet(map: StreetMap, campaign: Campaign, route: Route, helper: Int, helpers: Int) -> Text {
   var text = "HELPER {helper} OF {helpers}", number = 0
-  if name is some(known) { text.add(": {known}") }
+  if campaign.name_of(route.helper) is some(name) { text.add(": {name}") }
   text.add("\n{route.leaflets(map).with_noun("leaflet")}, {kilometres(route.metres(map))}, ")
-  text.add("about {hours(route.minutes(map))}\n")
-  for index, leg in route.legs {
-    place = directions.place_words(map, map.places[leg.from])
-    heading = "BAG {index + 1} OF {route.legs.size}: "
-    text.add("\n" + paragraph(heading, "Take {leg.leaflets(map).with_noun("leaflet")} at {place}."))
-    for direction in directions.for_moves(map, leg.moves) {
-      number += 1
-      margin = "{number}. ".pad_start(6) + label(direction.kind).pad_end(13)
-      text.add(paragraph(margin, direction.words))
-    }
+  text.add("about {hours(route.minutes(map, campaign))}\n")
+  for entry in entries_for(map, campaign, route) {
+    if entry is not :bag(_) { number += 1 }
+    text.add(match entry {
+      :bag(index) => "\n" + bag_heading(map, route, index)
+      :direction(direction) => step(number, label(direction.kind), direction.words)
+      :rest(minutes) => step(number, "    REST", "Stop here for {minutes} min.")
+    })
   }
 
   finish = directions.place_words(map, map.places[streets.start])
   text + "\n" + paragraph("DONE: ", "You're back at {finish}.")
+}
+
+fn entries_for(map: StreetMap, campaign: Campaign, route: Route) -> List<Entry> {
+  var entries = List<Entry>()
+  for index, leg in route.legs {
+    entries.push(:bag(index))
+    for direction in directions.for_moves(map, leg.moves) { entries.push(:direction(direction)) }
+  }
+
+  if route.rest(map, campaign) is some(minutes) {
+    entries.insert(halfway(entries) + 1, :rest(minutes))
+  }
+
+  entries
+}
+
+// The first entry by whose end at least half of the leaflets have been delivered.
+fn halfway(entries: [Entry]) -> Size {
+  total = entries.sum(entry => entry.leaflets())
+  var delivered = 0
+  for at, entry in entries {
+    delivered += entry.leaflets()
+    if 2 * delivered >= total { return at }
+  }
+
+  panic("a route has at least one bag")
+}
+
+fn Entry.leaflets(self) -> Int {
+  if self is :direction(direction) { direction.leaflets } else { 0 }
+}
+
+fn bag_heading(map: StreetMap, route: Route, index: Size) -> Text {
+  leg = route.legs[index]
+  place = directions.place_words(map, map.places[leg.from])
+  margin = "BAG {index + 1} OF {route.legs.size}: "
+  paragraph(margin, "Take {leg.leaflets(map).with_noun("leaflet")} at {place}.")
+}
+
+fn step(number: Int, action: Str, words: Str) -> Text {
+  paragraph("{number}. ".pad_start(6) + action.pad_end(13), words)
 }
 
 // Wraps `words` to the page, to the right of a margin that's only written on the first line.
