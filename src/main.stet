@@ -1,7 +1,7 @@
 import cli
 import io
 import system
-import ./campaign { Amount, Campaign, Limits, Member }
+import ./campaign { Amount, Campaign, Limits, Member, Rest }
 import ./line_format { Mistake }
 import ./map_file
 import ./overview
@@ -19,6 +19,7 @@ data Options {
   team: cli.File?,      // a file that names the helpers, with their own minutes and bags
   bag: Amount = 250,    // how many leaflets a bag holds
   minutes: Amount?,     // the longest that a helper may be out
+  rest: Rest?,          // the minutes of rest on a route of over three hours
   worth: Amount = 100,  // how many metres it's worth walking for one leaflet
 } where helpers is none or team is none, "give either --team or --helpers, and not both"
 
@@ -39,7 +40,7 @@ fn read_inputs(options: Options) -> (StreetMap, Campaign) {
   map_bytes = io.reader_or_stdin(options.map.path()).read_all()
   var team = List<Member>()
   if options.team is some(file) {
-    usual = Limits { bag: options.bag, minutes: options.minutes }
+    usual = Limits { bag: options.bag, minutes: options.minutes, rest: options.rest }
     team = parse_file("team", io.read(file.path()), text => team_file.parse(text, usual))
   }
 
@@ -49,6 +50,7 @@ fn read_inputs(options: Options) -> (StreetMap, Campaign) {
     bag: options.bag,
     worth: options.worth,
     minutes: options.minutes,
+    rest: options.rest,
     team,
   }
 
