@@ -5,11 +5,17 @@ import ./survey { Corner, Road, Sidewalk, Survey, number, word_at }
 
 pub data Options { leaflets: Int, helpers: List<Helper>, worth: Int }
 
-pub data Helper { name: Text? = none, bag: Int, minutes: Int? = none }
+pub data Helper { name: Text? = none, bag: Int, minutes: Int? = none, rest: Int? = none }
+
+// The minutes of rest that are due on a route which takes this long without them.
+pub fn Helper.rest_due(self, time: Duration) -> Int? {
+  if time > 3h { @rest } else { none }
+}
 
 pub fn Helper.may_take(self, time: Duration) -> Bool {
   limit = @minutes else return true
-  5 * time.ms().ceil_div(5m.ms()) <= limit
+  time_out = time + 1m * (@rest_due(time) else 0)
+  5 * time_out.ms().ceil_div(5m.ms()) <= limit
 }
 
 // In the order that they're printed. A side is listed under the first that's true of it.
@@ -22,7 +28,7 @@ table Reason   | heading: Str {
 }
 
 // Expects `printed` to be exactly the tables of what's covered and left out, apart from spacing.
-// `times` has how long each helper was out.
+// `times` has how long each helper was out, apart from any rest.
 pub fn expect_tables(
   printed: Str,
   town: Survey,
@@ -66,13 +72,13 @@ pub fn expect_tables(
 }
 
 // Expects a sheet's second line to give this distance and time, rounded up to 100 m and 5 minutes.
-pub fn expect_totals(line: Str, metres: Int, leaflets: Int, bags: Int) {
+pub fn expect_totals(line: Str, metres: Int, leaflets: Int, bags: Int, rest: Int?) {
   printed_metres = 100 * number(word_at(line, "km,", -1).replace(".", ""))
   expect 0 <= printed_metres - metres < 100
 
   hours = if line.contains(" h ") { number(word_at(line, "h", -1)) } else { 0 }
   printed_time = 1h * hours + 1m * number(word_at(line, "min", -1))
-  time = time_for(metres, leaflets, bags)
+  time = time_for(metres, leaflets, bags) + 1m * (rest else 0)
   expect time <= printed_time < time + 5m
 }
 

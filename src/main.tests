@@ -1290,8 +1290,9 @@ fn follow_the_plan(town: Str, options: audit.Options, flags: Str) {
     title = helpers[helper].name.map(known => ": {known}") else ""
     expect sheet.starts_with("HELPER {index + 1} OF {pages.size - 1}{title}\n{share} leaflet")
     (heading, bags) = (sheet.lines()[1], sheet.count("\nBAG "))
-    audit.expect_totals(heading, walker.metres - metres_before, share, bags)
+    audit.expect_totals(heading, walker.metres - metres_before, share, bags, walker.rest)
     times[helper] = audit.time_for(walker.metres - metres_before, share, bags)
+    expect walker.rest == helpers[helper].rest_due(times[helper])
     expect helpers[helper].may_take(times[helper])
     distance_and_time = (heading.cut_text(", ").1 else panic("{heading}")).replace(", about", "")
     label = helpers[helper].name else "{index + 1}"
@@ -1382,5 +1383,45 @@ test "a team's sheets can be followed on larger towns too" with scenarios {
   with_tool(() => {
     follow_a_random_team(towns.random_town(seed, 7), seed, leaflets: 900, size: 5, worth: 100)
     follow_a_random_team(towns.crooked_town(seed, 7), seed, leaflets: 900, size: 3, worth: 12)
+  })
+}
+
+type SmallTownSize = Int where 2 <= it <= 3
+
+// The blocks are long, so that routes and limits fall on both sides of three hours.
+test "helpers who do just what their sheets say rest when it's due, within their hours" (
+  seed: Int,
+  size: SmallTownSize,
+  count: Helpers,
+  rest: Rest,
+) with scenarios {
+  set_time_limit(120s)
+  var rng = random.new(seed), file = "", team = List<audit.Helper>()
+  for number in 0..count {
+    (name, bag, minutes) = ("Pat{number}", 15 + rng.below(100), 160 + rng.below(60 + 2 * rest))
+    team.push(audit.Helper { name, bag, minutes, rest })
+    file.add("helper {name} minutes {minutes} bag {bag}\n")
+  }
+
+  limit = 170 + rng.below(30 + 2 * rest)
+  crews: List<(List<audit.Helper>, Text)> = [
+    (List.filled(count, audit.Helper { bag: 50, rest }), "--helpers {count} --bag 50"),
+    ([audit.Helper { bag: 250, minutes: limit, rest }], "--minutes {limit}"),
+    (team, "--team team"),
+  ]
+
+  plain = if rng.chance(0.5) {
+    towns.random_town(seed, size)
+  } else {
+    towns.crooked_town(seed, size)
+  }
+
+  town = towns.stretched(plain, 5 + rng.below(20))
+  with_tool(() => {
+    write_file("team", file)
+    for (helpers, flags) in crews {
+      options = audit.Options { leaflets: 400, helpers, worth: 1000 }
+      follow_the_plan(town, options, "{flags} --rest {rest}")
+    }
   })
 }

@@ -37,6 +37,20 @@ pub fn random_town(seed: Int, size: Int) -> Text {
   text
 }
 
+// The same town, with every block so many times as long.
+pub fn stretched(town: Str, times: Int) -> Text {
+  town.lines()
+    .map(line => {
+      var words = line.words().map(word => copy word)
+      if line.starts_with("street") {
+        words[4] = "{times * (words[4].to_int() else panic("it's a length"))}"
+      }
+
+      words.join(" ")
+    })
+    .join("\n")
+}
+
 pub type Dot = (Int, Int)  // East and north.
 
 const dot_metres = 40

@@ -10,6 +10,7 @@ pub type Walker {
   facings: List<Angle> = [],  // At a bend, a crossing may have been over either half of the road.
   in_bag: Int = 0,
   pub readonly metres: Int = 0,
+  pub readonly rest: Int? = none,  // The minutes of rest on the last sheet.
   pub readonly delivered: List<Road> = [],
   pub readonly taken: Map<Text, Int> = Map(),  // By place.
 }
@@ -30,8 +31,19 @@ pub fn Walker.follow(edit self, sheet: Str, bag: Int) {
     }
   }
 
-  for line in lines[..lines.size - 1] {
-    if line.starts_with("BAG") { @fill_bag(line, bag) } else { @obey(line) }
+  @rest = none
+  for at, line in lines[..lines.size - 1] {
+    if line.starts_with("BAG") {
+      @fill_bag(line, bag)
+    } else if line.contains(" REST ") {
+      @take_rest(lines, at)
+    } else {
+      @obey(line)
+    }
+  }
+
+  for at, step in lines[..lines.size - 1].filter(line => not line.starts_with("BAG")) {
+    expect step.trim().starts_with("{at + 1}. ")
   }
 
   expect lines[lines.size - 1].starts_with("DONE: You're back at Place0 ")
@@ -40,6 +52,20 @@ pub fn Walker.follow(edit self, sheet: Str, bag: Int) {
 
 pub fn Walker.obey(edit self, line: Str) {
   if line.contains(" go ") { @go(line) } else { @cross(line) }
+}
+
+// There's only one, and it comes straight after the delivery that first reaches half of the
+// sheet's.
+fn Walker.take_rest(edit self, lines: [Text], at: Size) {
+  expect @rest is none
+  minutes = number(word_at(lines[at], "for", 1))
+  expect lines[at].ends_with(".     REST     Stop here for {minutes} min.")
+  expect 2 * leaflets_in(lines[..at - 1]) < leaflets_in(lines) <= 2 * leaflets_in(lines[..at])
+  @rest = minutes
+}
+
+fn leaflets_in(lines: [Text]) -> Int {
+  lines.filter(line => line.contains("DELIVER")).sum(line => number(word_at(line, "your", -3)))
 }
 
 fn Walker.fill_bag(edit self, line: Str, bag: Int) {
