@@ -43,6 +43,8 @@ pub fn Route.rest(self, map: StreetMap, campaign: Campaign) -> Rest? {
 
 // How long its helper is out, with any rest.
 pub fn Route.minutes(self, map: StreetMap, campaign: Campaign) -> Int {
+  claim result == campaign.limits_of(@helper).with_rest(@milliseconds(map)).ceil_div(60_000)
+
   @effort(map).ceil_div(effort.per_minute) + (@rest(map, campaign) else 0)
 }
 

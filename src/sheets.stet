@@ -39,10 +39,21 @@ pub fn sheet(map: StreetMap, campaign: Campaign, route: Route, helper: Int, help
 }
 
 fn entries_for(map: StreetMap, campaign: Campaign, route: Route) -> List<Entry> {
+  // There's one rest if there are rests and the route takes over three hours, and otherwise none.
+  claim result.count(entry => entry is :rest(_)) == Int(
+    campaign.limits_of(route.helper).rest is not none and route.milliseconds(map) > 3 * 3_600_000
+  )
+
+  // The helper's time includes just the rest that's on the sheet.
+  claim route.minutes(map, campaign)
+    == route.milliseconds(map).ceil_div(60_000) + result.sum(entry => entry.minutes_of_rest())
+
   var entries = List<Entry>()
   for index, leg in route.legs {
+    invariant every entry in entries { entry is not :rest(_) }
+
     entries.push(:bag(index))
-    for direction in directions.for_moves(map, leg.moves) { entries.push(:direction(direction)) }
+    entries.append(directions.for_moves(map, leg.moves).map(direction => :direction(direction)))
   }
 
   if route.rest(map, campaign) is some(minutes) {
@@ -54,9 +65,15 @@ fn entries_for(map: StreetMap, campaign: Campaign, route: Route) -> List<Entry> 
 
 // The first entry by whose end at least half of the leaflets have been delivered.
 fn halfway(entries: [Entry]) -> Size {
+  claim result < entries.size and is_half_done(entries, result)
+  claim every at in 0..result { not is_half_done(entries, at) }
+
   total = entries.sum(entry => entry.leaflets())
   var delivered = 0
   for at, entry in entries {
+    invariant delivered == leaflets_in(entries[..at])
+    invariant every earlier in 0..at { not is_half_done(entries, earlier) }
+
     delivered += entry.leaflets()
     if 2 * delivered >= total { return at }
   }
@@ -66,6 +83,16 @@ fn halfway(entries: [Entry]) -> Size {
 
 fn Entry.leaflets(self) -> Int {
   if self is :direction(direction) { direction.leaflets } else { 0 }
+}
+
+spec fn leaflets_in(entries: [Entry]) -> Int { entries.sum(entry => entry.leaflets()) }
+
+spec fn is_half_done(entries: [Entry], last: Int) -> Bool {
+  0 <= last < entries.size and 2 * leaflets_in(entries[..last + 1]) >= leaflets_in(entries)
+}
+
+spec fn Entry.minutes_of_rest(self) -> Int {
+  if self is :rest(minutes) { minutes } else { 0 }
 }
 
 fn bag_heading(map: StreetMap, route: Route, index: Size) -> Text {
