@@ -3,7 +3,7 @@
 import unicode
 import ./campaign { Campaign }
 import ./directions
-import ./plan { Plan }
+import ./plan { Plan, Route }
 import ./selection { LeftOut, Obstacle }
 import ./sheets { hours, kilometres, paragraph }
 import ./streets { Side, StreetMap }
@@ -42,15 +42,7 @@ fn totals(map: StreetMap, campaign: Campaign, plan: Plan) -> Text {
 
 fn helper_table(map: StreetMap, campaign: Campaign, plan: Plan) -> Text {
   var rows: List<List<Text>> = [["Helper", "Leaflets", "Bags", "Distance", "Time"]]
-  for index, route in plan.routes {
-    rows.push([
-      campaign.name_of(route.helper) else "{index + 1}",
-      route.leaflets(map).with_commas(),
-      route.legs.size.with_commas(),
-      kilometres(route.metres(map)),
-      hours(route.minutes(map, campaign)),
-    ])
-  }
+  for index, route in plan.routes { rows.push(helper_row(map, campaign, route, index + 1)) }
 
   unicode.format_table(rows, [
     if campaign.team.is_empty() { :right } else { :left },
@@ -59,6 +51,19 @@ fn helper_table(map: StreetMap, campaign: Campaign, plan: Plan) -> Text {
     :right,
     :right,
   ])
+}
+
+fn helper_row(map: StreetMap, campaign: Campaign, route: Route, number: Int) -> List<Text> {
+  // The table has the same time as the head of the helper's sheet.
+  claim result.size == 5 and sheets.totals(map, campaign, route).ends_with("about {result[4]}\n")
+
+  [
+    campaign.name_of(route.helper) else "{number}",
+    route.leaflets(map).with_commas(),
+    route.legs.size.with_commas(),
+    kilometres(route.metres(map)),
+    hours(route.minutes(map, campaign)),
+  ]
 }
 
 fn idle_members(campaign: Campaign, plan: Plan) -> Text {

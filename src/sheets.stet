@@ -23,8 +23,7 @@ table label(kind: directions.Kind) -> Str {
 pub fn sheet(map: StreetMap, campaign: Campaign, route: Route, helper: Int, helpers: Int) -> Text {
   var text = "HELPER {helper} OF {helpers}", number = 0
   if campaign.name_of(route.helper) is some(name) { text.add(": {name}") }
-  text.add("\n{route.leaflets(map).with_noun("leaflet")}, {kilometres(route.metres(map))}, ")
-  text.add("about {hours(route.minutes(map, campaign))}\n")
+  text.add("\n" + totals(map, campaign, route))
   for entry in entries_for(map, campaign, route) {
     if entry is not :bag(_) { number += 1 }
     text.add(match entry {
@@ -38,6 +37,12 @@ pub fn sheet(map: StreetMap, campaign: Campaign, route: Route, helper: Int, help
   text + "\n" + paragraph("DONE: ", "You're back at {finish}.")
 }
 
+// The line under a sheet's title.
+pub fn totals(map: StreetMap, campaign: Campaign, route: Route) -> Text {
+  "{route.leaflets(map).with_noun("leaflet")}, {kilometres(route.metres(map))}, "
+    + "about {hours(route.minutes(map, campaign))}\n"
+}
+
 fn entries_for(map: StreetMap, campaign: Campaign, route: Route) -> List<Entry> {
   // There's one rest if there are rests and the route takes over three hours, and otherwise none.
   claim result.count(entry => entry is :rest(_)) == Int(
@@ -47,6 +52,11 @@ fn entries_for(map: StreetMap, campaign: Campaign, route: Route) -> List<Entry> 
   // The helper's time includes just the rest that's on the sheet.
   claim route.minutes(map, campaign)
     == route.milliseconds(map).ceil_div(60_000) + result.sum(entry => entry.minutes_of_rest())
+
+  // It comes straight after the entry that first reaches half of the leaflets.
+  claim every at, entry in result {
+    if entry is :rest(_) { is_halfway(result, at - 1) }
+  }
 
   var entries = List<Entry>()
   for index, leg in route.legs {
@@ -65,8 +75,7 @@ fn entries_for(map: StreetMap, campaign: Campaign, route: Route) -> List<Entry> 
 
 // The first entry by whose end at least half of the leaflets have been delivered.
 fn halfway(entries: [Entry]) -> Size {
-  claim result < entries.size and is_half_done(entries, result)
-  claim every at in 0..result { not is_half_done(entries, at) }
+  claim is_halfway(entries, result)
 
   total = entries.sum(entry => entry.leaflets())
   var delivered = 0
@@ -89,6 +98,10 @@ spec fn leaflets_in(entries: [Entry]) -> Int { entries.sum(entry => entry.leafle
 
 spec fn is_half_done(entries: [Entry], last: Int) -> Bool {
   0 <= last < entries.size and 2 * leaflets_in(entries[..last + 1]) >= leaflets_in(entries)
+}
+
+spec fn is_halfway(entries: [Entry], at: Int) -> Bool {
+  is_half_done(entries, at) and every earlier in 0..at { not is_half_done(entries, earlier) }
 }
 
 spec fn Entry.minutes_of_rest(self) -> Int {
