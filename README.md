@@ -14,6 +14,7 @@ A command that plans leaflet rounds. Given a street map, it picks the nearby str
 | `--team FILE` | | Names the helpers, in place of `--helpers`. See below. |
 | `--bag N` | 250 | How many leaflets a bag holds. |
 | `--minutes N` | no limit | The longest that a helper may be out. |
+| `--rest N` | no rests | The minutes of rest, from 1 to 120, on a route of over three hours. See below. |
 | `--worth METRES` | 100 | How far it's worth walking for one leaflet. Lower it to leave out thin streets. See below. |
 
 The organizer's page says how long each helper will take, how many leaflets to put in each box, which streets are covered, and which couldn't be and why: there's no safe walk, a side needs more than a bag, its mailboxes are too far apart, nobody has time for it, or the walk to reach it is too long. An eligible side (see below) that needs more leaflets than are left over isn't listed. If nothing can be covered, the reasons go to standard error.
@@ -45,6 +46,20 @@ Each sheet has its helper's name. Anyone who gets no sheet has a line under the 
 - When there's time for everything, the work is shared so that the last helper finishes soon. When there isn't, fewer sides are covered, and near and crowded ones are still preferred.
 - A helper *has time for* a side if it fits their bag, and they could add it to their route within their limit as one more bag, filled at the start, by the shortest safe walks there and back. That includes a helper with no route.
 - If the plan keeps within `--minutes` anyway, that option changes no route. A side that isn't worth its walk is then listed under "Nobody has time" if that's true as well.
+
+## Rests
+
+With `--rest N`, a helper whose route takes more than three hours, before the rest is counted, gets one rest. Exactly three hours gets none. It's a numbered step, directly after the first DELIVER step by whose end that helper has delivered at least half of their leaflets.
+
+       1. [ ] DELIVER  From here, go east along Top Road, north side, for 2,000 m to
+                       Hill Road. 200 leaflets, on your left.
+       2.     REST     Stop here for 90 min.
+       3. [ ] DELIVER  Turn right and go south along Hill Road, east side, for
+                       1,000 m to Low Road. 100 leaflets, on your left.
+
+- The rest is part of the helper's time, in the organizer's table and on the sheet. It's added before the time is rounded up, so 181 minutes and a rest of 7 print as 3 h 10 min.
+- So it counts toward `--minutes` or a helper's own limit, and toward whether they have time for a side. With `--rest 20`, a limit of 240 leaves 220 minutes for the route, and any limit from 180 to 204 leaves three hours with no rest.
+- If nobody has a limit, rests change no route.
 
 ## What `--worth` means
 
@@ -130,7 +145,14 @@ These take `Move.to` as their definition of where a move ends. That walking alon
 - An eligible side that adjoins the plan is chosen, unless it needs more leaflets than are left over, or nobody has time for it (7).
 - Every side that takes leaflets is chosen, or is given a reason, or needs more leaflets than are left over. No side has two reasons, or has one and is chosen too (8).
 - If there's said to be no safe walk to a side, there's none. One that's said to need more than a bag does, and one whose mailboxes are said to be too far apart fits in a bag, and is longer than `--worth` times its leaflets. One whose walk is said to be too long has neither of those two faults, needs no more leaflets than are left over, and doesn't adjoin the plan.
-- If nobody is said to have time for a side, then no helper has, by any safe walks there and back (12). That side has neither of those two faults, and needs no more leaflets than are left over.
+- If nobody is said to have time for a side, then no helper has, by any safe walks there and back, counting any rest (12). That side has neither of those two faults, and needs no more leaflets than are left over.
+
+**Proved of each sheet** (`entries_for` in src/sheets.stet and `helper_row` in src/overview.stet)
+- Its steps have one rest if that helper is given rests and the route takes more than three hours, and otherwise none. The helper's minutes are the route's, plus just the rest that's among those steps (13).
+- The rest comes directly after the first step by whose end half of the leaflets in those steps are delivered.
+- The line of totals for the head of the sheet ends with the same time as the helper's row for the organizer's table (14).
+
+Rounding and wording the minutes, counting each step's leaflets, and laying out those steps, lines and rows on the pages are only tested.
 
 **Proved of every map that's accepted** (`parse` in src/map_file.stet), taking each block as a straight line
 - Where a block shares any point with a busy block, and they share no junction, one of them is a bridge that names the other's street, or is a bridge with no names and no other clash (9).
@@ -138,11 +160,11 @@ These take `Move.to` as their definition of where a move ends. That walking alon
 
 That a map is refused only if it breaks a rule, and whatever the order of its lines, is only tested.
 
-**Also checked on every run.** Before anything is printed, src/rules.stet checks the finished plan against rules 1 to 4, 6 and 11, and the program stops if it fails. It uses the same corners as the planner. That nobody's route takes longer than their own limit (11) rests on this check. It's proved that a plan which passes it keeps to the limits, counting every walk, crossing, leaflet and refill. That the search always gives such a plan is only tested.
+**Also checked on every run.** Before anything is printed, src/rules.stet checks the finished plan against rules 1 to 4, 6 and 11, and the program stops if it fails. It uses the same corners as the planner. That nobody's route takes longer than their own limit (11) rests on this check. It's proved that a plan which passes it keeps to the limits, counting every walk, crossing, leaflet and refill, and any rest. That the search always gives such a plan is only tested.
 
 **Only tested**
-- Reading the map's names, numbers, bridges and crossings, refusing a length that's too short or an unquoted apostrophe or backslash, and the messages for mistakes. Reading the team, and giving each helper their own limits or the usual ones.
-- All that's printed. A simulated helper, who knows only the map's text and measures its angles, follows the sheets around random towns with various `--worth`, `--minutes` and teams. Some are grids, and some have bends, forks, diagonals, bridges and junctions of many streets. Each direction has to be true, and to lead to just one place. Each helper's leaflets, bags, distance and time, and the STREETS COVERED and LEFT OUT tables, are then compared with what was delivered, and so are the reasons when nothing can be covered. That tests rules 1 to 8, 11 and 12. The whole plan's distances and the descriptions of places have only examples.
+- Reading the map's names, numbers, bridges and crossings, refusing a length that's too short or an unquoted apostrophe or backslash, and the messages for mistakes. Reading the team, and giving each helper their own limits or the usual ones, and the rest from `--rest`.
+- All that's printed. A simulated helper, who knows only the map's text and measures its angles, follows the sheets around random towns with various `--worth`, `--minutes`, `--rest` and teams. Some are grids, and some have bends, forks, diagonals, bridges and junctions of many streets. Each direction has to be true, and to lead to just one place. Each helper's leaflets, bags, distance, rest and time, and the STREETS COVERED and LEFT OUT tables, are then compared with what was delivered, and so are the reasons when nothing can be covered. That tests rules 1 to 8 and 11 to 14. The whole plan's distances and the descriptions of places have only examples.
 - That near and crowded sides come first, and that a side which is listed for any other reason does have a safe walk. That somebody does have time for a side whose walk is said to be too long.
 - Which distant sides are worth the walk. With leaflets to spare, a group of sides that adjoin one another is never passed over on random towns if it's worth the walk, and on random dead-end lanes no empty road is walked unless the houses beyond it pay for it. Separate groups that only pay together, or part of one when leaflets are short, are found by a search that may miss some. So is the part of an estate that pays when time is short, which has only examples.
 - That routes are short and evenly shared. They're found by a search that doesn't promise the very best. Short rounds and the moments to refill are compared with trying every possibility.
