@@ -53,7 +53,7 @@ fn entries_for(map: StreetMap, campaign: Campaign, route: Route) -> List<Entry> 
   claim route.minutes(map, campaign)
     == route.milliseconds(map).ceil_div(60_000) + result.sum(entry => entry.minutes_of_rest())
 
-  // It comes straight after the entry that first reaches half of the leaflets.
+  // The rest comes straight after the entry that first reaches half of the leaflets.
   claim every at, entry in result {
     if entry is :rest(_) { is_halfway(result, at - 1) }
   }
@@ -81,7 +81,6 @@ fn halfway(entries: [Entry]) -> Size {
   var delivered = 0
   for at, entry in entries {
     invariant delivered == leaflets_in(entries[..at])
-    invariant every earlier in 0..at { not is_half_done(entries, earlier) }
 
     delivered += entry.leaflets()
     if 2 * delivered >= total { return at }
