@@ -125,7 +125,9 @@ With `--leaflets 60 --bag 40`, that map's sheet begins:
 
 ## What's proved, checked and tested
 
-The numbers are those of the rules in NOTES.md. The proofs run from the map, once it's been read, to the finished plan. They're about runs that give a plan, and don't show that the program never stops with a panic. They rely on the claims of Stet's own libraries.
+The numbers are those of the rules in NOTES.md. The proofs run from the map, once it's been read, to the finished plan. That the printed directions and tables match that plan is only tested. The proofs are about runs that give a plan, and don't show that the program never stops with a panic. They rely on the claims of Stet's own libraries.
+
+They also take the map as it's drawn. If a busy road goes on farther than the map shows, or a `bridge` is really a junction, a route may still lead over it. See "The map" above.
 
 **Proved of the routes,** without leaning on the check below (`unchecked_plan` in src/planner.stet)
 - Each chosen side is delivered exactly once, and no other side is (1).
@@ -134,29 +136,34 @@ The numbers are those of the rules in NOTES.md. The proofs run from the map, onc
 - No stretch between refills needs more than that helper's own bag holds (4), and the number that's worked out for each bag is just what its stretch needs.
 - There are no more routes than helpers, and no helper has two (6).
 
-These take `Move.to` as their definition of where a move ends. That walking along a side keeps to that side is only tested.
+That walking along a side keeps to that side (`Move.to`) is only tested.
 
 **Proved of the corners** (`no_road_is_stepped_over` in src/sidewalks.stet)
-- Where a walk goes on from one sidewalk to another, or to or from a place, the two are at the same junction and no road lies between them, whatever the angles (2, 3). That counts every block that ends at the junction. It stops at the definitions: the counterclockwise order of directions, the hand that a sidewalk is on, and which roads are taken to go on off the map are only tested. So is the converse, that sidewalks with no road between them do meet.
+- Where a walk goes on from one sidewalk to another, or to or from a place, the two are at the same junction and no road lies between them, whatever the angles (2, 3). That counts every block that ends at the junction.
+
+The order of the roads around a junction, the hand that a sidewalk is on, and which roads are taken to go on off the map are only tested. So is the converse, that sidewalks with no road between them do meet.
 
 **Proved of the choice of sides** (`unchecked_plan`, in the terms of src/selection.stet), given those corners
 - A side's count of leaflets is its mailboxes less those that refuse advertising (5).
 - Each chosen side takes leaflets, fits in somebody's bag and is no longer than `--worth` times its leaflets, and together they need no more leaflets than there are (4, 6).
 - An eligible side that adjoins the plan is chosen, unless it needs more leaflets than are left over, or nobody has time for it (7).
 - Every side that takes leaflets is chosen, or is given a reason, or needs more leaflets than are left over. No side has two reasons, or has one and is chosen too (8).
-- If there's said to be no safe walk to a side, there's none. One that's said to need more than a bag does, and one whose mailboxes are said to be too far apart fits in a bag, and is longer than `--worth` times its leaflets. One whose walk is said to be too long has neither of those two faults, needs no more leaflets than are left over, and doesn't adjoin the plan.
-- If nobody is said to have time for a side, then no helper has, by any safe walks there and back, counting any rest (12). That side has neither of those two faults, and needs no more leaflets than are left over.
+- A side that's listed for having no safe walk has none. One that's listed for needing more than a bag fits nobody's.
+- A side that's listed because its mailboxes are too far apart fits in a bag, and is longer than `--worth` times its leaflets.
+- A side that's listed for time, or for too long a walk, fits in a bag, is no longer than `--worth` times its leaflets, and needs no more leaflets than are left over.
+- If it's listed for time, no helper could add it to their route as one more bag, by any safe walks from the start and back, counting any rest (12). Other routes might still have had room for it.
+- If it's listed for too long a walk, it doesn't adjoin the plan. That the walk really is too long is only tested.
 
 **Proved of each sheet** (`entries_for` in src/sheets.stet and `helper_row` in src/overview.stet)
-- Its steps have one rest if that helper is given rests and the route takes more than three hours, and otherwise none. The helper's minutes are the route's, plus just the rest that's among those steps (13).
-- The rest comes directly after the first step by whose end half of the leaflets in those steps are delivered.
-- The line of totals for the head of the sheet ends with the same time as the helper's row for the organizer's table (14).
+- Its steps have one rest if that helper is given rests and the route takes more than three hours, and otherwise none. The minutes that are worked out for the helper are the route's, plus just the rest that's among those steps (13).
+- The rest comes directly after the first step by whose end at least half of the sheet's leaflets are delivered.
+- The sheet's line of totals has the same time as the helper's row of the organizer's table (14).
 
-Rounding and wording the minutes, counting each step's leaflets, and laying out those steps, lines and rows on the pages are only tested.
+That the time shown is those minutes, rounded up to five, is only tested (11, 13). So are counting each step's leaflets, and laying out the pages.
 
 **Proved of every map that's accepted** (`parse` in src/map_file.stet), taking each block as a straight line
 - Where a block shares any point with a busy block, and they share no junction, one of them is a bridge that names the other's street, or is a bridge with no names and no other clash (9).
-- No other block has a point in the 20 m straight on from a busy block's dead end, at any angle (10). A dead end is a junction for which the reader has listed just one block.
+- No other block has a point in the 20 m straight on from a busy block's dead end, at any angle (10). A dead end is a junction that's been read as having just one block, so a T with a quiet street isn't one.
 
 That a map is refused only if it breaks a rule, and whatever the order of its lines, is only tested.
 
@@ -164,8 +171,8 @@ That a map is refused only if it breaks a rule, and whatever the order of its li
 
 **Only tested**
 - Reading the map's names, numbers, bridges and crossings, refusing a length that's too short or an unquoted apostrophe or backslash, and the messages for mistakes. Reading the team, and giving each helper their own limits or the usual ones, and the rest from `--rest`.
-- All that's printed. A simulated helper, who knows only the map's text and measures its angles, follows the sheets around random towns with various `--worth`, `--minutes`, `--rest` and teams. Some are grids, and some have bends, forks, diagonals, bridges and junctions of many streets. Each direction has to be true, and to lead to just one place. Each helper's leaflets, bags, distance, rest and time, and the STREETS COVERED and LEFT OUT tables, are then compared with what was delivered, and so are the reasons when nothing can be covered. That tests rules 1 to 8 and 11 to 14. The whole plan's distances and the descriptions of places have only examples.
-- That near and crowded sides come first, and that a side which is listed for any other reason does have a safe walk. That somebody does have time for a side whose walk is said to be too long.
+- The printed pages. A simulated helper, who knows only the map's text and measures its angles, follows the sheets around random towns with various `--worth`, `--minutes`, `--rest` and teams. Some are grids, and some have bends, forks, diagonals, bridges and junctions of many streets. Each direction has to be true, and to lead to just one place. Each helper's leaflets, bags, distance, rest and time, and the STREETS COVERED and LEFT OUT tables, are then compared with what was delivered, and so are the reasons when nothing can be covered. That tests rules 1 to 8 and 11 to 14. The whole plan's distances and the descriptions of places have only examples.
+- That near and crowded sides come first. That a side has a safe walk if it's listed for some other reason than having none. That somebody does have time for a side whose walk is said to be too long.
 - Which distant sides are worth the walk. With leaflets to spare, a group of sides that adjoin one another is never passed over on random towns if it's worth the walk, and on random dead-end lanes no empty road is walked unless the houses beyond it pay for it. Separate groups that only pay together, or part of one when leaflets are short, are found by a search that may miss some. So is the part of an estate that pays when time is short, which has only examples.
 - That routes are short and evenly shared. They're found by a search that doesn't promise the very best. Short rounds and the moments to refill are compared with trying every possibility.
-- That short time is well used. Four helpers deliver at least 2,000 of Millbrook's leaflets in three hours, and small random teams that have just enough time for everything leave nothing out. A large plan that would only just fit may lose a side or two.
+- That short time is well used. Four helpers deliver at least 2,000 of Millbrook's leaflets in three hours, and on the tests' smallest towns, teams that have just enough time for everything leave nothing out. That isn't promised: a team's plan that would only just fit may lose some sides, even on a small map.
