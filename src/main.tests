@@ -612,6 +612,47 @@ test "a name that would lose letters is refused" with scenarios {
   )
 }
 
+const backslashes = """
+  junction a 0 0
+  junction b 100 0
+  street "A\\$B\\`C\\\\D" a b 100 left 10 right 0
+  start Surgery a north
+  """
+
+test "a quoted name keeps a backslash before a dollar or a backtick" with scenarios {
+  expect_plan(
+    backslashes,
+    "--leaflets 10",
+    """
+      LEAFLET PLAN
+      It uses 10 of 10 leaflets, on 1 street side, with 1 of 1 helper. Of 0.2 km on
+      foot, 0.1 km is spent delivering.
+
+      Helper  Leaflets  Bags  Distance    Time
+           1        10     1    0.2 km  10 min
+
+      LEAFLETS TO PUT OUT
+          10 at Surgery (A\\$B\\`C\\D, north of a)
+
+      STREETS COVERED
+      Street     Sides  Leaflets
+      A\\$B\\`C\\D      1        10
+      \u{c}
+      HELPER 1 OF 1
+      10 leaflets, 0.2 km, about 10 min
+
+      BAG 1 OF 1: Take 10 leaflets at Surgery (A\\$B\\`C\\D, north of a).
+         1. [ ] DELIVER  From here, go east along A\\$B\\`C\\D, north side, for 100 m to
+                         its end. 10 leaflets, on your left.
+         2.     walk     Turn around and go west along A\\$B\\`C\\D, north side, for
+                         100 m to its end.
+
+      DONE: You're back at Surgery (A\\$B\\`C\\D, north of a).
+
+      """,
+  )
+}
+
 const two_roads = """
   junction w -400 0
   junction m 0 0
