@@ -23,3 +23,27 @@ test "an apostrophe or a backslash is refused just if it's outside double quotes
     expect (text, message.contains("backslash")) == (text, is_stray)
   }
 }
+
+// The ways to write a name between double quotes. A backslash may stay single, unless a quote,
+// another backslash or the closing quote comes next.
+fn quotings(name: Str) -> List<Text> {
+  if name.is_empty() { return [""] }
+  (first, rest) = (name[..1], name[1..])
+  var ways: List<Text> = [if first is `"` | `\` { `\` + first } else { copy first }]
+  if first == `\` and rest.get(0) is some(next) and next is not '"' | '\\' { ways.push(first) }
+  ways.flat_map(way => quotings(rest).map(others => way + others))
+}
+
+test "a name in double quotes is read back just as it was meant" {
+  neighbors = ["", "a", `"`, `\`]
+  for byte in u8(' ')..='~' {
+    for before in neighbors {
+      for after in neighbors {
+        name = "x{before}{Char(byte)}{after}"
+        for written in quotings(name) {
+          expect split_line("helper \"{written}\" bag 9") == ["helper", name, "bag", "9"]
+        }
+      }
+    }
+  }
+}
