@@ -1,7 +1,5 @@
 // The lines of an input file: their words, quotes and comments, and the mistakes in them.
 
-import shlex
-
 pub data Mistake { line: Int?, message: Text }
 
 pub fn Mistake.words(self, file: Str) -> Text {
@@ -26,15 +24,43 @@ pub fn each_line(text: Str, handle: fn(Int, [Text]) fails BadLine) {
   }
 }
 
+type Context = between_words | in_word | in_quotes | after_backslash
+
 fn split_line(content: Str) -> List<Text> {
-  if has_bare_escape(content) {
-    fail bad(
-      "put a name that has an apostrophe or a backslash in double quotes. Single quotes won't do"
-    )
+  var words = List<Text>(), context = Context.between_words
+  for c in content.chars {
+    if context is :between_words {
+      if c == '#' { break }
+      if is_gap(c) { continue }
+      words.push("")
+    }
+
+    edit word = words[words.size - 1]
+    match (context, c) {
+      (:after_backslash, _) => {
+        if c is not '"' | '\\' { word.push('\\') }
+        word.push_char(c)
+        context = :in_quotes
+      }
+      (:in_quotes, '\\') => context = :after_backslash
+      (:in_quotes, '"') => context = :in_word
+      (:in_quotes, _) => word.push_char(c)
+      (_, '"') => context = :in_quotes
+      (_, '\'' | '\\') => fail bad(
+        "put a name that has an apostrophe or a backslash in double quotes. Single quotes won't do"
+      )
+      _ if is_gap(c) => context = :between_words
+      else => {
+        word.push_char(c)
+        context = :in_word
+      }
+    }
   }
 
-  words = shlex.split(content, skip_comments: true)
-    else fail bad("a quote isn't closed. Put a name that has an apostrophe in double quotes")
+  if context is :in_quotes | :after_backslash {
+    fail bad("a quote isn't closed. Put a name that has an apostrophe in double quotes")
+  }
+
   if words.any(word => word.is_blank() or word.chars.any(c => c.is_unsafe_to_print())) {
     fail bad("a name can't be blank or hold control characters")
   }
@@ -42,23 +68,4 @@ fn split_line(content: Str) -> List<Text> {
   words
 }
 
-type Context = between_words | in_word | in_quotes | escaped
-
-// Whether there's an apostrophe or a backslash outside double quotes and comments. shlex would take
-// it as quoting, and drop it from the name.
-fn has_bare_escape(content: Str) -> Bool {
-  var context = Context.between_words
-  for byte in content.bytes {
-    context = match (context, byte) {
-      (:in_quotes, '"') => :in_word
-      (:in_quotes, '\\') => :escaped
-      (:in_quotes | :escaped, _) | (_, '"') => :in_quotes
-      (:between_words, '#') => return false
-      (_, '\'' | '\\') => return true
-      (_, ' ' | '\t' | '\r') => :between_words
-      else => :in_word
-    }
-  }
-
-  false
-}
+fn is_gap(c: Char) -> Bool { c is ' ' | '\t' | '\r' }

@@ -1,3 +1,5 @@
+import shlex
+
 // Every text of up to `size` of these characters.
 fn spellings(size: Int) -> List<Text> {
   if size == 0 { return [""] }
@@ -5,8 +7,8 @@ fn spellings(size: Int) -> List<Text> {
   spellings(size - 1).flat_map(text => characters.map(next => "{text}{next}")) + [""]
 }
 
-// Whether what follows `before` on a line is outside quotes and comments. It is if the splitter has
-// no quote open there, and would take notice of another letter.
+// Whether what follows `before` on a line is outside quotes and comments. It is if a shell has no
+// quote open there, and would take notice of another letter.
 fn is_in_the_open(before: Str) -> Bool {
   words = shlex.split(before, skip_comments: true)
   words is not none and words != shlex.split("{before}x", skip_comments: true)
@@ -21,6 +23,20 @@ test "an apostrophe or a backslash is refused just if it's outside double quotes
 
     _ = split_line(text) catch bad { message = bad.message }
     expect (text, message.contains("backslash")) == (text, is_stray)
+  }
+}
+
+test "a line is split as a shell would split it, apart from a backslash before a dollar" {
+  for text in spellings(5).filter(text => not text.contains(`\$`)) {
+    words = split_line(text) catch bad {
+      if bad.message.contains("isn't closed") {
+        expect shlex.split(text, skip_comments: true) is none
+      }
+
+      continue
+    }
+
+    expect (text, shlex.split(text, skip_comments: true)) == (text, some(words))
   }
 }
 
