@@ -612,6 +612,10 @@ test "a name that would lose letters is refused" with scenarios {
   )
 }
 
+test "an open quote gets no advice about apostrophes" with scenarios {
+  expect_mistake(`street "High Street a b 100 left 10 right 0`, 1, "a double quote isn't closed")
+}
+
 const backslashes = """
   junction a 0 0
   junction b 100 0
@@ -746,6 +750,21 @@ test "if nobody has time for anything, that goes to standard error" with scenari
     run = run_command("- --leaflets 100 --helpers 2 --minutes {each(1, 9)}", input: two_roads)
     expect run.exit_code == 1 and run.stdout == ""
     expect run.stderr.starts_with("LEFT OUT: Nobody has time for them.")
+  })
+}
+
+const one_close = """
+  junction a 0 0
+  junction b 100 0
+  street "Elm Close" a b 100 left 10 right 0
+  start Surgery a north
+  """
+
+test "time limits are among the causes when nothing can be covered" with scenarios {
+  with_tool(() => {
+    run = run_command("- --leaflets 10 --minutes 4", input: one_close)
+    expect run.exit_code == 1 and run.stdout == ""
+    expect run.stderr.ends_with("with these --leaflets, --bag, --worth and time limits\n")
   })
 }
 
