@@ -30,6 +30,7 @@ test "a line is split as a shell would split it, apart from a backslash before a
   for text in spellings(5).filter(text => not text.contains(`\$`)) {
     words = split_line(text) catch bad {
       if bad.message.contains("isn't closed") {
+        expect bad.message == "a double quote isn't closed"
         expect shlex.split(text, skip_comments: true) is none
       }
 

@@ -768,6 +768,20 @@ test "time limits are among the causes when nothing can be covered" with scenari
   })
 }
 
+test "time limits are blamed if any helper has one, and only then" with scenarios {
+  with_tool(() => {
+    for (team, flag, ending) in [
+      ("helper Ann\nhelper Bo minutes 60", "", "--worth and time limits\n"),
+      ("helper Ann\nhelper Bo", "--minutes 60", "--worth and time limits\n"),
+      ("helper Ann\nhelper Bo", "--rest 20", "--bag and --worth\n"),
+    ] {
+      write_file("team", team)
+      run = run_command("- --leaflets 9 --team team {flag}", input: one_close)
+      expect run.stderr.ends_with(ending)
+    }
+  })
+}
+
 test "a plan that keeps within --minutes is unchanged, but lack of time is the earlier reason"
     with scenarios {
   with_tool(() => {
@@ -1309,8 +1323,15 @@ type Leaflets = Int where 1 <= it <= 400
 const worths = [100, 30, 15, 10, 8, 7, 6, 5, 4]
 type WorthIndex = Int where 0 <= it < worths.size
 
-const nothing_covered =
-  "leaflets: no street side can be covered with these --leaflets, --bag and --worth\n"
+fn nothing_covered(helpers: [audit.Helper]) -> Text {
+  causes = if helpers.all(helper => helper.minutes is none) {
+    "--leaflets, --bag and --worth"
+  } else {
+    "--leaflets, --bag, --worth and time limits"
+  }
+
+  "leaflets: no street side can be covered with these {causes}\n"
+}
 
 fn follow_the_sheets(town: Str, leaflets: Int, helpers: Int, bag: Int, worth: Int) {
   options = audit.Options { leaflets, helpers: List.filled(helpers, audit.Helper { bag }), worth }
@@ -1322,7 +1343,7 @@ fn follow_the_plan(town: Str, options: audit.Options, flags: Str) {
   audit.Options { leaflets, helpers, worth } = options
   run = run_command("- --leaflets {leaflets} --worth {worth} {flags}", input: town)
   var walker = Walker(town), times = helpers.map(_ => 0s)
-  if run.stderr.strip_suffix(nothing_covered) is some(reasons) {
+  if run.stderr.strip_suffix(nothing_covered(helpers)) is some(reasons) {
     expect run.exit_code == 1 and run.stdout == ""
     audit.expect_tables(reasons, walker.town, options, [], times)
     return
