@@ -67,6 +67,11 @@ pub fn Campaign.limits_of(self, helper: Int) -> Limits {
 
 pub fn Campaign.name_of(self, helper: Int) -> Text? { @team.get(helper)?.name }
 
+pub fn Campaign.has_time_limit(self) -> Bool {
+  if @team.is_empty() { return @minutes is not none }
+  @team.any(member => member.limits.minutes is not none)
+}
+
 pub fn Campaign.largest_bag(self) -> Amount {
   claim every helper in 0..@helpers { @limits_of(helper).bag <= result }
   claim any helper in 0..@helpers { @limits_of(helper).bag == result }

@@ -57,10 +57,7 @@ fn split_line(content: Str) -> List<Text> {
     }
   }
 
-  if context is :in_quotes | :after_backslash {
-    fail bad("a quote isn't closed. Put a name that has an apostrophe in double quotes")
-  }
-
+  if context is :in_quotes | :after_backslash { fail bad("a double quote isn't closed") }
   if words.any(word => word.is_blank() or word.chars.any(c => c.is_unsafe_to_print())) {
     fail bad("a name can't be blank or hold control characters")
   }

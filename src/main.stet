@@ -75,7 +75,13 @@ fn main() -> u8 {
   plan = planner.make_plan(walks, campaign)
   if plan.routes.is_empty() {
     for section in overview.left_out(walks.map, plan.selection.left_out) { io.print_error(section) }
-    return complain(1, "no street side can be covered with these --leaflets, --bag and --worth")
+    causes = if campaign.has_time_limit() {
+      "--leaflets, --bag, --worth and time limits"
+    } else {
+      "--leaflets, --bag and --worth"
+    }
+
+    return complain(1, "no street side can be covered with these {causes}")
   }
 
   var pages: List<Text> = [overview.page(walks.map, campaign, plan)]

@@ -56,7 +56,7 @@ test complaint {
   "junction \"\" 1 1"                        => "a name can't be blank or hold control characters"
   "junction d\u{1b} 1 1"                     => "a name can't be blank or hold control characters"
   "junction O'Neil 1 1"                      => "put a name that has an apostrophe or a backslash in double quotes. Single quotes won't do"
-  "junction \"O'Neil 1 1"                    => "a quote isn't closed. Put a name that has an apostrophe in double quotes"
+  "junction \"O'Neil 1 1"                    => "a double quote isn't closed"
   "street Oak b z 100 left 1 right 1"        => "no junction is named \"z\""
   "street Oak b c 0 left 1 right 1"          => "\"0\" isn't a length in whole metres, from 1 to 1,000,000"
   "street Oak b c 9 left -1 right 1"         => "\"-1\" isn't a number of mailboxes, from 0 to 1,000,000,000"
