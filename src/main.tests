@@ -407,6 +407,79 @@ test "a distant side is listed on standard error when nothing can be covered" wi
   })
 }
 
+const two_hamlets = """
+  junction a 0 0
+  junction b 1000 0
+  junction c 1200 0
+  junction d 1400 0
+  junction e 1900 0
+  junction f 2100 0
+  street Lane a b 1000 left 0 right 0
+  street Green b c 200 left 10 right 0
+  street Green c d 200 left 10 right 0
+  street Lane d e 500 left 0 right 0
+  street Mill e f 200 left 36 right 0
+  start Surgery a north
+  """
+
+test "hamlets along one road are covered if they pay together" with scenarios {
+  expect_plan(
+    two_hamlets,
+    "--leaflets 300 {each("", "--worth 76")}",
+    """
+      LEAFLET PLAN
+      It uses 56 of 300 leaflets, on 3 street sides, with 1 of 1 helper. Of 4.2 km on
+      foot, 0.6 km is spent delivering.
+
+      Helper  Leaflets  Bags  Distance        Time
+           1        56     1    4.2 km  1 h 10 min
+
+      LEAFLETS TO PUT OUT
+          56 at Surgery (Lane, north of a)
+
+      STREETS COVERED
+      Street  Sides  Leaflets
+      Green       2        20
+      Mill        1        36
+      \u{c}
+      HELPER 1 OF 1
+      56 leaflets, 4.2 km, about 1 h 10 min
+
+      BAG 1 OF 1: Take 56 leaflets at Surgery (Lane, north of a).
+         1.     walk     From here, go east along Lane, north side, for 1,000 m to
+                         Green.
+         2. [ ] DELIVER  Keep straight on and go east along Green, north side, for
+                         400 m to Lane. 20 leaflets, on your left.
+         3.     walk     Keep straight on and go east along Lane, north side, for
+                         500 m to Mill.
+         4. [ ] DELIVER  Keep straight on and go east along Mill, north side, for
+                         200 m to its end. 36 leaflets, on your left.
+         5.     walk     Turn around and go west along Mill, north side, for 200 m to
+                         Lane.
+         6.     walk     Keep straight on and go west along Lane, north side, for
+                         500 m to Green.
+         7.     walk     Keep straight on and go west along Green, north side, for
+                         400 m to Lane.
+         8.     walk     Keep straight on and go west along Lane, north side, for
+                         1,000 m to its end.
+
+      DONE: You're back at Surgery (Lane, north of a).
+
+      """,
+  )
+}
+
+// The 56 leaflets are worth 4,256 m, and the walk is 4,200 m, and 20 for crossing over.
+test "so are hamlets with houses on both sides" with scenarios {
+  map = two_hamlets
+    .replace("left 10 right 0", "left 5 right 5")
+    .replace("left 36 right 0", "left 18 right 18")
+  with_tool(() => {
+    run = run_command("- --leaflets 300 --worth 76", input: map)
+    expect run.stdout.contains("It uses 56 of 300 leaflets")
+  })
+}
+
 fn expect_mistake(map: Str, line: Int, message: Str) {
   stderr = "leaflets: line {line} of the map: {message}\n"
   with_tool(() => {
