@@ -136,3 +136,39 @@ test "if there's a way to share out everything, a small plan leaves nothing out"
 
   expect make_plan(walks, Campaign { ..campaign, team }).selection.chosen.size == work.visits.size
 }
+
+type Roads = Int where 1 <= it <= 3
+
+test "with no time limit and leaflets to spare, no plan stops short where going on would pay" (
+  seed: Int,
+  count: Roads,
+) {
+  var rng = random.new(seed)
+  roads = List.filled_by(count, _ => towns.hamlets(edit rng))
+  walks = towns.open_country(roads)
+  bag = 10 + rng.below(50)
+  team = [bag, 10].map(own => Member { name: "Pat", limits: Limits { bag: own } })
+
+  // The first road only just pays at this worth, if all of its sides are eligible.
+  (length, houses) = (roads[0].sum(block => block.metres), roads[0].sum(b => b.left + b.right))
+  worth = each((2 * length + 20).ceil_div(max(houses, 1)), 100)
+  campaign = Campaign { leaflets: 10_000, helpers: 2, bag, worth, team: each([], team) }
+  chosen = make_plan(walks, campaign).selection.chosen
+  covered = chosen.map(side => walks.map.blocks[side.block].street)
+  for number, road in roads {
+    var metres = 0, leaflets = 0
+    for at, block in road {
+      metres += block.metres
+      for side in [block.left, block.right] {
+        if side <= bag and block.metres <= worth * side { leaflets += side }
+      }
+
+      if covered.has("{number}.{at}") {
+        metres = 0
+        leaflets = 0
+      }
+
+      expect worth * leaflets < 2 * metres + 20
+    }
+  }
+}

@@ -51,6 +51,42 @@ pub fn stretched(town: Str, times: Int) -> Text {
     .join("\n")
 }
 
+// A block of a road, with the mailboxes on each side.
+pub data Stretch { metres: Int, left: Int, right: Int }
+
+// Empty lanes, each with a hamlet at its end that has houses on one side or both.
+pub fn hamlets(edit rng: random.Rng) -> List<Stretch> {
+  var road = List<Stretch>()
+  for _ in 0..=rng.below(3) {
+    road.push(Stretch { metres: 50 + rng.below(1500), left: 0, right: 0 })
+    most = [4, 12, 40][rng.below(3)]
+    for _ in 0..=rng.below(3) {
+      left = rng.below(most + 1)
+      right = if rng.chance(0.5) { rng.below(most + 1) } else { 0 }
+      road.push(Stretch { metres: 20 + rng.below(200), left, right })
+    }
+  }
+
+  road
+}
+
+// Quiet roads without forks that leave the start. Each block has its own name, like 1.0 for the
+// first block of the second road. Some are written from their far end.
+pub fn open_country(ways: [List<Stretch>]) -> Sidewalks {
+  var text = "junction home 0 0\nstart Home home north-east\n"
+  for number, road in ways {
+    (east, north) = [(1, 0), (-1, 0), (0, 1), (0, -1)][number]
+    for at, Stretch { metres, left, right } in road {
+      (near, far) = (if at == 0 { "home" } else { "{number}.{at - 1}" }, "{number}.{at}")
+      ends = if metres % 2 == 0 { "{near} {far}" } else { "{far} {near}" }
+      text.add("junction {far} {east * (at + 1)} {north * (at + 1)}\n")
+      text.add("street {far} {ends} {metres} left {left} right {right}\n")
+    }
+  }
+
+  Sidewalks(map_file.parse(text))
+}
+
 pub type Dot = (Int, Int)  // East and north.
 
 const dot_metres = 40
