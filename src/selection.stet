@@ -2,14 +2,17 @@
 
 import graph
 import ./campaign { Amount, Campaign }
-import ./sidewalks { Sidewalks, curb_of }
-import ./streets { Count, End, Side }
+import ./sidewalks { Curb, Sidewalks, curb_of }
+import ./streets { Arm, Count, End, Side }
 
 // A mailbox this far from the start is worth half as much as one next door.
 pub const half_value_metres = 500
 
 // Limits the time and memory of a trial that makes one loss after another.
 const max_forks = 50
+
+// Going out along one side of a quiet road and back along the other takes two crossings.
+const crossing_over_metres = 2 * sidewalks.quiet_crossing_metres
 
 pub type Obstacle = unreachable | more_than_a_bag | too_sparse | no_time | too_far
 
@@ -327,7 +330,10 @@ fn grow_area(walks: Sidewalks, campaign: Campaign, take area: Area) -> Area {
       some(best) => {
         if area.after_trial(walks, campaign, best, edit tried) is some(larger) { area = larger }
       }
-      none => area = area.with_an_estate(walks, campaign) else return area
+      none => {
+        larger = area.with_an_estate(walks, campaign) else area.with_a_road(walks, campaign)
+        area = larger else return area
+      }
     }
   }
 }
@@ -518,6 +524,57 @@ fn Area.with_an_estate(self, walks: Sidewalks, campaign: Campaign) -> Area? {
   }
 
   none
+}
+
+// A trial charges each hamlet along a road for its own walk back and its own crossings, though one
+// walk out and back serves them all. So each road that leads out of the area is tried as a whole.
+fn Area.with_a_road(self, walks: Sidewalks, campaign: Campaign) -> Area? {
+  proved require @is_sound(walks, campaign)
+  claim if result is some(larger) { larger.is_sound(walks, campaign) and larger.grew_from(self) }
+
+  by_block = @candidates.group_by(candidate => candidate.side.block)
+  for junction in walks.map.junctions {
+    for arm in junction.arms.filter(arm => @has_reached(walks, arm)) {
+      blocks = @paying_stretch(walks, campaign, by_block, arm) else continue
+      var larger = self
+      while larger.best_bargain(other => blocks.has(other.side.block)) is some(candidate) {
+        invariant larger.is_sound(walks, campaign) and larger.grew_from(self)
+
+        larger.add(walks, candidate)
+      }
+
+      return larger
+    }
+  }
+
+  none
+}
+
+// The blocks of a quiet road, from an arm to the first junction where their sides are worth the
+// walk there and back. It's none if a fork, the area or the last of the leaflets comes first.
+fn Area.paying_stretch(
+  self,
+  walks: Sidewalks,
+  campaign: Campaign,
+  by_block: Map<Size, List<Candidate>>,
+  first: Arm,
+) -> Set<Size>? {
+  var blocks = Set<Size>(), arm = first, leaflets = 0, walk = crossing_over_metres
+  loop {
+    block = walks.map.blocks[arm.block]
+    if by_block.get(arm.block) is some(sides) { leaflets += sides.sum(side => Int(side.leaflets)) }
+    if block.is_busy or leaflets > @leaflets_left { return none }
+    blocks.add(arm.block)
+    walk += 2 * block.metres
+    if leaflets * campaign.worth >= walk { return blocks }
+    arm = try walks.map.only_way_on(arm)
+    if @has_reached(walks, arm) { return none }
+  }
+}
+
+// Only a quiet arm is sure to have both of its curbs in one cluster.
+fn Area.has_reached(self, walks: Sidewalks, arm: Arm) -> Bool {
+  @touched.has(walks.cluster(walks.corner(Curb { block: arm.block, end: arm.end, hand: :left })))
 }
 
 fn estates(walks: Sidewalks, candidates: [Candidate]) -> Map<Size, List<Candidate>> {

@@ -65,6 +65,27 @@ test "good sides make up for a short walk to them, even with a low worth" {
   expect chosen_blocks(walks, 1000, worth: 10) == [1, 2, 3]
 }
 
+// Both sides of the last two blocks have five mailboxes. The walk there and back is 1,000 m.
+fn hamlet_chosen(leaflets: Int, worth: Int) -> Int {
+  text = """
+    junction a 0 0
+    junction b 100 0
+    junction c 300 0
+    junction d 500 0
+    start Home a north
+    street Lane a b 100 left 0 right 0
+    street Green b c 200 left 5 right 5
+    street Green d c 200 left 5 right 5
+    """
+  select(Sidewalks(map_file.parse(text)), leaflets, worth).chosen.size
+}
+
+test "a road is covered if it's worth the walk there and back, and 20 m for crossing over" {
+  expect hamlet_chosen(20, worth: 51) == 4
+  expect hamlet_chosen(20, worth: 50) == 0
+  expect hamlet_chosen(19, worth: 51) == 0
+}
+
 test "if the best bargain isn't worth its walk, its leaflets go to the best adjoining side" {
   west = "junction west -300 0\nstreet West j0 west 300 left 36 right 30"
   walks = road([(150, "0"), (50, "39")], west)

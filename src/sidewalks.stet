@@ -7,7 +7,7 @@ import ./compass { Heading }
 import ./corners { Corners, Stance, corner_is_clear, is_clear_between }
 import ./streets { Arm, End, Hand, Place, Side, StreetMap }
 
-const quiet_crossing_metres = 10
+pub const quiet_crossing_metres = 10
 const busy_crossing_metres = 20
 
 // One end of one side of a block, so a block has four.

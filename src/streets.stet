@@ -139,6 +139,14 @@ pub fn StreetMap.heading(self, arm: Arm) -> Heading {
   @junctions[block.junction(arm.end)].heading_to(@junctions[block.junction(arm.end.other())])
 }
 
+// The arm that a road goes on by, at the far end of this arm's block. It's none at a fork or a dead
+// end.
+pub fn StreetMap.only_way_on(self, arm: Arm) -> Arm? {
+  arms = @junctions[@blocks[arm.block].junction(arm.end.other())].arms
+  [onward] = arms.filter(other => other.block != arm.block)[..] else return none
+  onward
+}
+
 // The roads that leave a junction, with the line of one that stops there and is taken to go on.
 // Each gap between two of them is a corner.
 pub fn StreetMap.spokes(self, junction: Size) -> List<Heading> {
