@@ -1022,6 +1022,96 @@ test "nobody has time for a side if the only helper who can carry it hasn't" wit
   )
 }
 
+const cut_square = """
+  junction sw 0 0
+  junction nw 0 120
+  junction se 120 0
+  junction ne 120 120
+  street "West Road" sw nw 126 left 12 right 35
+  street "Low Road" sw se 127 left 29 right 34
+  street "Top Road" nw ne 122 left 0 right 0
+  street "East Road" se ne 129 left 11 right 7
+  street "The Cut" sw ne 170 left 0 right 14
+  start Surgery sw south-west
+  """
+
+test "a --minutes that a team keeps within anyway changes nothing" with scenarios {
+  expect_team_plan(
+    cut_square,
+    "helper Ann bag 40\nhelper Bo\n",
+    "--leaflets 300 {each("", "--minutes 30")}",
+    """
+      LEAFLET PLAN
+      It uses 142 of 300 leaflets, on 7 street sides, with 2 of 2 helpers. Of 1.3 km
+      on foot, 1.0 km is spent delivering.
+
+      Helper  Leaflets  Bags  Distance    Time
+      Ann           61     2    0.8 km  30 min
+      Bo            81     1    0.6 km  30 min
+
+      LEAFLETS TO PUT OUT
+         142 at Surgery (south-west corner of West Road, Low Road and The Cut)
+
+      STREETS COVERED
+      Street     Sides  Leaflets
+      East Road      2        18
+      Low Road       2        63
+      The Cut        1        14
+      West Road      2        47
+      \u{c}
+      HELPER 1 OF 2: Ann
+      61 leaflets, 0.8 km, about 30 min
+
+      BAG 1 OF 2: Take 35 leaflets at Surgery (south-west corner of West Road, Low
+                  Road and The Cut).
+         1.     walk     From here, cross West Road just north of the junction, to its
+                         east side.
+         2. [ ] DELIVER  Turn left and go north along West Road, east side, for 126 m
+                         to Top Road. 35 leaflets, on your right.
+         3.     walk     Turn left and cross West Road to its west side.
+         4.     walk     Turn left and go south along West Road, west side, for 126 m
+                         to Low Road and The Cut.
+
+      BAG 2 OF 2: Take 26 leaflets at Surgery (south-west corner of West Road, Low
+                  Road and The Cut).
+         5. [ ] DELIVER  From here, go north along West Road, west side, for 126 m to
+                         Top Road. 12 leaflets, on your left.
+         6.     walk     Turn right and go east along Top Road, north side, for 122 m
+                         to East Road and The Cut.
+         7.     walk     Turn around and cross East Road just south of the junction,
+                         to its west side.
+         8. [ ] DELIVER  Bear left and go south-west along The Cut, south-east side,
+                         for 170 m to West Road and Low Road. 14 leaflets, on your
+                         left.
+         9.     walk     Bear left and cross Low Road to the south-east corner.
+
+      DONE: You're back at Surgery (south-west corner of West Road, Low Road and The
+            Cut).
+      \u{c}
+      HELPER 2 OF 2: Bo
+      81 leaflets, 0.6 km, about 30 min
+
+      BAG 1 OF 1: Take 81 leaflets at Surgery (south-west corner of West Road, Low
+                  Road and The Cut).
+         1.     walk     From here, cross Low Road just east of the junction, to its
+                         north side.
+         2. [ ] DELIVER  Turn right and go east along Low Road, north side, for 127 m
+                         to East Road. 29 leaflets, on your left.
+         3. [ ] DELIVER  Turn left and go north along East Road, west side, for 129 m
+                         to Top Road and The Cut. 11 leaflets, on your left.
+         4.     walk     Turn right and cross East Road to the south-east corner.
+         5. [ ] DELIVER  Turn right and go south along East Road, east side, for 129 m
+                         to Low Road. 7 leaflets, on your left.
+         6. [ ] DELIVER  Turn right and go west along Low Road, south side, for 127 m
+                         to West Road and The Cut. 34 leaflets, on your left.
+
+      DONE: You're back at Surgery (south-west corner of West Road, Low Road and The
+            Cut).
+
+      """,
+  )
+}
+
 test "a mistake in a team prints no sheets, and has an exit code" with scenarios {
   with_tool(() => {
     write_file("twice", "helper Ann minutes 60\nhelper Bob\nhelper \"Ann\" bag 100\n")
