@@ -1,6 +1,7 @@
 import random
 import server/scenarios { CommandResult, run_command, write_file }
 import ./audit
+import ./survey
 import ./towns
 import ./walker { Walker }
 
@@ -1666,6 +1667,47 @@ test "helpers who do just what their sheets say rest when it's due, within their
     for (helpers, flags) in crews {
       options = audit.Options { leaflets: 400, helpers, worth: 1000 }
       follow_the_plan(town, options, "{flags} --rest {rest}")
+    }
+  })
+}
+
+fn minutes_on(sheet: Str) -> Int {
+  line = sheet.lines()[1]
+  hours = if line.contains(" h ") { survey.number(survey.word_at(line, "h", -1)) } else { 0 }
+  60 * hours + survey.number(survey.word_at(line, "min", -1))
+}
+
+fn sheets_of(run: CommandResult) -> List<Text> {
+  copy run.stdout.split_text(page_break).map(page => copy page)[1..]
+}
+
+test "a --minutes that's kept anyway changes no sheet, whatever the bags, limits and rests" (
+  seed: Int,
+  size: SmallTownSize,
+) with scenarios {
+  set_time_limit(120s)
+  var rng = random.new(seed), file = ""
+  (leaflets, times) = (50 + rng.below(250), [1, 1, 12][rng.below(3)])
+  for number in 0..2 + rng.below(3) {
+    (name, own) = if rng.chance(0.4) {
+      ("Own{number}", "minutes {1 + rng.below(50 * times)}")
+    } else {
+      ("Pat{number}", "")
+    }
+
+    file.add("helper {name} {own} bag {[10, 20, 250][rng.below(3)]}\n")
+  }
+
+  town = towns.stretched(towns.random_town(seed, size), times)
+  rest = if rng.chance(0.5) { "--rest {1 + rng.below(60)}" } else { "" }
+  command = "- --leaflets {leaflets} --worth {[12, 100][rng.below(2)] * times} --team team {rest}"
+  with_tool(() => {
+    write_file("team", file)
+    usual = sheets_of(run_command(command, input: town))
+    longest = usual.filter(sheet => sheet.contains(": Pat")).map(sheet => minutes_on(sheet)).max()
+    for spare in [0, 1 + rng.below(30)] {
+      limited = run_command("{command} --minutes {(longest else 1) + spare}", input: town)
+      expect sheets_of(limited) == usual
     }
   })
 }
