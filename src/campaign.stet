@@ -8,7 +8,8 @@ pub type Amount = Int where 1 <= it <= 1_000_000_000
 // The length of a rest, in minutes.
 pub type Rest = Int where 1 <= it <= 120
 
-// `bag`, `minutes` and `rest` are for helpers without names. The members of a team have their own.
+// `bag` and `rest` are for helpers without names, since the members of a team have their own.
+// `minutes` is for everyone who has no limit of their own.
 pub data Campaign {
   leaflets: Amount,
   helpers: Amount,
@@ -61,15 +62,14 @@ pub spec fn Limits.allows(self, milliseconds: Int) -> Bool {
 
 // Helpers are numbered from 0.
 pub fn Campaign.limits_of(self, helper: Int) -> Limits {
-  if @team.get(helper) is some(member) { return member.limits }
-  Limits { bag: @bag, minutes: @minutes, rest: @rest }
+  member = @team.get(helper) else return Limits { bag: @bag, minutes: @minutes, rest: @rest }
+  Limits { ..member.limits, minutes: member.limits.minutes else @minutes }
 }
 
 pub fn Campaign.name_of(self, helper: Int) -> Text? { @team.get(helper)?.name }
 
 pub fn Campaign.has_time_limit(self) -> Bool {
-  if @team.is_empty() { return @minutes is not none }
-  @team.any(member => member.limits.minutes is not none)
+  @minutes is not none or @team.any(member => member.limits.minutes is not none)
 }
 
 pub fn Campaign.largest_bag(self) -> Amount {

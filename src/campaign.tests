@@ -20,3 +20,13 @@ test "a rest comes out of the limit, and isn't rounded by itself" {
 test "a rest puts no limit on a helper who has none" {
   expect Limits { bag: 1, rest: 120 }.most_effort() is none
 }
+
+test "a helper's own minutes override the campaign's, upward or downward" {
+  team: List<Member> = [
+    Member { name: "Ann", limits: Limits { bag: 1, minutes: 30 } },
+    Member { name: "Bo", limits: Limits { bag: 1, minutes: 90 } },
+    Member { name: "Cy", limits: Limits { bag: 1 } },
+  ]
+  campaign = Campaign { leaflets: 1, helpers: 3, bag: 1, worth: 1, minutes: 60, team }
+  expect [0, 1, 2].map(helper => campaign.limits_of(helper).minutes) == [30, 90, 60]
+}

@@ -16,6 +16,10 @@ pub fn of_delivering(map: StreetMap, side: Side) -> Int {
   map.blocks[side.block].metres + per_leaflet * map.leaflets(side)
 }
 
+pub fn of_delivering_all(map: StreetMap, sides: [Side]) -> Int {
+  sides.sum(side => of_delivering(map, side))
+}
+
 // The time that NOTES.md allows for some work.
 pub spec fn milliseconds(metres: Int, leaflets: Int, bags: Int) -> Int {
   750 * metres + 15_000 * leaflets + 120_000 * bags

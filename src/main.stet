@@ -40,7 +40,7 @@ fn read_inputs(options: Options) -> (StreetMap, Campaign) {
   map_bytes = io.reader_or_stdin(options.map.path()).read_all()
   var team = List<Member>()
   if options.team is some(file) {
-    usual = Limits { bag: options.bag, minutes: options.minutes, rest: options.rest }
+    usual = Limits { bag: options.bag, rest: options.rest }
     team = parse_file("team", io.read(file.path()), text => team_file.parse(text, usual))
   }
 

@@ -75,8 +75,25 @@ fn unchecked_plan(walks: Sidewalks, campaign: Campaign) -> Plan {
   }
 }
 
-// What helpers with the same bags would do with no limit on their time, if it keeps within theirs.
+// What the helpers would do with fewer limits on their time, if it keeps within them all anyway.
 fn unhurried_draft(walks: Sidewalks, campaign: Campaign) -> Draft? {
+  claim if result is some(draft) { draft.is_sound(walks, campaign) }
+
+  draft = try if campaign.team.is_empty() or campaign.minutes is none {
+    draft_without_limits(walks, campaign)
+  } else {
+    draft_without_minutes(walks, campaign)
+  }
+
+  for route in draft.routes {
+    if not campaign.limits_of(route.helper).has_time_for(route.effort(walks.map)) { return none }
+  }
+
+  draft
+}
+
+// It's none if the helpers' bags differ, or it's plain that they haven't time for it.
+fn draft_without_limits(walks: Sidewalks, campaign: Campaign) -> Draft? {
   claim if result is some(draft) { draft.is_sound(walks, campaign) }
 
   bag = campaign.largest_bag()
@@ -85,16 +102,44 @@ fn unhurried_draft(walks: Sidewalks, campaign: Campaign) -> Draft? {
   chosen = selection.choose(walks, unhurried)
 
   // There's no need to search if a fair share of the delivering alone takes too long.
-  share = chosen.sum(side => effort.of_delivering(walks.map, side)) / campaign.helpers
+  share = effort.of_delivering_all(walks.map, chosen) / campaign.helpers
   days = free_time.days(walks.map, campaign, [], idle: 1)
   if not days.all(day => day.limits.has_time_for(share)) { return none }
 
-  draft = no_draft.revised(walks, unhurried, chosen)
-  for route in draft.routes {
-    if not campaign.limits_of(route.helper).has_time_for(route.effort(walks.map)) { return none }
+  no_draft.revised(walks, unhurried, chosen)
+}
+
+// A team's plan with only their own limits. It's none if it's plain that they haven't time for it.
+fn draft_without_minutes(walks: Sidewalks, campaign: Campaign) -> Draft? {
+  claim if result is some(draft) { draft.is_sound(walks, campaign) }
+
+  unhurried = Campaign { ..campaign, minutes: none }
+  days = free_time.days(walks.map, campaign, [], idle: 1)
+  if is_sure_to_exceed(walks, unhurried, days.filter_map(day => day.spare_effort()).sum()) {
+    return none
   }
 
-  draft
+  plan = unchecked_plan(walks, unhurried)
+  Draft { chosen: plan.selection.chosen, routes: plan.routes }
+}
+
+// Whether it's certain, without a search, that a team's plan takes more effort than this in all. It
+// goes by the sides that a helper with no limit can carry.
+fn is_sure_to_exceed(walks: Sidewalks, campaign: Campaign, most: Int) -> Bool {
+  map = walks.map
+  unlimited = campaign.team.filter(member => member.limits.minutes is none)
+  bag = unlimited.map(member => member.limits.bag).max() else return false
+
+  // The estate at the start is all covered, unless too few leaflets are left for one of its sides.
+  home = selection.home_estate(walks, Campaign { ..campaign, bag, team: [] })
+  least_used = campaign.leaflets - (home.map(side => map.leaflets(side)).max() else 0)
+  if min(effort.of_delivering_all(map, home), least_used * effort.per_leaflet) > most {
+    return true
+  }
+
+  // The first offer is taken whole, if that helper can carry each of its sides.
+  offered = no_draft.offer(walks, campaign, out_of_time(walks, campaign, []))
+  offered.all(side => map.leaflets(side) <= bag) and effort.of_delivering_all(map, offered) > most
 }
 
 // Each pass offers the helpers more sides than they may have time for, and keeps those that they

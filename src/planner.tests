@@ -58,6 +58,24 @@ test "a limit that the plan keeps within anyway changes no route" (
   expect make_plan(walks, Campaign { ..campaign, bag: 1, team }).routes == routes
 }
 
+test "a team's search is skipped only if its plan would take more than all of their time" (
+  seed: Int,
+  leaflets: Leaflets,
+) {
+  var rng = random.new(seed)
+  walks = each(
+    Sidewalks(map_file.parse(towns.random_town(seed, 3))),
+    towns.open_country([towns.hamlets(edit rng), towns.hamlets(edit rng)]),
+  )
+  team: List<Member> = [
+    Member { name: "Ann", limits: Limits { bag: 5 + rng.below(40), minutes: 1 + rng.below(90) } },
+    Member { name: "Bo", limits: Limits { bag: 5 + rng.below(40) } },
+  ]
+  campaign = Campaign { ..campaign_of(leaflets, 2, 1), team }
+  needed = make_plan(walks, campaign).routes.sum(route => route.effort(walks.map))
+  expect not is_sure_to_exceed(walks, campaign, needed)
+}
+
 const millbrook: [u8] = embed "../examples/millbrook.txt"
 
 test "the dentist's helpers deliver at least 2,000 leaflets in a morning" {

@@ -591,6 +591,14 @@ pub fn estates_among(walks: Sidewalks, sides: [Side]) -> List<List<Side>> {
   sides.group_by(side => numbers[walks.cluster(walks.ends(side).0)]).values()
 }
 
+// The eligible sides that adjoin the start, or adjoin those, and so on.
+pub fn home_estate(walks: Sidewalks, campaign: Campaign) -> List<Side> {
+  sides = candidates_beside(walks, campaign, []).map(candidate => candidate.side)
+  numbers = estate_numbers(walks, sides)
+  home = numbers[walks.cluster(walks.start_corner())]
+  sides.filter(side => numbers[walks.cluster(walks.ends(side).0)] == home)
+}
+
 // By cluster.
 fn estate_numbers(walks: Sidewalks, sides: [Side]) -> List<Size> {
   var links = graph.UnionFind()
