@@ -1187,6 +1187,165 @@ test "a side that's neither worth its walk nor within anybody's time is listed f
   )
 }
 
+const near_and_far = """
+  junction a 0 0
+  junction b 500 0
+  junction c 600 0
+  junction d 700 0
+  junction e 2700 0
+  junction f 2800 0
+  junction g 2900 0
+  street Lane a b 500 left 0 right 0
+  street Near b c 100 left 10 right 0
+  street Near c d 100 left 10 right 0
+  street Lane d e 2000 left 0 right 0
+  street Far e f 100 left 40 right 0
+  street Far f g 100 left 30 right 0
+  start Surgery a north
+  """
+
+test "a longer --minutes still covers the street that a shorter one does" with scenarios {
+  expect_plan(
+    near_and_far,
+    "--leaflets 300 --minutes {each(80, 85)}",
+    """
+      LEAFLET PLAN
+      It uses 20 of 300 leaflets, on 2 street sides, with 1 of 1 helper. Of 1.4 km on
+      foot, 0.2 km is spent delivering.
+
+      Helper  Leaflets  Bags  Distance    Time
+           1        20     1    1.4 km  25 min
+
+      LEAFLETS TO PUT OUT
+          20 at Surgery (Lane, north of a)
+
+      STREETS COVERED
+      Street  Sides  Leaflets
+      Near        2        20
+
+      LEFT OUT: Nobody has time for them. Add helpers, or give them longer.
+      Street  Sides  Leaflets
+      Far         2        70
+      \u{c}
+      HELPER 1 OF 1
+      20 leaflets, 1.4 km, about 25 min
+
+      BAG 1 OF 1: Take 20 leaflets at Surgery (Lane, north of a).
+         1.     walk     From here, go east along Lane, north side, for 500 m to Near.
+         2. [ ] DELIVER  Keep straight on and go east along Near, north side, for
+                         200 m to Lane. 20 leaflets, on your left.
+         3.     walk     Turn around and go west along Near, north side, for 200 m to
+                         Lane.
+         4.     walk     Keep straight on and go west along Lane, north side, for
+                         500 m to its end.
+
+      DONE: You're back at Surgery (Lane, north of a).
+
+      """,
+  )
+}
+
+test "so does a helper's own longer limit" with scenarios {
+  expect_team_plan(
+    near_and_far,
+    "helper Ann minutes 95 bag 40\n",
+    "--leaflets 300",
+    """
+      LEAFLET PLAN
+      It uses 20 of 300 leaflets, on 2 street sides, with 1 of 1 helper. Of 1.4 km on
+      foot, 0.2 km is spent delivering.
+
+      Helper  Leaflets  Bags  Distance    Time
+      Ann           20     1    1.4 km  25 min
+
+      LEAFLETS TO PUT OUT
+          20 at Surgery (Lane, north of a)
+
+      STREETS COVERED
+      Street  Sides  Leaflets
+      Near        2        20
+
+      LEFT OUT: Nobody has time for them. Add helpers, or give them longer.
+      Street  Sides  Leaflets
+      Far         2        70
+      \u{c}
+      HELPER 1 OF 1: Ann
+      20 leaflets, 1.4 km, about 25 min
+
+      BAG 1 OF 1: Take 20 leaflets at Surgery (Lane, north of a).
+         1.     walk     From here, go east along Lane, north side, for 500 m to Near.
+         2. [ ] DELIVER  Keep straight on and go east along Near, north side, for
+                         200 m to Lane. 20 leaflets, on your left.
+         3.     walk     Turn around and go west along Near, north side, for 200 m to
+                         Lane.
+         4.     walk     Keep straight on and go west along Lane, north side, for
+                         500 m to its end.
+
+      DONE: You're back at Surgery (Lane, north of a).
+
+      """,
+  )
+}
+
+const east_and_west = """
+  junction a 0 0
+  junction b 500 0
+  junction c 600 0
+  junction d -3000 0
+  junction e -3100 0
+  junction f -3200 0
+  street "East Lane" a b 500 left 0 right 0
+  street Near b c 100 left 16 right 0
+  street "West Lane" a d 3000 left 0 right 0
+  street Far d e 100 left 0 right 50
+  street Far e f 100 left 0 right 50
+  start Surgery a north
+  """
+
+test "with time for only one of two estates, more time doesn't pick the much smaller"
+    with scenarios {
+  expect_plan(
+    east_and_west,
+    "--leaflets 300 --minutes {each(110, 120)}",
+    """
+      LEAFLET PLAN
+      It uses 100 of 300 leaflets, on 2 street sides, with 1 of 1 helper. Of 6.4 km on
+      foot, 0.2 km is spent delivering.
+
+      Helper  Leaflets  Bags  Distance        Time
+           1       100     1    6.4 km  1 h 50 min
+
+      LEAFLETS TO PUT OUT
+         100 at Surgery (north corner of East Lane and West Lane)
+
+      STREETS COVERED
+      Street  Sides  Leaflets
+      Far         2       100
+
+      LEFT OUT: Nobody has time for them. Add helpers, or give them longer.
+      Street  Sides  Leaflets
+      Near        1        16
+      \u{c}
+      HELPER 1 OF 1
+      100 leaflets, 6.4 km, about 1 h 50 min
+
+      BAG 1 OF 1: Take 100 leaflets at Surgery (north corner of East Lane and West
+                  Lane).
+         1.     walk     From here, go west along West Lane, north side, for 3,000 m
+                         to Far.
+         2. [ ] DELIVER  Keep straight on and go west along Far, north side, for 200 m
+                         to its end. 100 leaflets, on your right.
+         3.     walk     Turn around and go east along Far, north side, for 200 m to
+                         West Lane.
+         4.     walk     Keep straight on and go east along West Lane, north side, for
+                         3,000 m to East Lane.
+
+      DONE: You're back at Surgery (north corner of East Lane and West Lane).
+
+      """,
+  )
+}
+
 const long_lane = """
   junction a 0 0
   junction b 4620 0
