@@ -190,3 +190,61 @@ test "with no time limit and leaflets to spare, no plan stops short where going 
     }
   }
 }
+
+// A lane, and a hamlet at its end whose sides are each too small to be worth that walk.
+fn small_sided(lane: Int, sides: Int, edit rng: random.Rng) -> List<towns.Stretch> {
+  var road: List<towns.Stretch> = [towns.Stretch { metres: lane, left: 0, right: 0 }]
+  for _ in 0..sides {
+    left = lane / 75 + rng.below(lane / 150)
+    road.push(towns.Stretch { metres: 50 + rng.below(50), left, right: 0 })
+  }
+
+  road
+}
+
+test "giving the helpers longer never turns a plan into no plan" (seed: Int) {
+  set_time_limit(120s)
+  var rng = random.new(seed)
+  near = small_sided(300 + rng.below(500), 2, edit rng)
+  far = small_sided(1500 + rng.below(1000), 2 + rng.below(2), edit rng)
+  walks = each(
+    towns.open_country([near + far]),
+    towns.open_country([near, far]),
+    towns.open_country([towns.hamlets(edit rng), towns.hamlets(edit rng)]),
+  )
+  var team = List.filled_by(1 + rng.below(3), _ => Member {
+    name: "Pat",
+    limits: Limits { bag: [20, 40, 250][rng.below(3)], minutes: 5, rest: 20 },
+  })
+
+  // Each step gives more to everyone without a name, and to one member of the team.
+  (alike, bag) = (campaign_of(300, 1 + rng.below(2), [40, 250][rng.below(2)]), team[0].limits.bag)
+  var limits = List<Int?>(), had_plans = [false, false]
+  for minutes in 10..=130 by 5 { limits.push(minutes) }
+  for minutes in limits + [none] {
+    team[rng.below(team.size)].limits.minutes = minutes
+    for at, campaign in [
+      Campaign { ..alike, minutes },
+      Campaign { ..campaign_of(300, team.size, bag), team },
+    ] {
+      has_plan = not make_plan(walks, campaign).routes.is_empty()
+      expect has_plan or not had_plans[at]
+      had_plans[at] = has_plan
+    }
+  }
+}
+
+test "a few houses nearby never keep a helper from a large estate that there's time for" (
+  seed: Int,
+) {
+  set_time_limit(120s)
+  var rng = random.new(seed)
+  few = [(400 + rng.below(100), 0), (100, 12 + rng.below(3))]
+  sides = 2 + rng.below(5)
+  estate = [(2500 + rng.below(500), 0)] + List<(Int, Int)>.filled(sides, (50, 90 / sides))
+  for minutes in 80..=130 by 5 {
+    if delivered_in(two_roads([], estate), minutes) > 0 {
+      expect delivered_in(two_roads(few, estate), minutes) >= 50
+    }
+  }
+}
