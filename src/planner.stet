@@ -16,6 +16,7 @@ import ./sidewalks { Move, Sidewalks, walks_join }
 import ./streets { Side, StreetMap }
 
 const max_passes = 8
+const max_rival_estates = 3
 
 // A small change to a draft gets this many times less searching than a first draft.
 const touch_up_haste = 100
@@ -142,19 +143,72 @@ fn is_sure_to_exceed(walks: Sidewalks, campaign: Campaign, most: Int) -> Bool {
   offered.all(side => map.leaflets(side) <= bag) and effort.of_delivering_all(map, offered) > most
 }
 
-// Each pass offers the helpers more sides than they may have time for, and keeps those that they
-// take. One pass is usually enough, unless its sides suited only some of the team.
+// The search moves a few sides at a time, so it can't trade one estate for another. So where it
+// leaves a large one out altogether, it's run again with that estate first.
 fn fitted_draft(walks: Sidewalks, campaign: Campaign) -> Draft {
   claim result.is_sound(walks, campaign)
 
-  var draft = no_draft, given_up = Set<Side>()
+  var considered = Set<Side>()
+  var best = no_draft.filled(walks, campaign, Set(), edit considered)
+  unconsidered = all_but(walks.map, considered.keys())
+  for sides in large_misses(walks, best.chosen, considered.keys()) {
+    invariant best.is_sound(walks, campaign)
+
+    rival = no_draft
+      .filled(walks, campaign, all_but(walks.map, sides), edit considered, touch_up_haste)
+      .filled(walks, campaign, unconsidered, edit considered, touch_up_haste)
+    if rival.beats(walks, best) { best = rival.revised(walks, campaign, rival.chosen) }
+  }
+
+  best
+}
+
+// The largest few estates that have no chosen side, and all such estates together, since hamlets
+// may only pay that way. Each has at least a quarter as many leaflets as are chosen.
+fn large_misses(walks: Sidewalks, chosen: [Side], considered: [Side]) -> List<List<Side>> {
+  (map, covered) = (walks.map, Set.of(chosen))
+  missed = selection.estates_among(walks, considered)
+    .filter(estate => not estate.any(side => covered.has(side)))
+    .sorted_by(estate => -map.leaflets_for(estate))
+  var groups = copy missed.first_items(max_rival_estates)
+  if missed.size > 1 { groups.push(missed.flat_map(estate => estate)) }
+  groups.filter(sides => 4 * map.leaflets_for(sides) >= map.leaflets_for(chosen))
+}
+
+// Whether it delivers more, and still does when distant mailboxes count for less.
+fn Draft.beats(self, walks: Sidewalks, other: Draft) -> Bool {
+  walks.map.leaflets_for(@chosen) > walks.map.leaflets_for(other.chosen)
+    and @value(walks) > other.value(walks)
+}
+
+fn Draft.value(self, walks: Sidewalks) -> Int {
+  work = Workload(walks, @chosen)
+  work.value(work.visits)
+}
+
+// Each pass offers the helpers more sides than they may have time for, and keeps those that they
+// take. One pass is usually enough, unless its sides suited only some of the team. All that's
+// offered is added to `considered`.
+fn Draft.filled(
+  self,
+  walks: Sidewalks,
+  campaign: Campaign,
+  barred: Set<Side>,
+  edit considered: Set<Side>,
+  least_haste: Int = 1,
+) -> Draft {
+  proved require @is_sound(walks, campaign)
+  claim result.is_sound(walks, campaign)
+
+  var draft = self, given_up = barred
   for pass in 1..=max_passes {
     invariant draft.is_sound(walks, campaign)
 
     offered =
       draft.offer(walks, campaign, out_of_time(walks, campaign, draft.routes).union(given_up))
     if offered.size == draft.chosen.size { break }
-    larger = draft.revised(walks, campaign, offered, haste: pass.pow(3))
+    considered.extend(offered)
+    larger = draft.revised(walks, campaign, offered, haste: max(pass.pow(3), least_haste))
     if larger.chosen.size == offered.size { return larger }
 
     // A distant side may only have been worth its walk along with others that there's no time for.
