@@ -20,6 +20,7 @@ None.
 14. The organizer's table and the sheet always show the same time for a helper.
 15. With no time limit and leaflets to spare, no plan stops short on a quiet road without forks where going on would pay. It pays if the eligible sides, from the start or the last covered block up to some later junction, are together worth at least the walk to that junction and back, plus 20 m for crossing over.
 16. A `--minutes` that the plan keeps within anyway changes no sheet, with or without a team, whatever their bags, own limits and rests.
+17. Giving the helpers longer never turns a plan into no plan.
 
 A side is *eligible* if it takes at least one leaflet, can be reached safely, fits in somebody's bag, and is no longer than `--worth` times its leaflets. It *adjoins the plan* if one of its ends can be reached from the start, or from an end of a covered side, without walking along any block: it's at the same corner, or over allowed crossings at that junction. A helper *has time for* a side if it fits their bag, and they could add it to their route within their limit as one more bag, filled at the start, by the shortest safe walks there and back. That includes a helper with no route. A rest counts too, if the longer route would have one.
 

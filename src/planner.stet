@@ -4,6 +4,7 @@ part proofs/planner
 
 import ./annealing
 import ./campaign { Campaign }
+import ./dealing
 import ./effort
 import ./first_rounds
 import ./free_time { out_of_time }
@@ -143,9 +144,44 @@ fn is_sure_to_exceed(walks: Sidewalks, campaign: Campaign, most: Int) -> Bool {
   offered.all(side => map.leaflets(side) <= bag) and effort.of_delivering_all(map, offered) > most
 }
 
+// Whether there's a plan at all mustn't be left to the search, whose luck changes with the limits.
+// There's one just if the helpers have time for an opening, and that stays true if they have
+// longer.
+fn fitted_draft(walks: Sidewalks, campaign: Campaign) -> Draft {
+  claim result.is_sound(walks, campaign)
+
+  no_time = out_of_time(walks, campaign, [])
+  opening = selection.find_opening(walks, campaign, sides => {
+    not sides.any(side => no_time.has(side)) and routes_for_all(walks, campaign, sides) is not none
+  }) else return no_draft
+
+  draft = searched_draft(walks, campaign)
+  if not draft.chosen.is_empty() { return draft }
+
+  routes = routes_for_all(walks, campaign, opening) else panic("they were found before")
+  var considered = Set<Side>()
+  Draft { chosen: opening, routes }.revised(walks, campaign, opening)
+    .filled(walks, campaign, Set(), edit considered)
+}
+
+fn routes_for_all(walks: Sidewalks, campaign: Campaign, sides: [Side]) -> List<Route>? {
+  work = Workload(walks, sides)
+  team = free_time.days(walks.map, campaign, [], idle: sides.size).map(day => day.limits)
+  shares = try dealing.share_whole(work, team)
+  proof same_sides(walks.map, work.visits, shares)
+  var routes = List<Route>()
+  for helper, round in shares {
+    if not round.is_empty() {
+      routes.push(route_for(walks, work, helper, team[helper].bag, round))
+    }
+  }
+
+  routes
+}
+
 // The search moves a few sides at a time, so it can't trade one estate for another. So where it
 // leaves a large one out altogether, it's run again with that estate first.
-fn fitted_draft(walks: Sidewalks, campaign: Campaign) -> Draft {
+fn searched_draft(walks: Sidewalks, campaign: Campaign) -> Draft {
   claim result.is_sound(walks, campaign)
 
   var considered = Set<Side>()

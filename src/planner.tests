@@ -234,6 +234,13 @@ test "giving the helpers longer never turns a plan into no plan" (seed: Int) {
   }
 }
 
+test "if the search finds nothing that pays, the plan begins with an opening" {
+  walks = two_roads([(284, 0), (120, 1), (145, 3), (152, 9), (485, 0), (183, 14), (179, 15)])
+  campaign = Campaign { ..campaign_of(1000, 3, 250), minutes: 40 }
+  expect searched_draft(walks, campaign).chosen.is_empty()
+  expect walks.map.leaflets_for(make_plan(walks, campaign).selection.chosen) == 26
+}
+
 test "a few houses nearby never keep a helper from a large estate that there's time for" (
   seed: Int,
 ) {

@@ -1,7 +1,10 @@
 // Picks the street sides to cover, by growing an area outward from the start.
 
+part openings
+
 import graph
 import ./campaign { Amount, Campaign }
+import ./effort
 import ./sidewalks { Curb, Sidewalks, curb_of }
 import ./streets { Arm, Count, End, Side }
 
@@ -325,17 +328,39 @@ fn grow_area(walks: Sidewalks, campaign: Campaign, take area: Area) -> Area {
   loop {
     invariant area.is_sound(walks, campaign) and area.grew_from(old area)
 
-    match area.best_bargain(candidate => not area.has_tried(walks, campaign, tried, candidate)) {
-      some(best) if area.gain(walks, campaign, best) >= 0 => area.add(walks, best)
-      some(best) => {
-        if area.after_trial(walks, campaign, best, edit tried) is some(larger) { area = larger }
-      }
-      none => {
-        larger = area.with_an_estate(walks, campaign) else area.with_a_road(walks, campaign)
-        area = larger else return area
-      }
+    if not area.grow(walks, campaign, edit tried) { return area }
+  }
+}
+
+// Adds one side that's worth its walk, or several that only are together. Returns false if it finds
+// none.
+fn Area.grow(edit self, walks: Sidewalks, campaign: Campaign, edit tried: Tried) -> Bool {
+  proved require @is_sound(walks, campaign)
+  claim @is_sound(walks, campaign) and @grew_from(old self)
+  claim if not result {
+    every candidate in @candidates { not adjoins(walks, @chosen, candidate.side) }
+  }
+
+  while @best_bargain(other => not @has_tried(walks, campaign, tried, other)) is some(best) {
+    if @gain(walks, campaign, best) >= 0 {
+      @add(walks, best)
+      return true
+    }
+
+    if @after_trial(walks, campaign, best, edit tried) is some(larger) {
+      self = larger
+      return true
     }
   }
+
+  if @with_an_estate(walks, campaign) is some(larger) {
+    self = larger
+  } else {
+    stretches = @paying_stretches(walks, campaign)
+    @add_blocks(walks, stretches.first() else return false)
+  }
+
+  true
 }
 
 type Area {
@@ -528,26 +553,29 @@ fn Area.with_an_estate(self, walks: Sidewalks, campaign: Campaign) -> Area? {
 
 // A trial charges each hamlet along a road for its own walk back and its own crossings, though one
 // walk out and back serves them all. So each road that leads out of the area is tried as a whole.
-fn Area.with_a_road(self, walks: Sidewalks, campaign: Campaign) -> Area? {
-  proved require @is_sound(walks, campaign)
-  claim if result is some(larger) { larger.is_sound(walks, campaign) and larger.grew_from(self) }
-
+fn Area.paying_stretches(self, walks: Sidewalks, campaign: Campaign) -> List<Set<Size>> {
   by_block = @candidates.group_by(candidate => candidate.side.block)
-  for junction in walks.map.junctions {
-    for arm in junction.arms.filter(arm => @has_reached(walks, arm)) {
-      blocks = @paying_stretch(walks, campaign, by_block, arm) else continue
-      var larger = self
-      while larger.best_bargain(other => blocks.has(other.side.block)) is some(candidate) {
-        invariant larger.is_sound(walks, campaign) and larger.grew_from(self)
+  walks.map.junctions
+    .flat_map(junction => junction.arms.filter(arm => @has_reached(walks, arm)))
+    .filter_map(arm => @paying_stretch(walks, campaign, by_block, arm))
+}
 
-        larger.add(walks, candidate)
-      }
-
-      return larger
-    }
+fn Area.add_blocks(edit self, walks: Sidewalks, blocks: Set<Size>) {
+  claim every campaign: Campaign {
+    if (old self).is_sound(walks, campaign) { @is_sound(walks, campaign) }
   }
 
-  none
+  claim @grew_from(old self)
+
+  while @best_bargain(other => blocks.has(other.side.block)) is some(candidate) {
+    invariant every campaign: Campaign {
+      if (old self).is_sound(walks, campaign) { @is_sound(walks, campaign) }
+    }
+
+    invariant @grew_from(old self)
+
+    @add(walks, candidate)
+  }
 }
 
 // The blocks of a quiet road, from an arm to the first junction where their sides are worth the

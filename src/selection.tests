@@ -240,6 +240,31 @@ fn corners_reached(walks: Sidewalks, sides: [Side], may_walk_blocks: Bool) -> Se
   }
 }
 
+test "every opening is worth its walk, whatever the time limits" (seed: Int) {
+  var rng = random.new(seed)
+  walks = towns.open_country([towns.hamlets(edit rng), towns.hamlets(edit rng)])
+  campaign = Campaign { leaflets: 150, helpers: 1, bag: 30, worth: 100 }
+  from_start = walks.metres_from(walks.start_corner())
+  lists = [campaign, Campaign { ..campaign, minutes: 1 + rng.below(100) }].map(either => {
+    var openings = List<List<Side>>()
+    _ = find_opening(walks, either, sides => {
+      openings.push(copy sides)
+      false
+    })
+
+    openings
+  })
+
+  expect lists[0] == lists[1]
+  for sides in lists[0] {
+    // The walk out to the nearest of them and back, and along each.
+    nearest =
+      sides.flat_map(side => ends(walks, side)).filter_map(corner => from_start[corner]).min()
+    along = sides.sum(side => Int(walks.map.blocks[side.block].metres))
+    expect nearest is some(metres) and 2 * metres + along <= 100 * walks.map.leaflets_for(sides)
+  }
+}
+
 // The eligible sides that aren't chosen, though the leaflets left over are enough for each.
 fn passed_over(walks: Sidewalks, campaign: Campaign, chosen: [Side]) -> List<Side> {
   reachable = corners_reached(walks, [], may_walk_blocks: true)
