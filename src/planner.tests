@@ -241,6 +241,19 @@ test "if the search finds nothing that pays, the plan begins with an opening" {
   expect walks.map.leaflets_for(make_plan(walks, campaign).selection.chosen) == 26
 }
 
+test "a near hamlet isn't lost with a distant estate, however much else is covered" (seed: Int) {
+  set_time_limit(120s)
+  var rng = random.new(seed)
+  near = small_sided(300 + rng.below(500), 2, edit rng)
+  far = small_sided(1500 + rng.below(1000), 2 + rng.below(2), edit rng)
+  home: List<towns.Stretch> = [towns.Stretch { metres: 50, left: 100, right: 0 }]
+  (without_far, with_far) =
+    (towns.open_country([near, home]), towns.open_country([near + far, home]))
+  for minutes in 60..=140 by 5 {
+    expect delivered_in(with_far, minutes) >= delivered_in(without_far, minutes)
+  }
+}
+
 test "a few houses nearby never keep a helper from a large estate that there's time for" (
   seed: Int,
 ) {
