@@ -18,6 +18,7 @@ import ./streets { Side, StreetMap }
 
 const max_passes = 8
 const max_rival_estates = 3
+const max_second_chances = 8
 
 // A small change to a draft gets this many times less searching than a first draft.
 const touch_up_haste = 100
@@ -159,9 +160,8 @@ fn fitted_draft(walks: Sidewalks, campaign: Campaign) -> Draft {
   if not draft.chosen.is_empty() { return draft }
 
   routes = routes_for_all(walks, campaign, opening) else panic("they were found before")
-  var considered = Set<Side>()
   Draft { chosen: opening, routes }.revised(walks, campaign, opening)
-    .filled(walks, campaign, Set(), edit considered)
+    .filled(walks, campaign, Set()).draft
 }
 
 fn routes_for_all(walks: Sidewalks, campaign: Campaign, sides: [Side]) -> List<Route>? {
@@ -184,19 +184,40 @@ fn routes_for_all(walks: Sidewalks, campaign: Campaign, sides: [Side]) -> List<R
 fn searched_draft(walks: Sidewalks, campaign: Campaign) -> Draft {
   claim result.is_sound(walks, campaign)
 
-  var considered = Set<Side>()
-  var best = no_draft.filled(walks, campaign, Set(), edit considered)
-  unconsidered = all_but(walks.map, considered.keys())
-  for sides in large_misses(walks, best.chosen, considered.keys()) {
+  Filling { draft, considered } = no_draft.filled(walks, campaign, Set())
+  var best = draft
+  for sides in large_misses(walks, best.chosen, considered) {
     invariant best.is_sound(walks, campaign)
 
-    rival = no_draft
-      .filled(walks, campaign, all_but(walks.map, sides), edit considered, touch_up_haste)
-      .filled(walks, campaign, unconsidered, edit considered, touch_up_haste)
+    begun = no_draft.filled(walks, campaign, all_but(walks.map, sides), touch_up_haste).draft
+    rival = begun.filled(walks, campaign, all_but(walks.map, considered), touch_up_haste).draft
     if rival.beats(walks, best) { best = rival.revised(walks, campaign, rival.chosen) }
   }
 
-  best
+  best.with_second_chances(walks, campaign, considered)
+}
+
+// An estate may have been given up only because it had to share the time with another that was
+// given up too. So the best few that there's still time for are each offered alone.
+fn Draft.with_second_chances(
+  self,
+  walks: Sidewalks,
+  campaign: Campaign,
+  considered: [Side],
+) -> Draft {
+  proved require @is_sound(walks, campaign)
+  claim result.is_sound(walks, campaign)
+
+  settled = out_of_time(walks, campaign, @routes).union(Set.of(@chosen))
+  estates = selection.estates_among(walks, considered.filter(side => not settled.has(side)))
+  var draft = self
+  for estate in estates.first_items(max_second_chances) {
+    invariant draft.is_sound(walks, campaign)
+
+    draft = draft.filled(walks, campaign, all_but(walks.map, estate), touch_up_haste).draft
+  }
+
+  draft
 }
 
 // The largest few estates that have no chosen side, and all such estates together, since hamlets
@@ -222,21 +243,22 @@ fn Draft.value(self, walks: Sidewalks) -> Int {
   work.value(work.visits)
 }
 
+// A draft, and every side that was offered on the way to it, best first.
+data Filling { draft: Draft, considered: List<Side> }
+
 // Each pass offers the helpers more sides than they may have time for, and keeps those that they
-// take. One pass is usually enough, unless its sides suited only some of the team. All that's
-// offered is added to `considered`.
+// take. One pass is usually enough, unless its sides suited only some of the team.
 fn Draft.filled(
   self,
   walks: Sidewalks,
   campaign: Campaign,
   barred: Set<Side>,
-  edit considered: Set<Side>,
   least_haste: Int = 1,
-) -> Draft {
+) -> Filling {
   proved require @is_sound(walks, campaign)
-  claim result.is_sound(walks, campaign)
+  claim result.draft.is_sound(walks, campaign)
 
-  var draft = self, given_up = barred
+  var draft = copy self, given_up = barred, considered = Set<Side>()
   for pass in 1..=max_passes {
     invariant draft.is_sound(walks, campaign)
 
@@ -245,7 +267,10 @@ fn Draft.filled(
     if offered.size == draft.chosen.size { break }
     considered.extend(offered)
     larger = draft.revised(walks, campaign, offered, haste: max(pass.pow(3), least_haste))
-    if larger.chosen.size == offered.size { return larger }
+    if larger.chosen.size == offered.size {
+      draft = larger
+      break
+    }
 
     // A distant side may only have been worth its walk along with others that there's no time for.
     worthwhile = selection.choose(walks, campaign, draft.chosen, all_but(walks.map, larger.chosen))
@@ -263,7 +288,7 @@ fn Draft.filled(
     }
   }
 
-  draft
+  Filling { draft, considered: considered.keys() }
 }
 
 fn all_but(map: StreetMap, sides: [Side]) -> Set<Side> {
