@@ -355,12 +355,22 @@ fn Area.grow(edit self, walks: Sidewalks, campaign: Campaign, edit tried: Tried)
 
   if @with_an_estate(walks, campaign) is some(larger) {
     self = larger
-  } else {
-    stretches = @paying_stretches(walks, campaign)
-    @add_blocks(walks, stretches.first() else return false)
+    return true
   }
 
-  true
+  // Each stretch would send every side beyond it through its trial again, so they're taken in a
+  // row.
+  var has_grown = false
+  while @paying_stretches(walks, campaign).first() is some(blocks) {
+    invariant @is_sound(walks, campaign) and @grew_from(old self)
+    invariant has_grown
+      or every candidate in @candidates { not adjoins(walks, @chosen, candidate.side) }
+
+    @add_blocks(walks, blocks)
+    has_grown = true
+  }
+
+  has_grown
 }
 
 type Area {
