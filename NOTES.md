@@ -1,7 +1,8 @@
 # Notes
 
 ## Open questions
-None.
+- To keep rule 17, a plan that the search finds only by luck is withheld if no opening (see README.md) fits. On about 1 in 100 random maps of hamlets, the first plan therefore comes at a longer limit than it need, mostly by five minutes, and by 40 at worst. Is the promise worth that?
+- Rules 16 and 17 could clash for a team that has `--minutes`, on a map where no side is worth its walk alone. If their plan without `--minutes` only just fits, rule 16 keeps it even when no opening would fit. Raising one helper's own limit might then change that plan so that it no longer fits, and leave none. Rule 16 wins there. No such input is known, and 5,000 random teams showed none.
 
 ## Rules that must always hold
 1. Each chosen street side gets its leaflets exactly once, however often it's walked, and no other side gets any.

@@ -21,7 +21,7 @@ The organizer's page says how long each helper will take, how many leaflets to p
 
 The same map and options always give the same sheets. The exit code is 1 if the map or the team has a mistake or nothing can be covered, 2 for bad options or an unreadable file, and 3 if the output was lost.
 
-The example takes about a second, and 30,000 leaflets in a town of 20,000 blocks take about 20. That town can take as long with few leaflets, if `--worth` is so low that most of its sides are tried and passed over. Memory grows with the square of the sides chosen: 30,000 leaflets need 90 MB, and 400,000 need 10 GB. When time is short, the example takes up to three seconds, and that town takes 40 helpers up to a minute. Very small bags spread the work over more of the town, which can then need 1 GB.
+The example takes about a second, and 30,000 leaflets in a town of 20,000 blocks take about 20. That town can take as long with few leaflets, if `--worth` is so low that most of its sides are tried and passed over. Memory grows with the square of the sides chosen: 30,000 leaflets need 90 MB, and 400,000 need 10 GB. When time is short, the example takes up to three seconds, and that town takes 40 helpers up to a minute. Very small bags spread the work over more of the town, which can then need 1 GB. A team with `--minutes` can take twice as long, since its plan without that option is tried first, unless that plainly won't fit. If no houses adjoin the start, that's harder to tell, and a very short day may take as long to plan as one with no limit.
 
 ## A team, and its time
 
@@ -45,7 +45,18 @@ Each sheet has its helper's name. Anyone who gets no sheet has a line under the 
 - A time is printed rounded up to five minutes, and that may equal the limit but not exceed it. So 32 minutes' work doesn't fit in 34.
 - When there's time for everything, the work is shared so that the last helper finishes soon. When there isn't, fewer sides are covered, and near and crowded ones are still preferred.
 - A helper *has time for* a side if it fits their bag, and they could add it to their route within their limit as one more bag, filled at the start, by the shortest safe walks there and back. That includes a helper with no route.
-- If the plan keeps within `--minutes` anyway, that option changes no route. A side that isn't worth its walk is then listed under "Nobody has time" if that's true as well.
+- If, without `--minutes`, everyone to whom it would apply keeps within it, adding it changes no sheet. That holds for a team too, whatever their bags, own limits and rests. A side that isn't worth its walk is then listed under "Nobody has time" if that's true as well.
+
+### If you give the helpers longer
+
+More time doesn't turn a plan into no plan. Unless the plan with no limit fits anyway, there's a plan only if the helpers have time for an *opening*, which is one side, or a few, that are worth their walk from the start. The openings that are tried don't depend on the limits. They aren't every possible set of sides, so where no side is worth its walk alone, a plan that would only just fit may be missed. NOTES.md has one corner where this promise isn't certain.
+
+More time can still give fewer leaflets, since the search doesn't promise the best plan:
+- Near mailboxes count for more, so it may prefer fewer leaflets nearby to more far away.
+- It may spend the extra time on part of a distant estate, find that the part doesn't pay, and give it up without winning back all that made room for it. Hamlets that only pay together are the likeliest to be lost.
+- An estate that's left out altogether is tried again with first call on the time, but only if it has at least a quarter as many leaflets as the plan. The three largest are tried, and then all of them together.
+
+There's no fixed bound on the loss. On 600 random maps of hamlets along lanes, tried at every five minutes, a longer limit lost over a fifth of the leaflets on 8 maps, and none lost over half. If helpers come home early, try a slightly shorter or longer limit.
 
 ## Rests
 
@@ -67,12 +78,14 @@ A street side is *eligible* if it takes at least one leaflet, can be reached saf
 
 - A side *adjoins the plan* if one of its ends is at the start or at an end of a covered side, or just over allowed crossings at that junction. An eligible side that adjoins the plan is always covered if the leaflets left over are enough for it and some helper has time for it, even where the helper has to walk back along it.
 - Any other side can only be reached along uncovered ones, so the walk out to it from the plan, and the walk back, are added to its length. If that comes to more than `--worth` times its leaflets, it's passed over, unless the sides that it leads to make up for it. With the default, five houses beyond 2 km of empty lane are passed over, and an estate of ninety there is covered, whatever lies up other lanes.
+- With no time limit and leaflets to spare, a plan never stops short on a quiet road without forks where going on would pay. It pays if the eligible sides, from the start or the last covered block up to some later junction, are together worth at least the walk to that junction and back, plus 20 m for crossing over.
+- Elsewhere, hamlets that only pay together may still be missed: if a fork or a busy block lies between them or on the uncovered way to them, even a fork into an empty lane, or if time or leaflets are short.
 
 `--worth` only chooses the sides. It's no limit on the routes, which also have crossings, refills and doubling back.
 
 ## The map
 
-A map is a text file, or `-` for standard input. Its lines can be in any order. A name with a space, an apostrophe or a backslash goes in double quotes, where `\"` stands for a double quote and `\\` for one backslash. An apostrophe or a backslash that's outside both double quotes and comments is refused, and so is a name in single quotes.
+A map is a text file, or `-` for standard input. Its lines can be in any order. A name with a space, an apostrophe or a backslash goes in double quotes, where `\"` stands for a double quote and `\\` for one backslash. Every other backslash is kept. An apostrophe or a backslash that's outside both double quotes and comments is refused, and so is a name in single quotes.
 
     # Each junction has a name, and its position in whole metres east and north of any point.
     junction west 0 0
@@ -173,6 +186,7 @@ That a map is refused only if it breaks a rule, and whatever the order of its li
 - Reading the map's names, numbers, bridges and crossings, refusing a length that's too short or an unquoted apostrophe or backslash, and the messages for mistakes. Reading the team, and giving each helper their own limits or the usual ones, and the rest from `--rest`.
 - The printed pages. A simulated helper, who knows only the map's text and measures its angles, follows the sheets around random towns with various `--worth`, `--minutes`, `--rest` and teams. Some are grids, and some have bends, forks, diagonals, bridges and junctions of many streets. Each direction has to be true, and to lead to just one place. Each helper's leaflets, bags, distance, rest and time, and the STREETS COVERED and LEFT OUT tables, are then compared with what was delivered, and so are the reasons when nothing can be covered. That tests rules 1 to 8 and 11 to 14. The whole plan's distances and the descriptions of places have only examples.
 - That near and crowded sides come first. That a side has a safe walk if it's listed for some other reason than having none. That somebody does have time for a side whose walk is said to be too long.
-- Which distant sides are worth the walk. With leaflets to spare, a group of sides that adjoin one another is never passed over on random towns if it's worth the walk, and on random dead-end lanes no empty road is walked unless the houses beyond it pay for it. Separate groups that only pay together, or part of one when leaflets are short, are found by a search that may miss some. So is the part of an estate that pays when time is short, which has only examples.
+- Which distant sides are worth the walk. With leaflets to spare, a group of sides that adjoin one another is never passed over on random towns if it's worth the walk, and on random dead-end lanes no empty road is walked unless the houses beyond it pay for it. On random quiet roads without forks, no plan stops short where going on would pay (15). Other groups that only pay together, or part of one when leaflets are short, are found by a search that may miss some. So is the part of an estate that pays when time is short, which has only examples.
+- That a `--minutes` which is kept anyway changes no sheet (16), on random towns and teams, and for the example team. That more time never turns a plan into no plan (17), by raising `--minutes` and helpers' own limits step by step on random hamlets. That a few houses nearby don't displace a large estate, and a distant estate doesn't cost a near hamlet, on random maps with one of each.
 - That routes are short and evenly shared. They're found by a search that doesn't promise the very best. Short rounds and the moments to refill are compared with trying every possibility.
 - That short time is well used. Four helpers deliver at least 2,000 of Millbrook's leaflets in three hours, and on the tests' smallest towns, teams that have just enough time for everything leave nothing out. That isn't promised: a team's plan that would only just fit may lose some sides, even on a small map.
