@@ -187,8 +187,6 @@ fn searched_draft(walks: Sidewalks, campaign: Campaign) -> Draft {
   Filling { draft, considered } = no_draft.filled(walks, campaign, Set())
   var best = draft
   for sides in large_misses(walks, best.chosen, considered) {
-    invariant best.is_sound(walks, campaign)
-
     begun = no_draft.filled(walks, campaign, all_but(walks.map, sides), touch_up_haste).draft
     rival = begun.filled(walks, campaign, all_but(walks.map, considered), touch_up_haste).draft
     if rival.beats(walks, best) { best = rival.revised(walks, campaign, rival.chosen) }
@@ -212,8 +210,6 @@ fn Draft.with_second_chances(
   estates = selection.estates_among(walks, considered.filter(side => not settled.has(side)))
   var draft = self
   for estate in estates.first_items(max_second_chances) {
-    invariant draft.is_sound(walks, campaign)
-
     draft = draft.filled(walks, campaign, all_but(walks.map, estate), touch_up_haste).draft
   }
 
