@@ -1,9 +1,5 @@
 # Notes
 
-## Open questions
-- To keep rule 17, a plan that the search finds only by luck is withheld if no opening (see README.md) fits. On about 1 in 100 random maps of hamlets, the first plan therefore comes at a longer limit than it need, mostly by five minutes, and by 40 at worst. Is the promise worth that?
-- Rules 16 and 17 could clash for a team that has `--minutes`, on a map where no side is worth its walk alone. If their plan without `--minutes` only just fits, rule 16 keeps it even when no opening would fit. Raising one helper's own limit might then change that plan so that it no longer fits, and leave none. Rule 16 wins there. No such input is known, and 5,000 random teams showed none.
-
 ## Rules that must always hold
 1. Each chosen street side gets its leaflets exactly once, however often it's walked, and no other side gets any.
 2. Each helper's route is one unbroken walk that leaves from the start and comes back to it.
@@ -12,16 +8,15 @@
 5. No leaflet is counted for a mailbox that refuses advertising.
 6. The plan never needs more leaflets or more helpers than there are.
 7. An eligible side that adjoins the plan is never left uncovered if the leaflets left over are enough for it and some helper has time for it, even where the helper has to walk back along it.
-8. Every side that takes leaflets is covered, or is listed once with its reason, or needs more leaflets than are left over.
+8. Every side that takes leaflets is covered, or needs more leaflets than are left over, or is listed once under the first reason that's true of it: no safe walk, more than a bag, mailboxes too far apart, nobody has time, too long a walk. So no side is listed for time while some helper has time for it.
 9. No map is accepted in which a street runs into a busy road without a junction, unless a bridge excuses that very clash.
 10. No map is accepted in which a street passes across the 20 m beyond a busy road's dead end.
 11. Nobody's route takes longer than their own limit, counting every walk, crossing, leaflet and refill, any rest, and the way back. It's the time as printed, rounded up to five minutes, that counts.
-12. No side is said to be left out for time while some helper has time for it.
-13. A sheet has at most one rest, and the time shown includes it exactly when the sheet has it.
-14. The organizer's table and the sheet always show the same time for a helper.
-15. With no time limit and leaflets to spare, no plan stops short on a quiet road without forks where going on would pay. It pays if the eligible sides, from the start or the last covered block up to some later junction, are together worth at least the walk to that junction and back, plus 20 m for crossing over.
-16. A `--minutes` that the plan keeps within anyway changes no sheet, with or without a team, whatever their bags, own limits and rests.
-17. Giving the helpers longer never turns a plan into no plan.
+12. A sheet has at most one rest, and the time shown includes it exactly when the sheet has it.
+13. The organizer's table and the sheet always show the same time for a helper.
+14. With no time limit and leaflets to spare, no plan stops short on a quiet road without forks where going on would pay. It pays if the eligible sides, from the start or the last covered block up to some later junction, are together worth at least the walk to that junction and back, plus 20 m for crossing over.
+15. A `--minutes` that the plan keeps within anyway changes no sheet, with or without a team, whatever their bags, own limits and rests.
+16. Giving the helpers longer never turns a plan into no plan. That's worth sometimes withholding a plan that would only just fit. Where this clashes with rule 15, rule 15 wins. That could happen if a team's plan only just fits `--minutes`, and raising one helper's own limit changes it so that it doesn't.
 
 A side is *eligible* if it takes at least one leaflet, can be reached safely, fits in somebody's bag, and is no longer than `--worth` times its leaflets. It *adjoins the plan* if one of its ends can be reached from the start, or from an end of a covered side, without walking along any block: it's at the same corner, or over allowed crossings at that junction. A helper *has time for* a side if it fits their bag, and they could add it to their route within their limit as one more bag, filled at the start, by the shortest safe walks there and back. That includes a helper with no route. A rest counts too, if the longer route would have one.
 
@@ -29,21 +24,17 @@ A side is *eligible* if it takes at least one leaflet, can be reached safely, fi
 - Whether a map is refused never depends on the order of its lines. Only one mistake is reported at a time, and a clash is reported at the later of its two lines.
 - Clashes are counted by block. So a bridge that passes right over the junction between two blocks of a street has two clashes, and has to name the street.
 - A mailbox 500 m from the start counts for half as much as one beside it, when sides are chosen.
-- The two sides of a block are chosen separately, and a side is covered whole or not at all. So a few leaflets may be left over, and a side that needs more than anybody's bag is left out and reported.
+- The two sides of a block are chosen separately, and a side is covered whole or not at all. So a few leaflets may be left over.
 - A crossing counts as 10 m of walking, or 20 m on a busy road.
 - Times allow for walking at 4.8 km/h, 15 seconds for each leaflet and 2 minutes to fill a bag.
-- A bag is filled with just what its stretch needs, and it may be filled early on passing a box. The start can always be used for a refill. Of the boxes, only the three places nearest to the last delivery and to the next are considered, so one that's passed on a long walk may be missed.
+- A bag is filled with just what its stretch needs, and it may be filled early on passing a box. The start can always be used for a refill, and every listed place can have a box. Of the boxes, only the three places nearest to the last delivery and to the next are considered, so one that's passed on a long walk may be missed.
 - The work is divided by time, so helpers may get different numbers of leaflets. A helper who isn't needed gets no sheet.
-- Rests are left out when the work is evened out, so a helper who's just over three hours may finish a whole rest later than one who's just under.
-- A rest is never shortened or dropped to fit a limit. The helper gets less work instead.
-- A rest that follows the last step of a bag comes before the refill.
+- A rest is never shortened or dropped to fit a limit, so the helper gets less work instead. One that follows the last step of a bag comes before the refill. Rests are left out when the work is evened out, so a helper who's just over three hours may finish a whole rest later than one who's just under.
 - Finishing sooner is worth more walking, so several helpers may each walk out to one distant estate. The organizer can ask for fewer helpers.
 - Campaigns aren't expected to exceed 100,000 leaflets, though larger ones aren't refused.
 - A lone busy road that stops on the map is taken to go straight on, unless another street continues it with a bend of less than 45 degrees, so nobody is sent around its end at that junction. Where two busy roads meet in an L or a T, the map is believed.
-- A side that's left out is listed under the first reason that's true of it: no safe walk, more than a bag, mailboxes too far apart, nobody has time, too long a walk.
 - A direction to cross names a corner only if that compass point lies in the corner that's reached. At a sharp corner, or where a street stops being busy, it says which arm to cross instead, as in "just east of the junction, to its north side".
 - Crossing a branch of the street that's being followed always gets a direction of its own.
 - When time is short, a distant estate is covered only if the part that there's time for is worth the walk.
 - A limit of under five minutes is accepted, and that helper gets no route.
 - Helpers' names are compared exactly, as a map's are, so Ann and ann are two helpers.
-- Every listed place can have a refill box.

@@ -164,15 +164,15 @@ The order of the roads around a junction, the hand that a sidewalk is on, and wh
 - A side that's listed for having no safe walk has none. One that's listed for needing more than a bag fits nobody's.
 - A side that's listed because its mailboxes are too far apart fits in a bag, and is longer than `--worth` times its leaflets.
 - A side that's listed for time, or for too long a walk, fits in a bag, is no longer than `--worth` times its leaflets, and needs no more leaflets than are left over.
-- If it's listed for time, no helper could add it to their route as one more bag, by any safe walks from the start and back, counting any rest (12). Other routes might still have had room for it.
+- If it's listed for time, no helper could add it to their route as one more bag, by any safe walks from the start and back, counting any rest (8). Other routes might still have had room for it.
 - If it's listed for too long a walk, it doesn't adjoin the plan. That the walk really is too long is only tested.
 
 **Proved of each sheet** (`entries_for` in src/sheets.stet and `helper_row` in src/overview.stet)
-- Its steps have one rest if that helper is given rests and the route takes more than three hours, and otherwise none. The minutes that are worked out for the helper are the route's, plus just the rest that's among those steps (13).
+- Its steps have one rest if that helper is given rests and the route takes more than three hours, and otherwise none. The minutes that are worked out for the helper are the route's, plus just the rest that's among those steps (12).
 - The rest comes directly after the first step by whose end at least half of the sheet's leaflets are delivered.
-- The sheet's line of totals has the same time as the helper's row of the organizer's table (14).
+- The sheet's line of totals has the same time as the helper's row of the organizer's table (13).
 
-That the time shown is those minutes, rounded up to five, is only tested (11, 13). So are counting each step's leaflets, and laying out the pages.
+That the time shown is those minutes, rounded up to five, is only tested (11, 12). So are counting each step's leaflets, and laying out the pages.
 
 **Proved of every map that's accepted** (`parse` in src/map_file.stet), taking each block as a straight line
 - Where a block shares any point with a busy block, and they share no junction, one of them is a bridge that names the other's street, or is a bridge with no names and no other clash (9).
@@ -184,9 +184,9 @@ That a map is refused only if it breaks a rule, and whatever the order of its li
 
 **Only tested**
 - Reading the map's names, numbers, bridges and crossings, refusing a length that's too short or an unquoted apostrophe or backslash, and the messages for mistakes. Reading the team, and giving each helper their own limits or the usual ones, and the rest from `--rest`.
-- The printed pages. A simulated helper, who knows only the map's text and measures its angles, follows the sheets around random towns with various `--worth`, `--minutes`, `--rest` and teams. Some are grids, and some have bends, forks, diagonals, bridges and junctions of many streets. Each direction has to be true, and to lead to just one place. Each helper's leaflets, bags, distance, rest and time, and the STREETS COVERED and LEFT OUT tables, are then compared with what was delivered, and so are the reasons when nothing can be covered. That tests rules 1 to 8 and 11 to 14. The whole plan's distances and the descriptions of places have only examples.
+- The printed pages. A simulated helper, who knows only the map's text and measures its angles, follows the sheets around random towns with various `--worth`, `--minutes`, `--rest` and teams. Some are grids, and some have bends, forks, diagonals, bridges and junctions of many streets. Each direction has to be true, and to lead to just one place. Each helper's leaflets, bags, distance, rest and time, and the STREETS COVERED and LEFT OUT tables, are then compared with what was delivered, and so are the reasons when nothing can be covered. That tests rules 1 to 8 and 11 to 13. The whole plan's distances and the descriptions of places have only examples.
 - That near and crowded sides come first. That a side has a safe walk if it's listed for some other reason than having none. That somebody does have time for a side whose walk is said to be too long.
-- Which distant sides are worth the walk. With leaflets to spare, a group of sides that adjoin one another is never passed over on random towns if it's worth the walk, and on random dead-end lanes no empty road is walked unless the houses beyond it pay for it. On random quiet roads without forks, no plan stops short where going on would pay (15). Other groups that only pay together, or part of one when leaflets are short, are found by a search that may miss some. So is the part of an estate that pays when time is short, which has only examples.
-- That a `--minutes` which is kept anyway changes no sheet (16), on random towns and teams, and for the example team. That more time never turns a plan into no plan (17), by raising `--minutes` and helpers' own limits step by step on random hamlets. That a few houses nearby don't displace a large estate, and a distant estate doesn't cost a near hamlet, on random maps with one of each.
+- Which distant sides are worth the walk. With leaflets to spare, a group of sides that adjoin one another is never passed over on random towns if it's worth the walk, and on random dead-end lanes no empty road is walked unless the houses beyond it pay for it. On random quiet roads without forks, no plan stops short where going on would pay (14). Other groups that only pay together, or part of one when leaflets are short, are found by a search that may miss some. So is the part of an estate that pays when time is short, which has only examples.
+- That a `--minutes` which is kept anyway changes no sheet (15), on random towns and teams, and for the example team. That more time never turns a plan into no plan (16), by raising `--minutes` and helpers' own limits step by step on random hamlets. That a few houses nearby don't displace a large estate, and a distant estate doesn't cost a near hamlet, on random maps with one of each.
 - That routes are short and evenly shared. They're found by a search that doesn't promise the very best. Short rounds and the moments to refill are compared with trying every possibility.
 - That short time is well used. Four helpers deliver at least 2,000 of Millbrook's leaflets in three hours, and on the tests' smallest towns, teams that have just enough time for everything leave nothing out. That isn't promised: a team's plan that would only just fit may lose some sides, even on a small map.
