@@ -688,6 +688,7 @@ test "a name that would lose letters is refused" with scenarios {
 
 test "an open quote gets no advice about apostrophes" with scenarios {
   expect_mistake(`street "High Street a b 100 left 10 right 0`, 1, "a double quote isn't closed")
+  expect_mistake(one_close.replace(`"Elm Close"`, `"High Street`), 3, "a double quote isn't closed")
 }
 
 const backslashes = """
@@ -1609,6 +1610,336 @@ test "a rest has to fit in a helper's limit" with scenarios {
     expect run.exit_code == 1 and run.stderr.starts_with("LEFT OUT: Nobody has time for them.")
     expect run_command("{command} --rest 120", input: long_lane).stdout.contains("about 3 h 00 min")
   })
+}
+
+const two_boxes = """
+  junction a 0 0
+  junction b 300 0
+  junction c 600 0
+  street "Long Road" a b 300 left 40 right 0
+  street "Long Road" b c 300 left 30 right 0
+  start Surgery a north
+  refill Bakery b north
+  refill Chapel c south
+  """
+
+test "a bag is refilled at a box on the way, and a box that isn't used gets no leaflets"
+    with scenarios {
+  expect_plan(
+    two_boxes,
+    "--leaflets 70 --bag 40",
+    """
+      LEAFLET PLAN
+      It uses 70 of 70 leaflets, on 2 street sides, with 1 of 1 helper. Of 1.2 km on
+      foot, 0.6 km is spent delivering.
+
+      Helper  Leaflets  Bags  Distance    Time
+           1        70     2    1.2 km  40 min
+
+      LEAFLETS TO PUT OUT
+          40 at Surgery (Long Road, north of a)
+          30 at Bakery (Long Road, north of b)
+
+      STREETS COVERED
+      Street     Sides  Leaflets
+      Long Road      2        70
+      \u{c}
+      HELPER 1 OF 1
+      70 leaflets, 1.2 km, about 40 min
+
+      BAG 1 OF 2: Take 40 leaflets at Surgery (Long Road, north of a).
+         1. [ ] DELIVER  From here, go east along Long Road, north side, for 300 m to
+                         b. 40 leaflets, on your left.
+
+      BAG 2 OF 2: Take 30 leaflets at Bakery (Long Road, north of b).
+         2. [ ] DELIVER  From here, go east along Long Road, north side, for 300 m to
+                         its end. 30 leaflets, on your left.
+         3.     walk     Turn around and go west along Long Road, north side, for
+                         600 m to its end.
+
+      DONE: You're back at Surgery (Long Road, north of a).
+
+      """,
+  )
+}
+
+const no_crossing = """
+  junction a 0 0
+  junction b 100 0
+  street "High Street" a b 100 left 12 right 25 no-ads 5 busy
+  start Surgery a north
+  """
+
+test "the far side of a busy road with no crossing is listed as having no safe walk"
+    with scenarios {
+  expect_plan(
+    no_crossing,
+    "--leaflets 100",
+    """
+      LEAFLET PLAN
+      It uses 12 of 100 leaflets, on 1 street side, with 1 of 1 helper. Of 0.2 km on
+      foot, 0.1 km is spent delivering.
+
+      Helper  Leaflets  Bags  Distance    Time
+           1        12     1    0.2 km  10 min
+
+      LEAFLETS TO PUT OUT
+          12 at Surgery (High Street, north of a)
+
+      STREETS COVERED
+      Street       Sides  Leaflets
+      High Street      1        12
+
+      LEFT OUT: There's no safe walk from the start. Is a crossing missing from the
+                map?
+      Street       Sides  Leaflets
+      High Street      1        20
+      \u{c}
+      HELPER 1 OF 1
+      12 leaflets, 0.2 km, about 10 min
+
+      BAG 1 OF 1: Take 12 leaflets at Surgery (High Street, north of a).
+         1. [ ] DELIVER  From here, go east along High Street, north side, for 100 m
+                         to its end. 12 leaflets, on your left.
+         2.     walk     Turn around and go west along High Street, north side, for
+                         100 m to its end.
+
+      DONE: You're back at Surgery (High Street, north of a).
+
+      """,
+  )
+}
+
+const side_street = """
+  junction a 0 0
+  junction b 100 0
+  junction c 200 0
+  junction n 100 80
+  street "Long Road" a b 100 left 16 no-ads 1 right 0
+  street "Long Road" c b 100 left 0 right 14 no-ads 2
+  street "Ash Close" b n 80 left 0 right 0
+  start Surgery a north
+  """
+
+test "one step delivers along a street and over a quiet side street" with scenarios {
+  expect_plan(
+    side_street,
+    "--leaflets 27",
+    """
+      LEAFLET PLAN
+      It uses 27 of 27 leaflets, on 2 street sides, with 1 of 1 helper. Of 0.5 km on
+      foot, 0.2 km is spent delivering.
+
+      Helper  Leaflets  Bags  Distance    Time
+           1        27     1    0.5 km  15 min
+
+      LEAFLETS TO PUT OUT
+          27 at Surgery (Long Road, north of a)
+
+      STREETS COVERED
+      Street     Sides  Leaflets
+      Long Road      2        27
+      \u{c}
+      HELPER 1 OF 1
+      27 leaflets, 0.5 km, about 15 min
+
+      BAG 1 OF 1: Take 27 leaflets at Surgery (Long Road, north of a).
+         1. [ ] DELIVER  From here, go east along Long Road, north side, for 200 m to
+                         its end, crossing Ash Close. 27 leaflets, on your left. Skip
+                         3 no-ads mailboxes.
+         2.     walk     Turn around and go west along Long Road, north side, for
+                         200 m to its end, crossing Ash Close.
+
+      DONE: You're back at Surgery (Long Road, north of a).
+
+      """,
+  )
+}
+
+test "sheets are numbered among the helpers who are needed" with scenarios {
+  expect_plan(
+    two_roads.replace("72", "60"),
+    "--leaflets 70 --helpers 3",
+    """
+      LEAFLET PLAN
+      It uses 70 of 70 leaflets, on 2 street sides, with 2 of 3 helpers. Of 1.0 km on
+      foot, 0.5 km is spent delivering.
+
+      Helper  Leaflets  Bags  Distance    Time
+           1        10     1    0.2 km  10 min
+           2        60     1    0.8 km  30 min
+
+      LEAFLETS TO PUT OUT
+          70 at Surgery (north corner of West Road and East Road)
+
+      STREETS COVERED
+      Street     Sides  Leaflets
+      East Road      1        10
+      West Road      1        60
+      \u{c}
+      HELPER 1 OF 2
+      10 leaflets, 0.2 km, about 10 min
+
+      BAG 1 OF 1: Take 10 leaflets at Surgery (north corner of West Road and East
+                  Road).
+         1. [ ] DELIVER  From here, go east along East Road, north side, for 100 m to
+                         its end. 10 leaflets, on your left.
+         2.     walk     Turn around and go west along East Road, north side, for
+                         100 m to West Road.
+
+      DONE: You're back at Surgery (north corner of West Road and East Road).
+      \u{c}
+      HELPER 2 OF 2
+      60 leaflets, 0.8 km, about 30 min
+
+      BAG 1 OF 1: Take 60 leaflets at Surgery (north corner of West Road and East
+                  Road).
+         1. [ ] DELIVER  From here, go west along West Road, north side, for 400 m to
+                         its end. 60 leaflets, on your right.
+         2.     walk     Turn around and go east along West Road, north side, for
+                         400 m to East Road.
+
+      DONE: You're back at Surgery (north corner of West Road and East Road).
+
+      """,
+  )
+}
+
+const saved_elsewhere = "\u{feff}# Saved on another computer\r\n"
+  + "start Surgery a north\r\n\r\n"
+  + "street \"Elm Close\" a b 100 left 10 right 0  # it's short\r\n"
+  + "junction b 100 0\r\njunction a 0 0\r\n"
+
+test "a map may have a byte order mark, CR LF and its lines in any order" with scenarios {
+  expect_plan(
+    saved_elsewhere,
+    "--leaflets 10",
+    """
+      LEAFLET PLAN
+      It uses 10 of 10 leaflets, on 1 street side, with 1 of 1 helper. Of 0.2 km on
+      foot, 0.1 km is spent delivering.
+
+      Helper  Leaflets  Bags  Distance    Time
+           1        10     1    0.2 km  10 min
+
+      LEAFLETS TO PUT OUT
+          10 at Surgery (Elm Close, north of a)
+
+      STREETS COVERED
+      Street     Sides  Leaflets
+      Elm Close      1        10
+      \u{c}
+      HELPER 1 OF 1
+      10 leaflets, 0.2 km, about 10 min
+
+      BAG 1 OF 1: Take 10 leaflets at Surgery (Elm Close, north of a).
+         1. [ ] DELIVER  From here, go east along Elm Close, north side, for 100 m to
+                         its end. 10 leaflets, on your left.
+         2.     walk     Turn around and go west along Elm Close, north side, for
+                         100 m to its end.
+
+      DONE: You're back at Surgery (Elm Close, north of a).
+
+      """,
+  )
+}
+
+const road_and_yard = """
+  junction a 0 0
+  junction b 4720 0
+  junction c 4780 0
+  street "Long Road" a b 4720 left 240 right 0
+  street "The Yard" b c 60 left 10 right 0
+  start Surgery a north
+  """
+
+test "a side is listed for time if there's no room for the rest that it would bring on"
+    with scenarios {
+  expect_plan(
+    road_and_yard,
+    "--leaflets 250 --minutes 204 --rest 20",
+    """
+      LEAFLET PLAN
+      It uses 240 of 250 leaflets, on 1 street side, with 1 of 1 helper. Of 9.5 km on
+      foot, 4.8 km is spent delivering.
+
+      Helper  Leaflets  Bags  Distance        Time
+           1       240     1    9.5 km  3 h 00 min
+
+      LEAFLETS TO PUT OUT
+         240 at Surgery (Long Road, north of a)
+
+      STREETS COVERED
+      Street     Sides  Leaflets
+      Long Road      1       240
+
+      LEFT OUT: Nobody has time for them. Add helpers, or give them longer.
+      Street    Sides  Leaflets
+      The Yard      1        10
+      \u{c}
+      HELPER 1 OF 1
+      240 leaflets, 9.5 km, about 3 h 00 min
+
+      BAG 1 OF 1: Take 240 leaflets at Surgery (Long Road, north of a).
+         1. [ ] DELIVER  From here, go east along Long Road, north side, for 4,720 m
+                         to The Yard. 240 leaflets, on your left.
+         2.     walk     Turn around and go west along Long Road, north side, for
+                         4,720 m to its end.
+
+      DONE: You're back at Surgery (Long Road, north of a).
+
+      """,
+  )
+}
+
+const box_halfway = """
+  junction a 0 0
+  junction b 2000 0
+  junction c 4000 0
+  street "Long Road" a b 2000 left 200 right 0
+  street "Long Road" b c 2000 left 180 right 0
+  start Surgery a north
+  refill Bakery b north
+  """
+
+test "a rest at the end of a bag is printed before the refill" with scenarios {
+  expect_plan(
+    box_halfway,
+    "--leaflets 380 --bag 200 --rest 15",
+    """
+      LEAFLET PLAN
+      It uses 380 of 380 leaflets, on 2 street sides, with 1 of 1 helper. Of 8.0 km on
+      foot, 4.0 km is spent delivering.
+
+      Helper  Leaflets  Bags  Distance        Time
+           1       380     2    8.0 km  3 h 35 min
+
+      LEAFLETS TO PUT OUT
+         200 at Surgery (Long Road, north of a)
+         180 at Bakery (Long Road, north of b)
+
+      STREETS COVERED
+      Street     Sides  Leaflets
+      Long Road      2       380
+      \u{c}
+      HELPER 1 OF 1
+      380 leaflets, 8.0 km, about 3 h 35 min
+
+      BAG 1 OF 2: Take 200 leaflets at Surgery (Long Road, north of a).
+         1. [ ] DELIVER  From here, go east along Long Road, north side, for 2,000 m
+                         to b. 200 leaflets, on your left.
+         2.     REST     Stop here for 15 min.
+
+      BAG 2 OF 2: Take 180 leaflets at Bakery (Long Road, north of b).
+         3. [ ] DELIVER  From here, go east along Long Road, north side, for 2,000 m
+                         to its end. 180 leaflets, on your left.
+         4.     walk     Turn around and go west along Long Road, north side, for
+                         4,000 m to its end.
+
+      DONE: You're back at Surgery (Long Road, north of a).
+
+      """,
+  )
 }
 
 const millbrook: [u8] = embed "../examples/millbrook.txt"
