@@ -8,8 +8,8 @@ pub type Amount = Int where 1 <= it <= 1_000_000_000
 // The length of a rest, in minutes.
 pub type Rest = Int where 1 <= it <= 120
 
-// `bag` and `rest` are for helpers without names, since the members of a team have their own.
-// `minutes` is for everyone who has no limit of their own.
+// `bag`, `minutes` and `rest` are the usual ones, for everyone who has none of their own. Only
+// `limits_for` combines the two.
 pub data Campaign {
   leaflets: Amount,
   helpers: Amount,
@@ -17,14 +17,19 @@ pub data Campaign {
   worth: Amount,  // How many metres of walking it's worth to deliver one leaflet.
   minutes: Amount? = none,
   rest: Rest? = none,
-  team: List<Member> = [],
-} where team.is_empty() or team.size == helpers
+
+  // By helper. There may be a billion helpers, so the last member stands for any after it too.
+  team: List<Member> = [anybody],
+} where 1 <= team.size <= helpers
+
+// What sets a helper apart from the others.
+pub data Member { name: Text? = none, own_bag: Amount? = none, own_minutes: Amount? = none }
+
+pub const anybody = Member {}
 
 // How many leaflets a helper can carry, how long they may be out, and how long they stop for on a
-// long route.
+// long route. A helper with no `minutes` has no time limit.
 pub data Limits { bag: Amount, minutes: Amount? = none, rest: Rest? = none }
-
-pub data Member { name: Text, limits: Limits }
 
 // The rest that comes with this much effort.
 pub fn Limits.rest_for(self, work: Int) -> Rest? {
@@ -60,21 +65,38 @@ pub spec fn Limits.allows(self, milliseconds: Int) -> Bool {
   if @minutes is some(limit) { 5 * @with_rest(milliseconds).ceil_div(300_000) <= limit }
 }
 
-// Helpers are numbered from 0.
-pub fn Campaign.limits_of(self, helper: Int) -> Limits {
-  member = @team.get(helper) else return Limits { bag: @bag, minutes: @minutes, rest: @rest }
-  Limits { ..member.limits, minutes: member.limits.minutes else @minutes }
+fn Campaign.limits_for(self, member: Member) -> Limits {
+  Limits { bag: member.own_bag else @bag, minutes: member.own_minutes else @minutes, rest: @rest }
 }
 
-pub fn Campaign.name_of(self, helper: Int) -> Text? { @team.get(helper)?.name }
+// Helpers are numbered from 0.
+fn Campaign.member(self, helper: Int) -> read Member {
+  @team.get(helper) else @team[@team.size - 1]
+}
+
+pub fn Campaign.limits_of(self, helper: Int) -> Limits { @limits_for(@member(helper)) }
+pub fn Campaign.name_of(self, helper: Int) -> Text? { @member(helper).name }
+
+// Every helper's limits are among these.
+pub fn Campaign.team_limits(self) -> List<Limits> { @team.map(member => @limits_for(member)) }
 
 pub fn Campaign.has_time_limit(self) -> Bool {
-  @minutes is not none or @team.any(member => member.limits.minutes is not none)
+  @team_limits().any(limits => limits.minutes is not none)
+}
+
+pub fn Campaign.has_own_time_limits(self) -> Bool {
+  @team.any(member => member.own_minutes is not none)
+}
+
+pub fn Campaign.has_equal_bags(self) -> Bool {
+  largest = @largest_bag()
+  @team_limits().all(limits => limits.bag == largest)
 }
 
 pub fn Campaign.largest_bag(self) -> Amount {
   claim every helper in 0..@helpers { @limits_of(helper).bag <= result }
   claim any helper in 0..@helpers { @limits_of(helper).bag == result }
 
-  @limits_of(@team.find_max_by(member => member.limits.bag) else 0).bag
+  largest = @team.find_max_by(member => @limits_for(member).bag) else panic("a team has a member")
+  @limits_of(largest).bag
 }

@@ -21,12 +21,33 @@ test "a rest puts no limit on a helper who has none" {
   expect Limits { bag: 1, rest: 120 }.most_effort() is none
 }
 
-test "a helper's own minutes override the campaign's, upward or downward" {
+test "a helper's own limits override the usual ones, upward or downward, and all have the rest" {
   team: List<Member> = [
-    Member { name: "Ann", limits: Limits { bag: 1, minutes: 30 } },
-    Member { name: "Bo", limits: Limits { bag: 1, minutes: 90 } },
-    Member { name: "Cy", limits: Limits { bag: 1 } },
+    Member { name: "Ann", own_minutes: 30, own_bag: 400 },
+    Member { name: "Bo", own_minutes: 90 },
+    Member { name: "Cy", own_bag: 1 },
+    Member { name: "Di" },
   ]
-  campaign = Campaign { leaflets: 1, helpers: 3, bag: 1, worth: 1, minutes: 60, team }
-  expect [0, 1, 2].map(helper => campaign.limits_of(helper).minutes) == [30, 90, 60]
+  campaign = Campaign { leaflets: 1, helpers: 4, bag: 250, worth: 1, minutes: 60, rest: 20, team }
+  expect [0, 1, 2, 3].map(helper => campaign.limits_of(helper)) == [
+    Limits { bag: 400, minutes: 30, rest: 20 },
+    Limits { bag: 250, minutes: 90, rest: 20 },
+    Limits { bag: 1, minutes: 60, rest: 20 },
+    Limits { bag: 250, minutes: 60, rest: 20 },
+  ]
+}
+
+test "helpers without names all have the usual limits" {
+  campaign = Campaign {
+    leaflets: 1,
+    helpers: 1_000_000_000,
+    bag: 250,
+    worth: 1,
+    minutes: 60,
+    rest: 20,
+  }
+
+  helper = each(0, 1, 999_999_999)
+  expect campaign.name_of(helper) is none
+  expect campaign.limits_of(helper) == Limits { bag: 250, minutes: 60, rest: 20 }
 }

@@ -12,8 +12,8 @@ pub data Day { limits: Limits, effort: Int }
 // It's none if there's no limit.
 pub fn Day.spare_effort(self) -> Int? { (try @limits.most_effort()) - @effort }
 
-// By helper. There may be a billion helpers without names, but they're all alike, so it has at most
-// `idle` of them after the last who has a route.
+// By helper. The helpers beyond the team's last member are all alike, so it has only as many of
+// those as it takes to have `idle` helpers after the last who has a route.
 pub fn days(map: StreetMap, campaign: Campaign, routes: [Route], idle: Size) -> List<Day> {
   claim result.size <= campaign.helpers
   claim every helper, day in result { day.is_that_of(map, campaign, routes, helper) }
@@ -24,7 +24,7 @@ pub fn days(map: StreetMap, campaign: Campaign, routes: [Route], idle: Size) -> 
   }
 
   busy = routes.map(route => route.helper + 1).max() else 0
-  count = max(campaign.team.size, min(campaign.helpers, busy + idle))
+  count = (busy + idle).clamp(campaign.team.size, campaign.helpers)
   List.filled_by(count, helper => Day {
     limits: campaign.limits_of(helper),
     effort: routes.sum(route => if route.helper == helper { route.effort(map) } else { 0 }),

@@ -40,8 +40,8 @@ test "a route takes only its own helper's time" {
 
 test "the same helper has to have both the time and the bag" {
   team: List<Member> = [
-    Member { name: "Ann", limits: Limits { bag: 19 } },
-    Member { name: "Bob", limits: Limits { bag: 20, minutes: 9 } },
+    Member { name: "Ann", own_bag: 19 },
+    Member { name: "Bob", own_bag: 20, own_minutes: 9 },
   ]
   expect too_much(Campaign { ..one_helper, helpers: 2, team }) == [20]
 }

@@ -1,7 +1,7 @@
 import cli
 import io
 import system
-import ./campaign { Amount, Campaign, Limits, Member, Rest }
+import ./campaign { Amount, Campaign, Member, Rest, anybody }
 import ./line_format { Mistake }
 import ./map_file
 import ./overview
@@ -38,15 +38,15 @@ data Refusal { message: Text }
 
 fn read_inputs(options: Options) -> (StreetMap, Campaign) {
   map_bytes = io.reader_or_stdin(options.map.path()).read_all()
-  var team = List<Member>()
-  if options.team is some(file) {
-    usual = Limits { bag: options.bag, rest: options.rest }
-    team = parse_file("team", io.read(file.path()), text => team_file.parse(text, usual))
+  team: List<Member> = if options.team is some(file) {
+    parse_file("team", io.read(file.path()), team_file.parse)
+  } else {
+    [anybody]
   }
 
   campaign = Campaign {
     leaflets: options.leaflets,
-    helpers: options.helpers else max(team.size, 1),
+    helpers: options.helpers else team.size,
     bag: options.bag,
     worth: options.worth,
     minutes: options.minutes,

@@ -26,8 +26,8 @@ pub fn find_opening(
 
   // The helper with the largest bag may have the least time.
   var counts_tried = Set<Int>()
-  for helper in 0..max(campaign.team.size, 1) {
-    fitting = candidates.filter(other => other.leaflets <= campaign.limits_of(helper).bag)
+  for limits in campaign.team_limits() {
+    fitting = candidates.filter(other => other.leaflets <= limits.bag)
     if counts_tried.has(fitting.size) { continue }
     counts_tried.add(fitting.size)
     start = Area(walks, campaign, [], fitting)

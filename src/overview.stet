@@ -45,7 +45,7 @@ fn helper_table(map: StreetMap, campaign: Campaign, plan: Plan) -> Text {
   for index, route in plan.routes { rows.push(helper_row(map, campaign, route, index + 1)) }
 
   unicode.format_table(rows, [
-    if campaign.team.is_empty() { :right } else { :left },
+    if campaign.name_of(0) is none { :right } else { :left },
     :right,
     :right,
     :right,
@@ -69,8 +69,8 @@ fn helper_row(map: StreetMap, campaign: Campaign, route: Route, number: Int) -> 
 fn idle_members(campaign: Campaign, plan: Plan) -> Text {
   var text = ""
   for helper, member in campaign.team {
-    if plan.routes.all(route => route.helper != helper) {
-      text.add("No route for {member.name}.\n")
+    if member.name is some(name) and plan.routes.all(route => route.helper != helper) {
+      text.add("No route for {name}.\n")
     }
   }
 

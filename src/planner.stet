@@ -3,7 +3,7 @@
 part proofs/planner
 
 import ./annealing
-import ./campaign { Campaign }
+import ./campaign { Campaign, anybody }
 import ./dealing
 import ./effort
 import ./first_rounds
@@ -82,7 +82,8 @@ fn unchecked_plan(walks: Sidewalks, campaign: Campaign) -> Plan {
 fn unhurried_draft(walks: Sidewalks, campaign: Campaign) -> Draft? {
   claim if result is some(draft) { draft.is_sound(walks, campaign) }
 
-  draft = try if campaign.team.is_empty() or campaign.minutes is none {
+  are_alike = campaign.has_equal_bags() and not campaign.has_own_time_limits()
+  draft = try if are_alike or campaign.minutes is none {
     draft_without_limits(walks, campaign)
   } else {
     draft_without_minutes(walks, campaign)
@@ -99,17 +100,23 @@ fn unhurried_draft(walks: Sidewalks, campaign: Campaign) -> Draft? {
 fn draft_without_limits(walks: Sidewalks, campaign: Campaign) -> Draft? {
   claim if result is some(draft) { draft.is_sound(walks, campaign) }
 
+  if not campaign.has_equal_bags() { return none }
   bag = campaign.largest_bag()
-  if campaign.team.any(member => member.limits.bag != bag) { return none }
-  unhurried = Campaign { ..campaign, bag, minutes: none, team: [] }
-  chosen = selection.choose(walks, unhurried)
+  if campaign.has_time_limit()
+      and is_too_much_to_share(campaign, least_effort_at_home(walks, campaign, bag)) {
+    return none
+  }
 
-  // There's no need to search if a fair share of the delivering alone takes too long.
-  share = effort.of_delivering_all(walks.map, chosen) / campaign.helpers
-  days = free_time.days(walks.map, campaign, [], idle: 1)
-  if not days.all(day => day.limits.has_time_for(share)) { return none }
+  unhurried = Campaign { ..campaign, bag, minutes: none, team: [anybody] }
+  chosen = selection.choose(walks, unhurried)
+  if is_too_much_to_share(campaign, effort.of_delivering_all(walks.map, chosen)) { return none }
 
   no_draft.revised(walks, unhurried, chosen)
+}
+
+// Whether somebody hasn't time for an equal share of this much effort.
+fn is_too_much_to_share(campaign: Campaign, work: Int) -> Bool {
+  not campaign.team_limits().all(limits => limits.has_time_for(work / campaign.helpers))
 }
 
 // A team's plan with only their own limits. It's none if it's plain that they haven't time for it.
@@ -130,19 +137,21 @@ fn draft_without_minutes(walks: Sidewalks, campaign: Campaign) -> Draft? {
 // goes by the sides that a helper with no limit can carry.
 fn is_sure_to_exceed(walks: Sidewalks, campaign: Campaign, most: Int) -> Bool {
   map = walks.map
-  unlimited = campaign.team.filter(member => member.limits.minutes is none)
-  bag = unlimited.map(member => member.limits.bag).max() else return false
-
-  // The estate at the start is all covered, unless too few leaflets are left for one of its sides.
-  home = selection.home_estate(walks, Campaign { ..campaign, bag, team: [] })
-  least_used = campaign.leaflets - (home.map(side => map.leaflets(side)).max() else 0)
-  if min(effort.of_delivering_all(map, home), least_used * effort.per_leaflet) > most {
-    return true
-  }
+  unlimited = campaign.team_limits().filter(limits => limits.minutes is none)
+  bag = unlimited.map(limits => limits.bag).max() else return false
+  if least_effort_at_home(walks, campaign, bag) > most { return true }
 
   // The first offer is taken whole, if that helper can carry each of its sides.
   offered = no_draft.offer(walks, campaign, out_of_time(walks, campaign, []))
   offered.all(side => map.leaflets(side) <= bag) and effort.of_delivering_all(map, offered) > most
+}
+
+// The least effort that a plan takes if a helper with this bag has no time limit. The estate at the
+// start is then all covered, unless too few leaflets are left for one of its sides.
+fn least_effort_at_home(walks: Sidewalks, campaign: Campaign, bag: Int) -> Int {
+  home = selection.home_estate(walks, campaign, bag)
+  least_used = campaign.leaflets - (home.map(side => walks.map.leaflets(side)).max() else 0)
+  min(effort.of_delivering_all(walks.map, home), least_used * effort.per_leaflet)
 }
 
 // Whether there's a plan at all mustn't be left to the search, whose luck changes with the limits.

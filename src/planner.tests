@@ -1,5 +1,5 @@
 import random
-import ./campaign { Limits, Member }
+import ./campaign { Member }
 import ./map_file
 import ./towns
 
@@ -53,8 +53,11 @@ test "a limit that the plan keeps within anyway changes no route" (
   longest = routes.map(route => route.minutes(walks.map, campaign)).max() else 1
   expect make_plan(walks, Campaign { ..campaign, minutes: longest.round_up(5) }).routes == routes
 
-  var team = List.filled(helpers, Member { name: "Pat", limits: Limits { bag: 50 } })
-  team[0].limits.minutes = longest.round_up(5)
+  var team = List.filled(helpers, Member { name: "Pat", own_bag: 50 })
+  named = Campaign { ..campaign, bag: 1, minutes: longest.round_up(5), team }
+  expect make_plan(walks, named).routes == routes
+
+  team[0].own_minutes = longest.round_up(5)
   expect make_plan(walks, Campaign { ..campaign, bag: 1, team }).routes == routes
 }
 
@@ -68,12 +71,23 @@ test "a team's search is skipped only if its plan would take more than all of th
     towns.open_country([towns.hamlets(edit rng), towns.hamlets(edit rng)]),
   )
   team: List<Member> = [
-    Member { name: "Ann", limits: Limits { bag: 5 + rng.below(40), minutes: 1 + rng.below(90) } },
-    Member { name: "Bo", limits: Limits { bag: 5 + rng.below(40) } },
+    Member { name: "Ann", own_bag: 5 + rng.below(40), own_minutes: 1 + rng.below(90) },
+    Member { name: "Bo", own_bag: 5 + rng.below(40) },
   ]
   campaign = Campaign { ..campaign_of(leaflets, 2, 1), team }
   needed = make_plan(walks, campaign).routes.sum(route => route.effort(walks.map))
   expect not is_sure_to_exceed(walks, campaign, needed)
+}
+
+test "the estate at the start is never said to take more effort than all that's chosen" (
+  seed: Int,
+  leaflets: Leaflets,
+  bag: Bag,
+) {
+  walks = Sidewalks(map_file.parse(towns.random_town(seed, 3)))
+  campaign = campaign_of(leaflets, 1, bag)
+  expect least_effort_at_home(walks, campaign, bag)
+    <= effort.of_delivering_all(walks.map, selection.choose(walks, campaign))
 }
 
 const millbrook: [u8] = embed "../examples/millbrook.txt"
@@ -149,7 +163,7 @@ test "if there's a way to share out everything, a small plan leaves nothing out"
   team = hands.map(hand => {
     bag = (hand.map(visit => visit.leaflets).max() else 1) * (1 + rng.below(2))
     needed = refills.round_effort(work, bag, work.nearest_first(hand)).ceil_div(effort.per_minute)
-    Member { name: "Pat", limits: Limits { bag, minutes: max(needed.round_up(5), 1) } }
+    Member { name: "Pat", own_bag: bag, own_minutes: max(needed.round_up(5), 1) }
   })
 
   expect make_plan(walks, Campaign { ..campaign, team }).selection.chosen.size == work.visits.size
@@ -165,12 +179,12 @@ test "with no time limit and leaflets to spare, no plan stops short where going 
   roads = List.filled_by(count, _ => towns.hamlets(edit rng))
   walks = towns.open_country(roads)
   bag = 10 + rng.below(50)
-  team = [bag, 10].map(own => Member { name: "Pat", limits: Limits { bag: own } })
+  team = [bag, 10].map(own => Member { name: "Pat", own_bag: own })
 
   // The first road only just pays at this worth, if all of its sides are eligible.
   (length, houses) = (roads[0].sum(block => block.metres), roads[0].sum(b => b.left + b.right))
   worth = each((2 * length + 20).ceil_div(max(houses, 1)), 100)
-  campaign = Campaign { leaflets: 10_000, helpers: 2, bag, worth, team: each([], team) }
+  campaign = Campaign { leaflets: 10_000, helpers: 2, bag, worth, team: each([anybody], team) }
   chosen = make_plan(walks, campaign).selection.chosen
   covered = chosen.map(side => walks.map.blocks[side.block].street)
   for number, road in roads {
@@ -214,18 +228,19 @@ test "giving the helpers longer never turns a plan into no plan" (seed: Int) {
   )
   var team = List.filled_by(1 + rng.below(3), _ => Member {
     name: "Pat",
-    limits: Limits { bag: [20, 40, 250][rng.below(3)], minutes: 5, rest: 20 },
+    own_bag: [20, 40, 250][rng.below(3)],
+    own_minutes: 5,
   })
 
   // Each step gives more to everyone without a name, and to one member of the team.
-  (alike, bag) = (campaign_of(300, 1 + rng.below(2), [40, 250][rng.below(2)]), team[0].limits.bag)
+  alike = campaign_of(300, 1 + rng.below(2), [40, 250][rng.below(2)])
   var limits = List<Int?>(), had_plans = [false, false]
   for minutes in 10..=130 by 5 { limits.push(minutes) }
   for minutes in limits + [none] {
-    team[rng.below(team.size)].limits.minutes = minutes
+    team[rng.below(team.size)].own_minutes = minutes
     for at, campaign in [
       Campaign { ..alike, minutes },
-      Campaign { ..campaign_of(300, team.size, bag), team },
+      Campaign { ..campaign_of(300, team.size, 250), rest: 20, team },
     ] {
       has_plan = not make_plan(walks, campaign).routes.is_empty()
       expect has_plan or not had_plans[at]

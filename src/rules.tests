@@ -94,7 +94,8 @@ test "too many leaflets or helpers are caught" {
 }
 
 fn with_ann(limits: Limits) -> Campaign {
-  Campaign { ..roomy, team: [Member { name: "Ann", limits }] }
+  ann = Member { name: "Ann", own_bag: limits.bag, own_minutes: limits.minutes }
+  Campaign { ..roomy, rest: limits.rest, team: [ann] }
 }
 
 test "a route that's too much for its own helper is caught" {

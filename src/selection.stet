@@ -209,6 +209,11 @@ fn Screen.standing(self, walks: Sidewalks, side: Side) -> Standing {
   if leaflets > @leaflets_left { :settled } else { :available }
 }
 
+fn available_sides(walks: Sidewalks, campaign: Campaign, chosen: [Side]) -> List<Side> {
+  screen = Screen(walks, campaign, chosen)
+  walks.map.sides().filter(side => screen.standing(walks, side) is :available)
+}
+
 fn candidates_beside(walks: Sidewalks, campaign: Campaign, chosen: [Side]) -> List<Candidate> {
   claim are_candidates(walks, campaign, chosen, result)
   claim every side: Side {
@@ -217,9 +222,8 @@ fn candidates_beside(walks: Sidewalks, campaign: Campaign, chosen: [Side]) -> Li
     }
   }
 
-  screen = Screen(walks, campaign, chosen)
   from_start = walks.metres_from(walks.start_corner())
-  walks.map.sides().filter(side => screen.standing(walks, side) is :available).map(side => {
+  available_sides(walks, campaign, chosen).map(side => {
     corners = walks.ends(side)
     (some(to_first), some(to_last)) = (from_start[corners.0], from_start[corners.1])
       else panic("a side leads from either of its ends to the other")
@@ -629,9 +633,9 @@ pub fn estates_among(walks: Sidewalks, sides: [Side]) -> List<List<Side>> {
   sides.group_by(side => numbers[walks.cluster(walks.ends(side).0)]).values()
 }
 
-// The eligible sides that adjoin the start, or adjoin those, and so on.
-pub fn home_estate(walks: Sidewalks, campaign: Campaign) -> List<Side> {
-  sides = candidates_beside(walks, campaign, []).map(candidate => candidate.side)
+// The eligible sides that fit in a bag and adjoin the start, or adjoin those, and so on.
+pub fn home_estate(walks: Sidewalks, campaign: Campaign, bag: Int) -> List<Side> {
+  sides = available_sides(walks, campaign, []).filter(side => walks.map.leaflets(side) <= bag)
   numbers = estate_numbers(walks, sides)
   home = numbers[walks.cluster(walks.start_corner())]
   sides.filter(side => numbers[walks.cluster(walks.ends(side).0)] == home)

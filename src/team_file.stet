@@ -1,17 +1,17 @@
 // Reads a team file. README.md describes the format.
 
-import ./campaign { Amount, Limits, Member }
+import ./campaign { Amount, Member }
 import ./line_format { Mistake, bad }
 
 const form = "helper NAME [minutes N] [bag N]"
 
-// A helper has the `usual` limits, except for those on their line.
-pub fn parse(text: Str, usual: Limits) -> List<Member> {
+pub fn parse(text: Str) -> List<Member> {
   var team = Map<Text, Member>()
   line_format.each_line(text, (_, words) => {
-    member = member_of(words, usual)
-    if team.has(member.name) { fail bad("there's already a helper named \"{member.name}\"") }
-    team[member.name] = member
+    ["helper", name, ..] = words else fail bad("expected: {form}")
+    member = member_of(name, words[2..])
+    if team.has(name) { fail bad("there's already a helper named \"{name}\"") }
+    team[name] = member
   })
 
   if team.is_empty() {
@@ -21,21 +21,18 @@ pub fn parse(text: Str, usual: Limits) -> List<Member> {
   team.values()
 }
 
-fn member_of(words: [Text], usual: Limits) -> Member {
-  ["helper", name, ..] = words else fail bad("expected: {form}")
-  limits = match words[2..] {
-    [] => usual
-    ["minutes", minutes] => Limits { ..usual, minutes: amount(minutes) }
-    ["bag", bag] => Limits { ..usual, bag: amount(bag) }
-    ["minutes", minutes, "bag", bag] => Limits {
-      ..usual,
-      minutes: amount(minutes),
-      bag: amount(bag),
+fn member_of(name: Str, words: [Text]) -> Member {
+  match words {
+    [] => Member { name }
+    ["minutes", minutes] => Member { name, own_minutes: amount(minutes) }
+    ["bag", bag] => Member { name, own_bag: amount(bag) }
+    ["minutes", minutes, "bag", bag] => Member {
+      name,
+      own_minutes: amount(minutes),
+      own_bag: amount(bag),
     }
     else => fail bad("expected: {form}")
   }
-
-  Member { name, limits }
 }
 
 fn amount(word: Str) -> Amount {

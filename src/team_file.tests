@@ -1,6 +1,4 @@
-const usual = Limits { bag: 250, minutes: 60 }
-
-test "a helper's own limits override the usual ones, upward or downward" {
+test "a member has just the limits that are on their line" {
   text = """
     \u{feff}# Saturday
     helper Ann minutes 1000000000 bag 1
@@ -9,17 +7,17 @@ test "a helper's own limits override the usual ones, upward or downward" {
     helper bag minutes 1
     helper ann
     """
-  expect parse(text, usual) == [
-    Member { name: "Ann", limits: Limits { bag: 1, minutes: 1_000_000_000 } },
-    Member { name: "Mr O'Neill", limits: Limits { bag: 400, minutes: 60 } },
-    Member { name: "bag", limits: Limits { bag: 250, minutes: 1 } },
-    Member { name: "ann", limits: usual },
+  expect parse(text) == [
+    Member { name: "Ann", own_bag: 1, own_minutes: 1_000_000_000 },
+    Member { name: "Mr O'Neill", own_bag: 400 },
+    Member { name: "bag", own_minutes: 1 },
+    Member { name: "ann" },
   ]
 }
 
 // The message for a line that follows Ann's.
 fn complaint(line: Str) -> Text {
-  _ = parse("helper Ann\n\n{line}", usual) catch mistake {
+  _ = parse("helper Ann\n\n{line}") catch mistake {
     return if mistake.line == 3 { mistake.message } else { "at another line" }
   }
 
@@ -41,12 +39,7 @@ test "a line with a word that's missing, extra or out of order is refused" {
 }
 
 test "a team needs a helper" {
-  expect parse(each("", "# Nobody yet\n\n"), usual) fails Mistake { line: none, .. }
+  expect parse(each("", "# Nobody yet\n\n")) fails Mistake { line: none, .. }
 }
 
 test "no text makes the team's reader panic" (text: Text) { _ = complaint(text) }
-
-test "every helper has the usual rest, whatever else is on their line" {
-  line = "helper Ann {each("", "minutes 200", "bag 9", "minutes 200 bag 9")}"
-  expect parse(line, Limits { ..usual, rest: 20 })[0].limits.rest == 20
-}
