@@ -1,19 +1,17 @@
 // Makes a plan: chooses the sides, shares them out, and joins them into loops.
 
-part proofs/planner
-
 import ./annealing
 import ./campaign { Campaign, anybody }
 import ./dealing
 import ./effort
 import ./first_rounds
 import ./free_time { out_of_time }
-import ./plan { Leg, Plan, Route, mailboxes_served, times_delivered }
-import ./refills { Trip, load }
-import ./rounds { Delivery, Visit, Workload, times, times_in_all }
+import ./plan { Plan, Route, mailboxes_served }
+import ./rounds { Visit, Workload }
+import ./routing { routes_for, same_sides, visits_to }
 import ./rules
 import ./selection
-import ./sidewalks { Move, Sidewalks, walks_join }
+import ./sidewalks { Sidewalks }
 import ./streets { Side, StreetMap }
 
 const max_passes = 8
@@ -178,14 +176,7 @@ fn routes_for_all(walks: Sidewalks, campaign: Campaign, sides: [Side]) -> List<R
   team = free_time.days(walks.map, campaign, [], idle: sides.size).map(day => day.limits)
   shares = try dealing.share_whole(work, team)
   proof same_sides(walks.map, work.visits, shares)
-  var routes = List<Route>()
-  for helper, round in shares {
-    if not round.is_empty() {
-      routes.push(route_for(walks, work, helper, team[helper].bag, round))
-    }
-  }
-
-  routes
+  routes_for(walks, work, team, shares)
 }
 
 // The search moves a few sides at a time, so it can't trade one estate for another. So where it
@@ -368,7 +359,8 @@ fn Draft.revised(
   work = Workload(walks, offered)
   days = free_time.days(walks.map, campaign, @routes, idle: offered.size)
   first = first_rounds.sketch(walks.map, work, days, @routes)
-  sharing = annealing.improve(work, days.map(day => day.limits), first, Set.of(@chosen), haste)
+  team = days.map(day => day.limits)
+  sharing = annealing.improve(work, team, first, Set.of(@chosen), haste)
   proof same_sides(walks.map, work.visits, sharing.rounds + [sharing.waiting])
   prove every side: Side { visits_to(work.visits, side) == offered.count_of(side) }
   prove every side: Side { offered.count_of(side) == Int(offered.has(side)) }
@@ -377,18 +369,7 @@ fn Draft.revised(
       == Int(offered.has(side))
   }
 
-  var routes = List<Route>()
-  for helper, round in sharing.rounds {
-    invariant every side: Side {
-      routes.sum(route => route.times_delivered(side))
-        == sharing.rounds[..helper].sum(done => visits_to(done, side))
-    }
-
-    if not round.is_empty() {
-      routes.push(route_for(walks, work, helper, days[helper].limits.bag, round))
-    }
-  }
-
+  routes = routes_for(walks, work, team, sharing.rounds)
   Draft { chosen: without(offered, sharing.waiting), routes }
 }
 
@@ -398,82 +379,4 @@ fn without(sides: [Side], visits: [Visit]) -> List<Side> {
   }
 
   sides.filter(side => visits.all(visit => visit.from.side() != side))
-}
-
-spec fn visits_to(visits: [Visit], side: Side) -> Int {
-  visits.count(visit => visit.from.side() == side)
-}
-
-spec fn are_on(map: StreetMap, visits: [Visit]) -> Bool {
-  every visit in visits { visit.is_on(map) }
-}
-
-// Fills in the refills, and the walks between a round's deliveries.
-fn route_for(walks: Sidewalks, work: Workload, helper: Size, bag: Int, round: [Visit]) -> Route {
-  proved require not round.is_empty(), are_on(walks.map, round), work.start.place == streets.start
-  claim result.helper == helper and result.is_loop(walks)
-  claim every side: Side { result.times_delivered(side) == visits_to(round, side) }
-  claim every leg in result.legs { mailboxes_served(walks.map, leg.moves) <= bag }
-
-  trips = refills.cut_into_trips(work, bag, round)
-  prove every trip in trips { are_on(walks.map, trip.visits) }
-  var legs = List<Leg>()
-  for at, trip in trips {
-    invariant every side: Side {
-      legs.sum(leg => times_delivered(leg.moves, side))
-        == visits_to(trips[..at].flat_map(done => done.visits), side)
-    }
-
-    legs.push(leg_for(walks, trip))
-  }
-
-  Route { helper, legs }
-}
-
-fn leg_for(walks: Sidewalks, trip: Trip) -> Leg {
-  proved require are_on(walks.map, trip.visits)
-  claim result.from == trip.from.place and result.to == trip.to.place and result.is_walk(walks)
-  claim every side: Side {
-    times_delivered(result.moves, side) == visits_to(trip.visits, side)
-  }
-
-  claim mailboxes_served(walks.map, result.moves) == load(trip.visits)
-
-  origin = walks.corner_of(walks.map.places[trip.from.place])
-  var moves = List<Move>(), corner = origin
-  for at, visit in trip.visits {
-    invariant walks.is_walk(origin, moves, corner)
-    invariant every side: Side {
-      times_delivered(moves, side) == visits_to(trip.visits[..at], side)
-    }
-
-    delivery = Move { from: visit.from, action: :deliver }
-    walk_on(walks, edit moves, corner, walks.corner(delivery.from))
-    moves.push(delivery)
-    corner = walks.corner(delivery.to())
-  }
-
-  walk_on(walks, edit moves, corner, walks.corner_of(walks.map.places[trip.to.place]))
-  Leg { from: trip.from.place, to: trip.to.place, moves }
-}
-
-fn walk_on(walks: Sidewalks, edit moves: List<Move>, from: Size, to: Size) {
-  claim every origin: Size {
-    if walks.is_walk(origin, old moves, from) { walks.is_walk(origin, moves, to) }
-  }
-
-  claim every side: Side {
-    times_delivered(moves, side) == times_delivered(old moves, side)
-  }
-
-  claim mailboxes_served(walks.map, moves) == mailboxes_served(walks.map, old moves)
-
-  walk = walks.shortest_walk(from, to) else panic("every chosen side and depot can be reached")
-  prove every origin: Size {
-    if walks.is_walk(origin, moves, from) { walks.is_walk(origin, moves + walk, to) }
-  } by {
-    walks_join(walks, origin, moves, from, walk, to)
-  }
-
-  moves.append(walk)
 }

@@ -1,6 +1,7 @@
 import random
 import ./campaign { Member }
 import ./map_file
+import ./refills
 import ./towns
 
 type TownSize = Int where 2 <= it <= 4
