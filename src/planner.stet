@@ -1,25 +1,20 @@
 // Makes a plan: chooses the sides, shares them out, and joins them into loops.
 
-import ./annealing
 import ./campaign { Campaign, anybody }
 import ./dealing
+import ./drafts { Draft, Filling, all_but, are_routes_for, no_draft, touch_up_haste }
 import ./effort
-import ./first_rounds
 import ./free_time { out_of_time }
-import ./plan { Plan, Route, mailboxes_served }
-import ./rounds { Visit, Workload }
-import ./routing { routes_for, same_sides, visits_to }
+import ./plan { Plan, Route }
+import ./rounds { Workload }
+import ./routing { routes_for, same_sides }
 import ./rules
 import ./selection
 import ./sidewalks { Sidewalks }
-import ./streets { Side, StreetMap }
+import ./streets { Side }
 
-const max_passes = 8
 const max_rival_estates = 3
 const max_second_chances = 8
-
-// A small change to a draft gets this many times less searching than a first draft.
-const touch_up_haste = 100
 
 pub fn make_plan(walks: Sidewalks, campaign: Campaign) -> Plan {
   claim result == unchecked_plan(walks, campaign)
@@ -55,24 +50,10 @@ fn unchecked_plan(walks: Sidewalks, campaign: Campaign) -> Plan {
   }
 
   var draft = unhurried_draft(walks, campaign) else fitted_draft(walks, campaign)
-
-  // Any time that's left goes to sides that are worth their walk alone, so none is taken out again.
-  loop {
-    invariant draft.is_sound(walks, campaign)
-
-    no_time = out_of_time(walks, campaign, draft.routes)
-    extras = selection.worth_adding_alone(walks, campaign, draft.chosen, no_time)
-    if extras.is_empty() {
-      return Plan {
-        selection: selection.explain(walks, campaign, draft.chosen, no_time),
-        routes: draft.routes,
-      }
-    }
-
-    offered = draft.offer(walks, campaign, all_but(walks.map, extras))
-    larger = draft.revised(walks, campaign, offered, touch_up_haste)
-    if larger.chosen.size <= draft.chosen.size { panic("somebody has time for each extra side") }
-    draft = larger
+  no_time = draft.top_up(walks, campaign)
+  Plan {
+    selection: selection.explain(walks, campaign, draft.chosen, no_time),
+    routes: draft.routes,
   }
 }
 
@@ -87,11 +68,7 @@ fn unhurried_draft(walks: Sidewalks, campaign: Campaign) -> Draft? {
     draft_without_minutes(walks, campaign)
   }
 
-  for route in draft.routes {
-    if not campaign.limits_of(route.helper).has_time_for(route.effort(walks.map)) { return none }
-  }
-
-  draft
+  if draft.is_in_time(walks.map, campaign) { draft } else { none }
 }
 
 // It's none if the helpers' bags differ, or it's plain that they haven't time for it.
@@ -189,26 +166,26 @@ fn searched_draft(walks: Sidewalks, campaign: Campaign) -> Draft {
   for sides in large_misses(walks, best.chosen, considered) {
     begun = no_draft.filled(walks, campaign, all_but(walks.map, sides), touch_up_haste).draft
     rival = begun.filled(walks, campaign, all_but(walks.map, considered), touch_up_haste).draft
-    if rival.beats(walks, best) { best = rival.revised(walks, campaign, rival.chosen) }
+    if beats(walks, rival, best) { best = rival.revised(walks, campaign, rival.chosen) }
   }
 
-  best.with_second_chances(walks, campaign, considered)
+  with_second_chances(walks, campaign, best, considered)
 }
 
 // An estate may have been given up only because it had to share the time with another that was
 // given up too. So the best few that there's still time for are each offered alone.
-fn Draft.with_second_chances(
-  self,
+fn with_second_chances(
   walks: Sidewalks,
   campaign: Campaign,
+  best: Draft,
   considered: [Side],
 ) -> Draft {
-  proved require @is_sound(walks, campaign)
+  proved require best.is_sound(walks, campaign)
   claim result.is_sound(walks, campaign)
 
-  settled = out_of_time(walks, campaign, @routes).union(Set.of(@chosen))
+  settled = out_of_time(walks, campaign, best.routes).union(Set.of(best.chosen))
   estates = selection.estates_among(walks, considered.filter(side => not settled.has(side)))
-  var draft = self
+  var draft = best
   for estate in estates.first_items(max_second_chances) {
     draft = draft.filled(walks, campaign, all_but(walks.map, estate), touch_up_haste).draft
   }
@@ -228,155 +205,13 @@ fn large_misses(walks: Sidewalks, chosen: [Side], considered: [Side]) -> List<Li
   groups.filter(sides => 4 * map.leaflets_for(sides) >= map.leaflets_for(chosen))
 }
 
-// Whether it delivers more, and still does when distant mailboxes count for less.
-fn Draft.beats(self, walks: Sidewalks, other: Draft) -> Bool {
-  walks.map.leaflets_for(@chosen) > walks.map.leaflets_for(other.chosen)
-    and @value(walks) > other.value(walks)
+// Whether a rival delivers more, and still does when distant mailboxes count for less.
+fn beats(walks: Sidewalks, rival: Draft, best: Draft) -> Bool {
+  walks.map.leaflets_for(rival.chosen) > walks.map.leaflets_for(best.chosen)
+    and value_of(walks, rival.chosen) > value_of(walks, best.chosen)
 }
 
-fn Draft.value(self, walks: Sidewalks) -> Int {
-  work = Workload(walks, @chosen)
+fn value_of(walks: Sidewalks, sides: [Side]) -> Int {
+  work = Workload(walks, sides)
   work.value(work.visits)
-}
-
-// A draft, and every side that was offered on the way to it, best first.
-data Filling { draft: Draft, considered: List<Side> }
-
-// Each pass offers the helpers more sides than they may have time for, and keeps those that they
-// take. One pass is usually enough, unless its sides suited only some of the team.
-fn Draft.filled(
-  self,
-  walks: Sidewalks,
-  campaign: Campaign,
-  barred: Set<Side>,
-  least_haste: Int = 1,
-) -> Filling {
-  proved require @is_sound(walks, campaign)
-  claim result.draft.is_sound(walks, campaign)
-
-  var draft = copy self, given_up = barred, considered = Set<Side>()
-  for pass in 1..=max_passes {
-    invariant draft.is_sound(walks, campaign)
-
-    offered =
-      draft.offer(walks, campaign, out_of_time(walks, campaign, draft.routes).union(given_up))
-    if offered.size == draft.chosen.size { break }
-    considered.extend(offered)
-    larger = draft.revised(walks, campaign, offered, haste: max(pass.pow(3), least_haste))
-    if larger.chosen.size == offered.size {
-      draft = larger
-      break
-    }
-
-    // A distant side may only have been worth its walk along with others that there's no time for.
-    worthwhile = selection.choose(walks, campaign, draft.chosen, all_but(walks.map, larger.chosen))
-    if worthwhile.size == larger.chosen.size {
-      draft = larger
-    } else {
-      for estate in selection.estates_among(
-        walks,
-        offered.filter(side => not worthwhile.has(side)),
-      ) {
-        if estate.any(side => larger.chosen.has(side)) { given_up.extend(estate) }
-      }
-
-      draft = larger.revised(walks, campaign, worthwhile, touch_up_haste)
-    }
-  }
-
-  Filling { draft, considered: considered.keys() }
-}
-
-fn all_but(map: StreetMap, sides: [Side]) -> Set<Side> {
-  Set.of(map.sides()).difference(Set.of(sides))
-}
-
-spec fn are_routes_for(
-  walks: Sidewalks,
-  campaign: Campaign,
-  chosen: [Side],
-  routes: [Route],
-) -> Bool {
-  // Each chosen side is delivered exactly once, and no other side is.
-  deliver_once = every side: Side {
-    routes.sum(route => route.times_delivered(side)) == Int(chosen.has(side))
-  }
-
-  // Each route is one unbroken walk from the start and back, and crosses busy roads only at listed
-  // crossings.
-  are_loops = every route in routes { route.is_loop(walks) }
-
-  // No stretch between refills needs more than that helper's bag holds.
-  fit_the_bags = every route in routes {
-    every leg in route.legs {
-      mailboxes_served(walks.map, leg.moves) <= campaign.limits_of(route.helper).bag
-    }
-  }
-
-  // Each route has a helper of its own, and they're in order.
-  have_helpers = routes.size <= campaign.helpers and every i, route in routes {
-    route.helper < campaign.helpers and every j in 0..i { routes[j].helper < route.helper }
-  }
-
-  deliver_once and are_loops and fit_the_bags and have_helpers
-}
-
-// A plan that may yet get more sides.
-data Draft { chosen: List<Side>, routes: List<Route> }
-
-const no_draft = Draft { chosen: [], routes: [] }
-
-spec fn Draft.is_sound(self, walks: Sidewalks, campaign: Campaign) -> Bool {
-  selection.is_sound(walks, campaign, @chosen) and are_routes_for(walks, campaign, @chosen, @routes)
-}
-
-// Its sides, and the best of those that aren't barred. The search is slow with many sides, so they
-// need no more leaflets than the helpers could hand out if walking took no time.
-fn Draft.offer(self, walks: Sidewalks, campaign: Campaign, barred: Set<Side>) -> List<Side> {
-  proved require selection.is_sound(walks, campaign, @chosen)
-  claim selection.is_sound(walks, campaign, result)
-
-  days = free_time.days(walks.map, campaign, @routes, idle: walks.map.sides().size)
-  more = days.sum(
-    day => day.spare_effort().map(spare => spare / effort.per_leaflet) else campaign.leaflets
-  )
-  if more <= 0 { return @chosen }
-  leaflets = min(campaign.leaflets, walks.map.leaflets_for(@chosen) + more)
-  selection.choose(walks, Campaign { ..campaign, leaflets }, @chosen, barred)
-}
-
-// Beginning from this draft's routes, covers as many of the `offered` sides as there's time for.
-fn Draft.revised(
-  self,
-  walks: Sidewalks,
-  campaign: Campaign,
-  offered: [Side],
-  haste: Int = 1,
-) -> Draft {
-  proved require selection.is_sound(walks, campaign, offered)
-  claim result.is_sound(walks, campaign)
-
-  work = Workload(walks, offered)
-  days = free_time.days(walks.map, campaign, @routes, idle: offered.size)
-  first = first_rounds.sketch(walks.map, work, days, @routes)
-  team = days.map(day => day.limits)
-  sharing = annealing.improve(work, team, first, Set.of(@chosen), haste)
-  proof same_sides(walks.map, work.visits, sharing.rounds + [sharing.waiting])
-  prove every side: Side { visits_to(work.visits, side) == offered.count_of(side) }
-  prove every side: Side { offered.count_of(side) == Int(offered.has(side)) }
-  prove every side: Side {
-    sharing.rounds.sum(round => visits_to(round, side)) + visits_to(sharing.waiting, side)
-      == Int(offered.has(side))
-  }
-
-  routes = routes_for(walks, work, team, sharing.rounds)
-  Draft { chosen: without(offered, sharing.waiting), routes }
-}
-
-fn without(sides: [Side], visits: [Visit]) -> List<Side> {
-  claim every side: Side {
-    result.has(side) == (sides.has(side) and visits_to(visits, side) == 0)
-  }
-
-  sides.filter(side => visits.all(visit => visit.from.side() != side))
 }

@@ -2,6 +2,7 @@ import random
 import ./campaign { Member }
 import ./map_file
 import ./refills
+import ./rounds { Visit }
 import ./towns
 
 type TownSize = Int where 2 <= it <= 4
