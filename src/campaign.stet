@@ -18,9 +18,9 @@ pub data Campaign {
   minutes: Amount? = none,
   rest: Rest? = none,
 
-  // By helper. There may be a billion helpers, so the last member stands for any after it too.
+  // By helper. There may be a billion helpers who are alike, so one member can stand for them all.
   team: List<Member> = [anybody],
-} where 1 <= team.size <= helpers
+} where team.size == helpers or team.size == 1
 
 // What sets a helper apart from the others.
 pub data Member { name: Text? = none, own_bag: Amount? = none, own_minutes: Amount? = none }
@@ -70,9 +70,7 @@ fn Campaign.limits_for(self, member: Member) -> Limits {
 }
 
 // Helpers are numbered from 0.
-fn Campaign.member(self, helper: Int) -> read Member {
-  @team.get(helper) else @team[@team.size - 1]
-}
+fn Campaign.member(self, helper: Int) -> read Member { @team.get(helper) else @team[0] }
 
 pub fn Campaign.limits_of(self, helper: Int) -> Limits { @limits_for(@member(helper)) }
 pub fn Campaign.name_of(self, helper: Int) -> Text? { @member(helper).name }

@@ -12,8 +12,8 @@ pub data Day { limits: Limits, effort: Int }
 // It's none if there's no limit.
 pub fn Day.spare_effort(self) -> Int? { (try @limits.most_effort()) - @effort }
 
-// By helper. The helpers beyond the team's last member are all alike, so it has only as many of
-// those as it takes to have `idle` helpers after the last who has a route.
+// By helper. Every member of the team has a day. If one stands for many helpers, there are at most
+// `idle` of those after the last who has a route.
 pub fn days(map: StreetMap, campaign: Campaign, routes: [Route], idle: Size) -> List<Day> {
   claim result.size <= campaign.helpers
   claim every helper, day in result { day.is_that_of(map, campaign, routes, helper) }

@@ -1,4 +1,5 @@
-// Makes a plan: chooses the sides, shares them out, and joins them into loops.
+// Makes a plan. A time limit that's kept anyway mustn't change any route, so the planner first
+// drafts a plan with the limits relaxed. Only if that overruns does it fit the work to the time.
 
 import ./campaign { Campaign, anybody }
 import ./dealing
@@ -49,7 +50,7 @@ fn unchecked_plan(walks: Sidewalks, campaign: Campaign) -> Plan {
     }
   }
 
-  var draft = unhurried_draft(walks, campaign) else fitted_draft(walks, campaign)
+  var draft = kept_or_fitted(walks, campaign, relaxed_draft(walks, campaign))
   no_time = draft.top_up(walks, campaign)
   Plan {
     selection: selection.explain(walks, campaign, draft.chosen, no_time),
@@ -57,22 +58,33 @@ fn unchecked_plan(walks: Sidewalks, campaign: Campaign) -> Plan {
   }
 }
 
-// What the helpers would do with fewer limits on their time, if it keeps within them all anyway.
-fn unhurried_draft(walks: Sidewalks, campaign: Campaign) -> Draft? {
-  claim if result is some(draft) { draft.is_sound(walks, campaign) }
+// Keeps a relaxed draft if everyone has time for it, and otherwise begins again.
+fn kept_or_fitted(walks: Sidewalks, campaign: Campaign, take relaxed: Draft?) -> Draft {
+  proved require if relaxed is some(draft) { draft.is_sound(walks, campaign) }
+  claim result.is_sound(walks, campaign)
 
-  are_alike = campaign.has_equal_bags() and not campaign.has_own_time_limits()
-  draft = try if are_alike or campaign.minutes is none {
-    draft_without_limits(walks, campaign)
-  } else {
-    draft_without_minutes(walks, campaign)
+  match take relaxed {
+    some(draft) if draft.is_in_time(walks.map, campaign) => draft
+    else => fitted_draft(walks, campaign)
   }
-
-  if draft.is_in_time(walks.map, campaign) { draft } else { none }
 }
 
-// It's none if the helpers' bags differ, or it's plain that they haven't time for it.
-fn draft_without_limits(walks: Sidewalks, campaign: Campaign) -> Draft? {
+// With `--minutes`, this is the plan that there would be without that option. Otherwise it's the
+// helpers' own limits that are relaxed.
+fn relaxed_draft(walks: Sidewalks, campaign: Campaign) -> Draft? {
+  claim if result is some(draft) { draft.is_sound(walks, campaign) }
+
+  helpers_differ = campaign.has_own_time_limits() or not campaign.has_equal_bags()
+  if campaign.minutes is not none and helpers_differ {
+    draft_keeping_own_limits(walks, campaign)
+  } else {
+    draft_ignoring_time(walks, campaign)
+  }
+}
+
+// Treats the helpers as alike, with all the time that they need. It's none if their bags differ, or
+// it's plain that they haven't time for it.
+fn draft_ignoring_time(walks: Sidewalks, campaign: Campaign) -> Draft? {
   claim if result is some(draft) { draft.is_sound(walks, campaign) }
 
   if not campaign.has_equal_bags() { return none }
@@ -82,30 +94,32 @@ fn draft_without_limits(walks: Sidewalks, campaign: Campaign) -> Draft? {
     return none
   }
 
-  unhurried = Campaign { ..campaign, bag, minutes: none, team: [anybody] }
-  chosen = selection.choose(walks, unhurried)
+  untimed = Campaign { ..campaign, bag, minutes: none, team: [anybody] }
+  chosen = selection.choose(walks, untimed)
   if is_too_much_to_share(campaign, effort.of_delivering_all(walks.map, chosen)) { return none }
 
-  no_draft.revised(walks, unhurried, chosen)
+  no_draft.revised(walks, untimed, chosen)
 }
+
+// Plans in full without `--minutes`, by the same steps as `unchecked_plan`, so it can take as long.
+// It's none if it's plain that the helpers haven't time for it.
+fn draft_keeping_own_limits(walks: Sidewalks, campaign: Campaign) -> Draft? {
+  claim if result is some(draft) { draft.is_sound(walks, campaign) }
+
+  relaxed = Campaign { ..campaign, minutes: none }
+  most = campaign.team_limits().filter_map(limits => limits.most_effort()).sum()
+  if is_sure_to_exceed(walks, relaxed, most) { return none }
+
+  var draft = kept_or_fitted(walks, relaxed, draft_ignoring_time(walks, relaxed))
+  _ = draft.top_up(walks, relaxed)
+  draft
+}
+
+// ## Quick tests that save making a relaxed draft
 
 // Whether somebody hasn't time for an equal share of this much effort.
 fn is_too_much_to_share(campaign: Campaign, work: Int) -> Bool {
   not campaign.team_limits().all(limits => limits.has_time_for(work / campaign.helpers))
-}
-
-// A team's plan with only their own limits. It's none if it's plain that they haven't time for it.
-fn draft_without_minutes(walks: Sidewalks, campaign: Campaign) -> Draft? {
-  claim if result is some(draft) { draft.is_sound(walks, campaign) }
-
-  unhurried = Campaign { ..campaign, minutes: none }
-  days = free_time.days(walks.map, campaign, [], idle: 1)
-  if is_sure_to_exceed(walks, unhurried, days.filter_map(day => day.spare_effort()).sum()) {
-    return none
-  }
-
-  plan = unchecked_plan(walks, unhurried)
-  Draft { chosen: plan.selection.chosen, routes: plan.routes }
 }
 
 // Whether it's certain, without a search, that a team's plan takes more effort than this in all. It
