@@ -5,7 +5,6 @@ import ./selection
 import ./sidewalks { Sidewalks }
 import ./towns
 
-const millbrook: [u8] = embed "../examples/millbrook.txt"
 const small_bag = 40
 
 // Tries every order and direction for the visits that are left.
@@ -41,7 +40,7 @@ test "a grid of quiet streets is covered without walking any side twice" {
 
 test "the dentist's helpers finish together, and spend most of their walk delivering" {
   set_time_limit(120s)
-  walks = Sidewalks(map_file.parse(millbrook.utf8() else panic("the sample is text")))
+  walks = towns.millbrook()
   campaign = Campaign { leaflets: 3000, helpers: 4, bag: 250, worth: 100 }
   plan = planner.make_plan(walks, campaign)
   minutes = plan.routes.map(route => route.minutes(walks.map, campaign)).sorted()

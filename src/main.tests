@@ -1942,8 +1942,6 @@ test "a rest at the end of a bag is printed before the refill" with scenarios {
   )
 }
 
-const millbrook: [u8] = embed "../examples/millbrook.txt"
-
 // What's printed, apart from the times, the rests and the numbers of the steps.
 fn directions_in(printed: Str) -> List<Text> {
   printed.lines()
@@ -1954,7 +1952,7 @@ fn directions_in(printed: Str) -> List<Text> {
 test "the dentist's helpers keep their routes, and each has a rest" with scenarios {
   set_time_limit(120s)
   with_tool(() => {
-    write_file("millbrook", millbrook)
+    write_file("millbrook", towns.millbrook_file)
     usual = run_command("millbrook --leaflets 3000 --helpers 4").stdout
     rested = run_command("millbrook --leaflets 3000 --helpers 4 --rest 20").stdout
     expect directions_in(rested) == directions_in(usual)

@@ -3,7 +3,7 @@ import ./campaign { Member }
 import ./map_file
 import ./refills
 import ./rounds { Visit }
-import ./towns
+import ./towns { Block, straight_roads }
 
 type TownSize = Int where 2 <= it <= 4
 type Leaflets = Int where 1 <= it <= 400
@@ -70,7 +70,7 @@ test "a team's search is skipped only if its plan would take more than all of th
   var rng = random.new(seed)
   walks = each(
     Sidewalks(map_file.parse(towns.random_town(seed, 3))),
-    towns.open_country([towns.hamlets(edit rng), towns.hamlets(edit rng)]),
+    straight_roads([towns.hamlets(edit rng), towns.hamlets(edit rng)]),
   )
   team: List<Member> = [
     Member { name: "Ann", own_bag: 5 + rng.below(40), own_minutes: 1 + rng.below(90) },
@@ -92,27 +92,11 @@ test "the estate at the start is never said to take more effort than all that's 
     <= effort.of_delivering_all(walks.map, selection.choose(walks, campaign))
 }
 
-const millbrook: [u8] = embed "../examples/millbrook.txt"
-
 test "the dentist's helpers deliver at least 2,000 leaflets in a morning" {
   set_time_limit(120s)
-  walks = Sidewalks(map_file.parse(millbrook.utf8_lossy()))
+  walks = towns.millbrook()
   plan = make_plan(walks, Campaign { ..campaign_of(3000, 4, 250), minutes: 180 })
   expect walks.map.leaflets_for(plan.selection.chosen) >= 2000
-}
-
-// Two straight roads that leave the start. Each block is (metres, left side's mailboxes).
-fn two_roads(east: [(Int, Int)], west: [(Int, Int)] = []) -> Sidewalks {
-  var text = "junction 0 0 0\nstart Home 0 north\n"
-  for (way, blocks) in [(1, east), (-1, west)] {
-    for at, (metres, mailboxes) in blocks {
-      end = way * (at + 1)
-      text.add("junction {end} {end} 0\n")
-      text.add("street Long {way * at} {end} {metres} left {mailboxes} right 0\n")
-    }
-  }
-
-  Sidewalks(map_file.parse(text))
 }
 
 fn delivered_in(walks: Sidewalks, minutes: Int, worth: Int = 100) -> Int {
@@ -121,29 +105,29 @@ fn delivered_in(walks: Sidewalks, minutes: Int, worth: Int = 100) -> Int {
 }
 
 test "with time for only one, a near side comes before a distant one that's a little fuller" {
-  expect delivered_in(two_roads([(100, 20)], [(400, 0), (100, 21)]), 20) == 20
+  expect delivered_in(straight_roads([[Block(100, 20)], [Block(400, 0), Block(100, 21)]]), 20) == 20
 }
 
-const far_estate = [(2000, 0)] + List<(Int, Int)>.filled(40, (50, 20))
+const far_estate = [Block(2000, 0)] + List.filled(40, Block(50, 20))
 
 test "an estate is covered only if the part that there's time for is worth the walk" {
-  expect delivered_in(two_roads(far_estate), 70) == 0
-  expect delivered_in(two_roads(far_estate), 75) == 60
+  expect delivered_in(straight_roads([far_estate]), 70) == 0
+  expect delivered_in(straight_roads([far_estate]), 75) == 60
 }
 
 test "an estate that there's too little time for gives way to a smaller one that pays" {
-  hamlet = [(300, 0)] + List<(Int, Int)>.filled(8, (10, 1))
-  expect delivered_in(two_roads(far_estate, hamlet), 65) == 8
+  hamlet = [Block(300, 0)] + List.filled(8, Block(10, 1))
+  expect delivered_in(straight_roads([far_estate, hamlet]), 65) == 8
 }
 
 test "a crowded side that's only worth reaching by delivering on the way doesn't go alone" {
-  expect delivered_in(two_roads([(100, 10), (100, 30)]), 15, worth: 10) == 10
-  expect delivered_in(two_roads([(100, 10), (100, 30)]), 15, worth: 14) == 30
+  expect delivered_in(straight_roads([[Block(100, 10), Block(100, 30)]]), 15, worth: 10) == 10
+  expect delivered_in(straight_roads([[Block(100, 10), Block(100, 30)]]), 15, worth: 14) == 30
 }
 
 // Out and back, the first block takes exactly three hours, and the second adds 4 minutes.
 test "a side that would bring on a rest is covered only if there's time for the rest too" {
-  walks = two_roads([(4720, 240), (60, 10)])
+  walks = straight_roads([[Block(4720, 240), Block(60, 10)]])
   for (minutes, delivered) in [(180, 240), (204, 240), (205, 250)] {
     plan = make_plan(walks, Campaign { ..campaign_of(1000, 1, 250), minutes, rest: 20 })
     expect walks.map.leaflets_for(plan.selection.chosen) == delivered
@@ -179,7 +163,7 @@ test "with no time limit and leaflets to spare, no plan stops short where going 
 ) {
   var rng = random.new(seed)
   roads = List.filled_by(count, _ => towns.hamlets(edit rng))
-  walks = towns.open_country(roads)
+  walks = straight_roads(roads)
   bag = 10 + rng.below(50)
   team = [bag, 10].map(own => Member { name: "Pat", own_bag: own })
 
@@ -208,14 +192,14 @@ test "with no time limit and leaflets to spare, no plan stops short where going 
 }
 
 // A lane, and a hamlet at its end whose sides are each too small to be worth that walk.
-fn small_sided(lane: Int, sides: Int, edit rng: random.Rng) -> List<towns.Stretch> {
-  var road: List<towns.Stretch> = [towns.Stretch { metres: lane, left: 0, right: 0 }]
+fn small_sided(lane: Int, sides: Int, edit rng: random.Rng) -> List<Block> {
+  var road: List<Block> = [Block(lane, 0)]
   for _ in 0..sides {
     left = lane / 75 + rng.below(lane / 150)
-    road.push(towns.Stretch { metres: 50 + rng.below(50), left, right: 0 })
+    road.push(Block(50 + rng.below(50), left))
   }
 
-  road
+  towns.partly_reversed(road)
 }
 
 test "giving the helpers longer never turns a plan into no plan" (seed: Int) {
@@ -224,9 +208,9 @@ test "giving the helpers longer never turns a plan into no plan" (seed: Int) {
   near = small_sided(300 + rng.below(500), 2, edit rng)
   far = small_sided(1500 + rng.below(1000), 2 + rng.below(2), edit rng)
   walks = each(
-    towns.open_country([near + far]),
-    towns.open_country([near, far]),
-    towns.open_country([towns.hamlets(edit rng), towns.hamlets(edit rng)]),
+    straight_roads([near + far]),
+    straight_roads([near, far]),
+    straight_roads([towns.hamlets(edit rng), towns.hamlets(edit rng)]),
   )
   var team = List.filled_by(1 + rng.below(3), _ => Member {
     name: "Pat",
@@ -252,7 +236,17 @@ test "giving the helpers longer never turns a plan into no plan" (seed: Int) {
 }
 
 test "if the search finds nothing that pays, the plan begins with an opening" {
-  walks = two_roads([(284, 0), (120, 1), (145, 3), (152, 9), (485, 0), (183, 14), (179, 15)])
+  walks = straight_roads([
+    [
+      Block(284, 0),
+      Block(120, 1),
+      Block(145, 3),
+      Block(152, 9),
+      Block(485, 0),
+      Block(183, 14),
+      Block(179, 15),
+    ],
+  ])
   campaign = Campaign { ..campaign_of(1000, 3, 250), minutes: 40 }
   expect searched_draft(walks, campaign).chosen.is_empty()
   expect walks.map.leaflets_for(make_plan(walks, campaign).selection.chosen) == 26
@@ -263,9 +257,8 @@ test "a near hamlet isn't lost with a distant estate, however much else is cover
   var rng = random.new(seed)
   near = small_sided(300 + rng.below(500), 2, edit rng)
   far = small_sided(1500 + rng.below(1000), 2 + rng.below(2), edit rng)
-  home: List<towns.Stretch> = [towns.Stretch { metres: 50, left: 100, right: 0 }]
-  (without_far, with_far) =
-    (towns.open_country([near, home]), towns.open_country([near + far, home]))
+  home: List<Block> = [Block(50, 100)]
+  (without_far, with_far) = (straight_roads([near, home]), straight_roads([near + far, home]))
   for minutes in 60..=140 by 5 {
     expect delivered_in(with_far, minutes) >= delivered_in(without_far, minutes)
   }
@@ -276,12 +269,12 @@ test "a few houses nearby never keep a helper from a large estate that there's t
 ) {
   set_time_limit(120s)
   var rng = random.new(seed)
-  few = [(400 + rng.below(100), 0), (100, 12 + rng.below(3))]
+  few = [Block(400 + rng.below(100), 0), Block(100, 12 + rng.below(3))]
   sides = 2 + rng.below(5)
-  estate = [(2500 + rng.below(500), 0)] + List<(Int, Int)>.filled(sides, (50, 90 / sides))
+  estate = [Block(2500 + rng.below(500), 0)] + List.filled(sides, Block(50, 90 / sides))
   for minutes in 80..=130 by 5 {
-    if delivered_in(two_roads([], estate), minutes) > 0 {
-      expect delivered_in(two_roads(few, estate), minutes) >= 50
+    if delivered_in(straight_roads([[], estate]), minutes) > 0 {
+      expect delivered_in(straight_roads([few, estate]), minutes) >= 50
     }
   }
 }

@@ -2,20 +2,7 @@ import random
 import ./map_file
 import ./sidewalks { Curb }
 import ./streets { End }
-import ./towns
-
-// A straight quiet road that runs east from the start. Each block is (metres, left side's
-// mailboxes).
-fn road(blocks: [(Int, Str)], extra_lines: Str = "") -> Sidewalks {
-  var text = "junction j0 0 0\nstart Home j0 north\n{extra_lines}\n", east = 0
-  for index, (metres, left) in blocks {
-    east += metres
-    text.add("junction j{index + 1} {east} 0\n")
-    text.add("street Long j{index} j{index + 1} {metres} left {left} right 0\n")
-  }
-
-  Sidewalks(map_file.parse(text))
-}
+import ./towns { Block, straight_roads }
 
 fn select(walks: Sidewalks, leaflets: Int, worth: Int = 100) -> Selection {
   campaign = Campaign { leaflets, helpers: 1, bag: 50, worth }
@@ -27,7 +14,7 @@ fn chosen_blocks(walks: Sidewalks, leaflets: Int, worth: Int = 100) -> List<Int>
 }
 
 test "the nearest sides are chosen, until the leaflets run out" {
-  walks = road([(100, "10"), (100, "10"), (100, "10")])
+  walks = straight_roads([[Block(100, 10), Block(100, 10), Block(100, 10)]])
   expect chosen_blocks(walks, 9) == []
   expect chosen_blocks(walks, 20) == [0, 1]
   expect chosen_blocks(walks, 29) == [0, 1]
@@ -35,49 +22,44 @@ test "the nearest sides are chosen, until the leaflets run out" {
 }
 
 test "a crowded side is better than a thin one that's a little nearer" {
-  expect chosen_blocks(road([(100, "3"), (100, "40")]), 40) == [1]
+  expect chosen_blocks(straight_roads([[Block(100, 3), Block(100, 40)]]), 40) == [1]
 }
 
 test "mailboxes that refuse advertising don't make a side worth covering, or too big" {
-  walks = road([(100, "40 no-ads 40"), (100, "60 no-ads 10")])
+  all_refuse = Block { ..Block(100, 40), left_no_ads: 40 }
+  fifty_take = Block { ..Block(100, 60), left_no_ads: 10 }
+  walks = straight_roads([[all_refuse, fifty_take]])
   expect select(walks, 50) == Selection { chosen: [Side { block: 1, hand: :left }], left_out: [] }
 }
 
 test "a long walk is made for an estate, but not for a few houses" {
-  expect chosen_blocks(road([(100, "10"), (2000, "0"), (50, "5")]), 1000) == [0]
-  estate = [(100, "10"), (2000, "0"), (50, "30"), (50, "30"), (50, "30")]
-  expect chosen_blocks(road(estate), 1000) == [0, 2, 3, 4]
+  expect chosen_blocks(straight_roads([[Block(100, 10), Block(2000, 0), Block(50, 5)]]), 1000)
+    == [0]
+  estate = [Block(100, 10), Block(2000, 0), Block(50, 30), Block(50, 30), Block(50, 30)]
+  expect chosen_blocks(straight_roads([estate]), 1000) == [0, 2, 3, 4]
 }
 
 test "the walk to an estate is to its near end, even if its best side is at the far end" {
-  estate = List<(Int, Str)>.filled(14, (120, "5")) + [(50, "20")]
-  expect chosen_blocks(road([(2000, "0")] + estate), 1000).size == 15
+  estate = List.filled(14, Block(120, 5)) + [Block(50, 20)]
+  expect chosen_blocks(straight_roads([[Block(2000, 0)] + estate]), 1000).size == 15
 }
 
 test "a side beyond an empty block has to be worth the walk out, along it and back" {
-  walks = road([(100, "0"), (50, "10")])
+  walks = straight_roads([[Block(100, 0), Block(50, 10)]])
   expect chosen_blocks(walks, 1000, worth: 30) == [1]
   expect chosen_blocks(walks, 1000, worth: 29) == []
 }
 
 test "good sides make up for a short walk to them, even with a low worth" {
-  walks = road([(20, "0"), (100, "15"), (100, "15"), (100, "15")])
+  walks = straight_roads([[Block(20, 0), Block(100, 15), Block(100, 15), Block(100, 15)]])
   expect chosen_blocks(walks, 1000, worth: 10) == [1, 2, 3]
 }
 
 // Both sides of the last two blocks have five mailboxes. The walk there and back is 1,000 m.
 fn hamlet_chosen(leaflets: Int, worth: Int) -> Int {
-  text = """
-    junction a 0 0
-    junction b 100 0
-    junction c 300 0
-    junction d 500 0
-    start Home a north
-    street Lane a b 100 left 0 right 0
-    street Green b c 200 left 5 right 5
-    street Green d c 200 left 5 right 5
-    """
-  select(Sidewalks(map_file.parse(text)), leaflets, worth).chosen.size
+  green = Block(200, 5, 5)
+  walks = straight_roads([[Block(100, 0), green, Block { ..green, is_reversed: true }]])
+  select(walks, leaflets, worth).chosen.size
 }
 
 test "a road is covered if it's worth the walk there and back, and 20 m for crossing over" {
@@ -87,15 +69,14 @@ test "a road is covered if it's worth the walk there and back, and 20 m for cros
 }
 
 test "if the best bargain isn't worth its walk, its leaflets go to the best adjoining side" {
-  west = "junction west -300 0\nstreet West j0 west 300 left 36 right 30"
-  walks = road([(150, "0"), (50, "39")], west)
-  expect select(walks, 39, worth: 11).chosen == [Side { block: 2, hand: :left }]
-  expect select(walks, 39, worth: 10).chosen == [Side { block: 0, hand: :left }]
+  walks = straight_roads([[Block(150, 0), Block(50, 39)], [Block(300, 36, 30)]])
+  expect select(walks, 39, worth: 11).chosen == [Side { block: 1, hand: :left }]
+  expect select(walks, 39, worth: 10).chosen == [Side { block: 2, hand: :left }]
 }
 
 test "a side that can't be chosen is listed with the reason" {
   island = "junction p 0 50\njunction q 90 50\nstreet Island p q 90 left 8 right 0"
-  walks = road([(100, "51"), (201, "2"), (200, "20")], island)
+  walks = straight_roads([[Block(100, 51), Block(201, 2), Block(200, 20)]], island)
   expect select(walks, 1000) == Selection {
     chosen: [Side { block: 3, hand: :left }],
     left_out: [
@@ -107,7 +88,7 @@ test "a side that can't be chosen is listed with the reason" {
 }
 
 test "a choice goes on from the sides that are covered, and passes over those that are barred" {
-  walks = road([(100, "10"), (100, "10"), (100, "10"), (100, "10")])
+  walks = straight_roads([[Block(100, 10), Block(100, 10), Block(100, 10), Block(100, 10)]])
   sides = walks.map.sides().filter(side => side.hand is :left)
   campaign = Campaign { leaflets: 30, helpers: 1, bag: 50, worth: 10 }
   barred = Set.of([sides[1]])
@@ -204,10 +185,8 @@ test "an empty road is walked just if the houses beyond it are worth it" (seed: 
   }
 }
 
-const millbrook: [u8] = embed "../examples/millbrook.txt"
-
 test "nearly all of the dentist's leaflets go out with a low --worth" {
-  walks = Sidewalks(map_file.parse(millbrook.utf8_lossy()))
+  walks = towns.millbrook()
   campaign = Campaign { leaflets: 3000, helpers: 4, bag: 250, worth: each(8, 10) }
   expect choose(walks, campaign).sum(side => Int(walks.map.leaflets(side))) >= 2950
 }
@@ -242,7 +221,7 @@ fn corners_reached(walks: Sidewalks, sides: [Side], may_walk_blocks: Bool) -> Se
 
 test "every opening is worth its walk, whatever the time limits" (seed: Int) {
   var rng = random.new(seed)
-  walks = towns.open_country([towns.hamlets(edit rng), towns.hamlets(edit rng)])
+  walks = straight_roads([towns.hamlets(edit rng), towns.hamlets(edit rng)])
   campaign = Campaign { leaflets: 150, helpers: 1, bag: 30, worth: 100 }
   from_start = walks.metres_from(walks.start_corner())
   lists = [campaign, Campaign { ..campaign, minutes: 1 + rng.below(100) }].map(either => {

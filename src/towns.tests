@@ -8,6 +8,13 @@ import ./sidewalks { Sidewalks }
 
 pub const block_metres = 100
 
+// The example map.
+pub const millbrook_file: [u8] = embed "../examples/millbrook.txt"
+
+pub fn millbrook() -> Sidewalks {
+  Sidewalks(map_file.parse(millbrook_file.utf8() else panic("the example is text")))
+}
+
 // A full grid of quiet streets, with ten mailboxes on every side, and the start in one corner.
 pub fn even_town(size: Int, extra_lines: Str = "") -> Sidewalks {
   var text = junction_lines(size) + "start Home 0.0 north-east\n{extra_lines}\n"
@@ -51,36 +58,50 @@ pub fn stretched(town: Str, times: Int) -> Text {
     .join("\n")
 }
 
-// A block of a road, with the mailboxes on each side.
-pub data Stretch { metres: Int, left: Int, right: Int }
+// A block of a straight road. Its left and right are as seen from the start, unless it's reversed,
+// and so written from its far end.
+pub data Block {
+  metres: Int,
+  left: Int,
+  right: Int,
+  left_no_ads: Int = 0,
+  is_reversed: Bool = false,
+}
+
+pub fn Block.new(metres: Int, left: Int, right: Int = 0) -> Block { Block { metres, left, right } }
+
+// Reverses about half of a random road's blocks.
+pub fn partly_reversed(road: [Block]) -> List<Block> {
+  road.map(block => Block { ..block, is_reversed: block.metres % 2 == 1 })
+}
 
 // Empty lanes, each with a hamlet at its end that has houses on one side or both.
-pub fn hamlets(edit rng: random.Rng) -> List<Stretch> {
-  var road = List<Stretch>()
+pub fn hamlets(edit rng: random.Rng) -> List<Block> {
+  var road = List<Block>()
   for _ in 0..=rng.below(3) {
-    road.push(Stretch { metres: 50 + rng.below(1500), left: 0, right: 0 })
+    road.push(Block(50 + rng.below(1500), 0))
     most = [4, 12, 40][rng.below(3)]
     for _ in 0..=rng.below(3) {
       left = rng.below(most + 1)
       right = if rng.chance(0.5) { rng.below(most + 1) } else { 0 }
-      road.push(Stretch { metres: 20 + rng.below(200), left, right })
+      road.push(Block(20 + rng.below(200), left, right))
     }
   }
 
-  road
+  partly_reversed(road)
 }
 
-// Quiet roads without forks that leave the start. Each block has its own name, like 1.0 for the
-// first block of the second road. Some are written from their far end.
-pub fn open_country(ways: [List<Stretch>]) -> Sidewalks {
-  var text = "junction home 0 0\nstart Home home north-east\n"
+// Quiet roads without forks that leave the start, to the east, west, north and south. Each block
+// has its own name, like 1.0 for the first block of the second road.
+pub fn straight_roads(ways: [List<Block>], extra_lines: Str = "") -> Sidewalks {
+  var text = "junction home 0 0\nstart Home home north-east\n{extra_lines}\n"
   for number, road in ways {
     (east, north) = [(1, 0), (-1, 0), (0, 1), (0, -1)][number]
-    for at, Stretch { metres, left, right } in road {
+    for at, Block { metres, left, right, left_no_ads, is_reversed } in road {
       (near, far) = (if at == 0 { "home" } else { "{number}.{at - 1}" }, "{number}.{at}")
-      ends = if metres % 2 == 0 { "{near} {far}" } else { "{far} {near}" }
+      ends = if is_reversed { "{far} {near}" } else { "{near} {far}" }
       text.add("junction {far} {east * (at + 1)} {north * (at + 1)}\n")
-      text.add("street {far} {ends} {metres} left {left} right {right}\n")
+      text.add("street {far} {ends} {metres} left {left} no-ads {left_no_ads} right {right}\n")
     }
   }
 
