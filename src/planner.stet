@@ -2,20 +2,14 @@
 // drafts a plan with the limits relaxed. Only if that overruns does it fit the work to the time.
 
 import ./campaign { Campaign, anybody }
-import ./dealing
-import ./drafts { Draft, Filling, all_but, are_routes_for, no_draft, touch_up_haste }
+import ./drafts { Draft, are_routes_for, no_draft }
 import ./effort
+import ./fitting
 import ./free_time { out_of_time }
-import ./plan { Plan, Route }
-import ./rounds { Workload }
-import ./routing { routes_for, same_sides }
+import ./plan { Plan }
 import ./rules
 import ./selection
 import ./sidewalks { Sidewalks }
-import ./streets { Side }
-
-const max_rival_estates = 3
-const max_second_chances = 8
 
 pub fn make_plan(walks: Sidewalks, campaign: Campaign) -> Plan {
   claim result == unchecked_plan(walks, campaign)
@@ -65,7 +59,7 @@ fn kept_or_fitted(walks: Sidewalks, campaign: Campaign, take relaxed: Draft?) ->
 
   match take relaxed {
     some(draft) if draft.is_in_time(walks.map, campaign) => draft
-    else => fitted_draft(walks, campaign)
+    else => fitting.fitted_draft(walks, campaign)
   }
 }
 
@@ -141,91 +135,4 @@ fn least_effort_at_home(walks: Sidewalks, campaign: Campaign, bag: Int) -> Int {
   home = selection.home_estate(walks, campaign, bag)
   least_used = campaign.leaflets - (home.map(side => walks.map.leaflets(side)).max() else 0)
   min(effort.of_delivering_all(walks.map, home), least_used * effort.per_leaflet)
-}
-
-// Whether there's a plan at all mustn't be left to the search, whose luck changes with the limits.
-// There's one just if the helpers have time for an opening, and that stays true if they have
-// longer.
-fn fitted_draft(walks: Sidewalks, campaign: Campaign) -> Draft {
-  claim result.is_sound(walks, campaign)
-
-  no_time = out_of_time(walks, campaign, [])
-  opening = selection.find_opening(walks, campaign, sides => {
-    not sides.any(side => no_time.has(side)) and routes_for_all(walks, campaign, sides) is not none
-  }) else return no_draft
-
-  draft = searched_draft(walks, campaign)
-  if not draft.chosen.is_empty() { return draft }
-
-  routes = routes_for_all(walks, campaign, opening) else panic("they were found before")
-  Draft { chosen: opening, routes }.revised(walks, campaign, opening)
-    .filled(walks, campaign, Set()).draft
-}
-
-fn routes_for_all(walks: Sidewalks, campaign: Campaign, sides: [Side]) -> List<Route>? {
-  work = Workload(walks, sides)
-  team = free_time.days(walks.map, campaign, [], idle: sides.size).map(day => day.limits)
-  shares = try dealing.share_whole(work, team)
-  proof same_sides(walks.map, work.visits, shares)
-  routes_for(walks, work, team, shares)
-}
-
-// The search moves a few sides at a time, so it can't trade one estate for another. So where it
-// leaves a large one out altogether, it's run again with that estate first.
-fn searched_draft(walks: Sidewalks, campaign: Campaign) -> Draft {
-  claim result.is_sound(walks, campaign)
-
-  Filling { draft, considered } = no_draft.filled(walks, campaign, Set())
-  var best = draft
-  for sides in large_misses(walks, best.chosen, considered) {
-    begun = no_draft.filled(walks, campaign, all_but(walks.map, sides), touch_up_haste).draft
-    rival = begun.filled(walks, campaign, all_but(walks.map, considered), touch_up_haste).draft
-    if beats(walks, rival, best) { best = rival.revised(walks, campaign, rival.chosen) }
-  }
-
-  with_second_chances(walks, campaign, best, considered)
-}
-
-// An estate may have been given up only because it had to share the time with another that was
-// given up too. So the best few that there's still time for are each offered alone.
-fn with_second_chances(
-  walks: Sidewalks,
-  campaign: Campaign,
-  best: Draft,
-  considered: [Side],
-) -> Draft {
-  proved require best.is_sound(walks, campaign)
-  claim result.is_sound(walks, campaign)
-
-  settled = out_of_time(walks, campaign, best.routes).union(Set.of(best.chosen))
-  estates = selection.estates_among(walks, considered.filter(side => not settled.has(side)))
-  var draft = best
-  for estate in estates.first_items(max_second_chances) {
-    draft = draft.filled(walks, campaign, all_but(walks.map, estate), touch_up_haste).draft
-  }
-
-  draft
-}
-
-// The largest few estates that have no chosen side, and all such estates together, since hamlets
-// may only pay that way. Each has at least a quarter as many leaflets as are chosen.
-fn large_misses(walks: Sidewalks, chosen: [Side], considered: [Side]) -> List<List<Side>> {
-  (map, covered) = (walks.map, Set.of(chosen))
-  missed = selection.estates_among(walks, considered)
-    .filter(estate => not estate.any(side => covered.has(side)))
-    .sorted_by(estate => -map.leaflets_for(estate))
-  var groups = copy missed.first_items(max_rival_estates)
-  if missed.size > 1 { groups.push(missed.flat_map(estate => estate)) }
-  groups.filter(sides => 4 * map.leaflets_for(sides) >= map.leaflets_for(chosen))
-}
-
-// Whether a rival delivers more, and still does when distant mailboxes count for less.
-fn beats(walks: Sidewalks, rival: Draft, best: Draft) -> Bool {
-  walks.map.leaflets_for(rival.chosen) > walks.map.leaflets_for(best.chosen)
-    and value_of(walks, rival.chosen) > value_of(walks, best.chosen)
-}
-
-fn value_of(walks: Sidewalks, sides: [Side]) -> Int {
-  work = Workload(walks, sides)
-  work.value(work.visits)
 }

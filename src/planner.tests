@@ -2,7 +2,7 @@ import random
 import ./campaign { Member }
 import ./map_file
 import ./refills
-import ./rounds { Visit }
+import ./rounds { Visit, Workload }
 import ./towns { Block, straight_roads }
 
 type TownSize = Int where 2 <= it <= 4
@@ -233,23 +233,6 @@ test "giving the helpers longer never turns a plan into no plan" (seed: Int) {
       had_plans[at] = has_plan
     }
   }
-}
-
-test "if the search finds nothing that pays, the plan begins with an opening" {
-  walks = straight_roads([
-    [
-      Block(284, 0),
-      Block(120, 1),
-      Block(145, 3),
-      Block(152, 9),
-      Block(485, 0),
-      Block(183, 14),
-      Block(179, 15),
-    ],
-  ])
-  campaign = Campaign { ..campaign_of(1000, 3, 250), minutes: 40 }
-  expect searched_draft(walks, campaign).chosen.is_empty()
-  expect walks.map.leaflets_for(make_plan(walks, campaign).selection.chosen) == 26
 }
 
 test "a near hamlet isn't lost with a distant estate, however much else is covered" (seed: Int) {
