@@ -10,6 +10,7 @@ import ./rounds { Visit, Workload }
 import ./routing { routes_for, same_sides, visits_to }
 import ./selection
 import ./sidewalks { Sidewalks }
+import ./terms
 import ./streets { Side, StreetMap }
 
 const max_passes = 8
@@ -29,8 +30,8 @@ pub fn Draft.is_in_time(self, map: StreetMap, campaign: Campaign) -> Bool {
 // Its sides, and the best of those that aren't barred. The search is slow with many sides, so they
 // need no more leaflets than the helpers could hand out if walking took no time.
 pub fn Draft.offer(self, walks: Sidewalks, campaign: Campaign, barred: Set<Side>) -> List<Side> {
-  proved require selection.is_sound(walks, campaign, @chosen)
-  claim selection.is_sound(walks, campaign, result)
+  proved require terms.is_sound(walks, campaign, @chosen)
+  claim terms.is_sound(walks, campaign, result)
 
   days = free_time.days(walks.map, campaign, @routes, idle: walks.map.sides().size)
   more = days.sum(
@@ -50,7 +51,7 @@ pub fn Draft.revised(
   offered: [Side],
   haste: Int = 1,
 ) -> Draft {
-  proved require selection.is_sound(walks, campaign, offered)
+  proved require terms.is_sound(walks, campaign, offered)
   claim result.is_sound(walks, campaign)
 
   work = Workload(walks, offered)
@@ -133,7 +134,7 @@ pub fn Draft.top_up(edit self, walks: Sidewalks, campaign: Campaign) -> Set<Side
   proved require @is_sound(walks, campaign)
   claim @is_sound(walks, campaign)
   claim identical(result, out_of_time(walks, campaign, @routes))
-  claim selection.is_complete(walks, campaign, @chosen, result)
+  claim terms.is_complete(walks, campaign, @chosen, result)
 
   loop {
     invariant @is_sound(walks, campaign)
@@ -156,7 +157,7 @@ pub fn all_but(map: StreetMap, sides: [Side]) -> Set<Side> {
 // ## Terms for the claims
 
 pub spec fn Draft.is_sound(self, walks: Sidewalks, campaign: Campaign) -> Bool {
-  selection.is_sound(walks, campaign, @chosen) and are_routes_for(walks, campaign, @chosen, @routes)
+  terms.is_sound(walks, campaign, @chosen) and are_routes_for(walks, campaign, @chosen, @routes)
 }
 
 pub spec fn are_routes_for(

@@ -2,7 +2,7 @@ import random
 import server/scenarios { CommandResult, run_command, write_file }
 import ./audit
 import ./survey
-import ./towns
+import ./towns { worths }
 import ./walker { Walker }
 
 const close = """
@@ -1971,8 +1971,6 @@ type Helpers = Int where 1 <= it <= 4
 type Bag = Int where 15 <= it <= 120
 type Leaflets = Int where 1 <= it <= 400
 
-// In these towns, the eligible sides go from none at the lowest to nearly all at the highest.
-const worths = [100, 30, 15, 10, 8, 7, 6, 5, 4]
 type WorthIndex = Int where 0 <= it < worths.size
 
 fn nothing_covered(helpers: [audit.Helper]) -> Text {

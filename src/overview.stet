@@ -4,7 +4,7 @@ import unicode
 import ./campaign { Campaign }
 import ./directions
 import ./plan { Plan, Route }
-import ./selection { LeftOut, Obstacle }
+import ./reasons { LeftOut, Obstacle }
 import ./sheets { hours, kilometres, paragraph }
 import ./streets { Side, StreetMap }
 

@@ -2,7 +2,7 @@
 
 import ./campaign { Campaign, Rest }
 import ./effort
-import ./selection { Selection }
+import ./reasons { Selection }
 import ./sidewalks { Move, Sidewalks, metres_walked }
 import ./streets { Side, StreetMap }
 

@@ -7,9 +7,11 @@ import ./effort
 import ./fitting
 import ./free_time { out_of_time }
 import ./plan { Plan }
+import ./reasons
 import ./rules
 import ./selection
 import ./sidewalks { Sidewalks }
+import ./terms
 
 pub fn make_plan(walks: Sidewalks, campaign: Campaign) -> Plan {
   claim result == unchecked_plan(walks, campaign)
@@ -30,11 +32,11 @@ pub fn make_plan(walks: Sidewalks, campaign: Campaign) -> Plan {
 
 // The claims are here, and not on `make_plan`, so that they can't lean on its check.
 fn unchecked_plan(walks: Sidewalks, campaign: Campaign) -> Plan {
-  claim selection.is_sound(walks, campaign, result.selection.chosen)
+  claim terms.is_sound(walks, campaign, result.selection.chosen)
   claim are_routes_for(walks, campaign, result.selection.chosen, result.routes)
 
   spec late = out_of_time(walks, campaign, result.routes)
-  claim selection.is_complete(walks, campaign, result.selection.chosen, late)
+  claim terms.is_complete(walks, campaign, result.selection.chosen, late)
   claim result.selection.is_explained(walks, campaign, late)
 
   // No side is said to be left out for time while some helper has time for it.
@@ -46,10 +48,7 @@ fn unchecked_plan(walks: Sidewalks, campaign: Campaign) -> Plan {
 
   var draft = kept_or_fitted(walks, campaign, relaxed_draft(walks, campaign))
   no_time = draft.top_up(walks, campaign)
-  Plan {
-    selection: selection.explain(walks, campaign, draft.chosen, no_time),
-    routes: draft.routes,
-  }
+  Plan { selection: reasons.explain(walks, campaign, draft.chosen, no_time), routes: draft.routes }
 }
 
 // Keeps a relaxed draft if everyone has time for it, and otherwise begins again.

@@ -1,6 +1,6 @@
 import ./campaign { Limits, Member }
 import ./map_file
-import ./selection { Selection }
+import ./reasons { Selection }
 import ./sidewalks { Action, Curb }
 import ./streets { End, Hand }
 

@@ -3,10 +3,12 @@
 part openings
 
 import graph
-import ./campaign { Amount, Campaign }
+import ./campaign { Campaign }
 import ./effort
+import ./reasons { available_sides }
 import ./sidewalks { Curb, Sidewalks, curb_of }
 import ./streets { Arm, Count, End, Side }
+import ./terms { adjoins, is_available, is_complete, is_sound, is_suitable, left_over }
 
 // A mailbox this far from the start is worth half as much as one next door.
 pub const half_value_metres = 500
@@ -16,13 +18,6 @@ const max_forks = 50
 
 // Going out along one side of a quiet road and back along the other takes two crossings.
 const crossing_over_metres = 2 * sidewalks.quiet_crossing_metres
-
-pub type Obstacle = unreachable | more_than_a_bag | too_sparse | no_time | too_far
-
-// A side that has mailboxes which take leaflets, and why it isn't chosen.
-pub data LeftOut { side: Side, obstacle: Obstacle }
-
-pub data Selection { chosen: List<Side>, left_out: List<LeftOut> }
 
 data Candidate {
   side: Side,
@@ -58,29 +53,6 @@ pub fn choose(
   area.chosen
 }
 
-// No side is chosen twice, or is longer than its leaflets are worth. Each has leaflets that fit in
-// a bag, and there are enough for all.
-pub spec fn is_sound(walks: Sidewalks, campaign: Campaign, chosen: [Side]) -> Bool {
-  has_no_repeats(chosen)
-    and (every side in chosen { is_suitable(walks, campaign, side) })
-    and left_over(walks, campaign, chosen) >= 0
-}
-
-// Nobody is left holding enough leaflets for an eligible side that adjoins the plan, unless that
-// side is `excused`.
-pub spec fn is_complete(
-  walks: Sidewalks,
-  campaign: Campaign,
-  chosen: [Side],
-  excused: Set<Side>,
-) -> Bool {
-  every side: Side {
-    if is_available(walks, campaign, chosen, side) and adjoins(walks, chosen, side) {
-      excused.has(side)
-    }
-  }
-}
-
 // The sides that aren't barred, and that are each worth their walk from those that are chosen.
 pub fn worth_adding_alone(
   walks: Sidewalks,
@@ -95,123 +67,6 @@ pub fn worth_adding_alone(
   area.candidates
     .filter(other => not barred.has(other.side) and area.gain(walks, campaign, other) >= 0)
     .map(other => other.side)
-}
-
-// Gives the reason for each side that isn't chosen. `no_time` has those that nobody has time for.
-pub fn explain(
-  walks: Sidewalks,
-  campaign: Campaign,
-  chosen: [Side],
-  no_time: Set<Side>,
-) -> Selection {
-  proved require is_complete(walks, campaign, chosen, no_time)
-  claim result.chosen == chosen and result.is_explained(walks, campaign, no_time)
-
-  screen = Screen(walks, campaign, chosen)
-  var left_out = List<LeftOut>()
-  sides = walks.map.sides()
-  for at, side in sides {
-    invariant every other: Side {
-      left_out.count(entry => entry.side == other) <= sides[..at].count_of(other)
-    }
-
-    invariant every done in sides[..at] {
-      if 0 < walks.map.takers(done) <= left_over(walks, campaign, chosen) {
-        chosen.has(done) or any entry in left_out { entry.side == done }
-      }
-    }
-
-    invariant every entry in left_out { is_true_reason(walks, campaign, chosen, no_time, entry) }
-
-    match screen.standing(walks, side) {
-      :settled => {}
-      :ineligible(obstacle) => left_out.push(LeftOut { side, obstacle })
-      :available if no_time.has(side) => left_out.push(LeftOut { side, obstacle: :no_time })
-      :available => left_out.push(LeftOut { side, obstacle: :too_far })
-    }
-  }
-
-  Selection { chosen: copy chosen, left_out }
-}
-
-pub spec fn Selection.is_explained(
-  self,
-  walks: Sidewalks,
-  campaign: Campaign,
-  no_time: Set<Side>,
-) -> Bool {
-  // No side goes missing while there are leaflets for it.
-  has_all = every side: Side {
-    if 0 < walks.map.takers(side) <= left_over(walks, campaign, @chosen) {
-      @chosen.has(side) or any entry in @left_out { entry.side == side }
-    }
-  }
-
-  // No side is listed twice, or both chosen and listed, or listed if it takes no leaflets.
-  has_no_extras = (every side: Side { @left_out.count(entry => entry.side == side) <= 1 })
-    and every entry in @left_out {
-      walks.map.takers(entry.side) > 0 and not @chosen.has(entry.side)
-    }
-
-  has_all
-    and has_no_extras
-    and every entry in @left_out { is_true_reason(walks, campaign, @chosen, no_time, entry) }
-}
-
-spec fn left_over(walks: Sidewalks, campaign: Campaign, chosen: [Side]) -> Int {
-  campaign.leaflets - chosen.sum(side => walks.map.takers(side))
-}
-
-// Whether a side is eligible, if it can be reached.
-spec fn is_suitable(walks: Sidewalks, campaign: Campaign, side: Side) -> Bool {
-  side.block < walks.map.blocks.size
-    and 0 < walks.map.takers(side) <= campaign.largest_bag()
-    and walks.map.blocks[side.block].metres <= walks.map.takers(side) * campaign.worth
-}
-
-// Whether a side is eligible and uncovered, and there are enough leaflets left over for it.
-spec fn is_available(walks: Sidewalks, campaign: Campaign, chosen: [Side], side: Side) -> Bool {
-  is_suitable(walks, campaign, side)
-    and (can_be_reached(walks, side) or is_found_by_search(walks, side))
-    and not chosen.has(side)
-    and walks.map.takers(side) <= left_over(walks, campaign, chosen)
-}
-
-// Sorts out which sides could be added to those that are chosen.
-data Screen {
-  chosen: Set<Side>,
-  leaflets_left: Int,
-  reached: Set<Size>,
-  bag: Amount,
-  worth: Amount,
-}
-
-// A side is settled if it's chosen, or takes no leaflets, or needs more than are left over.
-type Standing = settled | ineligible(Obstacle) | available
-
-fn Screen.new(walks: Sidewalks, campaign: Campaign, chosen: [Side]) -> Screen {
-  Screen {
-    chosen: Set.of(chosen),
-    leaflets_left: campaign.leaflets - walks.map.leaflets_for(chosen),
-    reached: walks.corners_reached(walks.start_corner()),
-    bag: campaign.largest_bag(),
-    worth: campaign.worth,
-  }
-}
-
-fn Screen.standing(self, walks: Sidewalks, side: Side) -> Standing {
-  leaflets = walks.map.leaflets(side)
-  if leaflets == 0 or @chosen.has(side) { return :settled }
-  (first, last) = walks.ends(side)
-  if not @reached.has(first) and not @reached.has(last) { return :ineligible(:unreachable) }
-  if leaflets > @bag { return :ineligible(:more_than_a_bag) }
-  if walks.map.blocks[side.block].metres > leaflets * @worth { return :ineligible(:too_sparse) }
-  if leaflets > @leaflets_left { :settled } else { :available }
-}
-
-fn available_sides(walks: Sidewalks, campaign: Campaign, chosen: [Side]) -> List<Side> {
-  screen = Screen(walks, campaign, chosen)
-  walks.map.sides().filter(side => screen.standing(walks, side) is :available)
 }
 
 fn candidates_beside(walks: Sidewalks, campaign: Campaign, chosen: [Side]) -> List<Candidate> {
@@ -258,53 +113,6 @@ spec fn is_valid(walks: Sidewalks, campaign: Campaign, candidate: Candidate) -> 
     and candidate.corners.1 == walks.corner(curb_of(candidate.side, :last))
 }
 
-spec fn is_true_reason(
-  walks: Sidewalks,
-  campaign: Campaign,
-  chosen: [Side],
-  no_time: Set<Side>,
-  entry: LeftOut,
-) -> Bool {
-  side = entry.side
-  block = walks.map.blocks.get(side.block) else return false
-  fits_a_bag = walks.map.takers(side) <= campaign.largest_bag()
-  is_sparse = block.metres > walks.map.takers(side) * campaign.worth
-  is_wanted =
-    fits_a_bag and not is_sparse and walks.map.takers(side) <= left_over(walks, campaign, chosen)
-  match entry.obstacle {
-    :unreachable => not can_be_reached(walks, side)
-    :more_than_a_bag => not fits_a_bag
-    :too_sparse => fits_a_bag and is_sparse
-    :no_time => is_wanted and no_time.has(side)
-    :too_far => is_wanted and not no_time.has(side) and not adjoins(walks, chosen, side)
-  }
-}
-
-spec fn can_be_reached(walks: Sidewalks, side: Side) -> Bool {
-  walks.has_walk(walks.start_corner(), walks.corner(curb_of(side, :first)))
-    or walks.has_walk(walks.start_corner(), walks.corner(curb_of(side, :last)))
-}
-
-// That the search finds only sides that can be reached isn't proved, so `is_available` allows for
-// both.
-spec fn is_found_by_search(walks: Sidewalks, side: Side) -> Bool {
-  reached = walks.corners_reached(walks.start_corner())
-  reached.has(walks.corner(curb_of(side, :first)))
-    or reached.has(walks.corner(curb_of(side, :last)))
-}
-
-spec fn adjoins(walks: Sidewalks, chosen: [Side], side: Side) -> Bool {
-  is_next_to(walks, walks.start_corner(), side) or any other in chosen {
-    is_next_to(walks, walks.corner(curb_of(other, :first)), side)
-      or is_next_to(walks, walks.corner(curb_of(other, :last)), side)
-  }
-}
-
-spec fn is_next_to(walks: Sidewalks, corner: Size, side: Side) -> Bool {
-  walks.is_just_across(corner, walks.corner(curb_of(side, :first)))
-    or walks.is_just_across(corner, walks.corner(curb_of(side, :last)))
-}
-
 spec fn cluster_at(walks: Sidewalks, side: Side, end: End) -> Int {
   walks.cluster(walks.corner(curb_of(side, end)))
 }
@@ -313,12 +121,6 @@ spec fn cluster_at(walks: Sidewalks, side: Side, end: End) -> Int {
 spec fn touches(walks: Sidewalks, chosen: [Side], cluster: Int) -> Bool {
   cluster == walks.cluster(walks.start_corner()) or any side in chosen {
     cluster == cluster_at(walks, side, :first) or cluster == cluster_at(walks, side, :last)
-  }
-}
-
-spec fn has_no_repeats(sides: [Side]) -> Bool {
-  every i in 0..sides.size {
-    every j in 0..i { sides[i] != sides[j] }
   }
 }
 

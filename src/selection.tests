@@ -1,7 +1,7 @@
 import random
 import ./map_file
-import ./sidewalks { Curb }
-import ./streets { End }
+import ./reasons { Selection, explain }
+import ./slow_terms { corners_reached, ends, estate_of, passed_over }
 import ./towns { Block, straight_roads }
 
 fn select(walks: Sidewalks, leaflets: Int, worth: Int = 100) -> Selection {
@@ -72,19 +72,6 @@ test "if the best bargain isn't worth its walk, its leaflets go to the best adjo
   walks = straight_roads([[Block(150, 0), Block(50, 39)], [Block(300, 36, 30)]])
   expect select(walks, 39, worth: 11).chosen == [Side { block: 1, hand: :left }]
   expect select(walks, 39, worth: 10).chosen == [Side { block: 2, hand: :left }]
-}
-
-test "a side that can't be chosen is listed with the reason" {
-  island = "junction p 0 50\njunction q 90 50\nstreet Island p q 90 left 8 right 0"
-  walks = straight_roads([[Block(100, 51), Block(201, 2), Block(200, 20)]], island)
-  expect select(walks, 1000) == Selection {
-    chosen: [Side { block: 3, hand: :left }],
-    left_out: [
-      LeftOut { side: Side { block: 0, hand: :left }, obstacle: :unreachable },
-      LeftOut { side: Side { block: 1, hand: :left }, obstacle: :more_than_a_bag },
-      LeftOut { side: Side { block: 2, hand: :left }, obstacle: :too_sparse },
-    ],
-  }
 }
 
 test "a choice goes on from the sides that are covered, and passes over those that are barred" {
@@ -191,34 +178,6 @@ test "nearly all of the dentist's leaflets go out with a low --worth" {
   expect choose(walks, campaign).sum(side => Int(walks.map.leaflets(side))) >= 2950
 }
 
-// The rest works out NOTES.md's terms from the map, without the searches that `choose` uses.
-
-fn ends(walks: Sidewalks, side: Side) -> List<Size> {
-  End.all.map(end => walks.corner(curb_of(side, end)))
-}
-
-// The corners that can be reached from the start, or from an end of one of the sides.
-fn corners_reached(walks: Sidewalks, sides: [Side], may_walk_blocks: Bool) -> Set<Size> {
-  var reached = Set.of(sides.flat_map(side => ends(walks, side)))
-  reached.add(walks.corner_of(walks.map.places[streets.start]))
-  loop {
-    size_before = reached.size
-    for side in walks.map.sides() {
-      block = walks.map.blocks[side.block]
-      for end in End.all {
-        curb = curb_of(side, end)
-        if not reached.has(walks.corner(curb)) { continue }
-        if may_walk_blocks { reached.extend(ends(walks, side)) }
-        if not block.is_busy or block.crossings.has(end) {
-          reached.add(walks.corner(Curb { ..curb, hand: side.hand.other() }))
-        }
-      }
-    }
-
-    if reached.size == size_before { return reached }
-  }
-}
-
 test "every opening is worth its walk, whatever the time limits" (seed: Int) {
   var rng = random.new(seed)
   walks = straight_roads([towns.hamlets(edit rng), towns.hamlets(edit rng)])
@@ -244,25 +203,9 @@ test "every opening is worth its walk, whatever the time limits" (seed: Int) {
   }
 }
 
-// The eligible sides that aren't chosen, though the leaflets left over are enough for each.
-fn passed_over(walks: Sidewalks, campaign: Campaign, chosen: [Side]) -> List<Side> {
-  reachable = corners_reached(walks, [], may_walk_blocks: true)
-  left_over = campaign.leaflets - chosen.sum(side => Int(walks.map.leaflets(side)))
-  walks.map.sides().filter(side => {
-    leaflets = walks.map.leaflets(side)
-    not chosen.has(side)
-      and 1 <= leaflets <= min(campaign.bag, left_over)
-      and ends(walks, side).any(corner => reachable.has(corner))
-      and walks.map.blocks[side.block].metres <= campaign.worth * leaflets
-  })
-}
-
 type TownSize = Int where 2 <= it <= 6
 type Leaflets = Int where 1 <= it <= 1000
 type Bag = Int where 15 <= it <= 30
-
-// In these towns, the eligible sides go from a few at the lowest to nearly all at the highest.
-const worths = [5, 6, 7, 8, 10, 15, 30, 100]
 
 test "nobody is left holding enough leaflets for an eligible side that adjoins the plan" (
   seed: Int,
@@ -271,7 +214,7 @@ test "nobody is left holding enough leaflets for an eligible side that adjoins t
   bag: Bag,
 ) {
   walks = Sidewalks(map_file.parse(towns.random_town(seed, size)))
-  for worth in worths {
+  for worth in towns.worths {
     campaign = Campaign { leaflets, helpers: 1, bag, worth }
     chosen = choose(walks, campaign)
     adjoining = corners_reached(walks, chosen, may_walk_blocks: false)
@@ -281,58 +224,13 @@ test "nobody is left holding enough leaflets for an eligible side that adjoins t
   }
 }
 
-test "each side is covered, or listed once with a true reason, or needs more than is left" (
-  seed: Int,
-  size: TownSize,
-  leaflets: Leaflets,
-  bag: Bag,
-) {
-  walks = Sidewalks(map_file.parse(towns.random_town(seed, size)))
-  reachable = corners_reached(walks, [], may_walk_blocks: true)
-  for worth in worths {
-    campaign = Campaign { leaflets, helpers: 1, bag, worth }
-    picked = explain(walks, campaign, choose(walks, campaign), Set())
-    left_over = leaflets - picked.chosen.sum(side => Int(walks.map.leaflets(side)))
-    for side in walks.map.sides() {
-      needed = walks.map.leaflets(side)
-      mentions = picked.chosen.count(other => other == side)
-        + picked.left_out.count(entry => entry.side == side)
-      expect mentions <= min(needed, 1)
-      if 1 <= needed <= left_over { expect mentions == 1 }
-    }
-
-    eligible_rest = passed_over(walks, campaign, picked.chosen)
-    for entry in picked.left_out {
-      needed = walks.map.leaflets(entry.side)
-      expect match entry.obstacle {
-        :unreachable => not ends(walks, entry.side).any(corner => reachable.has(corner))
-        :more_than_a_bag => needed > bag
-        :too_sparse => walks.map.blocks[entry.side.block].metres > worth * needed
-        :no_time => false
-        :too_far => eligible_rest.has(entry.side)
-      }
-    }
-  }
-}
-
-// A side, with those of the others that adjoin it, or adjoin those, and so on.
-fn estate_of(walks: Sidewalks, side: Side, all: [Side]) -> List<Side> {
-  var estate: List<Side> = [side]
-  loop {
-    adjoining = corners_reached(walks, estate, may_walk_blocks: false)
-    larger = all.filter(other => ends(walks, other).any(corner => adjoining.has(corner)))
-    if larger.size == estate.size { return estate }
-    estate = larger
-  }
-}
-
 test "with leaflets to spare, no estate that's worth the walk is passed over" (
   seed: Int,
   size: TownSize,
 ) {
   town = each(towns.random_town(seed, size), towns.crooked_town(seed, size))
   walks = Sidewalks(map_file.parse(town))
-  for worth in worths {
+  for worth in towns.worths {
     picked = select(walks, 10_000, worth)
     covered = picked.chosen.flat_map(side => ends(walks, side)) + [walks.start_corner()]
     too_far = picked.left_out.filter(entry => entry.obstacle is :too_far).map(entry => entry.side)

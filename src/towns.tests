@@ -44,6 +44,9 @@ pub fn random_town(seed: Int, size: Int) -> Text {
   text
 }
 
+// In the random towns, the eligible sides go from nearly all at the first to none at the last.
+pub const worths = [100, 30, 15, 10, 8, 7, 6, 5, 4]
+
 // The same town, with every block so many times as long.
 pub fn stretched(town: Str, times: Int) -> Text {
   town.lines()
