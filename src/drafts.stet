@@ -3,6 +3,7 @@
 import ./annealing
 import ./campaign { Campaign }
 import ./effort
+import ./estates
 import ./first_rounds
 import ./free_time { out_of_time }
 import ./plan { Route, mailboxes_served }
@@ -117,7 +118,7 @@ pub fn Draft.filled(
       draft = larger
     } else {
       unwanted = offered.filter(side => not worthwhile.has(side))
-      for estate in selection.estates_among(walks, unwanted) {
+      for estate in estates.among(walks, unwanted) {
         if estate.any(side => larger.chosen.has(side)) { given_up.extend(estate) }
       }
 

@@ -3,6 +3,7 @@
 import ./campaign { Campaign }
 import ./dealing
 import ./drafts { Draft, Filling, all_but, no_draft, touch_up_haste }
+import ./estates
 import ./free_time { out_of_time }
 import ./plan { Route }
 import ./rounds { Workload }
@@ -70,9 +71,9 @@ fn with_second_chances(
   claim result.is_sound(walks, campaign)
 
   settled = out_of_time(walks, campaign, best.routes).union(Set.of(best.chosen))
-  estates = selection.estates_among(walks, considered.filter(side => not settled.has(side)))
+  unsettled = estates.among(walks, considered.filter(side => not settled.has(side)))
   var draft = best
-  for estate in estates.first_items(max_second_chances) {
+  for estate in unsettled.first_items(max_second_chances) {
     draft = draft.filled(walks, campaign, all_but(walks.map, estate), touch_up_haste).draft
   }
 
@@ -83,7 +84,7 @@ fn with_second_chances(
 // may only pay that way. Each has at least a quarter as many leaflets as are chosen.
 fn large_misses(walks: Sidewalks, chosen: [Side], considered: [Side]) -> List<List<Side>> {
   (map, covered) = (walks.map, Set.of(chosen))
-  missed = selection.estates_among(walks, considered)
+  missed = estates.among(walks, considered)
     .filter(estate => not estate.any(side => covered.has(side)))
     .sorted_by(estate => -map.leaflets_for(estate))
   var groups = copy missed.first_items(max_rival_estates)

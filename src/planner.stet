@@ -4,6 +4,7 @@
 import ./campaign { Campaign, anybody }
 import ./drafts { Draft, are_routes_for, no_draft }
 import ./effort
+import ./estates
 import ./fitting
 import ./free_time { out_of_time }
 import ./plan { Plan }
@@ -131,7 +132,8 @@ fn is_sure_to_exceed(walks: Sidewalks, campaign: Campaign, most: Int) -> Bool {
 // The least effort that a plan takes if a helper with this bag has no time limit. The estate at the
 // start is then all covered, unless too few leaflets are left for one of its sides.
 fn least_effort_at_home(walks: Sidewalks, campaign: Campaign, bag: Int) -> Int {
-  home = selection.home_estate(walks, campaign, bag)
+  eligible = reasons.available_sides(walks, campaign, [])
+  home = estates.at_start(walks, eligible.filter(side => walks.map.leaflets(side) <= bag))
   least_used = campaign.leaflets - (home.map(side => walks.map.leaflets(side)).max() else 0)
   min(effort.of_delivering_all(walks.map, home), least_used * effort.per_leaflet)
 }

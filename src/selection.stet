@@ -2,9 +2,9 @@
 
 part openings
 
-import graph
 import ./campaign { Campaign }
 import ./effort
+import ./estates
 import ./reasons { available_sides }
 import ./sidewalks { Curb, Sidewalks, curb_of }
 import ./streets { Arm, Count, End, Side }
@@ -347,7 +347,7 @@ fn Area.with_an_estate(self, walks: Sidewalks, campaign: Campaign) -> Area? {
   proved require @is_sound(walks, campaign)
   claim if result is some(larger) { larger.is_sound(walks, campaign) and larger.grew_from(self) }
 
-  for _, estate in estates(walks, @candidates) {
+  for estate in estates.group(walks, @candidates, candidate => candidate.side) {
     nearest = estate.min_by(candidate => @out_and_back(candidate)) else panic("it has a side")
     if estate.sum(candidate => candidate.surplus(campaign)) < @out_and_back(nearest) { continue }
 
@@ -419,39 +419,6 @@ fn Area.paying_stretch(
 // Only a quiet arm is sure to have both of its curbs in one cluster.
 fn Area.has_reached(self, walks: Sidewalks, arm: Arm) -> Bool {
   @touched.has(walks.cluster(walks.corner(Curb { block: arm.block, end: arm.end, hand: :left })))
-}
-
-fn estates(walks: Sidewalks, candidates: [Candidate]) -> Map<Size, List<Candidate>> {
-  claim every _, estate in result {
-    every candidate in estate { candidates.has(candidate) }
-  }
-
-  numbers = estate_numbers(walks, candidates.map(candidate => candidate.side))
-  candidates.group_by(candidate => numbers[walks.cluster(candidate.corners.0)])
-}
-
-pub fn estates_among(walks: Sidewalks, sides: [Side]) -> List<List<Side>> {
-  numbers = estate_numbers(walks, sides)
-  sides.group_by(side => numbers[walks.cluster(walks.ends(side).0)]).values()
-}
-
-// The eligible sides that fit in a bag and adjoin the start, or adjoin those, and so on.
-pub fn home_estate(walks: Sidewalks, campaign: Campaign, bag: Int) -> List<Side> {
-  sides = available_sides(walks, campaign, []).filter(side => walks.map.leaflets(side) <= bag)
-  numbers = estate_numbers(walks, sides)
-  home = numbers[walks.cluster(walks.start_corner())]
-  sides.filter(side => numbers[walks.cluster(walks.ends(side).0)] == home)
-}
-
-// By cluster.
-fn estate_numbers(walks: Sidewalks, sides: [Side]) -> List<Size> {
-  var links = graph.UnionFind()
-  for side in sides {
-    (first, last) = walks.ends(side)
-    _ = links.union(walks.cluster(first), walks.cluster(last))
-  }
-
-  links.labels(walks.corner_count)
 }
 
 fn Area.best_bargain(self, is_allowed: fn(Candidate) -> Bool) -> Candidate? {
