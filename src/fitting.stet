@@ -5,10 +5,10 @@ import ./dealing
 import ./drafts { Draft, Filling, all_but, no_draft, touch_up_haste }
 import ./estates
 import ./free_time { out_of_time }
+import ./openings { find_opening }
 import ./plan { Route }
 import ./rounds { Workload }
 import ./routing { routes_for, same_sides }
-import ./selection
 import ./sidewalks { Sidewalks }
 import ./streets { Side }
 
@@ -22,7 +22,7 @@ pub fn fitted_draft(walks: Sidewalks, campaign: Campaign) -> Draft {
   claim result.is_sound(walks, campaign)
 
   no_time = out_of_time(walks, campaign, [])
-  opening = selection.find_opening(walks, campaign, sides => {
+  opening = find_opening(walks, campaign, sides => {
     not sides.any(side => no_time.has(side)) and dealt_routes(walks, campaign, sides) is not none
   }) else return no_draft
 

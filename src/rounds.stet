@@ -1,9 +1,9 @@
 // The outline of a plan. A round is the list of visits that one helper makes, in order. The walks
 // in between are left out, since each is just the shortest, and so are the refills.
 
+import ./areas { half_value_metres }
 import ./distances { Distances, Spot }
 import ./effort
-import ./selection { half_value_metres }
 import ./sidewalks { Curb, Sidewalks, curb_of }
 import ./streets { Side, StreetMap }
 
