@@ -196,8 +196,18 @@ pub fn Area.effort_of(self, candidate: Candidate) -> Int {
   @out_and_back(candidate) + candidate.metres + effort.per_leaflet * candidate.leaflets
 }
 
-// An area with some more sides, and what they gain together.
-pub data Trial { area: Area, gain: Int }
+// An area with some more sides that may not be kept, and what they gain together.
+pub type Trial { pub readonly area: Area, pub readonly gain: Int }
+
+pub fn Trial.new(take area: Area) -> Trial { Trial { area, gain: 0 } }
+
+pub fn Trial.add(edit self, walks: Sidewalks, campaign: Campaign, candidate: Candidate) {
+  proved require @area.is_sound(walks, campaign), @area.candidates.has(candidate)
+  claim @area.is_sound(walks, campaign) and @area.grew_from(old @area)
+
+  @gain = @gain_with(walks, campaign, candidate)
+  @area.add(walks, candidate)
+}
 
 pub fn Trial.gain_with(self, walks: Sidewalks, campaign: Campaign, candidate: Candidate) -> Int {
   @gain + @area.gain(walks, campaign, candidate)

@@ -32,10 +32,10 @@ pub fn find_opening(
   // The helper with the largest bag may have the least time.
   var counts_tried = Set<Int>()
   for limits in campaign.team_limits() {
-    fitting = candidates.filter(other => other.leaflets <= limits.bag)
-    if counts_tried.has(fitting.size) { continue }
-    counts_tried.add(fitting.size)
-    start = Area(walks, campaign, [], fitting)
+    in_a_bag = candidates.filter(other => other.leaflets <= limits.bag)
+    if counts_tried.has(in_a_bag.size) { continue }
+    counts_tried.add(in_a_bag.size)
+    start = Area(walks, campaign, [], in_a_bag)
     if opening_in(walks, campaign, start, is_doable) is some(opening) { return opening }
   }
 
@@ -92,14 +92,13 @@ fn opening_from(
   proved require area.is_sound(walks, campaign), area.candidates.has(first)
   claim if result is some(opening) { is_sound(walks, campaign, opening) }
 
-  var trial = Trial { area: area, gain: 0 }, next: Candidate? = first
+  var trial = Trial(area), next: Candidate? = first
   while next is some(candidate) and steps_left > 0 {
     invariant trial.area.is_sound(walks, campaign)
     invariant if next is some(other) { trial.area.candidates.has(other) }
 
     steps_left -= 1
-    trial.gain = trial.gain_with(walks, campaign, candidate)
-    trial.area.add(walks, candidate)
+    trial.add(walks, campaign, candidate)
 
     // A side that it's better to go straight to would only pay for a needless walk.
     onward = trial.area.candidates.filter(other => {

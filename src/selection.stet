@@ -8,7 +8,7 @@ import ./streets { Arm, Side }
 import ./terms { adjoins, is_available, is_complete, is_sound }
 
 // Limits the time and memory of a trial that makes one loss after another.
-const max_forks = 50
+const max_fallbacks = 50
 
 // Going out along one side of a quiet road and back along the other takes two crossings.
 const crossing_over_metres = 2 * sidewalks.quiet_crossing_metres
@@ -68,7 +68,7 @@ pub fn first_growth(walks: Sidewalks, campaign: Campaign, take area: Area) -> Ar
 fn grow_area(walks: Sidewalks, campaign: Campaign, take area: Area) -> Area {
   proved require area.is_sound(walks, campaign)
   claim result.is_sound(walks, campaign) and result.grew_from(old area)
-  claim every candidate in result.candidates { not adjoins(walks, result.chosen, candidate.side) }
+  claim has_no_neighbors(walks, result)
 
   var tried: Tried = Map()
   loop {
@@ -79,16 +79,40 @@ fn grow_area(walks: Sidewalks, campaign: Campaign, take area: Area) -> Area {
 }
 
 // Adds one side that's worth its walk, or several that only are together. Returns false if it finds
-// none.
+// none. Each way of growing is for what those before it miss:
+// 1. The best bargain, with a trial of the sides that it leads to if it doesn't pay alone.
+// 2. An estate, from its nearest side, since a trial may have come into it at its far end.
+// 3. A stretch of road, as a whole. A trial charges each of its hamlets for a walk back and for
+//    crossings, though one walk out and back serves them all.
 fn grow(walks: Sidewalks, campaign: Campaign, edit area: Area, edit tried: Tried) -> Bool {
   proved require area.is_sound(walks, campaign)
   claim area.is_sound(walks, campaign) and area.grew_from(old area)
-  claim if not result {
-    every candidate in area.candidates { not adjoins(walks, area.chosen, candidate.side) }
-  }
+  claim result or has_no_neighbors(walks, area)
 
-  while area.best_bargain(other => not has_tried(walks, campaign, area, tried, other))
-      is some(best) {
+  add_best_bargain(walks, campaign, edit area, edit tried)
+    or add_an_estate(walks, campaign, edit area)
+    or add_stretches(walks, campaign, edit area)
+}
+
+spec fn has_no_neighbors(walks: Sidewalks, area: Area) -> Bool {
+  every candidate in area.candidates { not adjoins(walks, area.chosen, candidate.side) }
+}
+
+// ## 1. The best bargain
+
+fn add_best_bargain(
+  walks: Sidewalks,
+  campaign: Campaign,
+  edit area: Area,
+  edit tried: Tried,
+) -> Bool {
+  proved require area.is_sound(walks, campaign)
+  claim area.is_sound(walks, campaign) and area.grew_from(old area)
+  claim result or has_no_neighbors(walks, area)
+
+  loop {
+    best = area.best_bargain(other => not has_tried(walks, campaign, area, tried, other))
+      else return false
     if area.gain(walks, campaign, best) >= 0 {
       area.add(walks, best)
       return true
@@ -99,25 +123,6 @@ fn grow(walks: Sidewalks, campaign: Campaign, edit area: Area, edit tried: Tried
       return true
     }
   }
-
-  if with_an_estate(walks, campaign, area) is some(larger) {
-    area = larger
-    return true
-  }
-
-  // Each stretch would send every side beyond it through its trial again, so they're taken in a
-  // row.
-  var has_grown = false
-  while paying_stretches(walks, campaign, area).first() is some(blocks) {
-    invariant area.is_sound(walks, campaign) and area.grew_from(old area)
-    invariant has_grown
-      or every candidate in area.candidates { not adjoins(walks, area.chosen, candidate.side) }
-
-    area.add_blocks(walks, blocks)
-    has_grown = true
-  }
-
-  has_grown
 }
 
 // The sides that have been in a trial, each with the gain that it then offered the area by itself.
@@ -137,8 +142,8 @@ fn has_tried(
 }
 
 // The first side of a distant estate isn't worth its walk, but leads to others that make up for it.
-// So this adds the best bargains that it leads to, until they're worth their walk together. Each
-// side that makes a loss is a fork, to go back to if nothing makes up for it.
+// So this adds the best bargains that it leads to, until they're worth their walk together. Before
+// each side that makes a loss it keeps a fallback, to go back to if nothing makes up for it.
 fn after_trial(
   walks: Sidewalks,
   campaign: Campaign,
@@ -149,67 +154,88 @@ fn after_trial(
   proved require area.is_sound(walks, campaign), area.candidates.has(first)
   claim if result is some(larger) { larger.is_sound(walks, campaign) and larger.grew_from(area) }
 
-  var trial = Trial { area: area, gain: 0 }, forks = List<Trial>(), next: Candidate? = first
+  var trial = Trial(area), fallbacks = List<Trial>(), next: Candidate? = first
   loop {
     invariant trial.area.is_sound(walks, campaign) and trial.area.grew_from(area)
-    invariant every fork in forks {
-      fork.area.is_sound(walks, campaign) and fork.area.grew_from(area)
+    invariant every fallback in fallbacks {
+      fallback.area.is_sound(walks, campaign) and fallback.area.grew_from(area)
     }
 
     invariant if next is some(candidate) { trial.area.candidates.has(candidate) }
 
     if next is some(candidate) {
       tried[candidate.side] = area.gain(walks, campaign, candidate)
-      gain = trial.gain_with(walks, campaign, candidate)
-      if gain < trial.gain { forks.push(trial) }
-      trial.area.add(walks, candidate)
-      trial.gain = gain
-      if gain >= 0 { return trial.area }
+      if trial.area.gain(walks, campaign, candidate) < 0 { fallbacks.push(trial) }
+      trial.add(walks, campaign, candidate)
+      if trial.gain >= 0 { return trial.area }
     } else {
-      trial = forks.pop() else panic("a trial that hasn't paid has made a loss")
-      if forks.is_empty() { return none }
+      trial = fallbacks.pop() else panic("a trial that hasn't paid has made a loss")
+      if fallbacks.is_empty() { return none }
     }
 
-    // A side that it's better to go straight to from a fork would only pay for a needless walk.
+    // A side that it's better to go straight to from a fallback would only pay for a needless walk.
     next = trial.area.best_bargain(other => {
       gain = trial.gain_with(walks, campaign, other)
-      (gain >= trial.gain or forks.size < max_forks)
-        and forks.all(fork => fork.gain_with(walks, campaign, other) <= gain)
+      (gain >= trial.gain or fallbacks.size < max_fallbacks)
+        and fallbacks.all(fallback => fallback.gain_with(walks, campaign, other) <= gain)
         and not has_tried(walks, campaign, area, tried, other)
     })
   }
 }
 
-// An estate is a group of sides that adjoin one another. A trial may have come into one at its far
-// end, so before it's passed over, it's tried from its nearest side.
-fn with_an_estate(walks: Sidewalks, campaign: Campaign, area: Area) -> Area? {
+// ## 2. An estate
+
+// Adds as much of an estate as it takes to pay for the walk to it.
+fn add_an_estate(walks: Sidewalks, campaign: Campaign, edit area: Area) -> Bool {
   proved require area.is_sound(walks, campaign)
-  claim if result is some(larger) { larger.is_sound(walks, campaign) and larger.grew_from(area) }
+  claim area.is_sound(walks, campaign) and area.grew_from(old area)
+  claim result or identical(area, old area)
 
   for estate in estates.group(walks, area.candidates, candidate => candidate.side) {
     nearest = estate.min_by(candidate => area.out_and_back(candidate)) else panic("it has a side")
-    if estate.sum(candidate => candidate.surplus(campaign)) < area.out_and_back(nearest) {
-      continue
-    }
+    surplus = estate.sum(candidate => candidate.surplus(campaign))
+    if surplus < area.out_and_back(nearest) { continue }
 
     // There may not be leaflets for all of it.
-    var trial = Trial { area: area, gain: 0 }, next: Candidate? = nearest
-    while next is some(candidate) {
+    var trial = Trial(area)
+    trial.add(walks, campaign, nearest)
+    while trial.gain < 0 {
       invariant trial.area.is_sound(walks, campaign) and trial.area.grew_from(area)
-      invariant if next is some(other) { trial.area.candidates.has(other) }
 
-      trial.gain = trial.gain_with(walks, campaign, candidate)
-      trial.area.add(walks, candidate)
-      if trial.gain >= 0 { return trial.area }
-      next = trial.area.best_bargain(other => trial.area.is_adjoining(walks, other))
+      next = trial.area.best_bargain(other => trial.area.is_adjoining(walks, other)) else break
+      trial.add(walks, campaign, next)
+    }
+
+    if trial.gain >= 0 {
+      area = trial.area
+      return true
     }
   }
 
-  none
+  false
 }
 
-// A trial charges each hamlet along a road for its own walk back and its own crossings, though one
-// walk out and back serves them all. So each road that leads out of the area is tried as a whole.
+// ## 3. A stretch of road
+
+// Each stretch would send every side beyond it through its trial again, so they're taken in a row.
+fn add_stretches(walks: Sidewalks, campaign: Campaign, edit area: Area) -> Bool {
+  proved require area.is_sound(walks, campaign)
+  claim area.is_sound(walks, campaign) and area.grew_from(old area)
+  claim result or identical(area, old area)
+
+  var has_grown = false
+  while paying_stretches(walks, campaign, area).first() is some(blocks) {
+    invariant area.is_sound(walks, campaign) and area.grew_from(old area)
+    invariant has_grown or identical(area, old area)
+
+    area.add_blocks(walks, blocks)
+    has_grown = true
+  }
+
+  has_grown
+}
+
+// The shortest stretch that pays, on each road that leads out of the area and has one.
 pub fn paying_stretches(walks: Sidewalks, campaign: Campaign, area: Area) -> List<Set<Size>> {
   by_block = area.candidates.group_by(candidate => candidate.side.block)
   walks.map.junctions
