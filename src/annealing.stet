@@ -40,7 +40,7 @@ data Share { helper: Size, limits: Limits, round: List<Visit>, effort: Int }
 
 // New versions of a few helpers' shares, with the waiting visits that were `taken` for them, and
 // the visits that were `dropped` for lack of room.
-data Proposal { drafts: List<Share>, taken: List<Visit>, dropped: List<Visit> }
+data Proposal { proposed: List<Share>, taken: List<Visit>, dropped: List<Visit> }
 
 type Search {
   shares: List<Share>,  // By helper.
@@ -58,20 +58,21 @@ spec fn Search.is_by_helper(self) -> Bool {
   every helper, share in @shares { share.helper == helper }
 }
 
-// Whether each draft is for a different one of the helpers.
-spec fn are_drafts(shares: [Share], drafts: [Share]) -> Bool {
-  numbers = helpers(drafts)
+// Whether each proposed share is for a different one of the helpers.
+spec fn can_replace(shares: [Share], proposed: [Share]) -> Bool {
+  numbers = helpers(proposed)
   every i, helper in numbers {
     helper < shares.size and every j in 0..i { numbers[j] != helper }
   }
 }
 
-// How many more times a delivery would be made if the drafts replaced their helpers' shares.
-spec fn surplus(shares: [Share], drafts: [Share], delivery: Delivery) -> Int {
-  times_shared(drafts, delivery) - helpers(drafts).sum(helper => times_by(shares, helper, delivery))
+// How many more times a delivery would be made if the proposed shares were accepted.
+spec fn surplus(shares: [Share], proposed: [Share], delivery: Delivery) -> Int {
+  times_shared(proposed, delivery)
+    - helpers(proposed).sum(helper => times_by(shares, helper, delivery))
 }
 
-spec fn helpers(drafts: [Share]) -> [Size] { drafts.map(draft => draft.helper) }
+spec fn helpers(proposed: [Share]) -> [Size] { proposed.map(share => share.helper) }
 
 spec fn times_by(shares: [Share], helper: Int, delivery: Delivery) -> Int {
   if shares.get(helper) is some(share) { times(share.round, delivery) } else { 0 }
@@ -120,22 +121,22 @@ pub fn improve(
       return Sharing { rounds: best.map(share => share.round), waiting: best_waiting }
     }
 
-    Proposal { drafts, taken, dropped } = search.propose(work)
+    Proposal { proposed, taken, dropped } = search.propose(work)
     tries += 1
-    work_done += drafts.sum(draft => draft.round.size)
+    work_done += proposed.sum(share => share.round.size)
 
     // A try may make things worse, by about a block's walk at first, and by very little at the end.
     allowance = mean_metres * F64(0.03).pow(progress) * -(1.0 - search.rng.float()).ln()
     loss = work.value(dropped) - work.value(taken)
-    if drafts.any(draft => not draft.limits.has_time_for(draft.effort))
+    if proposed.any(share => not share.limits.has_time_for(share.effort))
         or dropped.any(visit => required.has(visit.from.side()))
-        or search.is_much_worse(drafts, F64(loss) * effort_per_value, allowance) {
+        or search.is_much_worse(proposed, F64(loss) * effort_per_value, allowance) {
       search.waiting.append(taken)
       continue
     }
 
-    current = (current.0 + loss, current.1 + search.rise_in_strain(drafts))
-    search.accept(drafts)
+    current = (current.0 + loss, current.1 + search.rise_in_strain(proposed))
+    search.accept(proposed)
     search.waiting.append(dropped)
     if current < least {
       least = current
@@ -145,20 +146,20 @@ pub fn improve(
   }
 }
 
-// `loss` is how much less the drafts deliver than the shares that they'd replace.
-fn Search.is_much_worse(self, drafts: [Share], loss: F64, allowance: F64) -> Bool {
+// `loss` is how much less the proposed shares deliver than those that they'd replace.
+fn Search.is_much_worse(self, proposed: [Share], loss: F64, allowance: F64) -> Bool {
   if loss < 0.0 { return false }
-  old_effort = drafts.sum(draft => @shares[draft.helper].effort)
+  old_effort = proposed.sum(share => @shares[share.helper].effort)
   if loss > 0.0 {
-    return loss + F64(drafts.sum(draft => draft.effort) - old_effort) > allowance
+    return loss + F64(proposed.sum(share => share.effort) - old_effort) > allowance
   }
 
-  typical = F64(old_effort) / F64(drafts.size)
-  @rise_in_strain(drafts) > strain(typical + allowance) - strain(typical)
+  typical = F64(old_effort) / F64(proposed.size)
+  @rise_in_strain(proposed) > strain(typical + allowance) - strain(typical)
 }
 
-fn Search.rise_in_strain(self, drafts: [Share]) -> F64 {
-  total_strain(drafts) - drafts.sum(draft => strain(F64(@shares[draft.helper].effort)))
+fn Search.rise_in_strain(self, proposed: [Share]) -> F64 {
+  total_strain(proposed) - proposed.sum(share => strain(F64(@shares[share.helper].effort)))
 }
 
 // The search makes the total of this small. It rises steeply, so that the rounds come out even as
@@ -251,22 +252,23 @@ fn nearest_jobs(work: Workload, visit: Visit) -> List<Size> {
   copy jobs.first_items(neighbor_count)
 }
 
-fn Search.accept(edit self, take changed: List<Share>) {
-  proved require @is_by_helper(), are_drafts(@shares, changed)
+fn Search.accept(edit self, take proposed: List<Share>) {
+  proved require @is_by_helper(), can_replace(@shares, proposed)
   claim @is_by_helper() and @shares.size == old @shares.size
   claim every delivery: Delivery {
     times_shared(@shares, delivery)
-      == times_shared(old @shares, delivery) + surplus(old @shares, old changed, delivery)
+      == times_shared(old @shares, delivery) + surplus(old @shares, old proposed, delivery)
   }
 
-  for at, share in take changed {
-    invariant every i in at..(old changed).size {
-      @shares[(old changed)[i].helper] == (old @shares)[(old changed)[i].helper]
+  for at, share in take proposed {
+    invariant every i in at..(old proposed).size {
+      @shares[(old proposed)[i].helper] == (old @shares)[(old proposed)[i].helper]
     }
 
     invariant every delivery: Delivery {
       times_shared(@shares, delivery)
-        == times_shared(old @shares, delivery) + surplus(old @shares, (old changed)[..at], delivery)
+        == times_shared(old @shares, delivery)
+          + surplus(old @shares, (old proposed)[..at], delivery)
     }
 
     for visit in share.round { @helper_by_job[visit.job] = share.helper }
@@ -277,9 +279,9 @@ fn Search.accept(edit self, take changed: List<Share>) {
 // The visits that it takes stop waiting, so they have to be put back if it's turned down.
 fn Search.propose(edit self, work: Workload) -> Proposal {
   proved require @is_by_helper()
-  claim @shares == old @shares and are_drafts(@shares, result.drafts)
+  claim @shares == old @shares and can_replace(@shares, result.proposed)
   claim every delivery: Delivery {
-    surplus(@shares, result.drafts, delivery) + times(result.dropped, delivery)
+    surplus(@shares, result.proposed, delivery) + times(result.dropped, delivery)
       == times(result.taken, delivery)
   }
 
@@ -290,10 +292,13 @@ fn Search.propose(edit self, work: Workload) -> Proposal {
   claim every visit in @waiting + result.taken { (old @waiting).has(visit) }
 
   center = @rng.below(work.visits.size)
-  var drafts = List<Share>(), loose = List<Visit>(), taken = List<Visit>(), dropped = List<Visit>()
+  var proposed = List<Share>()
+  var loose = List<Visit>()
+  var taken = List<Visit>()
+  var dropped = List<Visit>()
   for _ in 0..1 + @rng.below(3) {
     invariant every delivery: Delivery {
-      surplus(@shares, drafts, delivery) + times(loose, delivery) == 0
+      surplus(@shares, proposed, delivery) + times(loose, delivery) == 0
     }
 
     invariant every delivery: Delivery {
@@ -306,31 +311,33 @@ fn Search.propose(edit self, work: Workload) -> Proposal {
       continue
     }
 
-    index = @draft_of(edit drafts, @helper_by_job[job])
-    spec before = drafts
-    loosen(edit drafts[index].round, job, edit loose, edit @rng)
-    prove helpers(drafts) == helpers(before)
+    index = @include_share(edit proposed, @helper_by_job[job])
+    spec before = proposed
+    loosen(edit proposed[index].round, job, edit loose, edit @rng)
+    prove helpers(proposed) == helpers(before)
   }
 
   // This gives a helper who has too little to do a chance of some work from elsewhere.
-  if drafts.is_empty() or @rng.chance(0.1) { _ = @draft_of(edit drafts, @rng.below(@shares.size)) }
+  if proposed.is_empty() or @rng.chance(0.1) {
+    _ = @include_share(edit proposed, @rng.below(@shares.size))
+  }
 
-  update_efforts(work, edit drafts)
+  update_efforts(work, edit proposed)
   loose.extend(taken)
   @rng.shuffle(edit loose)
   for at, visit in loose {
     invariant every delivery: Delivery {
-      surplus(@shares, drafts, delivery) + times(loose[at..], delivery) + times(dropped, delivery)
+      surplus(@shares, proposed, delivery) + times(loose[at..], delivery) + times(dropped, delivery)
         == times(taken, delivery)
     }
 
     counts_refills = loose.size - at <= careful_visits
-    if not put_back(work, edit drafts, visit, counts_refills, edit @rng) { dropped.push(visit) }
+    if not put_back(work, edit proposed, visit, counts_refills, edit @rng) { dropped.push(visit) }
   }
 
-  update_efforts(work, edit drafts)
+  update_efforts(work, edit proposed)
 
-  Proposal { drafts, taken, dropped }
+  Proposal { proposed, taken, dropped }
 }
 
 // Picks a run of visits around a job, and turns it around or takes it out.
@@ -359,28 +366,28 @@ fn turn_around(edit run: [Visit]) {
   for edit visit in run { visit = visit.reversed() }
 }
 
-fn update_efforts(work: Workload, edit drafts: [Share]) {
-  claim helpers(drafts) == helpers(old drafts)
+fn update_efforts(work: Workload, edit proposed: [Share]) {
+  claim helpers(proposed) == helpers(old proposed)
   claim every delivery: Delivery {
-    times_shared(drafts, delivery) == times_shared(old drafts, delivery)
+    times_shared(proposed, delivery) == times_shared(old proposed, delivery)
   }
 
-  for edit draft in drafts {
-    draft.effort = refills.round_effort(work, draft.limits.bag, draft.round)
+  for edit share in proposed {
+    share.effort = refills.round_effort(work, share.limits.bag, share.round)
   }
 }
 
-// Returns where a helper's share is among the drafts, and adds it if it isn't there yet.
-fn Search.draft_of(self, edit drafts: List<Share>, helper: Size) -> Size {
-  proved require @is_by_helper(), are_drafts(@shares, drafts)
-  claim are_drafts(@shares, drafts)
+// Returns where a helper's share is among those proposed, and adds it if it isn't there yet.
+fn Search.include_share(self, edit proposed: List<Share>, helper: Size) -> Size {
+  proved require @is_by_helper(), can_replace(@shares, proposed)
+  claim can_replace(@shares, proposed)
   claim every delivery: Delivery {
-    surplus(@shares, drafts, delivery) == surplus(@shares, old drafts, delivery)
+    surplus(@shares, proposed, delivery) == surplus(@shares, old proposed, delivery)
   }
 
-  if drafts.find_where(draft => draft.helper == helper) is some(index) { return index }
-  drafts.push(@shares[helper])
-  drafts.size - 1
+  if proposed.find_where(share => share.helper == helper) is some(index) { return index }
+  proposed.push(@shares[helper])
+  proposed.size - 1
 }
 
 // A way to add a visit to a round, and the walking that it adds.
@@ -390,29 +397,29 @@ data Insertion { index: Size, is_reversed: Bool, metres: Int }
 // choosing the place. They're worked out again once every visit is back.
 fn put_back(
   work: Workload,
-  edit drafts: [Share],
+  edit proposed: [Share],
   visit: Visit,
   counts_refills: Bool,
   edit rng: random.Rng,
 ) -> Bool {
-  claim helpers(drafts) == helpers(old drafts)
+  claim helpers(proposed) == helpers(old proposed)
   claim every delivery: Delivery {
-    times_shared(drafts, delivery)
-      == times_shared(old drafts, delivery) + if result { times([visit], delivery) } else { 0 }
+    times_shared(proposed, delivery)
+      == times_shared(old proposed, delivery) + if result { times([visit], delivery) } else { 0 }
   }
 
-  insertions = drafts.map(draft => cheap_insertion(work, draft.round, visit, edit rng))
-  var choices = List.filled_by(drafts.size, index => index)
+  insertions = proposed.map(share => cheap_insertion(work, share.round, visit, edit rng))
+  var choices = List.filled_by(proposed.size, index => index)
   loop {
-    invariant helpers(drafts) == helpers(old drafts)
+    invariant helpers(proposed) == helpers(old proposed)
 
     best = choices.find_min_by(index => {
-      effort = drafts[index].effort
+      effort = proposed[index].effort
       strain(F64(effort + insertions[index].metres + visit.effort())) - strain(F64(effort))
     }) else return false
 
     choice = choices.remove(best)
-    if drafts[choice].try_insert(work, visit, insertions[choice], counts_refills) { return true }
+    if proposed[choice].try_insert(work, visit, insertions[choice], counts_refills) { return true }
   }
 }
 

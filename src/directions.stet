@@ -8,7 +8,7 @@ pub type Kind = deliver | walk | busy_crossing
 
 pub data Direction { kind: Kind, words: Text, leaflets: Int = 0 }
 
-table opening(turn: Turn) -> Str {
+table turn_words(turn: Turn) -> Str {
   :straight   => "Keep straight on and"
   :bear_left  => "Bear left and"
   :left       => "Turn left and"
@@ -25,7 +25,7 @@ pub fn for_moves(map: StreetMap, moves: [Move]) -> List<Direction> {
     start = if at == 0 {
       "From here,"
     } else {
-      opening(moves[at - 1].heading(map).turn_to(move.heading(map)))
+      turn_words(moves[at - 1].heading(map).turn_to(move.heading(map)))
     }
 
     directions.push(match move.action {

@@ -176,7 +176,7 @@ pub spec fn are_routes_for(
   // crossings.
   are_loops = every route in routes { route.is_loop(walks) }
 
-  // No stretch between refills needs more than that helper's bag holds.
+  // No leg needs more than that helper's bag holds.
   fit_the_bags = every route in routes {
     every leg in route.legs {
       mailboxes_served(walks.map, leg.moves) <= campaign.limits_of(route.helper).bag

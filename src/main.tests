@@ -2147,7 +2147,7 @@ test "helpers who do just what their sheets say rest when it's due, within their
     towns.crooked_town(seed, size)
   }
 
-  town = towns.stretched(plain, 5 + rng.below(20))
+  town = towns.lengthened(plain, 5 + rng.below(20))
   with_tool(() => {
     write_file("team", file)
     for (helpers, flags) in crews {
@@ -2184,7 +2184,7 @@ test "a --minutes that's kept anyway changes no sheet, whatever the bags, limits
     file.add("helper {name} {own} bag {[10, 20, 250][rng.below(3)]}\n")
   }
 
-  town = towns.stretched(towns.random_town(seed, size), times)
+  town = towns.lengthened(towns.random_town(seed, size), times)
   rest = if rng.chance(0.5) { "--rest {1 + rng.below(60)}" } else { "" }
   command = "- --leaflets {leaflets} --worth {[12, 100][rng.below(2)] * times} --team team {rest}"
   with_tool(() => {

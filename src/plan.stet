@@ -11,7 +11,7 @@ pub data Plan { selection: Selection, routes: List<Route> }
 
 pub data Route { helper: Size, legs: List<Leg> }
 
-// The stretch between two of the map's places, which is done with one filling of the bag.
+// The part of a route between two of the map's places, which is done with one filling of the bag.
 pub data Leg { from: Size, to: Size, moves: List<Move> }
 
 pub fn Leg.delivered(self) -> List<Side> {

@@ -20,16 +20,23 @@ table label(kind: directions.Kind) -> Str {
   :busy_crossing => "(!) CROSS"
 }
 
-pub fn sheet(map: StreetMap, campaign: Campaign, route: Route, helper: Int, helpers: Int) -> Text {
-  var text = "HELPER {helper} OF {helpers}", number = 0
+// Sheets are numbered from 1, among the helpers who have a route.
+pub fn sheet(
+  map: StreetMap,
+  campaign: Campaign,
+  route: Route,
+  sheet_number: Int,
+  sheet_count: Int,
+) -> Text {
+  var text = "HELPER {sheet_number} OF {sheet_count}", step_number = 0
   if campaign.name_of(route.helper) is some(name) { text.add(": {name}") }
   text.add("\n" + totals(map, campaign, route))
   for entry in entries_for(map, campaign, route) {
-    if entry is not :bag(_) { number += 1 }
+    if entry is not :bag(_) { step_number += 1 }
     text.add(match entry {
       :bag(index) => "\n" + bag_heading(map, route, index)
-      :direction(direction) => step(number, label(direction.kind), direction.words)
-      :rest(minutes) => step(number, "    REST", "Stop here for {minutes} min.")
+      :direction(direction) => step(step_number, label(direction.kind), direction.words)
+      :rest(minutes) => step(step_number, "    REST", "Stop here for {minutes} min.")
     })
   }
 

@@ -48,7 +48,7 @@ pub fn random_town(seed: Int, size: Int) -> Text {
 pub const worths = [100, 30, 15, 10, 8, 7, 6, 5, 4]
 
 // The same town, with every block so many times as long.
-pub fn stretched(town: Str, times: Int) -> Text {
+pub fn lengthened(town: Str, times: Int) -> Text {
   town.lines()
     .map(line => {
       var words = line.words().map(word => copy word)
