@@ -76,10 +76,14 @@ pub fn expect_totals(line: Str, metres: Int, leaflets: Int, bags: Int, rest: Int
   printed_metres = 100 * number(word_at(line, "km,", -1).replace(".", ""))
   expect 0 <= printed_metres - metres < 100
 
-  hours = if line.contains(" h ") { number(word_at(line, "h", -1)) } else { 0 }
-  printed_time = 1h * hours + 1m * number(word_at(line, "min", -1))
   time = time_for(metres, leaflets, bags) + 1m * (rest else 0)
-  expect time <= printed_time < time + 5m
+  expect time <= 1m * printed_minutes(line) < time + 5m
+}
+
+// The time on a sheet's second line.
+pub fn printed_minutes(line: Str) -> Int {
+  hours = if line.contains(" h ") { number(word_at(line, "h", -1)) } else { 0 }
+  60 * hours + number(word_at(line, "min", -1))
 }
 
 pub fn time_for(metres: Int, leaflets: Int, bags: Int) -> Duration {

@@ -83,7 +83,7 @@ test "a place is described by its streets" {
   expect place_words(map, map.places[1]) == "Shop (north-east corner of Elm Street and High Street)"
 }
 
-test "the same bend is to the left on the way back" {
+test "a bend to the right is to the left on the way back" {
   expect spoken([step(:walk, 3, :last, :right), step(:walk, 2, :last, :right)])[1]
     == "walk: Bear left and go south along Elm Street, east side, for 100 m to High Street."
 }

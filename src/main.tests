@@ -1,7 +1,6 @@
 import random
 import server/scenarios { CommandResult, run_command, write_file }
 import ./audit
-import ./survey
 import ./towns { worths }
 import ./walker { Walker }
 
@@ -84,9 +83,16 @@ test "a mistake prints no sheets, and has an exit code" with scenarios {
   })
 }
 
-fn expect_plan(map: Str, options: Str, stdout: Str) {
+// `team` is the text of a file for `--team`.
+fn expect_plan(map: Str, options: Str, stdout: Str, team: Str? = none) {
   with_tool(() => {
-    expect run_command("- {options}", input: map) == CommandResult { exit_code: 0, stdout }
+    var command = "- {options}"
+    if team is some(text) {
+      write_file("team", text)
+      command.add(" --team team")
+    }
+
+    expect run_command(command, input: map) == CommandResult { exit_code: 0, stdout }
   })
 }
 
@@ -133,7 +139,7 @@ test "a side that's exactly --worth times its leaflets long is covered" with sce
   )
 }
 
-test "a side that's any longer is left out" with scenarios {
+test "a side that's longer than --worth times its leaflets is left out" with scenarios {
   with_tool(() => {
     run = run_command("- --leaflets 20 --worth 9", input: even_close)
     expect run.exit_code == 1 and run.stdout == ""
@@ -471,7 +477,7 @@ test "hamlets along one road are covered if they pay together" with scenarios {
 }
 
 // The 56 leaflets are worth 4,256 m, and the walk is 4,200 m, and 20 for crossing over.
-test "so are hamlets with houses on both sides" with scenarios {
+test "hamlets with houses on both sides are covered if they pay together" with scenarios {
   map = two_hamlets
     .replace("left 10 right 0", "left 5 right 5")
     .replace("left 36 right 0", "left 18 right 18")
@@ -641,7 +647,7 @@ test "a length that's less than half the straight line is refused" with scenario
   )
 }
 
-test "a length of exactly half is accepted, and so are apostrophes in quotes" with scenarios {
+test "a length of half the straight line is accepted, as are apostrophes in quotes" with scenarios {
   expect_plan(
     short_close.replace("Elm", "O'Brien's").replace("74", "75") + "  # it's exactly half",
     "--leaflets 20",
@@ -869,20 +875,11 @@ test "a plan that keeps within --minutes is unchanged, but lack of time is the e
   })
 }
 
-fn expect_team_plan(map: Str, team: Str, options: Str, stdout: Str) {
-  with_tool(() => {
-    write_file("team", team)
-    expect run_command("- --team team {options}", input: map)
-      == CommandResult { exit_code: 0, stdout }
-  })
-}
-
 test "a team has names, and a helper's own minutes override --minutes" with scenarios {
-  expect_team_plan(
+  expect_plan(
     two_roads,
-    "# Saturday\nhelper Ann\n\nhelper \"Mr O'Neill\" minutes 30  # he's free longer\n",
     "--leaflets 100 --minutes 10",
-    """
+    stdout: """
       LEAFLET PLAN
       It uses 82 of 100 leaflets, on 2 street sides, with 2 of 2 helpers. Of 1.0 km on
       foot, 0.5 km is spent delivering.
@@ -924,15 +921,15 @@ test "a team has names, and a helper's own minutes override --minutes" with scen
       DONE: You're back at Surgery (north corner of West Road and East Road).
 
       """,
+    team: "# Saturday\nhelper Ann\n\nhelper \"Mr O'Neill\" minutes 30  # he's free longer\n",
   )
 }
 
 test "a side is more than a bag only if it fits nobody's" with scenarios {
-  expect_team_plan(
+  expect_plan(
     two_roads.replace("left 0", "left 73"),
-    "helper Cy minutes 9\nhelper Dee\nhelper Bob minutes 30 bag 72\n",
     "--leaflets 200 --bag 20",
-    """
+    stdout: """
       LEAFLET PLAN
       It uses 82 of 200 leaflets, on 2 street sides, with 2 of 3 helpers. Of 1.0 km on
       foot, 0.5 km is spent delivering.
@@ -980,15 +977,15 @@ test "a side is more than a bag only if it fits nobody's" with scenarios {
       DONE: You're back at Surgery (north corner of West Road and East Road).
 
       """,
+    team: "helper Cy minutes 9\nhelper Dee\nhelper Bob minutes 30 bag 72\n",
   )
 }
 
 test "nobody has time for a side if the only helper who can carry it hasn't" with scenarios {
-  expect_team_plan(
+  expect_plan(
     two_roads,
-    "helper Ann bag 20\nhelper Bob minutes 5\n",
     "--leaflets 100",
-    """
+    stdout: """
       LEAFLET PLAN
       It uses 10 of 100 leaflets, on 1 street side, with 1 of 2 helpers. Of 0.2 km on
       foot, 0.1 km is spent delivering.
@@ -1021,6 +1018,7 @@ test "nobody has time for a side if the only helper who can carry it hasn't" wit
       DONE: You're back at Surgery (north corner of West Road and East Road).
 
       """,
+    team: "helper Ann bag 20\nhelper Bob minutes 5\n",
   )
 }
 
@@ -1038,11 +1036,10 @@ const cut_square = """
   """
 
 test "a --minutes that a team keeps within anyway changes nothing" with scenarios {
-  expect_team_plan(
+  expect_plan(
     cut_square,
-    "helper Ann bag 40\nhelper Bo\n",
     "--leaflets 300 {each("", "--minutes 30")}",
-    """
+    stdout: """
       LEAFLET PLAN
       It uses 142 of 300 leaflets, on 7 street sides, with 2 of 2 helpers. Of 1.3 km
       on foot, 1.0 km is spent delivering.
@@ -1111,6 +1108,7 @@ test "a --minutes that a team keeps within anyway changes nothing" with scenario
             Cut).
 
       """,
+    team: "helper Ann bag 40\nhelper Bo\n",
   )
 }
 
@@ -1246,12 +1244,11 @@ test "a longer --minutes still covers the street that a shorter one does" with s
   )
 }
 
-test "so does a helper's own longer limit" with scenarios {
-  expect_team_plan(
+test "a helper's own long limit doesn't lose a near street to a distant one" with scenarios {
+  expect_plan(
     near_and_far,
-    "helper Ann minutes 95 bag 40\n",
     "--leaflets 300",
-    """
+    stdout: """
       LEAFLET PLAN
       It uses 20 of 300 leaflets, on 2 street sides, with 1 of 1 helper. Of 1.4 km on
       foot, 0.2 km is spent delivering.
@@ -1285,6 +1282,7 @@ test "so does a helper's own longer limit" with scenarios {
       DONE: You're back at Surgery (Lane, north of a).
 
       """,
+    team: "helper Ann minutes 95 bag 40\n",
   )
 }
 
@@ -1479,7 +1477,8 @@ test "the rest follows the delivery that passes half of the leaflets" with scena
   )
 }
 
-test "exactly half is enough, and a long rest is still in minutes" with scenarios {
+test "a rest comes at exactly half of the leaflets, and a long one is given in minutes"
+    with scenarios {
   expect_plan(
     three_roads.replace("left 100", "left 200").replace("left 150", "left 100"),
     "--leaflets 400 --bag 400 --rest 90",
@@ -1534,11 +1533,10 @@ const long_and_short = """
   """
 
 test "only the helper with the long route has a rest" with scenarios {
-  expect_team_plan(
+  expect_plan(
     long_and_short,
-    "helper Ann bag 100\nhelper Cy bag 300\n",
     "--leaflets 400 --rest 30",
-    """
+    stdout: """
       LEAFLET PLAN
       It uses 400 of 400 leaflets, on 2 street sides, with 2 of 2 helpers. Of 12.0 km
       on foot, 6.0 km is spent delivering.
@@ -1581,6 +1579,7 @@ test "only the helper with the long route has a rest" with scenarios {
       DONE: You're back at Surgery (north corner of West Road and East Road).
 
       """,
+    team: "helper Ann bag 100\nhelper Cy bag 300\n",
   )
 }
 
@@ -1949,7 +1948,7 @@ fn directions_in(printed: Str) -> List<Text> {
     .map(line => copy line.trim_start().trim_chars(ascii_set("0123456789")))
 }
 
-test "the dentist's helpers keep their routes, and each has a rest" with scenarios {
+test "--rest gives each of the dentist's helpers a rest, and changes no route" with scenarios {
   set_time_limit(120s)
   with_tool(() => {
     write_file("millbrook", towns.millbrook_file)
@@ -2065,7 +2064,7 @@ test "helpers who do just what their sheets say keep every rule" (
   })
 }
 
-test "the sheets can be followed on larger towns too" with scenarios {
+test "the sheets can be followed on large towns" with scenarios {
   set_time_limit(120s)
   seed = each(0..6)
   with_tool(() => {
@@ -2074,16 +2073,25 @@ test "the sheets can be followed on larger towns too" with scenarios {
   })
 }
 
+// Writes a file named team, which gives each helper their own limits.
+fn write_team(helpers: [audit.Helper]) {
+  lines = helpers.map(helper => {
+    minutes = helper.minutes.map(limit => "minutes {limit}") else ""
+    "helper {helper.name else panic("a member has a name")} {minutes} bag {helper.bag}\n"
+  })
+
+  write_file("team", lines.join(""))
+}
+
 fn follow_a_random_team(town: Str, seed: Int, leaflets: Int, size: Int, worth: Int) {
-  var rng = random.new(seed), file = "", helpers = List<audit.Helper>()
+  var rng = random.new(seed), helpers = List<audit.Helper>()
   for number in 0..size {
     (name, bag) = ("Pat{number}", 5 + rng.below(50))
     minutes: Int? = if rng.chance(0.9) { 1 + rng.below(10 + leaflets / 5) } else { none }
     helpers.push(audit.Helper { name, bag, minutes })
-    file.add("helper {name} {minutes.map(limit => "minutes {limit}") else ""} bag {bag}\n")
   }
 
-  write_file("team", file)
+  write_team(helpers)
   follow_the_plan(town, audit.Options { leaflets, helpers, worth }, "--team team")
 }
 
@@ -2108,7 +2116,7 @@ test "helpers who do just what their sheets say keep to their own hours and bags
   })
 }
 
-test "a team's sheets can be followed on larger towns too" with scenarios {
+test "a team's sheets can be followed on large towns" with scenarios {
   set_time_limit(120s)
   seed = each(0..6)
   with_tool(() => {
@@ -2127,11 +2135,10 @@ test "helpers who do just what their sheets say rest when it's due, within their
   rest: Rest,
 ) with scenarios {
   set_time_limit(120s)
-  var rng = random.new(seed), file = "", team = List<audit.Helper>()
+  var rng = random.new(seed), team = List<audit.Helper>()
   for number in 0..count {
     (name, bag, minutes) = ("Pat{number}", 15 + rng.below(100), 160 + rng.below(60 + 2 * rest))
     team.push(audit.Helper { name, bag, minutes, rest })
-    file.add("helper {name} minutes {minutes} bag {bag}\n")
   }
 
   limit = 170 + rng.below(30 + 2 * rest)
@@ -2149,18 +2156,12 @@ test "helpers who do just what their sheets say rest when it's due, within their
 
   town = towns.lengthened(plain, 5 + rng.below(20))
   with_tool(() => {
-    write_file("team", file)
+    write_team(team)
     for (helpers, flags) in crews {
       options = audit.Options { leaflets: 400, helpers, worth: 1000 }
       follow_the_plan(town, options, "{flags} --rest {rest}")
     }
   })
-}
-
-fn minutes_on(sheet: Str) -> Int {
-  line = sheet.lines()[1]
-  hours = if line.contains(" h ") { survey.number(survey.word_at(line, "h", -1)) } else { 0 }
-  60 * hours + survey.number(survey.word_at(line, "min", -1))
 }
 
 fn sheets_of(run: CommandResult) -> List<Text> {
@@ -2172,25 +2173,24 @@ test "a --minutes that's kept anyway changes no sheet, whatever the bags, limits
   size: SmallTownSize,
 ) with scenarios {
   set_time_limit(120s)
-  var rng = random.new(seed), file = ""
+  var rng = random.new(seed), team = List<audit.Helper>()
   (leaflets, times) = (50 + rng.below(250), [1, 1, 12][rng.below(3)])
   for number in 0..2 + rng.below(3) {
-    (name, own) = if rng.chance(0.4) {
-      ("Own{number}", "minutes {1 + rng.below(50 * times)}")
-    } else {
-      ("Pat{number}", "")
-    }
-
-    file.add("helper {name} {own} bag {[10, 20, 250][rng.below(3)]}\n")
+    minutes: Int? = if rng.chance(0.4) { 1 + rng.below(50 * times) } else { none }
+    name = if minutes is none { "Pat{number}" } else { "Own{number}" }
+    team.push(audit.Helper { name, bag: [10, 20, 250][rng.below(3)], minutes })
   }
 
   town = towns.lengthened(towns.random_town(seed, size), times)
   rest = if rng.chance(0.5) { "--rest {1 + rng.below(60)}" } else { "" }
   command = "- --leaflets {leaflets} --worth {[12, 100][rng.below(2)] * times} --team team {rest}"
   with_tool(() => {
-    write_file("team", file)
+    write_team(team)
     usual = sheets_of(run_command(command, input: town))
-    longest = usual.filter(sheet => sheet.contains(": Pat")).map(sheet => minutes_on(sheet)).max()
+    longest = usual
+      .filter(sheet => sheet.contains(": Pat"))
+      .map(sheet => audit.printed_minutes(sheet.lines()[1]))
+      .max()
     for spare in [0, 1 + rng.below(30)] {
       limited = run_command("{command} --minutes {(longest else 1) + spare}", input: town)
       expect sheets_of(limited) == usual

@@ -275,7 +275,7 @@ test "a map is refused just if it has a clash that neither block's bridge excuse
   }
 }
 
-test "a map is refused too just if a block is in the 20 m beyond a busy dead end" (seed: Int) {
+test "a busy dead end is refused just if a block is in the 20 m beyond it" (seed: Int) {
   var rng = random.new(seed)
 
   // With these, many blocks are exactly 20 m on, or just either side of that.
