@@ -83,7 +83,9 @@ fn draft_ignoring_time(walks: Sidewalks, campaign: Campaign) -> Draft? {
 
   if not campaign.has_equal_bags() { return none }
   bag = campaign.largest_bag()
-  if campaign.has_time_limit()
+
+  // The estate at the start can only rule it out if just handing out all the leaflets would.
+  if is_too_much_to_share(campaign, campaign.leaflets * effort.per_leaflet)
       and is_too_much_to_share(campaign, least_effort_at_home(walks, campaign, bag)) {
     return none
   }
