@@ -21,20 +21,27 @@
 A side is *eligible* if it takes at least one leaflet, can be reached safely, fits in somebody's bag, and is no longer than `--worth` times its leaflets. It *adjoins the plan* if one of its ends can be reached from the start, or from an end of a covered side, without walking along any block: it's at the same corner, or over allowed crossings at that junction. A helper *has time for* a side if it fits their bag, and they could add it to their route within their limit as one more bag, filled at the start, by the shortest safe walks there and back. That includes a helper with no route. A rest counts too, if the longer route would have one.
 
 ## Other rules
-- Whether a map is refused never depends on the order of its lines. Only one mistake is reported at a time, and a clash is reported at the later of its two lines.
-- Clashes are counted by block. So a bridge that passes right over the junction between two blocks of a street has two clashes, and has to name the street.
-- A mailbox 500 m from the start counts for half as much as one beside it, when sides are chosen.
-- The two sides of a block are chosen separately, and a side is covered whole or not at all. So a few leaflets may be left over.
-- A crossing counts as 10 m of walking, or 20 m on a busy road.
-- Times allow for walking at 4.8 km/h, 15 seconds for each leaflet and 2 minutes to fill a bag.
-- A bag is filled with just what its stretch needs, and it may be filled early on passing a box. The start can always be used for a refill, and every listed place can have a box. Of the boxes, only the three places nearest to the last delivery and to the next are considered, so one that's passed on a long walk may be missed.
-- The work is divided by time, so helpers may get different numbers of leaflets. A helper who isn't needed gets no sheet.
-- A rest is never shortened or dropped to fit a limit, so the helper gets less work instead. One that follows the last step of a bag comes before the refill. Rests are left out when the work is evened out, so a helper who's just over three hours may finish a whole rest later than one who's just under.
-- Finishing sooner is worth more walking, so several helpers may each walk out to one distant estate. The organizer can ask for fewer helpers.
-- Campaigns aren't expected to exceed 100,000 leaflets, though larger ones aren't refused.
+
+### Input
+- In double quotes, `\"` stands for a double quote and `\\` for one backslash, and every other backslash is kept. An apostrophe or a backslash that's outside both double quotes and comments is refused, and so is a name in single quotes. Names are compared exactly, so Ann and ann are two helpers.
+- Positions and lengths are in whole metres. A block's length is refused only if it's less than half the straight line between its junctions, or out of range.
+- Two blocks *clash* if they cross or touch without sharing a junction, and one of them is busy. A `bridge` excuses its block's clashes with just the streets that it names, which have to be on the map. With no names, it excuses a clash only if that's the block's only one, counting those that another bridge excuses. Clashes are counted by block, so a bridge right over a junction of another street has to name it.
+- Rule 10 applies where a busy block ends at a junction that no other block has. A block that only touches those 20 m counts, exactly 20 m included, and `bridge` doesn't excuse it.
 - A lone busy road that stops on the map is taken to go straight on, unless another street continues it with a bend of less than 45 degrees, so nobody is sent around its end at that junction. Where two busy roads meet in an L or a T, the map is believed.
-- A direction to cross names a corner only if that compass point lies in the corner that's reached. At a sharp corner, or where a street stops being busy, it says which arm to cross instead, as in "just east of the junction, to its north side".
-- Crossing a branch of the street that's being followed always gets a direction of its own.
-- When time is short, a distant estate is covered only if the part that there's time for is worth the walk.
-- A limit of under five minutes is accepted, and that helper gets no route.
-- Helpers' names are compared exactly, as a map's are, so Ann and ann are two helpers.
+- Whether a map is refused never depends on the order of its lines. Only one mistake is reported at a time, and a clash is reported at the later of its two lines.
+- The numbers in a team and in the options, apart from `--rest`, run from 1 to 1,000,000,000, though campaigns aren't expected to exceed 100,000 leaflets. A helper whose limit is under five minutes gets no route.
+
+### Choosing sides
+- Only eligible sides are covered. The two sides of a block are chosen separately, and a side is covered whole or not at all, so a few leaflets may be left over.
+- A mailbox 500 m from the start counts for half as much as one beside it.
+- `--worth` only chooses the sides. It's no limit on the routes, which also have crossings, refills and doubling back.
+- When time is short, a distant estate is covered only if the part that there's time for is worth the walk. One that's left out altogether is tried again with first call on the time, if it has at least a quarter as many leaflets as the plan. The three largest are tried, and then all of them together.
+- Unless the plan with no limit fits anyway, there's a plan only if the helpers have time for an *opening*, which is one side, or a few, that are worth their walk from the start. The openings that are tried don't depend on the limits, and aren't every possible set of sides.
+
+### Routes and sheets
+- The same map and options always give the same sheets.
+- Times allow for walking at 4.8 km/h, 15 seconds for each leaflet and 2 minutes to fill a bag. A crossing counts as 10 m of walking, or 20 m on a busy road.
+- A bag may be filled early on passing a box. The start can always be used for a refill, and every listed place can have a box. Of the boxes, only the three places nearest to the last delivery and to the next are considered, so one that's passed on a long walk may be missed.
+- The work is divided by time, so helpers may get different numbers of leaflets. Finishing sooner is worth more walking, so several may each walk out to one distant estate. A helper who isn't needed gets no sheet.
+- A rest is due if the route takes over three hours without it, and it's added before the time is rounded up. It's never shortened or dropped to fit a limit, so the helper gets less work instead. One that follows the last step of a bag comes before the refill. Rests are left out when the work is evened out, so a helper who's just over three hours may finish a whole rest later than one who's just under.
+- A direction to cross names a corner only if that compass point lies in the corner that's reached. At a sharp corner, or where a street stops being busy, it says which arm to cross instead, as in "just east of the junction, to its north side". Crossing a branch of the street that's being followed always gets a direction of its own.
