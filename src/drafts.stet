@@ -62,6 +62,8 @@ pub fn Draft.revised(
   sharing = annealing.improve(work, team, first, Set.of(@chosen), haste)
   proof same_sides(walks.map, work.visits, sharing.rounds + [sharing.waiting])
   prove every side: Side { visits_to(work.visits, side) == offered.count_of(side) }
+
+  // No side is offered twice, so each is in just one round, or is waiting.
   prove every side: Side { offered.count_of(side) == Int(offered.has(side)) }
   prove every side: Side {
     sharing.rounds.sum(round => visits_to(round, side)) + visits_to(sharing.waiting, side)
@@ -138,8 +140,6 @@ pub fn Draft.top_up(edit self, walks: Sidewalks, campaign: Campaign) -> Set<Side
   claim terms.is_complete(walks, campaign, @chosen, result)
 
   loop {
-    invariant @is_sound(walks, campaign)
-
     no_time = out_of_time(walks, campaign, @routes)
     extras = selection.worth_adding_alone(walks, campaign, @chosen, no_time)
     if extras.is_empty() { return no_time }

@@ -35,11 +35,6 @@ pub fn routes_for(
 
   var routes = List<Route>()
   for helper, round in rounds {
-    invariant every side: Side {
-      routes.sum(route => route.times_delivered(side))
-        == rounds[..helper].sum(done => visits_to(done, side))
-    }
-
     if not round.is_empty() {
       routes.push(route_for(walks, work, helper, team[helper].bag, round))
     }

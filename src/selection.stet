@@ -26,14 +26,11 @@ pub fn choose(
   claim every side in result { covered.has(side) or not barred.has(side) }
 
   allowed = candidates_beside(walks, campaign, covered).filter(other => not barred.has(other.side))
-  spec before = allowed
   area = grow_area(walks, campaign, Area(walks, campaign, covered, allowed))
   prove every side: Side {
     if is_available(walks, campaign, area.chosen, side) and not barred.has(side) {
       any candidate in area.candidates { candidate.side == side }
     }
-  } by {
-    prove every candidate in before { area.accounts_for(candidate) }
   }
 
   area.chosen
