@@ -43,5 +43,5 @@ A side is *eligible* if it takes at least one leaflet, can be reached safely, fi
 - Times allow for walking at 4.8 km/h, 15 seconds for each leaflet and 2 minutes to fill a bag. A crossing counts as 10 m of walking, or 20 m on a busy road.
 - A bag may be filled early on passing a box. The start can always be used for a refill, and every listed place can have a box. Of the boxes, only the three places nearest to the last delivery and to the next are considered, so one that's passed on a long walk may be missed.
 - The work is divided by time, so helpers may get different numbers of leaflets. Finishing sooner is worth more walking, so several may each walk out to one distant estate. A helper who isn't needed gets no sheet.
-- A rest is due if the route takes over three hours without it, and it's added before the time is rounded up. It's never shortened or dropped to fit a limit, so the helper gets less work instead. One that follows the last step of a bag comes before the refill. Rests are left out when the work is evened out, so a helper who's just over three hours may finish a whole rest later than one who's just under.
+- A rest is due if the route takes over three hours without it, and it's added before the time is rounded up. It's never shortened or dropped to fit a limit, so the helper gets less work instead. One that follows the last step of a bag comes before the refill. Rests are left out when the work is evened out, so they change no route if nobody has a limit, and a helper who's just over three hours may finish a whole rest later than one who's just under.
 - A direction to cross names a corner only if that compass point lies in the corner that's reached. At a sharp corner, or where a street stops being busy, it says which arm to cross instead, as in "just east of the junction, to its north side". Crossing a branch of the street that's being followed always gets a direction of its own.
